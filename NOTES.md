@@ -1,0 +1,17 @@
+# Notes
+
+## Open questions about the spec
+SPEC.md is a brief, and leaves these open. Each has the answer that the package gives today.
+
+- **Where does space begin?** A ship is built inside a box whose size is fixed when it's made, and everything outside the box is space.
+- **How fast does a breached room empty?** At once. Its cells become part of space, so every room that's listed is sealed, and an event says how much air was lost.
+- **Can a block be open on only some faces?** No. A cell is solid or open, and a face is open when the cells on both sides are. A door is a block that the game places and removes.
+- **What happens to the air when a room's last cell is filled?** It has nowhere to go, so it's lost, and an event says how much.
+
+## Rules that must always hold
+1. A room is sealed exactly when no path through open faces reaches space.
+2. Splitting or merging sealed rooms preserves their total air to the unit. Air never appears, and never goes without an event that says so.
+3. Every reported leak path passes only through open cells, a face at a time, and ends in space. Every open cell that isn't sealed has one.
+4. A room's volume is its number of cells, and each part of a split room gets its fair share of the air, to within one unit.
+5. A game that follows the events knows every room, with its volume and its air.
+6. A call that's refused changes nothing.

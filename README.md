@@ -1,0 +1,3 @@
+# airtight
+
+A Stet package that tracks the sealed rooms of an editable block spaceship.
