@@ -1,0 +1,38 @@
+// Cells, boxes of cells, and the six directions between them.
+
+// The position of one block.
+pub data Cell { x: Int, y: Int, z: Int }
+
+pub fn Cell.new(x: Int, y: Int, z: Int) -> Cell { Cell { x, y, z } }
+
+Cell is Shown {
+  fn text(self) -> Text { "({@x}, {@y}, {@z})" }
+}
+
+pub table Side | step: Cell {
+  low_x        | Cell(-1, 0, 0)
+  high_x       | Cell(1, 0, 0)
+  low_y        | Cell(0, -1, 0)
+  high_y       | Cell(0, 1, 0)
+  low_z        | Cell(0, 0, -1)
+  high_z       | Cell(0, 0, 1)
+}
+
+pub fn Cell.plus(self, other: Cell) -> Cell { Cell(@x + other.x, @y + other.y, @z + other.z) }
+
+pub fn Cell.minus(self, other: Cell) -> Cell { Cell(@x - other.x, @y - other.y, @z - other.z) }
+
+// A box of one or more cells, which includes both of its corners.
+pub data Region { low: Cell, high: Cell } where low.x <= high.x, low.y <= high.y, low.z <= high.z
+
+// Returns the box that has these opposite corners, in either order.
+pub fn Region.new(a: Cell, b: Cell) -> Region {
+  Region {
+    low: Cell(min(a.x, b.x), min(a.y, b.y), min(a.z, b.z)),
+    high: Cell(max(a.x, b.x), max(a.y, b.y), max(a.z, b.z)),
+  }
+}
+
+pub fn Region.has(self, cell: Cell) -> Bool {
+  @low.x <= cell.x <= @high.x and @low.y <= cell.y <= @high.y and @low.z <= cell.z <= @high.z
+}
