@@ -18,6 +18,15 @@ pub table Side | step: Cell {
   high_z       | Cell(0, 0, 1)
 }
 
+pub table opposite(side: Side) -> Side {
+  :low_x  => :high_x
+  :high_x => :low_x
+  :low_y  => :high_y
+  :high_y => :low_y
+  :low_z  => :high_z
+  :high_z => :low_z
+}
+
 pub fn Cell.plus(self, other: Cell) -> Cell { Cell(@x + other.x, @y + other.y, @z + other.z) }
 
 pub fn Cell.minus(self, other: Cell) -> Cell { Cell(@x - other.x, @y - other.y, @z - other.z) }
