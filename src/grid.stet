@@ -1,0 +1,81 @@
+// How a ship's box of cells is divided into chunks.
+import ./geometry { Cell, Region, Side }
+import ./mask { Mask, chunk_width }
+
+// A chunk has at most 2^11 pockets, and all of a ship's pockets have to be numbered in 32 bits.
+pub const max_chunks = 1 << 20
+
+pub type ChunkId = u32
+
+pub data BadSize { size: Cell }
+
+BadSize is Shown {
+  fn text(self) -> Text {
+    "a ship's size can't be {@size}: each side needs a cell, and it must fit in {max_chunks} chunks"
+  }
+}
+
+pub type Grid { pub readonly bounds: Region, chunks_across: Cell }
+
+pub fn Grid.new(size: Cell) -> Grid fails BadSize {
+  if not [size.x, size.y, size.z].all(side => 1 <= side <= max_chunks * chunk_width) {
+    fail BadSize { size }
+  }
+
+  last = size.minus(Cell(1, 1, 1))
+  grid = Grid {
+    bounds: Region(Cell(0, 0, 0), last),
+    chunks_across: chunk_position(last).plus(Cell(1, 1, 1)),
+  }
+
+  if grid.chunk_count() > max_chunks { fail BadSize { size } }
+  grid
+}
+
+pub fn Grid.chunk_count(self) -> Int { @chunks_across.x * @chunks_across.y * @chunks_across.z }
+
+// Returns the chunk that has a cell, or none if the cell is outside the box.
+pub fn Grid.chunk_at(self, cell: Cell) -> ChunkId? {
+  if @bounds.has(cell) { @chunk_id(chunk_position(cell)) } else { none }
+}
+
+// Returns a chunk's lowest cell.
+pub fn Grid.origin(self, chunk: ChunkId) -> Cell {
+  row = Int(chunk) / @chunks_across.x
+  Cell(
+    Int(chunk) % @chunks_across.x * chunk_width,
+    row % @chunks_across.y * chunk_width,
+    row / @chunks_across.y * chunk_width,
+  )
+}
+
+// Returns the chunk that's next to the one with this origin, unless that side faces space.
+pub fn Grid.chunk_beside(self, origin: Cell, side: Side) -> ChunkId? {
+  step = side.step
+  @chunk_at(origin.plus(Cell(step.x * chunk_width, step.y * chunk_width, step.z * chunk_width)))
+}
+
+// Returns the cells of a chunk that are in a region.
+pub fn Grid.cells_in(self, chunk: ChunkId, region: Region) -> Mask {
+  origin = @origin(chunk)
+  Mask.of_box(region.low.minus(origin), region.high.minus(origin))
+}
+
+// Returns the cells of a chunk that are in the box's outermost layer, and so share a face with
+// space.
+pub fn Grid.edge_cells(self, chunk: ChunkId) -> Mask {
+  origin = @origin(chunk)
+  var cells = @cells_in(chunk, @bounds)
+  inner_low = @bounds.low.plus(Cell(1, 1, 1)).minus(origin)
+  inner_high = @bounds.high.minus(Cell(1, 1, 1)).minus(origin)
+  cells.remove_all(Mask.of_box(inner_low, inner_high))
+  cells
+}
+
+fn Grid.chunk_id(self, position: Cell) -> ChunkId {
+  u32(position.x + @chunks_across.x * (position.y + @chunks_across.y * position.z))
+}
+
+fn chunk_position(cell: Cell) -> Cell {
+  Cell(cell.x / chunk_width, cell.y / chunk_width, cell.z / chunk_width)
+}
