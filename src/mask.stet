@@ -50,6 +50,13 @@ pub fn Mask.first(self) -> Spot? {
   none
 }
 
+// Removes the lowest cell and all that are connected to it, and returns them.
+pub fn Mask.take_pocket(edit self) -> Mask? {
+  pocket = @flood(try @first())
+  @remove_all(pocket)
+  pocket
+}
+
 // Returns the cells of this mask that can be reached from start, a face at a time. It only visits
 // the words that the flood reaches, so a small pocket is cheap.
 pub fn Mask.flood(self, start: Spot) -> Mask {

@@ -1,0 +1,83 @@
+// The pockets of every chunk, and the links between them.
+//
+// A pocket is a set of open cells that are connected inside one chunk. Two pockets in neighboring
+// chunks are linked when their face masks overlap. So open cells are connected exactly when their
+// pockets are, and a search of this graph stands in for a flood of the whole ship.
+import ./geometry { Cell, Side, opposite }
+import ./grid { ChunkId, Grid }
+import ./mask { Mask, offset_of, spot_of }
+import ./shape { Shape }
+
+pub type PocketId = u32
+
+pub data Pocket {
+  links: List<PocketId>,
+  volume: u16,
+  is_on_edge: Bool,  // One of its cells shares a face with the space outside the box.
+  sides: u8,         // This has a bit for each side of the chunk that the pocket touches.
+  chunk: ChunkId,
+  cells: Shape,
+}
+
+type Chunk { open: Shape = Shape.of(Mask {}), pockets: List<PocketId> = [] }
+
+pub type Graph { pub readonly grid: Grid, chunks: List<Chunk>, pub readonly pockets: List<Pocket> }
+
+// Labels and links every chunk. open_cells has to keep to cells that are inside the box.
+pub fn Graph.new(grid: Grid, open_cells: fn(ChunkId) -> Mask) -> Graph {
+  var graph = Graph { grid, chunks: List.filled(grid.chunk_count(), Chunk {}), pockets: [] }
+  for chunk in 0..u32(grid.chunk_count()) {
+    var rest = open_cells(chunk)
+    graph.chunks[chunk].open = Shape.of(rest)
+    while rest.take_pocket() is some(cells) { _ = graph.add_pocket(chunk, cells) }
+  }
+
+  graph
+}
+
+// Everything outside the box is open.
+pub fn Graph.is_open(self, cell: Cell) -> Bool {
+  chunk = @grid.chunk_at(cell) else return true
+  @chunks[chunk].open.has(spot_of(cell))
+}
+
+// Returns the pocket that has a cell, or none if the cell is solid or outside the box.
+pub fn Graph.pocket_at(self, cell: Cell) -> PocketId? {
+  chunk = try @grid.chunk_at(cell)
+  spot = spot_of(cell)
+  @chunks[chunk].pockets.first_where(id => @pockets[id].cells.has(spot))
+}
+
+pub fn Graph.first_cell(self, id: PocketId) -> Cell {
+  spot = @pockets[id].cells.first() else panic("a pocket has a cell")
+  @grid.origin(@pockets[id].chunk).plus(offset_of(spot))
+}
+
+// Adds a pocket to a chunk, and links it to each pocket next door whose face mask overlaps its own.
+fn Graph.add_pocket(edit self, chunk: ChunkId, mask: Mask) -> PocketId {
+  id = u32(@pockets.size)
+  cells = Shape.of(mask)
+  origin = @grid.origin(chunk)
+  var links = List<PocketId>(), sides: u8 = 0
+  for side in Side.all {
+    face = cells.face(side)
+    if face.is_empty() { continue }
+    sides |= side_bit(side)
+    neighbor = @grid.chunk_beside(origin, side) else continue
+    facing = opposite(side)
+    for other_id in @chunks[neighbor].pockets {
+      edit other = @pockets[other_id]
+      if (other.sides & side_bit(facing)) != 0 and face.overlaps(other.cells.face(facing)) {
+        links.push(other_id)
+        other.links.push(id)
+      }
+    }
+  }
+
+  is_on_edge = cells.overlaps(@grid.edge_cells(chunk))
+  @pockets.push(Pocket { links, volume: u16(cells.volume()), is_on_edge, sides, chunk, cells })
+  @chunks[chunk].pockets.push(id)
+  id
+}
+
+fn side_bit(side: Side) -> u8 { u8(1) << Int(side) }

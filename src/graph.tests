@@ -1,0 +1,63 @@
+import random
+
+// Checks the graph against its definition, a cell at a time.
+pub fn expect_sound(graph: Graph) {
+  var links = Set<(PocketId, PocketId)>(), volumes = Map<PocketId, Int>(), on_edge = Set<PocketId>()
+  for cell in all_cells(graph.grid) {
+    expect graph.is_open(cell) == (graph.pocket_at(cell) is not none)
+    id = graph.pocket_at(cell) else continue
+    volumes.increment(id)
+    for side in Side.all {
+      next = cell.plus(side.step)
+      if not graph.grid.bounds.has(next) { on_edge.add(id) }
+      other = graph.pocket_at(next) else continue
+      if graph.grid.chunk_at(next) == graph.grid.chunk_at(cell) {
+        expect other == id
+      } else {
+        links.add((id, other))
+      }
+    }
+  }
+
+  expect graph.chunks.sum(chunk => chunk.pockets.size) == volumes.size
+  var link_count = 0
+  for id, volume in volumes {
+    pocket = graph.pockets[id]
+    expect pocket.volume == volume and pocket.is_on_edge == on_edge.has(id)
+    expect graph.pocket_at(graph.first_cell(id)) == id
+    expect pocket.links.all(other => links.has((id, other)))
+    expect Set.of(pocket.links).size == pocket.links.size
+    link_count += pocket.links.size
+  }
+
+  expect link_count == links.size
+}
+
+fn all_cells(grid: Grid) -> List<Cell> {
+  var cells = List<Cell>()
+  for z in 0..=grid.bounds.high.z {
+    for y in 0..=grid.bounds.high.y {
+      for x in 0..=grid.bounds.high.x { cells.push(Cell(x, y, z)) }
+    }
+  }
+
+  cells
+}
+
+fn random_graph(size: Cell, percent_open: Int) -> Graph {
+  grid = Grid(size)
+  var rng = random.new(7)
+  Graph(grid, chunk => {
+    inside = grid.cells_in(chunk, grid.bounds)
+    var open = Mask {}
+    for spot in 0..4096 {
+      if inside.has(spot) and rng.below(100) < percent_open { open.add(spot) }
+    }
+
+    open
+  })
+}
+
+test "pockets are linked exactly where their cells touch" {
+  expect_sound(random_graph(each(Cell(20, 19, 18), Cell(48, 16, 3)), each(0, 25, 50, 100)))
+}
