@@ -6,12 +6,18 @@
 import ./geometry { Cell, Side, opposite }
 import ./grid { ChunkId, Grid }
 import ./mask { Mask, offset_of, spot_of }
+import ./rooms { RoomId }
 import ./shape { Shape }
 
 pub type PocketId = u32
 
+// What a pocket is part of. Between edits every pocket has an owner, which it shares with its
+// links.
+pub type Owner = nobody | space | room(RoomId)
+
 pub data Pocket {
   links: List<PocketId>,
+  owner: Owner = :nobody,
   volume: u16,
   is_on_edge: Bool,  // One of its cells shares a face with the space outside the box.
   sides: u8,         // This has a bit for each side of the chunk that the pocket touches.
@@ -51,6 +57,26 @@ pub fn Graph.pocket_at(self, cell: Cell) -> PocketId? {
 pub fn Graph.first_cell(self, id: PocketId) -> Cell {
   spot = @pockets[id].cells.first() else panic("a pocket has a cell")
   @grid.origin(@pockets[id].chunk).plus(offset_of(spot))
+}
+
+// Gives an owner to a pocket and to all that it leads to, and returns how many cells changed hands.
+// It stops at pockets that have that owner already.
+pub fn Graph.assign(edit self, start: PocketId, owner: Owner) -> Int {
+  if @pockets[start].owner == owner { return 0 }
+  @pockets[start].owner = owner
+  var pending: List<PocketId> = [start], volume = 0
+  while pending.pop() is some(id) {
+    volume += @pockets[id].volume
+    for at in 0..@pockets[id].links.size {
+      next = @pockets[id].links[at]
+      if @pockets[next].owner != owner {
+        @pockets[next].owner = owner
+        pending.push(next)
+      }
+    }
+  }
+
+  volume
 }
 
 // Adds a pocket to a chunk, and links it to each pocket next door whose face mask overlaps its own.
