@@ -11,12 +11,13 @@ import ./src/grid { Grid }
 import ./src/mask { Mask, offset_of }
 import ./src/rooms { Part, Rooms }
 
-pub type Volume = rooms.Volume
-
 pub type Cell = geometry.Cell
 pub type Region = geometry.Region
 pub type Room = rooms.Room
 pub type RoomId = rooms.RoomId
+pub type Volume = rooms.Volume
+pub type Air = rooms.Air
+pub type AirError = rooms.AirError
 pub type BadSize = grid.BadSize
 
 // What's at a cell. An open cell is in a sealed room, or else it's exposed to space.
@@ -30,7 +31,8 @@ pub fn Ship.new(size: Cell) -> Ship fails BadSize {
   ship_of(Graph(box, chunk => box.cells_in(chunk, box.bounds)))
 }
 
-// Returns a ship that has a block at each cell of its box for which is_solid returns true.
+// Returns a ship that has a block at each cell of its box for which is_solid returns true. Its
+// rooms have no air.
 pub fn Ship.from_blocks(size: Cell, is_solid: fn(Cell) -> Bool) -> Ship fails BadSize {
   box = Grid(size)
   ship_of(Graph(box, chunk => {
@@ -88,3 +90,16 @@ pub fn Ship.room(self, id: RoomId) -> Room? { @rooms.get(id) }
 
 // Returns every sealed room, oldest first.
 pub fn Ship.all_rooms(self) -> List<Room> { @rooms.oldest_first() }
+
+// Returns the air in all of the sealed rooms together.
+pub fn Ship.total_air(self) -> Air { @rooms.total_air }
+
+// Pumps air into a sealed room, as a tank does.
+pub fn Ship.add_air(edit self, id: RoomId, amount: Air) fails AirError {
+  @rooms.add_air(id, amount)
+}
+
+// Takes air out of a sealed room, as its crew does. If the room has too little, it takes none.
+pub fn Ship.take_air(edit self, id: RoomId, amount: Air) fails AirError {
+  @rooms.take_air(id, amount)
+}

@@ -1,4 +1,4 @@
-// The record of a ship's sealed rooms. It knows nothing of chunks or pockets.
+// The record of a ship's sealed rooms and their air. It knows nothing of chunks or pockets.
 import ./geometry { Cell }
 
 // A ship never uses an id again once its room is gone.
@@ -7,13 +7,35 @@ pub type RoomId = distinct Int
 // A number of cells.
 pub type Volume = Int where it >= 1
 
+// An amount of air, in whatever unit the game chooses.
+pub type Air = Int where it >= 0
+
 // A sealed room. The cell is any one of its own, and may change at each edit.
-pub data Room { id: RoomId, volume: Volume, cell: Cell }
+pub data Room { id: RoomId, volume: Volume, air: Air, cell: Cell }
 
 // A connected set of open cells, which is about to become a room.
 pub data Part { volume: Volume, cell: Cell }
 
-pub type Rooms { by_id: Map<RoomId, Room> = Map(), last_id: Int = 0 }
+pub type AirError = no_such_room | not_enough_air | too_much_air
+
+AirError is Shown {
+  fn text(self) -> Text {
+    match self {
+      :no_such_room => "the ship has no sealed room with that id"
+      :not_enough_air => "the room has less air than that"
+      :too_much_air => "the ship's total air wouldn't fit in an Int"
+    }
+  }
+}
+
+// The total has to fit in an Int, so that no merge can overflow.
+pub type Rooms {
+  by_id: Map<RoomId, Room> = Map(),
+  last_id: Int = 0,
+  pub readonly total_air: Air = 0,
+}
+  claim @total_air == @by_id.values().sum(room => room.air)
+  claim every id, room in @by_id { room.id == id and Int(id) <= @last_id }
 
 pub fn Rooms.new() -> Rooms { Rooms {} }
 
@@ -24,9 +46,33 @@ pub fn Rooms.oldest_first(self) -> List<Room> { @by_id.values().sorted_by(room =
 // Returns the id that the next new room will get.
 pub fn Rooms.next_id(self) -> RoomId { RoomId(@last_id + 1) }
 
+// Adds a room that has no air.
 pub fn Rooms.seal(edit self, part: Part) -> Room {
+  claim @total_air == old @total_air
+
   @last_id += 1
-  room = Room { id: RoomId(@last_id), volume: part.volume, cell: part.cell }
+  room = Room { id: RoomId(@last_id), volume: part.volume, air: 0, cell: part.cell }
   @by_id[room.id] = room
   room
+}
+
+pub fn Rooms.add_air(edit self, id: RoomId, amount: Air) fails AirError {
+  claim fails == ((old self).get(id) is none or old @total_air + amount > Int.max_value())
+  claim if succeeds { @total_air == old @total_air + amount } else { identical(self, old self) }
+  claim every other: RoomId { other == id or @get(other) == (old self).get(other) }
+
+  edit room = @by_id.get(id) else fail :no_such_room
+  @total_air = @total_air.checked_add(amount) else fail :too_much_air
+  room.air += amount
+}
+
+pub fn Rooms.take_air(edit self, id: RoomId, amount: Air) fails AirError {
+  claim succeeds == ((old self).get(id) is some(before) and before.air >= amount)
+  claim if succeeds { @total_air == old @total_air - amount } else { identical(self, old self) }
+  claim every other: RoomId { other == id or @get(other) == (old self).get(other) }
+
+  edit room = @by_id.get(id) else fail :no_such_room
+  if room.air < amount { fail :not_enough_air }
+  room.air -= amount
+  @total_air -= amount
 }

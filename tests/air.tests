@@ -1,0 +1,31 @@
+import airtight { Cell, RoomId, Ship }
+
+fn two_cabins() -> (Ship, RoomId, RoomId) {
+  ship = Ship.from_blocks(Cell(5, 3, 3), cell => cell != Cell(1, 1, 1) and cell != Cell(3, 1, 1))
+  [first, second] = ship.all_rooms() else panic("the ship has two rooms")
+  (ship, first.id, second.id)
+}
+
+test "air is added to one room and taken from it" {
+  (start, first, second) = two_cabins()
+  var ship = start
+  ship.add_air(first, 100)
+  ship.add_air(second, 7)
+  ship.take_air(first, 30)
+  expect ship.room(first)?.air == 70 and ship.room(second)?.air == 7 and ship.total_air() == 77
+  ship.take_air(second, 7)
+  expect ship.room(second)?.air == 0
+}
+
+test "a refused amount changes nothing" {
+  (start, first, second) = two_cabins()
+  var ship = start
+  ship.add_air(first, Int.max_value() - 5)
+  before = ship.all_rooms()
+  expect ship.add_air(second, 6) fails :too_much_air
+  expect ship.take_air(second, 1) fails :not_enough_air
+  expect ship.add_air(RoomId(99), 1) fails :no_such_room
+  expect ship.take_air(RoomId(99), 0) fails :no_such_room
+  expect ship.all_rooms() == before and ship.total_air() == Int.max_value() - 5
+  ship.add_air(second, 5)
+}
