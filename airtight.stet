@@ -6,7 +6,7 @@
 pub module
 
 import ./src/geometry
-import ./src/graph { Graph }
+import ./src/graph { Graph, Owner }
 import ./src/grid { Grid }
 import ./src/mask { Mask, offset_of }
 import ./src/rooms { Part, Rooms }
@@ -18,10 +18,35 @@ pub type RoomId = rooms.RoomId
 pub type Volume = rooms.Volume
 pub type Air = rooms.Air
 pub type AirError = rooms.AirError
+pub type Merge = rooms.Merge
 pub type BadSize = grid.BadSize
 
 // What's at a cell. An open cell is in a sealed room, or else it's exposed to space.
 pub type Place = solid | space | room(Room)
+
+// What an edit did to the sealed rooms. No room is in more than one event of an edit.
+pub type Event =
+  | sealed(Room)   // A new room, which has no air, was dug out or walled off from space.
+  | resized(Room)  // A room gained or lost cells, and kept its air.
+  | merged(Merge)
+  | breached(Room)  // This room, as it was, became part of space, and its air was lost.
+
+// Returns how much air left the ship.
+pub fn Event.air_lost(self) -> Air {
+  match self {
+    :breached(room) => room.air
+    :sealed(_) | :resized(_) | :merged(_) => 0
+  }
+}
+
+// An edit was refused, because its region isn't all inside the ship's box.
+pub data OutOfBounds { region: Region }
+
+OutOfBounds is Shown {
+  fn text(self) -> Text {
+    "{@region.low} to {@region.high} isn't all inside the ship's box"
+  }
+}
 
 pub type Ship { graph: Graph, rooms: Rooms }
 
@@ -102,4 +127,44 @@ pub fn Ship.add_air(edit self, id: RoomId, amount: Air) fails AirError {
 // Takes air out of a sealed room, as its crew does. If the room has too little, it takes none.
 pub fn Ship.take_air(edit self, id: RoomId, amount: Air) fails AirError {
   @rooms.take_air(id, amount)
+}
+
+// Opens one cell, as when a block is mined or a door opens.
+pub fn Ship.remove_block(edit self, cell: Cell) -> List<Event> fails OutOfBounds {
+  @clear(Region(cell, cell))
+}
+
+// Opens every cell of a region, as one edit.
+pub fn Ship.clear(edit self, region: Region) -> List<Event> fails OutOfBounds {
+  claim fails == not (old self).can_edit(region)
+  claim if fails { identical(self, old self) }
+  claim if succeeds {
+    @total_air() + result.sum(event => event.air_lost()) == old @total_air()
+  }
+
+  if not @can_edit(region) { fail OutOfBounds { region } }
+  opening = @graph.open(region)
+  if opening.volume == 0 { return [] }
+
+  ids = opening.rooms.keys()
+  var events = List<Event>(), owner = Owner.space
+  if opening.reaches_space {
+    for id in ids { events.push(:breached(@rooms.remove(id))) }
+  } else if ids.is_empty() {
+    room = @rooms.seal(Part { volume: opening.volume, cell: region.low })
+    owner = :room(room.id)
+    events.push(:sealed(room))
+  } else {
+    merge = @rooms.merge(ids, opening.volume)
+    owner = :room(merge.after.id)
+    events.push(if ids.size == 1 { :resized(merge.after) } else { :merged(merge) })
+  }
+
+  // This never enters the room whose id lives on, so the largest room costs nothing.
+  for pocket in opening.pockets { _ = @graph.assign(pocket, owner) }
+  events
+}
+
+fn Ship.can_edit(self, region: Region) -> Bool {
+  @bounds().has(region.low) and @bounds().has(region.high)
 }

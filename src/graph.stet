@@ -3,7 +3,7 @@
 // A pocket is a set of open cells that are connected inside one chunk. Two pockets in neighboring
 // chunks are linked when their face masks overlap. So open cells are connected exactly when their
 // pockets are, and a search of this graph stands in for a flood of the whole ship.
-import ./geometry { Cell, Side, opposite }
+import ./geometry { Cell, Region, Side, opposite }
 import ./grid { ChunkId, Grid }
 import ./mask { Mask, offset_of, spot_of }
 import ./rooms { RoomId }
@@ -25,13 +25,34 @@ pub data Pocket {
   cells: Shape,
 }
 
-type Chunk { open: Shape = Shape.of(Mask {}), pockets: List<PocketId> = [] }
+type Chunk { open: Shape = Shape.empty(), pockets: List<PocketId> = [] }
 
-pub type Graph { pub readonly grid: Grid, chunks: List<Chunk>, pub readonly pockets: List<Pocket> }
+pub type Graph {
+  pub readonly grid: Grid,
+  chunks: List<Chunk>,
+  pub readonly pockets: List<Pocket> = [],
+  vacant: List<PocketId> = [],  // Pockets that were removed, whose ids can be used again.
+}
+
+// What opening a region did. A region is connected, so all of this is now one body of air.
+pub data Opening {
+  volume: Int = 0,               // How many cells were solid.
+  pockets: List<PocketId> = [],  // The relabeled pockets, which have no owner yet.
+  rooms: Set<RoomId> = Set(),
+  reaches_space: Bool = false,
+}
+
+fn Opening.meet(edit self, owner: Owner) {
+  match owner {
+    :nobody => {}
+    :space => @reaches_space = true
+    :room(id) => @rooms.add(id)
+  }
+}
 
 // Labels and links every chunk. open_cells has to keep to cells that are inside the box.
 pub fn Graph.new(grid: Grid, open_cells: fn(ChunkId) -> Mask) -> Graph {
-  var graph = Graph { grid, chunks: List.filled(grid.chunk_count(), Chunk {}), pockets: [] }
+  var graph = Graph { grid, chunks: List.filled(grid.chunk_count(), Chunk {}) }
   for chunk in 0..u32(grid.chunk_count()) {
     var rest = open_cells(chunk)
     graph.chunks[chunk].open = Shape.of(rest)
@@ -59,6 +80,34 @@ pub fn Graph.first_cell(self, id: PocketId) -> Cell {
   @grid.origin(@pockets[id].chunk).plus(offset_of(spot))
 }
 
+// Removes the blocks in a region, and relabels the pockets that they touched.
+pub fn Graph.open(edit self, region: Region) -> Opening {
+  var opening = Opening {}
+  for chunk in @grid.chunks_in(region) {
+    var open = @chunks[chunk].open.mask(), opened = @grid.cells_in(chunk, region)
+    opened.remove_all(open)
+    start = opened.first() else continue
+    open.add_all(opened)
+    @chunks[chunk].open = Shape.of(open)
+
+    cells = open.flood(start)
+    var volume_before = 0
+    for absorbed in @pockets_in(chunk, cells) {
+      pocket = @remove_pocket(absorbed)
+      opening.meet(pocket.owner)
+      volume_before += pocket.volume
+    }
+
+    id = @add_pocket(chunk, cells)
+    opening.pockets.push(id)
+    opening.volume += @pockets[id].volume - volume_before
+    if @pockets[id].is_on_edge { opening.meet(:space) }
+    for next in @pockets[id].links { opening.meet(@pockets[next].owner) }
+  }
+
+  opening
+}
+
 // Gives an owner to a pocket and to all that it leads to, and returns how many cells changed hands.
 // It stops at pockets that have that owner already.
 pub fn Graph.assign(edit self, start: PocketId, owner: Owner) -> Int {
@@ -79,9 +128,31 @@ pub fn Graph.assign(edit self, start: PocketId, owner: Owner) -> Int {
   volume
 }
 
+// Returns the pockets of a chunk that have any of these cells.
+fn Graph.pockets_in(self, chunk: ChunkId, cells: Mask) -> List<PocketId> {
+  @chunks[chunk].pockets.filter(id => @pockets[id].cells.overlaps(cells))
+}
+
+// Takes a pocket out of its chunk and out of its neighbors' links, and returns it.
+fn Graph.remove_pocket(edit self, id: PocketId) -> Pocket {
+  pocket = replace(edit @pockets[id], vacant_pocket())
+  for next in pocket.links { remove_id(edit @pockets[next].links, id) }
+  remove_id(edit @chunks[pocket.chunk].pockets, id)
+  @vacant.push(id)
+  pocket
+}
+
+fn remove_id(edit ids: List<PocketId>, id: PocketId) {
+  _ = ids.swap_remove(ids.find(id) else panic("a pocket is listed by its chunk and its links"))
+}
+
+fn vacant_pocket() -> Pocket {
+  Pocket { links: [], volume: 0, is_on_edge: false, sides: 0, chunk: 0, cells: Shape.empty() }
+}
+
 // Adds a pocket to a chunk, and links it to each pocket next door whose face mask overlaps its own.
 fn Graph.add_pocket(edit self, chunk: ChunkId, mask: Mask) -> PocketId {
-  id = u32(@pockets.size)
+  id = @vacant.pop() else @new_id()
   cells = Shape.of(mask)
   origin = @grid.origin(chunk)
   var links = List<PocketId>(), sides: u8 = 0
@@ -101,9 +172,14 @@ fn Graph.add_pocket(edit self, chunk: ChunkId, mask: Mask) -> PocketId {
   }
 
   is_on_edge = cells.overlaps(@grid.edge_cells(chunk))
-  @pockets.push(Pocket { links, volume: u16(cells.volume()), is_on_edge, sides, chunk, cells })
+  @pockets[id] = Pocket { links, volume: u16(cells.volume()), is_on_edge, sides, chunk, cells }
   @chunks[chunk].pockets.push(id)
   id
+}
+
+fn Graph.new_id(edit self) -> PocketId {
+  @pockets.push(vacant_pocket())
+  u32(@pockets.size - 1)
 }
 
 fn side_bit(side: Side) -> u8 { u8(1) << Int(side) }

@@ -1,7 +1,7 @@
 import random
 
 // Checks the graph against its definition, a cell at a time.
-pub fn expect_sound(graph: Graph) {
+fn expect_sound(graph: Graph) {
   var links = Set<(PocketId, PocketId)>(), volumes = Map<PocketId, Int>(), on_edge = Set<PocketId>()
   for cell in all_cells(graph.grid) {
     expect graph.is_open(cell) == (graph.pocket_at(cell) is not none)
@@ -20,6 +20,7 @@ pub fn expect_sound(graph: Graph) {
   }
 
   expect graph.chunks.sum(chunk => chunk.pockets.size) == volumes.size
+  expect graph.pockets.size == volumes.size + graph.vacant.size
   var link_count = 0
   for id, volume in volumes {
     pocket = graph.pockets[id]
@@ -60,4 +61,13 @@ fn random_graph(size: Cell, percent_open: Int) -> Graph {
 
 test "pockets are linked exactly where their cells touch" {
   expect_sound(random_graph(each(Cell(20, 19, 18), Cell(48, 16, 3)), each(0, 25, 50, 100)))
+}
+
+test "the links are right after each edit" {
+  var graph = random_graph(Cell(20, 19, 18), 30), rng = random.new(u64(each(0..3)))
+  for _ in 0..8 {
+    corners = List.filled_by(2, _ => Cell(12 + rng.below(8), 12 + rng.below(7), 12 + rng.below(6)))
+    _ = graph.open(Region(corners[0], corners[1]))
+    expect_sound(graph)
+  }
 }

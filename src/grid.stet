@@ -55,6 +55,20 @@ pub fn Grid.chunk_beside(self, origin: Cell, side: Side) -> ChunkId? {
   @chunk_at(origin.plus(Cell(step.x * chunk_width, step.y * chunk_width, step.z * chunk_width)))
 }
 
+// Returns the chunks that have a cell of a region, which has to be inside the box.
+pub fn Grid.chunks_in(self, region: Region) -> List<ChunkId> {
+  low = chunk_position(region.low)
+  high = chunk_position(region.high)
+  var chunks = List<ChunkId>()
+  for z in low.z..=high.z {
+    for y in low.y..=high.y {
+      for x in low.x..=high.x { chunks.push(@chunk_id(Cell(x, y, z))) }
+    }
+  }
+
+  chunks
+}
+
 // Returns the cells of a chunk that are in a region.
 pub fn Grid.cells_in(self, chunk: ChunkId, region: Region) -> Mask {
   origin = @origin(chunk)

@@ -37,6 +37,10 @@ pub fn Mask.has(self, spot: Spot) -> Bool { ((@words[spot / 64] >> (spot % 64)) 
 
 pub fn Mask.add(edit self, spot: Spot) { @words[spot / 64] |= u64(1) << (spot % 64) }
 
+pub fn Mask.add_all(edit self, other: Mask) {
+  for at in 0..64 { @words[at] |= other.words[at] }
+}
+
 pub fn Mask.remove_all(edit self, other: Mask) {
   for at in 0..64 { @words[at] &= ~other.words[at] }
 }

@@ -16,6 +16,10 @@ pub data Room { id: RoomId, volume: Volume, air: Air, cell: Cell }
 // A connected set of open cells, which is about to become a room.
 pub data Part { volume: Volume, cell: Cell }
 
+// Rooms that became one. They're listed largest first, and the new room has the first one's id.
+pub type Merge { pub readonly before: List<Room>, pub readonly after: Room }
+  claim @after.air == @before.sum(room => room.air)
+
 pub type AirError = no_such_room | not_enough_air | too_much_air
 
 AirError is Shown {
@@ -54,6 +58,42 @@ pub fn Rooms.seal(edit self, part: Part) -> Room {
   room = Room { id: RoomId(@last_id), volume: part.volume, air: 0, cell: part.cell }
   @by_id[room.id] = room
   room
+}
+
+// Removes a room, along with its air, and returns it.
+pub fn Rooms.remove(edit self, id: RoomId) -> Room {
+  claim (old self).get(id) == result and @get(id) is none
+  claim @total_air == old @total_air - result.air
+
+  room = @by_id.swap_remove(id) else panic("a pocket's room exists")
+  @total_air -= room.air
+  room
+}
+
+// Makes one room of one or more, and of the newly opened cells that connect them.
+pub fn Rooms.merge(edit self, ids: [RoomId], opened: Volume) -> Merge {
+  require not ids.is_empty()
+  claim @total_air == old @total_air
+  claim @get(result.after.id) == result.after
+
+  var before = List<Room>()
+  for id in ids { before.push(@remove(id)) }
+  before.sort_by(room => (-room.volume, Int(room.id)))
+  after = Room {
+    ..before[0],
+    volume: opened + before.sum(room => room.volume),
+    air: before.sum(room => room.air),
+  }
+
+  @insert(after)
+  Merge { before, after }
+}
+
+fn Rooms.insert(edit self, room: Room) {
+  require not @by_id.has(room.id), Int(room.id) <= @last_id
+
+  @by_id[room.id] = room
+  @total_air += room.air
 }
 
 pub fn Rooms.add_air(edit self, id: RoomId, amount: Air) fails AirError {

@@ -19,6 +19,8 @@ pub fn Face.overlaps(self, other: Face) -> Bool {
   common != 0
 }
 
+pub fn Shape.empty() -> Shape { Shape {} }
+
 pub fn Shape.of(mask: Mask) -> Shape {
   var whole: u64 = 0, used: u64 = 0
   for at in 0..64 {
