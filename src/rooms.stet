@@ -20,6 +20,18 @@ pub data Part { volume: Volume, cell: Cell }
 pub type Merge { pub readonly before: List<Room>, pub readonly after: Room }
   claim @after.air == @before.sum(room => room.air)
 
+// A room that was divided. Its parts are listed largest first, and the first keeps its id.
+pub type Split { pub readonly before: Room, pub readonly after: List<Room> }
+  claim @after.sum(room => room.air) == @before.air
+  claim every room in @after {
+    is_fair(room.air, @before.air, room.volume, @after.sum(part => part.volume))
+  }
+
+// Whether a share of some air is less than one unit from air * volume / whole.
+spec fn is_fair(share: Int, air: Int, volume: Int, whole: Int) -> Bool {
+  (share - 1) * whole < air * volume < (share + 1) * whole
+}
+
 pub type AirError = no_such_room | not_enough_air | too_much_air
 
 AirError is Shown {
@@ -54,8 +66,7 @@ pub fn Rooms.next_id(self) -> RoomId { RoomId(@last_id + 1) }
 pub fn Rooms.seal(edit self, part: Part) -> Room {
   claim @total_air == old @total_air
 
-  @last_id += 1
-  room = Room { id: RoomId(@last_id), volume: part.volume, air: 0, cell: part.cell }
+  room = Room { id: @new_id(), volume: part.volume, air: 0, cell: part.cell }
   @by_id[room.id] = room
   room
 }
@@ -87,6 +98,65 @@ pub fn Rooms.merge(edit self, ids: [RoomId], opened: Volume) -> Merge {
 
   @insert(after)
   Merge { before, after }
+}
+
+// Replaces a room with one or more parts, which share its air by volume.
+pub fn Rooms.split(edit self, id: RoomId, take parts: List<Part>) -> Split {
+  require not parts.is_empty()
+  claim @total_air == old @total_air
+
+  before = @remove(id)
+  parts.sort_by(part => -part.volume)
+  shares = share_out(before.air, parts)
+  var after = List<Room>()
+  for at, part in parts {
+    invariant @total_air == old @total_air - before.air + shares[..at].sum()
+    invariant after.size == at and after.sum(room => room.air) == shares[..at].sum()
+    invariant after.sum(room => room.volume) == parts[..at].sum(each => each.volume)
+    invariant every done, room in after {
+      room.air == shares[done] and room.volume == parts[done].volume
+    }
+
+    room = Room {
+      id: if at == 0 { id } else { @new_id() },
+      volume: part.volume,
+      air: shares[at],
+      cell: part.cell,
+    }
+
+    @insert(room)
+    after.push(room)
+  }
+
+  Split { before, after }
+}
+
+// Divides air in proportion to volume. What one part loses by rounding down is carried to the next.
+fn share_out(air: Air, parts: [Part]) -> List<Air> {
+  require not parts.is_empty()
+  claim result.size == parts.size and result.sum() == air
+  claim every at, part in parts {
+    is_fair(result[at], air, part.volume, parts.sum(each => each.volume))
+  }
+
+  whole = parts.sum(part => part.volume)
+  var shares = List<Air>(), carry: i128 = 0
+  for at, part in parts {
+    invariant 0 <= carry < whole and shares.size == at
+    invariant shares.sum() * whole + carry == air * parts[..at].sum(each => each.volume)
+    invariant every done in 0..at { is_fair(shares[done], air, parts[done].volume, whole) }
+
+    due = i128(air) * i128(part.volume) + carry
+    shares.push(Int(due / i128(whole)))
+    carry = due % i128(whole)
+  }
+
+  shares
+}
+
+fn Rooms.new_id(edit self) -> RoomId {
+  @last_id += 1
+  RoomId(@last_id)
 }
 
 fn Rooms.insert(edit self, room: Room) {
