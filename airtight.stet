@@ -6,10 +6,11 @@
 pub module
 
 import ./src/geometry
-import ./src/graph { Graph, Owner }
+import ./src/graph { Cut, Graph, Owner, PocketId }
 import ./src/grid { Grid }
 import ./src/mask { Mask, offset_of }
 import ./src/rooms { Part, Rooms }
+import ./src/search { Marks, Pieces, find_pieces }
 
 pub type Cell = geometry.Cell
 pub type Region = geometry.Region
@@ -19,6 +20,7 @@ pub type Volume = rooms.Volume
 pub type Air = rooms.Air
 pub type AirError = rooms.AirError
 pub type Merge = rooms.Merge
+pub type Split = rooms.Split
 pub type BadSize = grid.BadSize
 
 // What's at a cell. An open cell is in a sealed room, or else it's exposed to space.
@@ -29,13 +31,15 @@ pub type Event =
   | sealed(Room)   // A new room, which has no air, was dug out or walled off from space.
   | resized(Room)  // A room gained or lost cells, and kept its air.
   | merged(Merge)
+  | split(Split)
+  | filled(Room)    // Blocks took every cell of this room, so its air was lost.
   | breached(Room)  // This room, as it was, became part of space, and its air was lost.
 
 // Returns how much air left the ship.
 pub fn Event.air_lost(self) -> Air {
   match self {
-    :breached(room) => room.air
-    :sealed(_) | :resized(_) | :merged(_) => 0
+    :filled(room) | :breached(room) => room.air
+    :sealed(_) | :resized(_) | :merged(_) | :split(_) => 0
   }
 }
 
@@ -48,7 +52,7 @@ OutOfBounds is Shown {
   }
 }
 
-pub type Ship { graph: Graph, rooms: Rooms }
+pub type Ship { graph: Graph, rooms: Rooms, marks: Marks = Marks() }
 
 // Returns a ship with no blocks, whose box runs from (0, 0, 0) to just short of size.
 pub fn Ship.new(size: Cell) -> Ship fails BadSize {
@@ -81,10 +85,7 @@ fn ship_of(take graph: Graph) -> Ship {
   }
 
   for id in 0..count {
-    if ship.graph.pockets[id].owner is :nobody {
-      volume = ship.graph.assign(id, :room(ship.rooms.next_id()))
-      _ = ship.rooms.seal(Part { volume, cell: ship.graph.first_cell(id) })
-    }
+    if ship.graph.pockets[id].owner is :nobody { _ = ship.seal_room(id) }
   }
 
   ship
@@ -163,6 +164,66 @@ pub fn Ship.clear(edit self, region: Region) -> List<Event> fails OutOfBounds {
   // This never enters the room whose id lives on, so the largest room costs nothing.
   for pocket in opening.pockets { _ = @graph.assign(pocket, owner) }
   events
+}
+
+// Makes one cell solid, as when a block is built or a door shuts.
+pub fn Ship.place_block(edit self, cell: Cell) -> List<Event> fails OutOfBounds {
+  @fill(Region(cell, cell))
+}
+
+// Makes every cell of a region solid, as one edit. The air in those cells is pushed into what's
+// left of their room.
+pub fn Ship.fill(edit self, region: Region) -> List<Event> fails OutOfBounds {
+  claim fails == not (old self).can_edit(region)
+  claim if fails { identical(self, old self) }
+  claim if succeeds {
+    @total_air() + result.sum(event => event.air_lost()) == old @total_air()
+  }
+
+  if not @can_edit(region) { fail OutOfBounds { region } }
+  var events = List<Event>()
+  for owner, cut in @graph.close(region) {
+    pieces = find_pieces(@graph, cut, edit @marks)
+    match owner {
+      :room(id) => events.push(@divide_room(id, cut, pieces))
+      :space => for piece in pieces.enclosed { events.push(:sealed(@seal_room(piece.pocket))) }
+      :nobody => panic("every pocket has an owner between edits")
+    }
+  }
+
+  events
+}
+
+// Replaces a room with the pieces that a cut left of it.
+fn Ship.divide_room(edit self, id: RoomId, cut: Cut, pieces: Pieces) -> Event {
+  claim @total_air() + result.air_lost() == old @total_air()
+
+  var parts = pieces.enclosed.map(piece => Part {
+    volume: piece.volume,
+    cell: @graph.first_cell(piece.pocket),
+  })
+
+  if pieces.rest is some(pocket) {
+    before = @room(id) else panic("a pocket's room exists")
+    volume = before.volume - cut.volume - parts.sum(part => part.volume)
+    parts.push(Part { volume, cell: @graph.first_cell(pocket) })
+  }
+
+  if parts.is_empty() { return :filled(@rooms.remove(id)) }
+  split = @rooms.split(id, parts)
+  if split.after is [room] { return :resized(room) }
+  for room in split.after[1..] {
+    pocket = @graph.pocket_at(room.cell) else panic("a room's cell is open")
+    _ = @graph.assign(pocket, :room(room.id))
+  }
+
+  :split(split)
+}
+
+// Makes a new room of a pocket and all that it leads to.
+fn Ship.seal_room(edit self, pocket: PocketId) -> Room {
+  volume = @graph.assign(pocket, :room(@rooms.next_id()))
+  @rooms.seal(Part { volume, cell: @graph.first_cell(pocket) })
 }
 
 fn Ship.can_edit(self, region: Region) -> Bool {

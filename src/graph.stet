@@ -42,6 +42,13 @@ pub data Opening {
   reaches_space: Bool = false,
 }
 
+// What closing a region did to one room, or to space.
+pub data Cut {
+  volume: Int = 0,             // How many of its cells are now solid.
+  seeds: List<PocketId> = [],  // Every part that's left has at least one of these.
+  was_on_edge: Bool = false,   // A pocket that was relabeled used to touch the edge of the box.
+}
+
 fn Opening.meet(edit self, owner: Owner) {
   match owner {
     :nobody => {}
@@ -106,6 +113,40 @@ pub fn Graph.open(edit self, region: Region) -> Opening {
   }
 
   opening
+}
+
+// Fills a region with blocks, and relabels the pockets that lost cells. What's left of a pocket
+// keeps its owner, even if that room has come apart.
+pub fn Graph.close(edit self, region: Region) -> Map<Owner, Cut> {
+  var cuts = Map<Owner, Cut>()
+  for chunk in @grid.chunks_in(region) {
+    closed = @grid.cells_in(chunk, region)
+    if not @chunks[chunk].open.overlaps(closed) { continue }
+    var open = @chunks[chunk].open.mask()
+    open.remove_all(closed)
+    @chunks[chunk].open = Shape.of(open)
+
+    for stale in @pockets_in(chunk, closed) {
+      pocket = @remove_pocket(stale)
+      edit cut = cuts.get_or_insert(pocket.owner, Cut {})
+      cut.volume += pocket.volume
+      cut.seeds.extend(pocket.links)
+      if pocket.is_on_edge { cut.was_on_edge = true }
+
+      var rest = pocket.cells.mask()
+      rest.remove_all(closed)
+      while rest.take_pocket() is some(cells) {
+        id = @add_pocket(chunk, cells)
+        @pockets[id].owner = pocket.owner
+        cut.volume -= @pockets[id].volume
+        cut.seeds.push(id)
+      }
+    }
+  }
+
+  // A seed may have been removed when its own chunk's turn came, and its id given to another room.
+  for owner, edit cut in cuts { cut.seeds.retain(id => @pockets[id].owner == owner) }
+  cuts
 }
 
 // Gives an owner to a pocket and to all that it leads to, and returns how many cells changed hands.

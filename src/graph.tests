@@ -65,9 +65,10 @@ test "pockets are linked exactly where their cells touch" {
 
 test "the links are right after each edit" {
   var graph = random_graph(Cell(20, 19, 18), 30), rng = random.new(u64(each(0..3)))
-  for _ in 0..8 {
+  for round in 0..10 {
     corners = List.filled_by(2, _ => Cell(12 + rng.below(8), 12 + rng.below(7), 12 + rng.below(6)))
-    _ = graph.open(Region(corners[0], corners[1]))
+    region = Region(corners[0], corners[1])
+    if round % 2 == 0 { _ = graph.open(region) } else { _ = graph.close(region) }
     expect_sound(graph)
   }
 }

@@ -49,5 +49,45 @@ test "an edit that leaves the box is refused whole" {
   before = ship.all_rooms()
   region = Region(at(2), each(at(-1), at(5), Cell(2, 3, 1), Cell(2, 1, Int.min_value())))
   expect ship.clear(region) fails OutOfBounds { .. }
+  expect ship.fill(region) fails OutOfBounds { .. }
   expect ship.all_rooms() == before and not ship.is_open(at(2))
+}
+
+test "shutting a door shares the air by volume, and the larger part keeps the id" {
+  var ship = corridor("#.....................#", [100])
+  before = room(ship, 1)
+  [:split(split)] = ship.place_block(at(6)) else panic("expected a split")
+  expect split.before == before and split.after == [room(ship, 21), room(ship, 1)]
+  expect split.after.map(part => (part.volume, part.air)) == [(15, 75), (5, 25)]
+  expect room(ship, 21).id == before.id
+}
+
+test "a block pushes the air aside, until there's nowhere left for it" {
+  var ship = corridor("#..#", [9])
+  [:resized(last)] = ship.place_block(at(1)) else panic("expected a smaller room")
+  expect last.volume == 1 and last.air == 9 and last.cell == at(2)
+  expect ship.place_block(at(1)).is_empty()
+  expect ship.place_block(at(2)) == [Event.filled(last)] and ship.total_air() == 0
+}
+
+test "patching a hole seals an empty room, however far the hole is from the edge" {
+  var ship = corridor(".".repeat(99) + "#", [])
+  x = each(0, 1, 15, 16, 50, 97)
+  [:sealed(patched)] = ship.place_block(at(x)) else panic("expected a new room")
+  expect patched.volume == 98 - x and patched.air == 0 and room(ship, 98) == patched
+}
+
+test "a room with two holes is sealed only by the second patch" {
+  var ship = corridor(".".repeat(100), [])
+  expect ship.place_block(at(40)).is_empty()
+  expect ship.place_block(at(80)) is [:sealed(Room { volume: 39, .. })]
+}
+
+test "a ring splits only when its second door shuts" {
+  var ship = Ship.from_blocks(Cell(100, 100, 3), _ => true)
+  _ = ship.clear(Region(Cell(1, 1, 1), Cell(98, 98, 1)))
+  _ = ship.fill(Region(Cell(2, 2, 1), Cell(97, 97, 1)))
+  expect ship.place_block(at(50)) is [:resized(Room { volume: 387, .. })]
+  [:split(split)] = ship.place_block(Cell(50, 98, 1)) else panic("expected a split")
+  expect split.after.map(part => part.volume) == [2 * 49 + 96, 2 * 48 + 96]
 }
