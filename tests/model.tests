@@ -28,6 +28,16 @@ pub fn Model.index(self, cell: Cell) -> Int? {
 
 pub fn Model.is_solid(self, cell: Cell) -> Bool { @index(cell) is some(index) and @solid[index] }
 
+// Sets every cell from low to high, inclusive.
+pub fn Model.set(edit self, low: Cell, high: Cell, is_solid: Bool) {
+  for index in 0..@solid.size {
+    cell = @cell(index)
+    if low.x <= cell.x <= high.x and low.y <= cell.y <= high.y and low.z <= cell.z <= high.z {
+      @solid[index] = is_solid
+    }
+  }
+}
+
 pub fn neighbors(cell: Cell) -> [Cell; 6] {
   [
     Cell { ..cell, x: cell.x - 1 },

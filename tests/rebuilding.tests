@@ -1,0 +1,188 @@
+// Rebuilds ships at random, and checks the rules against the model after every edit.
+import airtight { Cell, Event, Region, Room, RoomId, Ship }
+import random
+import ./model { Model, Survey }
+
+type Trial {
+  ship: Ship,
+  plain: Model,
+  survey: Survey,
+  followed: Map<RoomId, Room>,  // The rooms that a game would know of from the events alone.
+  used_ids: Set<RoomId>,
+  kinds_seen: Set<Text> = Set(),
+}
+
+fn Trial.new(take plain: Model) -> Trial {
+  ship = Ship.from_blocks(plain.size, cell => plain.is_solid(cell))
+  followed = Map.of(ship.all_rooms(), room => (room.id, room))
+  Trial { ship, survey: plain.survey(), plain, followed, used_ids: Set.of(followed.keys()) }
+}
+
+fn Trial.rebuild(edit self, region: Region, is_solid: Bool) {
+  @add_air_to_empty_rooms()
+  (survey_before, air_before) = (copy @survey, @air_by_number())
+  events = if is_solid { @ship.fill(region) } else { @ship.clear(region) }
+  @plain.set(region.low, region.high, is_solid)
+  @survey = @plain.survey()
+  @plain.expect_same_rooms(@ship, @survey)
+
+  lost = @expect_air_followed_cells(survey_before, air_before)
+  expect events.sum(event => event.air_lost()) == lost
+  expect @ship.total_air() == air_before.sum() - lost
+  for event in events { @follow(event) }
+  expect @followed == Map.of(@ship.all_rooms(), room => (room.id, room))
+}
+
+fn Trial.add_air_to_empty_rooms(edit self) {
+  for id, edit room in @followed {
+    if room.air > 0 { continue }
+    room.air = 1 + Int(id) * 7919 % 1009
+    @ship.add_air(id, room.air)
+  }
+}
+
+fn Trial.air_by_number(self) -> List<Int> {
+  var air = List.filled(@survey.volumes.size, 0)
+  for room in @ship.all_rooms() {
+    if @plain.index(room.cell) is some(index) and @survey.labels[index] is :sealed(number) {
+      air[number] = room.air
+    }
+  }
+
+  air
+}
+
+// Works out from the cells alone where each room's air should have gone, and returns how much of it
+// had no room to go to.
+fn Trial.expect_air_followed_cells(self, before: Survey, air_before: [Int]) -> Int {
+  var heirs = List.filled(before.volumes.size, List<Int>())
+  for index, label in before.labels {
+    if label is :sealed(from) and @survey.labels[index] is :sealed(to) {
+      heirs[from].push_unique(to)
+    }
+  }
+
+  air = @air_by_number()
+  var unexplained = copy air, lost = 0
+  for from, rooms in heirs {
+    match rooms {
+      [] => lost += air_before[from]
+      [only] => unexplained[only] -= air_before[from]
+      else => {
+        expect rooms.sum(to => air[to]) == air_before[from]
+        whole = rooms.sum(to => @survey.volumes[to])
+        for to in rooms {
+          expect (air[to] * whole - air_before[from] * @survey.volumes[to]).abs() < whole
+          unexplained[to] = 0
+        }
+      }
+    }
+  }
+
+  expect unexplained.all(amount => amount == 0)
+  lost
+}
+
+fn Trial.follow(edit self, event: Event) {
+  match event {
+    :sealed(room) => @replace_rooms("sealed", [], [room])
+    :resized(room) => @replace_rooms("resized", [@followed[room.id]], [room])
+    :merged(merge) => @replace_rooms("merged", merge.before, [merge.after])
+    :split(split) => @replace_rooms("split", [split.before], split.after)
+    :filled(room) => @replace_rooms("filled", [room], [])
+    :breached(room) => @replace_rooms("breached", [room], [])
+  }
+}
+
+fn Trial.replace_rooms(edit self, kind: Str, before: [Room], after: [Room]) {
+  @kinds_seen.add(kind)
+  expect before.map(room => -room.volume).is_sorted()
+    and after.map(room => -room.volume).is_sorted()
+  for room in before { expect @followed.swap_remove(room.id) == room }
+  for at, room in after {
+    expect if at == 0 and not before.is_empty() {
+      room.id == before[0].id
+    } else {
+      not @used_ids.has(room.id)
+    }
+
+    @used_ids.add(room.id)
+    @followed[room.id] = room
+  }
+}
+
+// Returns a single cell, a bar, a wall or a box. Most keep clear of the hull, so that rooms last.
+fn random_region(edit rng: random.Rng, size: Cell) -> Region {
+  margin = if rng.below(6) == 0 { 0 } else { 1 }
+  x = random_span(edit rng, margin, size.x - margin)
+  y = random_span(edit rng, margin, size.y - margin)
+  z = random_span(edit rng, margin, size.z - margin)
+  low = Cell(x.0, y.0, z.0)
+  Region(low, if rng.below(3) == 0 { low } else { Cell(x.1, y.1, z.1) })
+}
+
+fn random_span(edit rng: random.Rng, from: Int, end: Int) -> (Int, Int) {
+  start = from + rng.below(end - from)
+  match rng.below(6) {
+    0 => (from, end - 1)
+    1 => (start, from + rng.below(end - from))
+    2 => (start, min(start + 2, end - 1))
+    else => (start, start)
+  }
+}
+
+// Mends the hull now and then, since a breached ship has few rooms to check.
+fn Trial.rebuild_at_random(edit self, edit rng: random.Rng, rounds: Int) {
+  for round in 1..=rounds {
+    @rebuild(random_region(edit rng, @plain.size), rng.below(2) == 0)
+    if round % 20 == 0 {
+      for wall in hull_of(@plain.size) { @rebuild(wall, true) }
+    }
+  }
+}
+
+// The thin boxes have many chunks for their cells, and between them have borders on every axis.
+const sizes = [Cell(18, 18, 18), Cell(50, 35, 3), Cell(3, 50, 35), Cell(35, 3, 50), Cell(200, 4, 4)]
+
+test "random edits of caves keep every rule" {
+  (size, percent_solid) = (each(sizes), each(35, 65))
+  var rng = random.new(u64(size.x + percent_solid))
+  var trial = Trial(Model(size, cell => is_on_hull(cell, size) or rng.below(100) < percent_solid))
+  for _ in 0..300 {
+    trial.rebuild(random_region(edit rng, size), rng.below(2) == 0)
+  }
+}
+
+test "a long run of edits has every kind of event" {
+  size = Cell(36, 20, 3)
+  var rng = random.new(5), trial = Trial(Model(size, cell => is_on_hull(cell, size)))
+  trial.rebuild_at_random(edit rng, 2000)
+  expect trial.kinds_seen == Set.of(["sealed", "resized", "merged", "split", "filled", "breached"])
+}
+
+fn is_on_hull(cell: Cell, size: Cell) -> Bool { hull_of(size).any(wall => wall.has(cell)) }
+
+fn hull_of(size: Cell) -> [Region; 6] {
+  (low, high) = (Cell(0, 0, 0), Cell(size.x - 1, size.y - 1, size.z - 1))
+  [
+    Region(low, Cell { ..high, x: 0 }),
+    Region(low, Cell { ..high, y: 0 }),
+    Region(low, Cell { ..high, z: 0 }),
+    Region(Cell { ..low, x: high.x }, high),
+    Region(Cell { ..low, y: high.y }, high),
+    Region(Cell { ..low, z: high.z }, high),
+  ]
+}
+
+// These few coordinates lie on both sides of two chunk borders, so that edits often overlap there.
+type Along = Int where 0 <= it <= 7
+type Across = Int where 0 <= it <= 3
+type Corner { x: Along, y: Across, z: Across }
+
+fn Corner.cell(self) -> Cell { Cell([0, 1, 15, 16, 17, 31, 32, 33][@x], @y, @z) }
+
+test "any edits of a tube keep every rule" (edits: List<(Corner, Corner, Bool)>) {
+  size = Cell(34, 4, 4)
+  var trial = Trial(Model(size, cell => is_on_hull(cell, size)))
+  for (a, b, is_solid) in edits { trial.rebuild(Region(a.cell(), b.cell()), is_solid) }
+}
