@@ -8,6 +8,7 @@ pub module
 import ./src/geometry
 import ./src/graph { Cut, Graph, Owner, PocketId }
 import ./src/grid { Grid }
+import ./src/leak { path_to_space }
 import ./src/mask { Mask, offset_of }
 import ./src/rooms { Part, Rooms }
 import ./src/search { Marks, Pieces, find_pieces }
@@ -116,6 +117,34 @@ pub fn Ship.room(self, id: RoomId) -> Room? { @rooms.get(id) }
 
 // Returns every sealed room, oldest first.
 pub fn Ship.all_rooms(self) -> List<Room> { @rooms.oldest_first() }
+
+// Returns a way for air to escape from a cell, or none if the cell is solid or in a sealed room.
+// The path begins with start, and ends with its first cell outside the box. It's a direct one, but
+// not always the shortest.
+pub fn Ship.leak_path(self, start: Cell) -> List<Cell>? {
+  claim (result is not none) == (@place_at(start) is :space)
+  claim if result is some(path) {
+    path.first() == start
+      and not @bounds().has(path[path.size - 1])
+      and (every cell in path { @is_open(cell) })
+      and every at in 1..path.size { path[at - 1].shares_a_face_with(path[at]) }
+  }
+
+  if @place_at(start) is not :space { return none }
+  path = path_to_space(@graph, start)
+  if not @is_way_out(start, path) { panic("a leak path leads through open cells to space") }
+  path
+}
+
+// This goes by the chunks' air masks, and not by the pockets that the path was found from.
+fn Ship.is_way_out(self, start: Cell, path: [Cell]) -> Bool {
+  if path.first() != start or @bounds().has(path[path.size - 1]) { return false }
+  for at in 1..path.size {
+    if not path[at - 1].shares_a_face_with(path[at]) { return false }
+  }
+
+  path.all(cell => @is_open(cell))
+}
 
 // Returns the air in all of the sealed rooms together.
 pub fn Ship.total_air(self) -> Air { @rooms.total_air }

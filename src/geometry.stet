@@ -31,6 +31,10 @@ pub fn Cell.plus(self, other: Cell) -> Cell { Cell(@x + other.x, @y + other.y, @
 
 pub fn Cell.minus(self, other: Cell) -> Cell { Cell(@x - other.x, @y - other.y, @z - other.z) }
 
+pub fn Cell.shares_a_face_with(self, other: Cell) -> Bool {
+  (@x - other.x).abs() + (@y - other.y).abs() + (@z - other.z).abs() == 1
+}
+
 // A box of one or more cells, which includes both of its corners.
 pub data Region { low: Cell, high: Cell } where low.x <= high.x, low.y <= high.y, low.z <= high.z
 

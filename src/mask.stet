@@ -1,6 +1,6 @@
 // A set of cells in one chunk of 16 x 16 x 16, as a bit for each cell, and the flood that finds
 // which of them are connected.
-import ./geometry { Cell }
+import ./geometry { Cell, Side }
 
 pub const chunk_width = 16
 
@@ -11,7 +11,7 @@ pub type WordIndex = Int where 0 <= it < 64
 
 // The cells of a word that have the lowest x, and those that have the highest.
 pub const first_column: u64 = 0x0001_0001_0001_0001
-pub const last_column: u64 = 0x8000_8000_8000_8000
+const last_column: u64 = 0x8000_8000_8000_8000
 
 pub fn spot_of(cell: Cell) -> Spot { (cell.x & 15) + 16 * (cell.y & 15) + 256 * (cell.z & 15) }
 
@@ -43,6 +43,42 @@ pub fn Mask.add_all(edit self, other: Mask) {
 
 pub fn Mask.remove_all(edit self, other: Mask) {
   for at in 0..64 { @words[at] &= ~other.words[at] }
+}
+
+pub fn Mask.keep_only(edit self, other: Mask) {
+  for at in 0..64 { @words[at] &= other.words[at] }
+}
+
+// Returns the mask's cells, along with all in the chunk that share a face with one.
+pub fn Mask.spread(self) -> Mask {
+  var spread = Mask {}
+  for at in 0..64 { spread.words[at] = spread_word(@words[at]) }
+  for at in 4..64 { spread.words[at] |= @words[at - 4] }
+  for at in 0..60 { spread.words[at] |= @words[at + 4] }
+  for z in 0..16 {
+    for k in 0..3 {
+      at = z * 4 + k
+      spread.words[at] |= @words[at + 1] <<% 48
+      spread.words[at + 1] |= @words[at] >> 48
+    }
+  }
+
+  spread
+}
+
+// Returns the cells of a neighboring chunk from which one step toward side leads into this mask.
+pub fn Mask.touched_from(self, side: Side) -> Mask {
+  var cells = Mask {}
+  match side {
+    :low_x => for at in 0..64 { cells.words[at] = (@words[at] & last_column) >> 15 }
+    :high_x => for at in 0..64 { cells.words[at] = (@words[at] & first_column) << 15 }
+    :low_y => for z in 0..16 { cells.words[z * 4] = @words[z * 4 + 3] >> 48 }
+    :high_y => for z in 0..16 { cells.words[z * 4 + 3] = @words[z * 4] <<% 48 }
+    :low_z => for k in 0..4 { cells.words[k] = @words[60 + k] }
+    :high_z => for k in 0..4 { cells.words[60 + k] = @words[k] }
+  }
+
+  cells
 }
 
 // Returns the lowest spot in the mask.

@@ -103,3 +103,15 @@ pub fn Model.expect_same_rooms(self, ship: Ship, survey: Survey) {
     }
   }
 }
+
+// Expects a ship to show a way out from a cell exactly when the model says that it reaches space.
+pub fn Model.expect_true_leak(self, ship: Ship, survey: Survey, index: Int) {
+  found = ship.leak_path(@cell(index))
+  expect (found is not none) == (survey.labels[index] is :space)
+  path = found else return
+  expect path[0] == @cell(index) and Set.of(path).size == path.size
+  for at, cell in path {
+    expect not @is_solid(cell) and (@index(cell) is none) == (at == path.size - 1)
+    expect at == 0 or neighbors(path[at - 1]).has(cell)
+  }
+}

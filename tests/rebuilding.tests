@@ -25,6 +25,7 @@ fn Trial.rebuild(edit self, region: Region, is_solid: Bool) {
   @plain.set(region.low, region.high, is_solid)
   @survey = @plain.survey()
   @plain.expect_same_rooms(@ship, @survey)
+  for index in 0..@survey.labels.size by 97 { @plain.expect_true_leak(@ship, @survey, index) }
 
   lost = @expect_air_followed_cells(survey_before, air_before)
   expect events.sum(event => event.air_lost()) == lost
