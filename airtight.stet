@@ -86,7 +86,7 @@ fn ship_of(take graph: Graph) -> Ship {
   }
 
   for id in 0..count {
-    if ship.graph.pockets[id].owner is :nobody { _ = ship.seal_room(id) }
+    if ship.graph.owners[id] is :nobody { _ = ship.seal_room(id) }
   }
 
   ship
@@ -100,7 +100,7 @@ pub fn Ship.is_open(self, cell: Cell) -> Bool { @graph.is_open(cell) }
 pub fn Ship.place_at(self, cell: Cell) -> Place {
   if not @bounds().has(cell) { return :space }
   pocket = @graph.pocket_at(cell) else return :solid
-  match @graph.pockets[pocket].owner {
+  match @graph.owners[pocket] {
     :space => :space
     :room(id) => :room(@room(id) else panic("a pocket's room exists"))
     :nobody => panic("every pocket has an owner between edits")

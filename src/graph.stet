@@ -17,7 +17,6 @@ pub type Owner = nobody | space | room(RoomId)
 
 pub data Pocket {
   links: List<PocketId>,
-  owner: Owner = :nobody,
   volume: u16,
   is_on_edge: Bool,  // One of its cells shares a face with the space outside the box.
   sides: u8,         // This has a bit for each side of the chunk that the pocket touches.
@@ -31,6 +30,8 @@ pub type Graph {
   pub readonly grid: Grid,
   chunks: List<Chunk>,
   pub readonly pockets: List<Pocket> = [],
+  // These are kept apart, so that a sweep reads less memory.
+  pub readonly owners: List<Owner> = [],
   vacant: List<PocketId> = [],  // Pockets that were removed, whose ids can be used again.
 }
 
@@ -100,16 +101,15 @@ pub fn Graph.open(edit self, region: Region) -> Opening {
     cells = open.flood(start)
     var volume_before = 0
     for absorbed in @pockets_in(chunk, cells) {
-      pocket = @remove_pocket(absorbed)
-      opening.meet(pocket.owner)
-      volume_before += pocket.volume
+      opening.meet(@owners[absorbed])
+      volume_before += @remove_pocket(absorbed).volume
     }
 
     id = @add_pocket(chunk, cells)
     opening.pockets.push(id)
     opening.volume += @pockets[id].volume - volume_before
     if @pockets[id].is_on_edge { opening.meet(:space) }
-    for next in @pockets[id].links { opening.meet(@pockets[next].owner) }
+    for next in @pockets[id].links { opening.meet(@owners[next]) }
   }
 
   opening
@@ -127,8 +127,9 @@ pub fn Graph.close(edit self, region: Region) -> Map<Owner, Cut> {
     @chunks[chunk].open = Shape.of(open)
 
     for stale in @pockets_in(chunk, closed) {
+      owner = @owners[stale]
       pocket = @remove_pocket(stale)
-      edit cut = cuts.get_or_insert(pocket.owner, Cut {})
+      edit cut = cuts.get_or_insert(owner, Cut {})
       cut.volume += pocket.volume
       cut.seeds.extend(pocket.links)
       if pocket.is_on_edge { cut.was_on_edge = true }
@@ -137,7 +138,7 @@ pub fn Graph.close(edit self, region: Region) -> Map<Owner, Cut> {
       rest.remove_all(closed)
       while rest.take_pocket() is some(cells) {
         id = @add_pocket(chunk, cells)
-        @pockets[id].owner = pocket.owner
+        @owners[id] = owner
         cut.volume -= @pockets[id].volume
         cut.seeds.push(id)
       }
@@ -145,28 +146,37 @@ pub fn Graph.close(edit self, region: Region) -> Map<Owner, Cut> {
   }
 
   // A seed may have been removed when its own chunk's turn came, and its id given to another room.
-  for owner, edit cut in cuts { cut.seeds.retain(id => @pockets[id].owner == owner) }
+  for owner, edit cut in cuts { cut.seeds.retain(id => @owners[id] == owner) }
   cuts
 }
 
 // Gives an owner to a pocket and to all that it leads to, and returns how many cells changed hands.
 // It stops at pockets that have that owner already.
 pub fn Graph.assign(edit self, start: PocketId, owner: Owner) -> Int {
-  if @pockets[start].owner == owner { return 0 }
-  @pockets[start].owner = owner
-  var pending: List<PocketId> = [start], volume = 0
-  while pending.pop() is some(id) {
-    volume += @pockets[id].volume
-    for at in 0..@pockets[id].links.size {
-      next = @pockets[id].links[at]
-      if @pockets[next].owner != owner {
-        @pockets[next].owner = owner
-        pending.push(next)
+  if @owners[start] == owner { return 0 }
+  @owners[start] = owner
+  var pending = Deque.of([start]), volume = 0
+  while pending.pop_front() is some(id) {
+    prefetch_pending(@pockets, pending)
+    pocket = @pockets[id]
+    volume += pocket.volume
+    for next in pocket.links {
+      if @owners[next] != owner {
+        @owners[next] = owner
+        pending.push_back(next)
       }
     }
   }
 
   volume
+}
+
+// A sweep of the graph mostly waits for memory. This asks for a pocket some turns before it's
+// visited, and for its links once the pocket has had time to arrive.
+pub inline fn prefetch_pending(pockets: [Pocket], pending: Deque<PocketId>) {
+  if pending.size <= 16 { return }
+  pockets.prefetch(pending[16])
+  pockets[pending[8]].links.prefetch(0)
 }
 
 // Returns the pockets of a chunk that have any of these cells.
@@ -179,6 +189,7 @@ fn Graph.remove_pocket(edit self, id: PocketId) -> Pocket {
   pocket = replace(edit @pockets[id], vacant_pocket())
   for next in pocket.links { remove_id(edit @pockets[next].links, id) }
   remove_id(edit @chunks[pocket.chunk].pockets, id)
+  @owners[id] = :nobody
   @vacant.push(id)
   pocket
 }
@@ -220,6 +231,7 @@ fn Graph.add_pocket(edit self, chunk: ChunkId, mask: Mask) -> PocketId {
 
 fn Graph.new_id(edit self) -> PocketId {
   @pockets.push(vacant_pocket())
+  @owners.push(:nobody)
   u32(@pockets.size - 1)
 }
 

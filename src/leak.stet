@@ -1,7 +1,7 @@
 // Finds a way out to space. It picks the route through the fewest pockets, and then takes the
 // shortest walk across each of them in turn.
 import ./geometry { Cell, Side }
-import ./graph { Graph, PocketId }
+import ./graph { Graph, PocketId, prefetch_pending }
 import ./mask { Mask, Spot, chunk_width, offset_of, spot_of }
 
 const unvisited: PocketId = 0xffff_ffff
@@ -40,6 +40,7 @@ fn route_to_edge(graph: Graph, start: PocketId) -> List<PocketId> {
   came_from[start] = start
   var id = start
   while not graph.pockets[id].is_on_edge {
+    prefetch_pending(graph.pockets, pending)
     for next in graph.pockets[id].links {
       if came_from[next] == unvisited {
         came_from[next] = id

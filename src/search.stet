@@ -4,7 +4,7 @@
 // Searches that meet become one, and a search that runs out of pockets has found an enclosed piece.
 // Once a single search is left, it must be in all the rest, so it needn't finish. That way the work
 // depends on the smaller pieces, or the shortest way round the cut, and not on the ship's size.
-import ./graph { Cut, Graph, PocketId }
+import ./graph { Cut, Graph, PocketId, prefetch_pending }
 
 pub data Piece { pocket: PocketId, volume: Int }
 
@@ -67,6 +67,7 @@ pub fn find_pieces(graph: Graph, cut: Cut, edit marks: Marks) -> Pieces {
 // Visits a search's next pocket. A search that has joined another has none.
 fn Race.take_turn(edit self, number: Size, graph: Graph, edit marks: Marks) {
   id = @searches[number].pending.pop_front() else return
+  prefetch_pending(graph.pockets, @searches[number].pending)
   pocket = graph.pockets[id]
   @searches[number].volume += pocket.volume
   if pocket.is_on_edge {
