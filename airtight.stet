@@ -6,12 +6,12 @@
 pub module
 
 import ./src/geometry
-import ./src/graph { Cut, Graph, Owner, PocketId }
+import ./src/graph { Cut, Graph, Owner }
 import ./src/grid { Grid }
 import ./src/leak { path_to_space }
 import ./src/mask { Mask, offset_of }
 import ./src/rooms { Part, Rooms }
-import ./src/search { Marks, Pieces, find_pieces }
+import ./src/search { Marks, Piece, Pieces, find_pieces }
 
 pub type Cell = geometry.Cell
 pub type Region = geometry.Region
@@ -86,7 +86,10 @@ fn ship_of(take graph: Graph) -> Ship {
   }
 
   for id in 0..count {
-    if ship.graph.owners[id] is :nobody { _ = ship.seal_room(id) }
+    if ship.graph.owners[id] is :nobody {
+      volume = ship.graph.assign(id, :room(ship.rooms.next_id()))
+      _ = ship.rooms.seal(Part { volume, cell: ship.graph.first_cell(id) })
+    }
   }
 
   ship
@@ -215,7 +218,7 @@ pub fn Ship.fill(edit self, region: Region) -> List<Event> fails OutOfBounds {
     pieces = find_pieces(@graph, cut, edit @marks)
     match owner {
       :room(id) => events.push(@divide_room(id, cut, pieces))
-      :space => for piece in pieces.enclosed { events.push(:sealed(@seal_room(piece.pocket))) }
+      :space => for piece in pieces.enclosed { events.push(:sealed(@seal_room(piece))) }
       :nobody => panic("every pocket has an owner between edits")
     }
   }
@@ -227,11 +230,7 @@ pub fn Ship.fill(edit self, region: Region) -> List<Event> fails OutOfBounds {
 fn Ship.divide_room(edit self, id: RoomId, cut: Cut, pieces: Pieces) -> Event {
   claim @total_air() + result.air_lost() == old @total_air()
 
-  var parts = pieces.enclosed.map(piece => Part {
-    volume: piece.volume,
-    cell: @graph.first_cell(piece.pocket),
-  })
-
+  var parts = pieces.enclosed.map(piece => @part_of(piece))
   if pieces.rest is some(pocket) {
     before = @room(id) else panic("a pocket's room exists")
     volume = before.volume - cut.volume - parts.sum(part => part.volume)
@@ -241,18 +240,25 @@ fn Ship.divide_room(edit self, id: RoomId, cut: Cut, pieces: Pieces) -> Event {
   if parts.is_empty() { return :filled(@rooms.remove(id)) }
   split = @rooms.split(id, parts)
   if split.after is [room] { return :resized(room) }
-  for room in split.after[1..] {
-    pocket = @graph.pocket_at(room.cell) else panic("a room's cell is open")
-    _ = @graph.assign(pocket, :room(room.id))
+
+  // The rest needs a sweep only if it isn't the largest part, and so has a new id.
+  owner_at = Map.of(split.after, room => (room.cell, Owner.room(room.id)))
+  for at, piece in pieces.enclosed { @graph.assign_all(piece.pockets, owner_at[parts[at].cell]) }
+  if pieces.rest is some(pocket) {
+    _ = @graph.assign(pocket, owner_at[@graph.first_cell(pocket)])
   }
 
   :split(split)
 }
 
-// Makes a new room of a pocket and all that it leads to.
-fn Ship.seal_room(edit self, pocket: PocketId) -> Room {
-  volume = @graph.assign(pocket, :room(@rooms.next_id()))
-  @rooms.seal(Part { volume, cell: @graph.first_cell(pocket) })
+fn Ship.seal_room(edit self, piece: Piece) -> Room {
+  room = @rooms.seal(@part_of(piece))
+  @graph.assign_all(piece.pockets, :room(room.id))
+  room
+}
+
+fn Ship.part_of(self, piece: Piece) -> Part {
+  Part { volume: piece.volume, cell: @graph.first_cell(piece.pockets[0]) }
 }
 
 fn Ship.can_edit(self, region: Region) -> Bool {

@@ -171,6 +171,11 @@ pub fn Graph.assign(edit self, start: PocketId, owner: Owner) -> Int {
   volume
 }
 
+// Gives an owner to just these pockets, which have to include all that they lead to.
+pub fn Graph.assign_all(edit self, ids: [PocketId], owner: Owner) {
+  for id in ids { @owners[id] = owner }
+}
+
 // A sweep of the graph mostly waits for memory. This asks for a pocket some turns before it's
 // visited, and for its links once the pocket has had time to arrive.
 pub inline fn prefetch_pending(pockets: [Pocket], pending: Deque<PocketId>) {

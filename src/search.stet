@@ -1,12 +1,12 @@
 // Finds out whether new blocks have cut a room apart, or walled off some of space.
 //
-// A search starts from each pocket around the cut, and they take turns to visit one pocket.
+// A search starts from each pocket around the cut, and they take turns to visit more.
 // Searches that meet become one, and a search that runs out of pockets has found an enclosed piece.
 // Once a single search is left, it must be in all the rest, so it needn't finish. That way the work
 // depends on the smaller pieces, or the shortest way round the cut, and not on the ship's size.
 import ./graph { Cut, Graph, PocketId, prefetch_pending }
 
-pub data Piece { pocket: PocketId, volume: Int }
+pub data Piece { pockets: List<PocketId>, volume: Int }
 
 pub data Pieces {
   enclosed: List<Piece>,
@@ -21,9 +21,9 @@ pub fn Marks.new() -> Marks { Marks {} }
 
 type Search {
   leader: Size,  // The search that this one has joined, or else its own number.
-  seed: PocketId,
   pending: Deque<PocketId> = Deque(),
-  volume: Int = 0,
+  visited: List<PocketId> = [],
+  volume: Int = 0,  // Of the visited pockets.
 }
 
 // This search stands for the space outside the box. It visits nothing, and never runs out. A search
@@ -36,39 +36,44 @@ pub fn find_pieces(graph: Graph, cut: Cut, edit marks: Marks) -> Pieces {
   marks.of_pocket.grow_to(graph.pockets.size, 0)
 
   // If the cut took no cell from the edge, some seed still leads there. If it did, maybe none does.
-  var race = Race {
-    searches: [Search { leader: outside, seed: 0 }],
-    is_outside_involved: cut.was_on_edge,
-  }
+  var race = Race { searches: [Search { leader: outside }], is_outside_involved: cut.was_on_edge }
 
   for seed in cut.seeds {
     if marks.of_pocket[seed] >= marks.first_mark { continue }
     marks.of_pocket[seed] = marks.first_mark + race.searches.size
-    race.searches.push(Search { leader: race.searches.size, seed, pending: Deque.of([seed]) })
+    race.searches.push(Search { leader: race.searches.size, pending: Deque.of([seed]) })
   }
 
-  var running = List.filled_by(race.searches.size - 1, at => at + 1)
+  // Most races end in a round or two. Turns get longer in one that doesn't, to save on switching.
+  var running = List.filled_by(race.searches.size - 1, at => at + 1), round = 0
   while running.size + Int(race.is_outside_involved) > 1 {
-    for number in running { race.take_turn(number, graph, edit marks) }
+    for number in running {
+      for _ in 0..=round / 4 {
+        id = race.searches[number].pending.pop_front() else break
+        race.visit(number, id, graph, edit marks)
+      }
+    }
+
     running.retain(number => not race.searches[number].pending.is_empty())
+    round += 1
   }
 
   marks.first_mark += race.searches.size
+  rest = running.first().map(number => race.searches[number].pending[0])
   var enclosed = List<Piece>()
-  for number, search in race.searches {
+  for number, edit search in race.searches {
     if number != outside and search.leader == number and search.pending.is_empty() {
-      enclosed.push(Piece { pocket: search.seed, volume: search.volume })
+      enclosed.push(Piece { pockets: replace(edit search.visited, []), volume: search.volume })
     }
   }
 
-  Pieces { enclosed, rest: running.first().map(number => race.searches[number].seed) }
+  Pieces { enclosed, rest }
 }
 
-// Visits a search's next pocket. A search that has joined another has none.
-fn Race.take_turn(edit self, number: Size, graph: Graph, edit marks: Marks) {
-  id = @searches[number].pending.pop_front() else return
+fn Race.visit(edit self, number: Size, id: PocketId, graph: Graph, edit marks: Marks) {
   prefetch_pending(graph.pockets, @searches[number].pending)
   pocket = graph.pockets[id]
+  @searches[number].visited.push(id)
   @searches[number].volume += pocket.volume
   if pocket.is_on_edge {
     @join(number, outside)
@@ -97,12 +102,15 @@ fn Race.join(edit self, number: Size, other: Size) {
     return
   }
 
-  @searches[other].leader = number
-  @searches[number].volume += @searches[other].volume
-  var moved = replace(edit @searches[other].pending, Deque())
-  edit kept = @searches[number].pending
-  if moved.size > kept.size { swap(edit moved, edit kept) }
-  for id in moved { kept.push_back(id) }
+  var joiner = replace(edit @searches[other], Search { leader: number })
+  edit leader = @searches[number]
+  leader.volume += joiner.volume
+
+  // Moving the shorter list each time keeps a race of many searches from taking quadratic time.
+  if joiner.visited.size > leader.visited.size { swap(edit joiner.visited, edit leader.visited) }
+  leader.visited.extend(joiner.visited)
+  if joiner.pending.size > leader.pending.size { swap(edit joiner.pending, edit leader.pending) }
+  for id in joiner.pending { leader.pending.push_back(id) }
 }
 
 fn Race.leader_of(edit self, number: Size) -> Size {
