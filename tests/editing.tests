@@ -91,3 +91,14 @@ test "a ring splits only when its second door shuts" {
   [:split(split)] = ship.place_block(Cell(50, 98, 1)) else panic("expected a split")
   expect split.after.map(part => part.volume) == [2 * 49 + 96, 2 * 48 + 96]
 }
+
+// The hall is one pocket, so its search ends first, though it has more cells than the tunnel.
+test "a hall keeps its id when a long tunnel is shut off from it" {
+  var ship = Ship.from_blocks(Cell(300, 16, 16), _ => true)
+  _ = ship.clear(Region(at(1), at(298)))
+  _ = ship.clear(Region(at(1), Cell(10, 10, 10)))
+  hall = room(ship, 1)
+  [:split(split)] = ship.place_block(at(11)) else panic("expected a split")
+  expect split.after.map(part => part.volume) == [1000, 287] and room(ship, 1).id == hall.id
+  for x in 12..=298 { expect room(ship, x) == split.after[1] }
+}
