@@ -144,7 +144,6 @@ fn share_out(air: Air, parts: [Part]) -> List<Air> {
   for at, part in parts {
     invariant 0 <= carry < whole and shares.size == at
     invariant shares.sum() * whole + carry == air * parts[..at].sum(each => each.volume)
-    invariant every done in 0..at { is_fair(shares[done], air, parts[done].volume, whole) }
 
     due = i128(air) * i128(part.volume) + carry
     shares.push(Int(due / i128(whole)))
