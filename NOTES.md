@@ -15,3 +15,10 @@ SPEC.md is a brief, and leaves these open. Each has the answer that the package 
 4. A room's volume is its number of cells, and each part of a split room gets its fair share of the air, to within one unit.
 5. A game that follows the events knows every room, with its volume and its air.
 6. A call that's refused changes nothing.
+
+## Other rules
+- A room's id is never used again once the room is gone. A patched room gets a new one.
+- When the largest rooms of a merge are equal, the oldest keeps its id. When the largest parts of a split are equal, which keeps the id, and which gets an odd unit of air, is the same whenever the same edits are made from the same start. It may differ in a ship that was saved and loaded, and so may ids.
+- An edit that changes no sealed room returns no events. No room is in more than one event of an edit.
+- A room's `cell` may move when an edit changes that room.
+- `take_air` takes all that was asked for, or none.
