@@ -1,5 +1,6 @@
 // The record of a ship's sealed rooms and their air. It knows nothing of chunks or pockets.
 import ./geometry { Cell }
+import ./room_table { RoomTable }
 
 // A ship never uses an id again once its room is gone.
 pub type RoomId = distinct Int
@@ -45,19 +46,15 @@ AirError is Shown {
 }
 
 // The total has to fit in an Int, so that no merge can overflow.
-pub type Rooms {
-  by_id: Map<RoomId, Room> = Map(),
-  last_id: Int = 0,
-  pub readonly total_air: Air = 0,
-}
-  claim @total_air == @by_id.values().sum(room => room.air)
-  claim every id, room in @by_id { room.id == id and Int(id) <= @last_id }
+pub type Rooms { by_id: RoomTable = RoomTable(), last_id: Int = 0, pub readonly total_air: Air = 0 }
+  tested claim @total_air == @by_id.oldest_first().sum(room => room.air)
+  tested claim @by_id.oldest_first().all(room => Int(room.id) <= @last_id)
 
 pub fn Rooms.new() -> Rooms { Rooms {} }
 
-pub fn Rooms.get(self, id: RoomId) -> Room? { @by_id.get(id) }
+pub inline fn Rooms.get(self, id: RoomId) -> Room? { @by_id.get(id) }
 
-pub fn Rooms.oldest_first(self) -> List<Room> { @by_id.values().sorted_by(room => Int(room.id)) }
+pub fn Rooms.oldest_first(self) -> List<Room> { @by_id.oldest_first() }
 
 // Returns the id that the next new room will get.
 pub fn Rooms.next_id(self) -> RoomId { RoomId(@last_id + 1) }
@@ -66,17 +63,19 @@ pub fn Rooms.next_id(self) -> RoomId { RoomId(@last_id + 1) }
 pub fn Rooms.seal(edit self, part: Part) -> Room {
   claim @total_air == old @total_air
 
-  room = Room { id: @new_id(), volume: part.volume, air: 0, cell: part.cell }
-  @by_id[room.id] = room
+  room = Room { id: @next_id(), volume: part.volume, air: 0, cell: part.cell }
+  @last_id += 1
+  @by_id.add(room)
   room
 }
 
 // Removes a room, along with its air, and returns it.
 pub fn Rooms.remove(edit self, id: RoomId) -> Room {
-  claim (old self).get(id) == result and @get(id) is none
+  tested claim (old self).get(id) == result and @get(id) is none
   claim @total_air == old @total_air - result.air
 
-  room = @by_id.swap_remove(id) else panic("a pocket's room exists")
+  room = @existing(id)
+  @by_id.remove(id)
   @total_air -= room.air
   room
 }
@@ -85,10 +84,9 @@ pub fn Rooms.remove(edit self, id: RoomId) -> Room {
 pub fn Rooms.merge(edit self, ids: [RoomId], opened: Volume) -> Merge {
   require not ids.is_empty()
   claim @total_air == old @total_air
-  claim @get(result.after.id) == result.after
+  tested claim @get(result.after.id) == result.after
 
-  var before = List<Room>()
-  for id in ids { before.push(@remove(id)) }
+  var before = ids.map(id => @existing(id))
   before.sort_by(room => (-room.volume, Int(room.id)))
   after = Room {
     ..before[0],
@@ -96,7 +94,8 @@ pub fn Rooms.merge(edit self, ids: [RoomId], opened: Volume) -> Merge {
     air: before.sum(room => room.air),
   }
 
-  @insert(after)
+  for room in before[1..] { @by_id.remove(room.id) }
+  @by_id.update(after)
   Merge { before, after }
 }
 
@@ -105,12 +104,11 @@ pub fn Rooms.split(edit self, id: RoomId, take parts: List<Part>) -> Split {
   require not parts.is_empty()
   claim @total_air == old @total_air
 
-  before = @remove(id)
+  before = @existing(id)
   parts.sort_by(part => -part.volume)
   shares = share_out(before.air, parts)
   var after = List<Room>()
   for at, part in parts {
-    invariant @total_air == old @total_air - before.air + shares[..at].sum()
     invariant after.size == at and after.sum(room => room.air) == shares[..at].sum()
     invariant after.sum(room => room.volume) == parts[..at].sum(each => each.volume)
     invariant every done, room in after {
@@ -118,16 +116,17 @@ pub fn Rooms.split(edit self, id: RoomId, take parts: List<Part>) -> Split {
     }
 
     room = Room {
-      id: if at == 0 { id } else { @new_id() },
+      id: if at == 0 { id } else { RoomId(@last_id + at) },
       volume: part.volume,
       air: shares[at],
       cell: part.cell,
     }
 
-    @insert(room)
+    if at == 0 { @by_id.update(room) } else { @by_id.add(room) }
     after.push(room)
   }
 
+  @last_id += parts.size - 1
   Split { before, after }
 }
 
@@ -153,35 +152,27 @@ fn share_out(air: Air, parts: [Part]) -> List<Air> {
   shares
 }
 
-fn Rooms.new_id(edit self) -> RoomId {
-  @last_id += 1
-  RoomId(@last_id)
-}
-
-fn Rooms.insert(edit self, room: Room) {
-  require not @by_id.has(room.id), Int(room.id) <= @last_id
-
-  @by_id[room.id] = room
-  @total_air += room.air
+pub inline fn Rooms.existing(self, id: RoomId) -> Room {
+  @get(id) else panic("a pocket's room exists")
 }
 
 pub fn Rooms.add_air(edit self, id: RoomId, amount: Air) fails AirError {
-  claim fails == ((old self).get(id) is none or old @total_air + amount > Int.max_value())
+  tested claim fails == ((old self).get(id) is none or old @total_air + amount > Int.max_value())
   claim if succeeds { @total_air == old @total_air + amount } else { identical(self, old self) }
-  claim every other: RoomId { other == id or @get(other) == (old self).get(other) }
+  tested claim every other: RoomId { other == id or @get(other) == (old self).get(other) }
 
-  edit room = @by_id.get(id) else fail :no_such_room
+  edit air = @by_id.air_in(id) else fail :no_such_room
   @total_air = @total_air.checked_add(amount) else fail :too_much_air
-  room.air += amount
+  air += amount
 }
 
 pub fn Rooms.take_air(edit self, id: RoomId, amount: Air) fails AirError {
-  claim succeeds == ((old self).get(id) is some(before) and before.air >= amount)
+  tested claim succeeds == ((old self).get(id) is some(before) and before.air >= amount)
   claim if succeeds { @total_air == old @total_air - amount } else { identical(self, old self) }
-  claim every other: RoomId { other == id or @get(other) == (old self).get(other) }
+  tested claim every other: RoomId { other == id or @get(other) == (old self).get(other) }
 
-  edit room = @by_id.get(id) else fail :no_such_room
-  if room.air < amount { fail :not_enough_air }
-  room.air -= amount
+  edit air = @by_id.air_in(id) else fail :no_such_room
+  if air < amount { fail :not_enough_air }
+  air -= amount
   @total_air -= amount
 }

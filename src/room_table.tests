@@ -1,0 +1,33 @@
+import random
+
+fn room_with(id: RoomId, air: Air) -> Room {
+  Room { id, volume: 0xffff_ffff - air, air, cell: Cell(air, 0, 0xff_ffff) }
+}
+
+test "a table has the same rooms as a plain list" {
+  (seed, percent_added) = (each(0..3), each(35, 50, 70))
+  var rng = random.new(u64(seed)), rooms = RoomTable(), plain = List<Room>()
+  for step in 1..=2000 {
+    if plain.is_empty() or rng.below(100) < percent_added {
+      plain.push(room_with(RoomId(step), step))
+      rooms.add(room_with(RoomId(step), step))
+    } else if rng.below(4) == 0 {
+      edit room = plain[rng.below(plain.size)]
+      room = room_with(room.id, step)
+      rooms.update(room)
+    } else {
+      rooms.remove(plain.remove(rng.below(plain.size)).id)
+    }
+
+    asked = RoomId(rng.below(step + 200) - 100)
+    expect rooms.get(asked) == plain.first_where(room => room.id == asked)
+    if step % 20 == 0 { expect rooms.oldest_first() == plain }
+  }
+}
+
+test "a table's memory follows its rooms, and not the ids that it has used" {
+  var rooms = RoomTable()
+  for id in 1..=1000 { rooms.add(room_with(RoomId(id), 0)) }
+  for id in 2..=999 { rooms.remove(RoomId(id)) }
+  expect rooms.pages.values().map(page => page.entries.size) == [1, 1]
+}
