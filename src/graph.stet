@@ -84,7 +84,7 @@ pub fn Graph.pocket_at(self, cell: Cell) -> PocketId? {
 }
 
 pub fn Graph.first_cell(self, id: PocketId) -> Cell {
-  spot = @pockets[id].cells.first() else panic("a pocket has a cell")
+  spot = @pockets[id].cells.mask().first() else panic("a pocket has a cell")
   @grid.origin(@pockets[id].chunk).plus(offset_of(spot))
 }
 
@@ -214,14 +214,15 @@ fn Graph.add_pocket(edit self, chunk: ChunkId, mask: Mask) -> PocketId {
   origin = @grid.origin(chunk)
   var links = List<PocketId>(), sides: u8 = 0
   for side in Side.all {
-    face = cells.face(side)
+    face = mask.face(side)
     if face.is_empty() { continue }
     sides |= side_bit(side)
     neighbor = @grid.chunk_beside(origin, side) else continue
     facing = opposite(side)
     for other_id in @chunks[neighbor].pockets {
       edit other = @pockets[other_id]
-      if (other.sides & side_bit(facing)) != 0 and face.overlaps(other.cells.face(facing)) {
+      if (other.sides & side_bit(facing)) == 0 { continue }
+      if not face.within(other.cells.mask().face(facing)).is_empty() {
         links.push(other_id)
         other.links.push(id)
       }
@@ -229,7 +230,7 @@ fn Graph.add_pocket(edit self, chunk: ChunkId, mask: Mask) -> PocketId {
   }
 
   is_on_edge = cells.overlaps(@grid.edge_cells(chunk))
-  @pockets[id] = Pocket { links, volume: u16(cells.volume()), is_on_edge, sides, chunk, cells }
+  @pockets[id] = Pocket { links, volume: u16(mask.volume()), is_on_edge, sides, chunk, cells }
   @chunks[chunk].pockets.push(id)
   id
 }

@@ -1,5 +1,5 @@
 import random
-import ./geometry { Region }
+import ./geometry { Region, opposite }
 
 // Returns a mask in which about this many cells of each hundred are set.
 fn random_mask(seed: u64, percent: Int) -> Mask {
@@ -58,4 +58,33 @@ test "a flood doesn't wrap from the end of a row or a layer to the start of the 
   open.add(last + 1)
   expect not open.flood(last).has(last + 1)
   expect not open.flood(last + 1).has(last)
+}
+
+test "a mask's volume and first cell are those of its bits" (seed: u64, percent: u8) {
+  mask = random_mask(seed, percent % 101)
+  spots = List.filled_by(4096, spot => spot).filter(spot => mask.has(spot))
+  expect mask.volume() == spots.size and mask.first() == spots.first()
+}
+
+fn single(spot: Spot) -> Mask {
+  var mask = Mask {}
+  mask.add(spot)
+  mask
+}
+
+test "a cell's face overlaps that of the cell across the border, and of no other" {
+  side = each(Side.all)
+  chunk = Region(Cell(0, 0, 0), Cell(15, 15, 15))
+  for spot in 0..4096 {
+    face = single(spot).face(side)
+    next = offset_of(spot).plus(side.step)
+    expect face.is_empty() == chunk.has(next)
+    if chunk.has(next) { continue }
+
+    across = single(spot_of(next))
+    var others = Mask.of_box(chunk.low, chunk.high)
+    others.remove_all(across)
+    expect face == across.face(opposite(side))
+    expect face.within(others.face(opposite(side))).is_empty()
+  }
 }

@@ -1,0 +1,91 @@
+// A square of 16 x 16 cells, with a bit for each. In a `simd fn`, it's a single vector.
+import masks
+
+// A row, a column or a layer of a chunk.
+pub type Offset = Int where 0 <= it < 16
+
+pub data Layer { rows: [u16; 16] = [0; 16] }
+
+pub inline fn Layer.by_row(row: fn(Offset) -> u16) -> Layer {
+  var rows = [u16(0); 16]
+  for y in 0..16 { rows[y] = row(y) }
+  Layer { rows }
+}
+
+const row_bits: [u16; 16] = [
+  1, 2, 4, 8, 16, 32, 64, 128, 256, 512, 1024, 2048, 4096, 8192, 16_384, 32_768,
+]
+
+// Returns the cells where these columns cross these rows. Each is given as a bit.
+pub inline fn Layer.crossing(columns: u16, rows: u16) -> Layer {
+  Layer.by_row(y => if (rows & row_bits[y]) != 0 { columns } else { 0 })
+}
+
+pub inline fn Layer.has(self, x: Offset, y: Offset) -> Bool { ((@rows[y] >> x) & 1) != 0 }
+
+pub inline fn Layer.used_rows(self) -> u16 { masks.bitmask_x16(y => @rows[y] != 0) }
+
+pub inline fn Layer.is_empty(self) -> Bool { @used_rows() == 0 }
+
+pub inline fn Layer.column(self, x: Offset) -> u16 {
+  masks.bitmask_x16(y => (@rows[y] & (u16(1) << x)) != 0)
+}
+
+pub inline fn Layer.union(self, other: Layer) -> Layer {
+  Layer.by_row(y => @rows[y] | other.rows[y])
+}
+
+pub inline fn Layer.within(self, other: Layer) -> Layer {
+  Layer.by_row(y => @rows[y] & other.rows[y])
+}
+
+pub inline fn Layer.without(self, other: Layer) -> Layer {
+  Layer.by_row(y => @rows[y] & ~other.rows[y])
+}
+
+// The count has to be a constant where this is inlined, or it isn't a vector instruction.
+inline fn Layer.moved_along_y(self, count: Int) -> Layer {
+  Layer.by_row(y => if 0 <= y - count < 16 { @rows[y - count] } else { 0 })
+}
+
+// Returns the cells, along with all in the layer that share an edge with one.
+pub inline fn Layer.spread(self) -> Layer {
+  along_x = Layer.by_row(y => @rows[y] | (@rows[y] <<% 1) | (@rows[y] >> 1))
+  along_x.union(@moved_along_y(1)).union(@moved_along_y(-1))
+}
+
+// Returns the cells of this layer that can be reached from the seeds, which have to be in it.
+pub inline fn Layer.flood(self, seeds: Layer) -> Layer {
+  var cells = seeds
+  loop {
+    next = cells.spread().within(self)
+    if next.without(cells).is_empty() { return cells }
+    rows = Layer.by_row(y => flood_row(next.rows[y], @rows[y]))
+    cells = @flood_columns(rows, 1).union(@flood_columns(rows, -1))
+  }
+}
+
+// Runs each seed both ways along its row until it meets a block. A carry takes it up, and strides
+// that double take it down.
+inline fn flood_row(seeds: u16, open: u16) -> u16 {
+  by_2 = open & (open >> 1)
+  by_4 = by_2 & (by_2 >> 2)
+  by_8 = by_4 & (by_4 >> 4)
+  var cells = seeds | (open & (seeds >> 1))
+  cells |= by_2 & (cells >> 2)
+  cells |= by_4 & (cells >> 4)
+  cells |= by_8 & (cells >> 8)
+  cells | (open & ~(open +% seeds))
+}
+
+// Runs each seed one way along its column until it meets a block, in strides that double.
+inline fn Layer.flood_columns(self, seeds: Layer, step: Int) -> Layer {
+  by_2 = @within(@moved_along_y(step))
+  by_4 = by_2.within(by_2.moved_along_y(2 * step))
+  by_8 = by_4.within(by_4.moved_along_y(4 * step))
+  seeds.stride(self, step).stride(by_2, 2 * step).stride(by_4, 4 * step).stride(by_8, 8 * step)
+}
+
+inline fn Layer.stride(self, landings: Layer, count: Int) -> Layer {
+  @union(@moved_along_y(count).within(landings))
+}
