@@ -3,6 +3,7 @@
 // A pocket is a set of open cells that are connected inside one chunk. Two pockets in neighboring
 // chunks are linked when their face masks overlap. So open cells are connected exactly when their
 // pockets are, and a search of this graph stands in for a flood of the whole ship.
+import ./blocks { Blocks }
 import ./geometry { Cell, Region, Side, opposite }
 import ./grid { ChunkId, Grid }
 import ./mask { Mask, offset_of, spot_of }
@@ -24,10 +25,11 @@ pub data Pocket {
   cells: Shape,
 }
 
-type Chunk { open: Shape = Shape.empty(), pockets: List<PocketId> = [] }
+type Chunk { pockets: List<PocketId> = [] }
 
 pub type Graph {
   pub readonly grid: Grid,
+  blocks: Blocks,
   chunks: List<Chunk>,
   pub readonly pockets: List<Pocket> = [],
   // These are kept apart, so that a sweep reads less memory.
@@ -60,10 +62,15 @@ fn Opening.meet(edit self, owner: Owner) {
 
 // Labels and links every chunk. open_cells has to keep to cells that are inside the box.
 pub fn Graph.new(grid: Grid, open_cells: fn(ChunkId) -> Mask) -> Graph {
-  var graph = Graph { grid, chunks: List.filled(grid.chunk_count(), Chunk {}) }
+  var graph = Graph {
+    grid,
+    blocks: Blocks(grid.chunk_count()),
+    chunks: List.filled(grid.chunk_count(), Chunk {}),
+  }
+
   for chunk in 0..u32(grid.chunk_count()) {
     var rest = open_cells(chunk)
-    graph.chunks[chunk].open = Shape.of(rest)
+    graph.blocks.set_mask(chunk, rest)
     while rest.take_pocket() is some(cells) { _ = graph.add_pocket(chunk, cells) }
   }
 
@@ -73,7 +80,7 @@ pub fn Graph.new(grid: Grid, open_cells: fn(ChunkId) -> Mask) -> Graph {
 // Everything outside the box is open.
 pub fn Graph.is_open(self, cell: Cell) -> Bool {
   chunk = @grid.chunk_at(cell) else return true
-  @chunks[chunk].open.has(spot_of(cell))
+  @blocks.is_open(chunk, spot_of(cell))
 }
 
 // Returns the pocket that has a cell, or none if the cell is solid or outside the box.
@@ -92,11 +99,11 @@ pub fn Graph.first_cell(self, id: PocketId) -> Cell {
 pub fn Graph.open(edit self, region: Region) -> Opening {
   var opening = Opening {}
   for chunk in @grid.chunks_in(region) {
-    var open = @chunks[chunk].open.mask(), opened = @grid.cells_in(chunk, region)
+    var open = @blocks.mask(chunk), opened = @grid.cells_in(chunk, region)
     opened.remove_all(open)
     start = opened.first() else continue
     open.add_all(opened)
-    @chunks[chunk].open = Shape.of(open)
+    @blocks.set_mask(chunk, open)
 
     cells = open.flood(start)
     var volume_before = 0
@@ -121,10 +128,9 @@ pub fn Graph.close(edit self, region: Region) -> Map<Owner, Cut> {
   var cuts = Map<Owner, Cut>()
   for chunk in @grid.chunks_in(region) {
     closed = @grid.cells_in(chunk, region)
-    if not @chunks[chunk].open.overlaps(closed) { continue }
-    var open = @chunks[chunk].open.mask()
+    var open = @blocks.mask(chunk)
     open.remove_all(closed)
-    @chunks[chunk].open = Shape.of(open)
+    @blocks.set_mask(chunk, open)
 
     for stale in @pockets_in(chunk, closed) {
       owner = @owners[stale]

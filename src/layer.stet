@@ -27,6 +27,10 @@ pub inline fn Layer.used_rows(self) -> u16 { masks.bitmask_x16(y => @rows[y] != 
 
 pub inline fn Layer.is_empty(self) -> Bool { @used_rows() == 0 }
 
+pub inline fn Layer.equals(self, other: Layer) -> Bool {
+  masks.bitmask_x16(y => @rows[y] == other.rows[y]) == 0xffff
+}
+
 pub inline fn Layer.column(self, x: Offset) -> u16 {
   masks.bitmask_x16(y => (@rows[y] & (u16(1) << x)) != 0)
 }
