@@ -6,9 +6,9 @@
 import ./blocks { Blocks }
 import ./geometry { Cell, Region, Side, opposite }
 import ./grid { ChunkId, Grid }
-import ./mask { Mask, offset_of, spot_of }
+import ./mask { Mask, Spot, offset_of, spot_of, spot_on_face }
+import ./outline { Bounds, Outline, Probe, no_bounds }
 import ./rooms { RoomId }
-import ./shape { Shape }
 
 pub type PocketId = u32
 
@@ -20,9 +20,9 @@ pub data Pocket {
   links: List<PocketId>,
   volume: u16,
   is_on_edge: Bool,  // One of its cells shares a face with the space outside the box.
-  sides: u8,         // This has a bit for each side of the chunk that the pocket touches.
   chunk: ChunkId,
-  cells: Shape,
+  bounds: Bounds,
+  anchor: u16,
 }
 
 type Chunk { pockets: List<PocketId> = [] }
@@ -69,9 +69,12 @@ pub fn Graph.new(grid: Grid, open_cells: fn(ChunkId) -> Mask) -> Graph {
   }
 
   for chunk in 0..u32(grid.chunk_count()) {
-    var rest = open_cells(chunk)
-    graph.blocks.set_mask(chunk, rest)
-    while rest.take_pocket() is some(cells) { _ = graph.add_pocket(chunk, cells) }
+    open = open_cells(chunk)
+    graph.blocks.set_mask(chunk, open)
+    var rest = copy open
+    while rest.first() is some(anchor) {
+      _ = graph.add_pocket(chunk, rest.take_pocket(anchor), open, anchor)
+    }
   }
 
   graph
@@ -87,12 +90,29 @@ pub fn Graph.is_open(self, cell: Cell) -> Bool {
 pub fn Graph.pocket_at(self, cell: Cell) -> PocketId? {
   chunk = try @grid.chunk_at(cell)
   spot = spot_of(cell)
-  @chunks[chunk].pockets.first_where(id => @pockets[id].cells.has(spot))
+  if @blocks.is_open(chunk, spot) { @pocket_with(chunk, spot) } else { none }
+}
+
+// Returns the pocket that has an open cell. Its bounds nearly always tell, and else a flood does.
+fn Graph.pocket_with(self, chunk: ChunkId, spot: Spot) -> PocketId {
+  probe = Probe.between(offset_of(spot), offset_of(spot))
+  var count = 0, last: PocketId = 0
+  for id in @chunks[chunk].pockets {
+    if not @pockets[id].bounds.meets(probe) { continue }
+    if @pockets[id].bounds.is_exclusive() { return id }
+    (count, last) = (count + 1, id)
+  }
+
+  if count == 1 { return last }
+  @pockets_in(chunk, @blocks.mask(chunk).flood(spot))[0]
+}
+
+pub fn Graph.cells_of(self, id: PocketId) -> Mask {
+  @blocks.mask(@pockets[id].chunk).flood(@pockets[id].anchor)
 }
 
 pub fn Graph.first_cell(self, id: PocketId) -> Cell {
-  spot = @pockets[id].cells.mask().first() else panic("a pocket has a cell")
-  @grid.origin(@pockets[id].chunk).plus(offset_of(spot))
+  @grid.origin(@pockets[id].chunk).plus(offset_of(@pockets[id].anchor))
 }
 
 // Removes the blocks in a region, and relabels the pockets that they touched.
@@ -112,7 +132,15 @@ pub fn Graph.open(edit self, region: Region) -> Opening {
       volume_before += @remove_pocket(absorbed).volume
     }
 
-    id = @add_pocket(chunk, cells)
+    // The pockets that are left may have new cells in their bounds.
+    for other in @chunks[chunk].pockets {
+      edit bounds = @pockets[other].bounds
+      var inside = Mask.of_box(bounds.low(), bounds.high())
+      inside.keep_only(opened)
+      if inside.first() is not none { bounds = bounds.with_exclusive(false) }
+    }
+
+    id = @add_pocket(chunk, cells, open, start)
     opening.pockets.push(id)
     opening.volume += @pockets[id].volume - volume_before
     if @pockets[id].is_on_edge { opening.meet(:space) }
@@ -128,11 +156,16 @@ pub fn Graph.close(edit self, region: Region) -> Map<Owner, Cut> {
   var cuts = Map<Owner, Cut>()
   for chunk in @grid.chunks_in(region) {
     closed = @grid.cells_in(chunk, region)
-    var open = @blocks.mask(chunk)
+    before = @blocks.mask(chunk)
+    var open = copy before, lost = copy closed
     open.remove_all(closed)
+    lost.keep_only(before)
     @blocks.set_mask(chunk, open)
 
-    for stale in @pockets_in(chunk, closed) {
+    while lost.first() is some(spot) {
+      var rest = before.flood(spot)
+      lost.remove_all(rest)
+      stale = @pockets_in(chunk, rest)[0]
       owner = @owners[stale]
       pocket = @remove_pocket(stale)
       edit cut = cuts.get_or_insert(owner, Cut {})
@@ -140,10 +173,9 @@ pub fn Graph.close(edit self, region: Region) -> Map<Owner, Cut> {
       cut.seeds.extend(pocket.links)
       if pocket.is_on_edge { cut.was_on_edge = true }
 
-      var rest = pocket.cells.mask()
       rest.remove_all(closed)
-      while rest.take_pocket() is some(cells) {
-        id = @add_pocket(chunk, cells)
+      while rest.first() is some(anchor) {
+        id = @add_pocket(chunk, rest.take_pocket(anchor), open, anchor)
         @owners[id] = owner
         cut.volume -= @pockets[id].volume
         cut.seeds.push(id)
@@ -190,9 +222,9 @@ pub inline fn prefetch_pending(pockets: [Pocket], pending: Deque<PocketId>) {
   pockets[pending[8]].links.prefetch(0)
 }
 
-// Returns the pockets of a chunk that have any of these cells.
+// Returns the pockets of a chunk whose anchors are among these cells.
 fn Graph.pockets_in(self, chunk: ChunkId, cells: Mask) -> List<PocketId> {
-  @chunks[chunk].pockets.filter(id => @pockets[id].cells.overlaps(cells))
+  @chunks[chunk].pockets.filter(id => cells.has(@pockets[id].anchor))
 }
 
 // Takes a pocket out of its chunk and out of its neighbors' links, and returns it.
@@ -210,33 +242,42 @@ fn remove_id(edit ids: List<PocketId>, id: PocketId) {
 }
 
 fn vacant_pocket() -> Pocket {
-  Pocket { links: [], volume: 0, is_on_edge: false, sides: 0, chunk: 0, cells: Shape.empty() }
+  Pocket { links: [], volume: 0, is_on_edge: false, chunk: 0, bounds: no_bounds, anchor: 0 }
 }
 
 // Adds a pocket to a chunk, and links it to each pocket next door whose face mask overlaps its own.
-fn Graph.add_pocket(edit self, chunk: ChunkId, mask: Mask) -> PocketId {
+simd fn Graph.add_pocket(
+  edit self,
+  chunk: ChunkId,
+  cells: Mask,
+  open: Mask,
+  anchor: Spot,
+) -> PocketId {
   id = @vacant.pop() else @new_id()
-  cells = Shape.of(mask)
   origin = @grid.origin(chunk)
-  var links = List<PocketId>(), sides: u8 = 0
+  var links = List<PocketId>()
   for side in Side.all {
-    face = mask.face(side)
+    face = cells.face(side)
     if face.is_empty() { continue }
-    sides |= side_bit(side)
     neighbor = @grid.chunk_beside(origin, side) else continue
     facing = opposite(side)
-    for other_id in @chunks[neighbor].pockets {
-      edit other = @pockets[other_id]
-      if (other.sides & side_bit(facing)) == 0 { continue }
-      if not face.within(other.cells.mask().face(facing)).is_empty() {
-        links.push(other_id)
-        other.links.push(id)
-      }
-    }
+    face.within(@blocks.mask(neighbor).face(facing)).each_corner((column, row) => {
+      links.push_unique(@pocket_with(neighbor, spot_on_face(facing, column, row)))
+    })
   }
 
-  is_on_edge = cells.overlaps(@grid.edge_cells(chunk))
-  @pockets[id] = Pocket { links, volume: u16(mask.volume()), is_on_edge, sides, chunk, cells }
+  for other in links { @pockets[other].links.push(id) }
+  Outline { bounds, volume, .. } = Outline.of(cells, open, anchor)
+  is_on_edge = @grid.reaches_edge(origin.plus(bounds.low()), origin.plus(bounds.high()))
+  @pockets[id] = Pocket {
+    links,
+    volume: u16(volume),
+    is_on_edge,
+    chunk,
+    bounds,
+    anchor: u16(anchor),
+  }
+
   @chunks[chunk].pockets.push(id)
   id
 }
@@ -246,5 +287,3 @@ fn Graph.new_id(edit self) -> PocketId {
   @owners.push(:nobody)
   u32(@pockets.size - 1)
 }
-
-fn side_bit(side: Side) -> u8 { u8(1) << Int(side) }

@@ -75,6 +75,12 @@ pub fn Grid.cells_in(self, chunk: ChunkId, region: Region) -> Mask {
   Mask.of_box(region.low.minus(origin), region.high.minus(origin))
 }
 
+// Whether any cell from low to high, which are in the box, shares a face with the space outside it.
+pub inline fn Grid.reaches_edge(self, low: Cell, high: Cell) -> Bool {
+  last = @bounds.high
+  low.x == 0 or low.y == 0 or low.z == 0 or high.x == last.x or high.y == last.y or high.z == last.z
+}
+
 // Returns the cells of a chunk that are in the box's outermost layer, and so share a face with
 // space.
 pub fn Grid.edge_cells(self, chunk: ChunkId) -> Mask {

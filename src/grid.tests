@@ -27,6 +27,7 @@ test "the edge cells are those that have a neighbor outside the box" {
         expect grid.origin(chunk) == Cell(x - x % 16, y - y % 16, z - z % 16)
         is_on_edge = Side.all.any(side => not grid.bounds.has(cell.plus(side.step)))
         expect edges[chunk].has(spot_of(cell)) == is_on_edge
+        expect grid.reaches_edge(cell, cell) == is_on_edge
       }
     }
   }

@@ -25,6 +25,12 @@ pub inline fn Layer.has(self, x: Offset, y: Offset) -> Bool { ((@rows[y] >> x) &
 
 pub inline fn Layer.used_rows(self) -> u16 { masks.bitmask_x16(y => @rows[y] != 0) }
 
+pub inline fn Layer.used_columns(self) -> u16 {
+  var columns: u16 = 0
+  for y in 0..16 { columns |= @rows[y] }
+  columns
+}
+
 pub inline fn Layer.is_empty(self) -> Bool { @used_rows() == 0 }
 
 pub inline fn Layer.equals(self, other: Layer) -> Bool {
@@ -56,6 +62,20 @@ inline fn Layer.moved_along_y(self, count: Int) -> Layer {
 pub inline fn Layer.spread(self) -> Layer {
   along_x = Layer.by_row(y => @rows[y] | (@rows[y] <<% 1) | (@rows[y] >> 1))
   along_x.union(@moved_along_y(1)).union(@moved_along_y(-1))
+}
+
+// Visits at least one cell of each connected patch, and just one of a rectangle.
+pub inline fn Layer.each_corner(self, visit: fn(Offset, Offset)) {
+  corners = Layer.by_row(y => @rows[y] & ~(@rows[y] <<% 1)).without(@moved_along_y(1))
+  each_bit(corners.used_rows(), y => each_bit(corners.rows[y], x => visit(x, y)))
+}
+
+pub inline fn each_bit(bits: u64, visit: fn(Int)) {
+  var left = bits
+  while left != 0 {
+    visit(left.trailing_zeros())
+    left &= left - 1
+  }
 }
 
 // Returns the cells of this layer that can be reached from the seeds, which have to be in it.

@@ -13,7 +13,7 @@ pub fn path_to_space(graph: Graph, start: Cell) -> List<Cell> {
   var path = List<Cell>(), entrance = start
   for at in 1..route.size {
     side = side_between(graph, route[at - 1], route[at])
-    exits = graph.pockets[route[at]].cells.mask().touched_from(side)
+    exits = graph.cells_of(route[at]).touched_from(side)
     entrance = cross(graph, route[at - 1], entrance, exits, edit path).plus(side.step)
   }
 
@@ -27,7 +27,7 @@ pub fn path_to_space(graph: Graph, start: Cell) -> List<Cell> {
 fn cross(graph: Graph, id: PocketId, entrance: Cell, exits: Mask, edit path: List<Cell>) -> Cell {
   pocket = graph.pockets[id]
   origin = graph.grid.origin(pocket.chunk)
-  for spot in shortest_walk(pocket.cells.mask(), spot_of(entrance), exits) {
+  for spot in shortest_walk(graph.cells_of(id), spot_of(entrance), exits) {
     path.push(origin.plus(offset_of(spot)))
   }
 

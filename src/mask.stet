@@ -101,6 +101,18 @@ pub simd fn Mask.face(self, side: Side) -> Layer {
   }
 }
 
+// Returns the cell that a bit of a face stands for.
+pub inline fn spot_on_face(side: Side, column: Offset, row: Offset) -> Spot {
+  match side {
+    :low_x => 16 * column + 256 * row
+    :high_x => 15 + 16 * column + 256 * row
+    :low_y => column + 256 * row
+    :high_y => column + 16 * 15 + 256 * row
+    :low_z => column + 16 * row
+    :high_z => column + 16 * row + 256 * 15
+  }
+}
+
 // Returns the lowest spot in the mask.
 pub simd fn Mask.first(self) -> Spot? {
   for z in 0..16 {
@@ -113,9 +125,9 @@ pub simd fn Mask.first(self) -> Spot? {
   none
 }
 
-// Removes the lowest cell and all that are connected to it, and returns them.
-pub fn Mask.take_pocket(edit self) -> Mask? {
-  pocket = @flood(try @first())
+// Removes the cells that are connected to start, and returns them.
+pub fn Mask.take_pocket(edit self, start: Spot) -> Mask {
+  pocket = @flood(start)
   @remove_all(pocket)
   pocket
 }

@@ -81,6 +81,7 @@ test "a cell's face overlaps that of the cell across the border, and of no other
     expect face.is_empty() == chunk.has(next)
     if chunk.has(next) { continue }
 
+    face.each_corner((column, row) => { expect spot_on_face(side, column, row) == spot })
     across = single(spot_of(next))
     var others = Mask.of_box(chunk.low, chunk.high)
     others.remove_all(across)
