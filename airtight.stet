@@ -80,15 +80,19 @@ pub fn Ship.from_blocks(size: Cell, is_solid: fn(Cell) -> Bool) -> Ship fails Ba
 // Finds the rooms of a graph whose pockets have no owners yet.
 fn ship_of(take graph: Graph) -> Ship {
   var ship = Ship { graph, rooms: Rooms() }
-  count = u32(ship.graph.pockets.size)
-  for id in 0..count {
-    if ship.graph.pockets[id].is_on_edge { _ = ship.graph.assign(id, :space) }
+  var ids = List<u32>()
+  for chunk in 0..u32(ship.graph.grid.chunk_count()) {
+    ids.append(ship.graph.pockets.in_chunk(chunk))
   }
 
-  for id in 0..count {
-    if ship.graph.owners[id] is :nobody {
+  for id in ids {
+    if ship.graph.pockets.outline(id).is_on_edge { _ = ship.graph.assign(id, :space) }
+  }
+
+  for id in ids {
+    if ship.graph.pockets.owner(id) is :nobody {
       volume = ship.graph.assign(id, :room(ship.rooms.next_id()))
-      _ = ship.rooms.seal(Part { volume, cell: ship.graph.first_cell(id) })
+      _ = ship.rooms.seal(Part { volume, cell: ship.graph.cell_of(id) })
     }
   }
 
@@ -103,7 +107,7 @@ pub fn Ship.is_open(self, cell: Cell) -> Bool { @graph.is_open(cell) }
 pub fn Ship.place_at(self, cell: Cell) -> Place {
   if not @bounds().has(cell) { return :space }
   pocket = @graph.pocket_at(cell) else return :solid
-  match @graph.owners[pocket] {
+  match @graph.pockets.owner(pocket) {
     :space => :space
     :room(id) => :room(@room(id) else panic("a pocket's room exists"))
     :nobody => panic("every pocket has an owner between edits")
@@ -234,7 +238,7 @@ fn Ship.divide_room(edit self, id: RoomId, cut: Cut, pieces: Pieces) -> Event {
   if pieces.rest is some(pocket) {
     before = @room(id) else panic("a pocket's room exists")
     volume = before.volume - cut.volume - parts.sum(part => part.volume)
-    parts.push(Part { volume, cell: @graph.first_cell(pocket) })
+    parts.push(Part { volume, cell: @graph.cell_of(pocket) })
   }
 
   if parts.is_empty() { return :filled(@rooms.remove(id)) }
@@ -244,9 +248,7 @@ fn Ship.divide_room(edit self, id: RoomId, cut: Cut, pieces: Pieces) -> Event {
   // The rest needs a sweep only if it isn't the largest part, and so has a new id.
   owner_at = Map.of(split.after, room => (room.cell, Owner.room(room.id)))
   for at, piece in pieces.enclosed { @graph.assign_all(piece.pockets, owner_at[parts[at].cell]) }
-  if pieces.rest is some(pocket) {
-    _ = @graph.assign(pocket, owner_at[@graph.first_cell(pocket)])
-  }
+  if pieces.rest is some(pocket) { _ = @graph.assign(pocket, owner_at[@graph.cell_of(pocket)]) }
 
   :split(split)
 }
@@ -258,7 +260,7 @@ fn Ship.seal_room(edit self, piece: Piece) -> Room {
 }
 
 fn Ship.part_of(self, piece: Piece) -> Part {
-  Part { volume: piece.volume, cell: @graph.first_cell(piece.pockets[0]) }
+  Part { volume: piece.volume, cell: @graph.cell_of(piece.pockets[0]) }
 }
 
 fn Ship.can_edit(self, region: Region) -> Bool {

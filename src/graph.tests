@@ -19,16 +19,16 @@ fn expect_sound(graph: Graph) {
     }
   }
 
-  expect graph.chunks.sum(chunk => chunk.pockets.size) == volumes.size
-  expect graph.pockets.size == volumes.size + graph.vacant.size
+  chunks = graph.grid.chunks_in(graph.grid.bounds)
+  expect chunks.sum(chunk => graph.pockets.in_chunk(chunk).size) == volumes.size
   var link_count = 0
   for id, volume in volumes {
-    pocket = graph.pockets[id]
+    (pocket, others) = (graph.pockets.outline(id), graph.links.list(id))
     expect pocket.volume == volume and pocket.is_on_edge == on_edge.has(id)
-    expect graph.pocket_at(graph.first_cell(id)) == id
-    expect pocket.links.all(other => links.has((id, other)))
-    expect Set.of(pocket.links).size == pocket.links.size
-    link_count += pocket.links.size
+    expect graph.pocket_at(graph.cell_of(id)) == id
+    expect others.all(other => links.has((id, other)))
+    expect Set.of(others).size == others.size
+    link_count += others.size
   }
 
   expect link_count == links.size

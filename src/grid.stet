@@ -55,6 +55,12 @@ pub fn Grid.chunk_beside(self, origin: Cell, side: Side) -> ChunkId? {
   @chunk_at(origin.plus(Cell(step.x * chunk_width, step.y * chunk_width, step.z * chunk_width)))
 }
 
+// Returns what a step toward each side adds to a chunk's id.
+pub fn Grid.chunk_steps(self) -> [Int; 6] {
+  (row, plane) = (@chunks_across.x, @chunks_across.x * @chunks_across.y)
+  [-1, 1, -row, row, -plane, plane]
+}
+
 // Returns the chunks that have a cell of a region, which has to be inside the box.
 pub fn Grid.chunks_in(self, region: Region) -> List<ChunkId> {
   low = chunk_position(region.low)

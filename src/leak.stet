@@ -1,8 +1,9 @@
 // Finds a way out to space. It picks the route through the fewest pockets, and then takes the
 // shortest walk across each of them in turn.
 import ./geometry { Cell, Side }
-import ./graph { Graph, PocketId, prefetch_pending }
+import ./graph { Graph }
 import ./mask { Mask, Spot, chunk_width, offset_of, spot_of }
+import ./pockets { PocketId, chunk_of }
 
 const unvisited: PocketId = 0xffff_ffff
 
@@ -18,15 +19,14 @@ pub fn path_to_space(graph: Graph, start: Cell) -> List<Cell> {
   }
 
   last = route[route.size - 1]
-  exit = cross(graph, last, entrance, graph.grid.edge_cells(graph.pockets[last].chunk), edit path)
+  exit = cross(graph, last, entrance, graph.grid.edge_cells(chunk_of(last)), edit path)
   path.push(exit.plus(side_toward_space(graph, exit).step))
   path
 }
 
 // Adds the cells from a pocket's entrance to its nearest exit to a path, and returns that exit.
 fn cross(graph: Graph, id: PocketId, entrance: Cell, exits: Mask, edit path: List<Cell>) -> Cell {
-  pocket = graph.pockets[id]
-  origin = graph.grid.origin(pocket.chunk)
+  origin = graph.grid.origin(chunk_of(id))
   for spot in shortest_walk(graph.cells_of(id), spot_of(entrance), exits) {
     path.push(origin.plus(offset_of(spot)))
   }
@@ -36,14 +36,13 @@ fn cross(graph: Graph, id: PocketId, entrance: Cell, exits: Mask, edit path: Lis
 
 // Returns the linked pockets from start to the nearest one that's on the edge of the box.
 fn route_to_edge(graph: Graph, start: PocketId) -> List<PocketId> {
-  var came_from = List.filled(graph.pockets.size, unvisited), pending = Deque<PocketId>()
-  came_from[start] = start
+  var came_from = List.filled(graph.pockets.slot_count(), unvisited), pending = Deque<PocketId>()
+  came_from[graph.pockets.slot(start)] = start
   var id = start
-  while not graph.pockets[id].is_on_edge {
-    prefetch_pending(graph.pockets, pending)
-    for next in graph.pockets[id].links {
-      if came_from[next] == unvisited {
-        came_from[next] = id
+  while not graph.pockets.outline(id).is_on_edge {
+    for next in graph.links.list(id) {
+      if came_from[graph.pockets.slot(next)] == unvisited {
+        came_from[graph.pockets.slot(next)] = id
         pending.push_back(next)
       }
     }
@@ -53,7 +52,7 @@ fn route_to_edge(graph: Graph, start: PocketId) -> List<PocketId> {
 
   var route: List<PocketId> = [id]
   while id != start {
-    id = came_from[id]
+    id = came_from[graph.pockets.slot(id)]
     route.push(id)
   }
 
@@ -62,8 +61,8 @@ fn route_to_edge(graph: Graph, start: PocketId) -> List<PocketId> {
 }
 
 fn side_between(graph: Graph, from: PocketId, to: PocketId) -> Side {
-  origin = graph.grid.origin(graph.pockets[from].chunk)
-  Side.all.first_where(side => graph.grid.chunk_beside(origin, side) == graph.pockets[to].chunk)
+  origin = graph.grid.origin(chunk_of(from))
+  Side.all.first_where(side => graph.grid.chunk_beside(origin, side) == chunk_of(to))
     else panic("linked pockets are in neighboring chunks")
 }
 

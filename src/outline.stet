@@ -1,6 +1,7 @@
 // What a ship keeps of a pocket's cells. It's a few numbers, since the chunk's air mask has the
 // rest.
 import ./geometry { Cell }
+import ./grid { Grid }
 import ./layer { Layer }
 import ./mask { Mask, Spot }
 
@@ -47,11 +48,12 @@ pub inline fn Bounds.with_exclusive(self, is_exclusive: Bool) -> Bounds {
   Bounds { bits: (@bits & ~exclusive_bit) | if is_exclusive { exclusive_bit } else { 0 } }
 }
 
-// The anchor is any one of the pocket's cells.
-pub data Outline { bounds: Bounds, volume: Int, anchor: Spot }
+// The anchor is any one of the pocket's cells. It's on the edge if one of them shares a face with
+// the space outside the ship's box.
+pub data Outline { bounds: Bounds, volume: Int, anchor: Spot, is_on_edge: Bool }
 
 // Returns the outline of a pocket, given all of its chunk's open cells.
-pub simd fn Outline.of(cells: Mask, open: Mask, anchor: Spot) -> Outline {
+pub simd fn Outline.of(cells: Mask, open: Mask, anchor: Spot, grid: Grid, origin: Cell) -> Outline {
   var shadow = Layer {}, layers: u16 = 0
   for z in 0..16 {
     shadow = shadow.union(cells.layers[z])
@@ -71,5 +73,6 @@ pub simd fn Outline.of(cells: Mask, open: Mask, anchor: Spot) -> Outline {
     bounds: Bounds.between(low, high).with_exclusive(is_exclusive),
     volume: cells.volume(),
     anchor,
+    is_on_edge: grid.reaches_edge(origin.plus(low), origin.plus(high)),
   }
 }

@@ -37,7 +37,7 @@ test "an outline is exclusive exactly if no other pocket has a cell in its bound
   while rest.first() is some(anchor) {
     cells = rest.flood(anchor)
     rest.remove_all(cells)
-    bounds = Outline.of(cells, open, anchor).bounds
+    bounds = Outline.of(cells, open, anchor, Grid(Cell(16, 16, 16)), Cell(0, 0, 0)).bounds
     var inside = Mask.of_box(bounds.low(), bounds.high())
     inside.keep_only(open)
     expect bounds.is_exclusive() == (inside == cells)

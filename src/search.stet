@@ -4,7 +4,8 @@
 // Searches that meet become one, and a search that runs out of pockets has found an enclosed piece.
 // Once a single search is left, it must be in all the rest, so it needn't finish. That way the work
 // depends on the smaller pieces, or the shortest way round the cut, and not on the ship's size.
-import ./graph { Cut, Graph, PocketId, prefetch_pending }
+import ./graph { Cut, Graph }
+import ./pockets { PocketId }
 
 pub data Piece { pockets: List<PocketId>, volume: Int }
 
@@ -33,14 +34,14 @@ const outside = 0
 type Race { searches: List<Search>, is_outside_involved: Bool }
 
 pub fn find_pieces(graph: Graph, cut: Cut, edit marks: Marks) -> Pieces {
-  marks.of_pocket.grow_to(graph.pockets.size, 0)
+  marks.of_pocket.grow_to(graph.pockets.slot_count(), 0)
 
   // If the cut took no cell from the edge, some seed still leads there. If it did, maybe none does.
   var race = Race { searches: [Search { leader: outside }], is_outside_involved: cut.was_on_edge }
 
   for seed in cut.seeds {
-    if marks.of_pocket[seed] >= marks.first_mark { continue }
-    marks.of_pocket[seed] = marks.first_mark + race.searches.size
+    if marks.of_pocket[graph.pockets.slot(seed)] >= marks.first_mark { continue }
+    marks.of_pocket[graph.pockets.slot(seed)] = marks.first_mark + race.searches.size
     race.searches.push(Search { leader: race.searches.size, pending: Deque.of([seed]) })
   }
 
@@ -71,8 +72,7 @@ pub fn find_pieces(graph: Graph, cut: Cut, edit marks: Marks) -> Pieces {
 }
 
 fn Race.visit(edit self, number: Size, id: PocketId, graph: Graph, edit marks: Marks) {
-  prefetch_pending(graph.pockets, @searches[number].pending)
-  pocket = graph.pockets[id]
+  pocket = graph.pockets.outline(id)
   @searches[number].visited.push(id)
   @searches[number].volume += pocket.volume
   if pocket.is_on_edge {
@@ -80,10 +80,10 @@ fn Race.visit(edit self, number: Size, id: PocketId, graph: Graph, edit marks: M
     return
   }
 
-  for next in pocket.links {
-    visitor = marks.of_pocket[next] - marks.first_mark
+  for next in graph.links.list(id) {
+    visitor = marks.of_pocket[graph.pockets.slot(next)] - marks.first_mark
     if visitor < 0 {
-      marks.of_pocket[next] = marks.first_mark + number
+      marks.of_pocket[graph.pockets.slot(next)] = marks.first_mark + number
       @searches[number].pending.push_back(next)
     } else if visitor != number {
       other = @leader_of(visitor)
