@@ -180,10 +180,10 @@ pub fn Ship.clear(edit self, region: Region) -> List<Event> fails OutOfBounds {
   }
 
   if not @can_edit(region) { fail OutOfBounds { region } }
-  opening = @graph.open(region)
+  opening = @graph.survey(region)
   if opening.volume == 0 { return [] }
 
-  ids = opening.rooms.keys()
+  ids = opening.rooms
   var events = List<Event>(), owner = Owner.space
   if opening.reaches_space {
     for id in ids { events.push(:breached(@rooms.remove(id))) }
@@ -197,8 +197,7 @@ pub fn Ship.clear(edit self, region: Region) -> List<Event> fails OutOfBounds {
     events.push(if ids.size == 1 { :resized(merge.after) } else { :merged(merge) })
   }
 
-  // This never enters the room whose id lives on, so the largest room costs nothing.
-  for pocket in opening.pockets { _ = @graph.assign(pocket, owner) }
+  @graph.open(region, opening, owner)
   events
 }
 

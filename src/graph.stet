@@ -3,6 +3,8 @@
 // A pocket is a set of open cells that are connected inside one chunk. Two pockets in neighboring
 // chunks are linked when their face masks overlap. So open cells are connected exactly when their
 // pockets are, and a search of this graph stands in for a flood of the whole ship.
+part opening, closing
+
 import ./blocks { Blocks }
 import ./geometry { Cell, Region, Side, opposite }
 import ./grid { ChunkId, Grid }
@@ -21,29 +23,6 @@ pub type Graph {
   blocks: Blocks,
   pub readonly pockets: Pockets,
   pub readonly links: Links,
-}
-
-// What opening a region did. A region is connected, so all of this is now one body of air.
-pub data Opening {
-  volume: Int = 0,               // How many cells were solid.
-  pockets: List<PocketId> = [],  // The relabeled pockets, which have no owner yet.
-  rooms: Set<RoomId> = Set(),
-  reaches_space: Bool = false,
-}
-
-// What closing a region did to one room, or to space.
-pub data Cut {
-  volume: Int = 0,             // How many of its cells are now solid.
-  seeds: List<PocketId> = [],  // Every part that's left has at least one of these.
-  was_on_edge: Bool = false,   // A pocket that was relabeled used to touch the edge of the box.
-}
-
-fn Opening.meet(edit self, owner: Owner) {
-  match owner {
-    :nobody => {}
-    :space => @reaches_space = true
-    :room(id) => @rooms.add(id)
-  }
 }
 
 // Labels and links every chunk. open_cells has to keep to cells that are inside the box.
@@ -83,74 +62,7 @@ pub fn Graph.cell_of(self, id: PocketId) -> Cell {
   @grid.origin(chunk_of(id)).plus(offset_of(@pockets.outline(id).anchor))
 }
 
-// Removes the blocks in a region, and relabels the pockets that they touched.
-pub fn Graph.open(edit self, region: Region) -> Opening {
-  var opening = Opening {}
-  for chunk in @grid.chunks_in(region) {
-    var open = @blocks.mask(chunk), opened = @grid.cells_in(chunk, region)
-    opened.remove_all(open)
-    start = opened.first() else continue
-    open.add_all(opened)
-    @blocks.set_mask(chunk, open)
-
-    cells = open.flood(start)
-    var volume_before = 0
-    for absorbed in @pockets.in_chunk(chunk) {
-      if not cells.has(@pockets.outline(absorbed).anchor) { continue }
-      opening.meet(@pockets.owner(absorbed))
-      volume_before += @pockets.outline(absorbed).volume
-      _ = @remove_pocket(absorbed)
-    }
-
-    added = Outline.of(opened, open, start, @grid, @grid.origin(chunk)).bounds
-    @pockets.share_bounds(chunk, Probe.between(added.low(), added.high()))
-    id = @add_pocket(chunk, cells, open, start)
-    opening.pockets.push(id)
-    opening.volume += @pockets.outline(id).volume - volume_before
-    if @pockets.outline(id).is_on_edge { opening.meet(:space) }
-    for next in @links.list(id) { opening.meet(@pockets.owner(next)) }
-  }
-
-  opening
-}
-
-// Fills a region with blocks, and relabels the pockets that lost cells. What's left of a pocket
-// keeps its owner, even if that room has come apart.
-pub fn Graph.close(edit self, region: Region) -> Map<Owner, Cut> {
-  var cuts = Map<Owner, Cut>()
-  for chunk in @grid.chunks_in(region) {
-    closed = @grid.cells_in(chunk, region)
-    before = @blocks.mask(chunk)
-    var open = copy before, lost = copy closed
-    open.remove_all(closed)
-    lost.keep_only(before)
-    @blocks.set_mask(chunk, open)
-
-    while lost.first() is some(spot) {
-      var rest = before.flood(spot)
-      lost.remove_all(rest)
-      stale = @pockets.with_cells(chunk, rest, spot)
-      owner = @pockets.owner(stale)
-      pocket = @pockets.outline(stale)
-      edit cut = cuts.get_or_insert(owner, Cut {})
-      cut.volume += pocket.volume
-      cut.seeds.extend(@remove_pocket(stale))
-      if pocket.is_on_edge { cut.was_on_edge = true }
-
-      rest.remove_all(closed)
-      while rest.first() is some(anchor) {
-        id = @add_pocket(chunk, rest.take_pocket(anchor), open, anchor)
-        @pockets.owner(id) = owner
-        cut.volume -= @pockets.outline(id).volume
-        cut.seeds.push(id)
-      }
-    }
-  }
-
-  // A seed may have been removed when its own chunk's turn came, and its id given to another room.
-  for owner, edit cut in cuts { cut.seeds.retain(id => @pockets.owner(id) == owner) }
-  cuts
-}
+pub inline fn Graph.owner_of(self, id: PocketId) -> Owner { @pockets.owner(id) }
 
 // Gives an owner to a pocket and to all that it leads to, and returns how many cells changed hands.
 // It stops at pockets that have that owner already.
@@ -181,16 +93,15 @@ fn Graph.remove_pocket(edit self, id: PocketId) -> List<PocketId> {
   others
 }
 
-// Adds a pocket to a chunk, and links it to each pocket next door whose face mask overlaps its own.
-simd fn Graph.add_pocket(
-  edit self,
-  chunk: ChunkId,
-  cells: Mask,
-  open: Mask,
-  anchor: Spot,
-) -> PocketId {
+fn Graph.add_pocket(edit self, chunk: ChunkId, cells: Mask, open: Mask, anchor: Spot) -> PocketId {
   origin = @grid.origin(chunk)
   id = @pockets.add(chunk, Outline.of(cells, open, anchor, @grid, origin), :nobody)
+  @link_faces(id, origin, cells)
+  id
+}
+
+// Links a pocket to each pocket next door whose face mask overlaps its own.
+simd fn Graph.link_faces(edit self, id: PocketId, origin: Cell, cells: Mask) {
   for side in Side.all {
     face = cells.face(side)
     if face.is_empty() { continue }
@@ -200,6 +111,4 @@ simd fn Graph.add_pocket(
       _ = @links.add(id, @pockets.with_cell(@blocks, neighbor, spot_on_face(facing, column, row)))
     })
   }
-
-  id
 }

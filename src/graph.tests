@@ -68,7 +68,12 @@ test "the links are right after each edit" {
   for round in 0..10 {
     corners = List.filled_by(2, _ => Cell(12 + rng.below(8), 12 + rng.below(7), 12 + rng.below(6)))
     region = Region(corners[0], corners[1])
-    if round % 2 == 0 { _ = graph.open(region) } else { _ = graph.close(region) }
+    if round % 2 == 0 {
+      graph.open(region, graph.survey(region), :nobody)
+    } else {
+      _ = graph.close(region)
+    }
+
     expect_sound(graph)
   }
 }

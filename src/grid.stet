@@ -75,6 +75,15 @@ pub fn Grid.chunks_in(self, region: Region) -> List<ChunkId> {
   chunks
 }
 
+// Returns a region with a margin around it, as far as that's inside the box.
+pub fn Grid.widened(self, region: Region, margin: Cell) -> Region {
+  (low, high, last) = (region.low.minus(margin), region.high.plus(margin), @bounds.high)
+  Region(
+    Cell(max(low.x, 0), max(low.y, 0), max(low.z, 0)),
+    Cell(min(high.x, last.x), min(high.y, last.y), min(high.z, last.z)),
+  )
+}
+
 // Returns the cells of a chunk that are in a region.
 pub fn Grid.cells_in(self, chunk: ChunkId, region: Region) -> Mask {
   origin = @origin(chunk)

@@ -1,0 +1,77 @@
+// Removes blocks. That can only join pockets and rooms, so it's known beforehand what will come of
+// it. The rooms get their one owner first, and then their pockets are merged.
+part of graph
+
+// What opening a region would do. A region is connected, so all of this becomes one body of air.
+pub data Opening {
+  volume: Int = 0,               // How many of its cells are solid.
+  pockets: List<PocketId> = [],  // Those that have a cell in it, or that share a face with it.
+  rooms: List<RoomId> = [],
+  reaches_space: Bool,
+}
+
+pub fn Graph.survey(self, region: Region) -> Opening {
+  var opening = Opening { reaches_space: @grid.reaches_edge(region.low, region.high) }
+  var rooms = Set<RoomId>()
+  for chunk in @grid.chunks_in(@grid.widened(region, Cell(1, 1, 1))) {
+    open = @blocks.mask(chunk)
+    var solid = @grid.cells_in(chunk, region), touched = Mask {}
+    solid.remove_all(open)
+    opening.volume += solid.volume()
+    for margin in [Cell(1, 0, 0), Cell(0, 1, 0), Cell(0, 0, 1)] {
+      touched.add_all(@grid.cells_in(chunk, @grid.widened(region, margin)))
+    }
+
+    touched.keep_only(open)
+    while touched.first() is some(spot) {
+      cells = open.flood(spot)
+      touched.remove_all(cells)
+      id = @pockets.with_cells(chunk, cells, spot)
+      opening.pockets.push(id)
+      if @owner_of(id) is :room(room) { rooms.add(room) } else { opening.reaches_space = true }
+    }
+  }
+
+  opening.rooms = rooms.keys()
+  opening
+}
+
+// Removes the blocks in a region, and gives an owner to all that it leads to.
+pub fn Graph.open(edit self, region: Region, opening: Opening, owner: Owner) {
+  // This never enters the room whose id lives on, so the largest room costs nothing.
+  for id in opening.pockets { _ = @assign(id, owner) }
+  for chunk in @grid.chunks_in(region) { @open_in_chunk(chunk, region, owner) }
+}
+
+fn Graph.open_in_chunk(edit self, chunk: ChunkId, region: Region, owner: Owner) {
+  var open = @blocks.mask(chunk), opened = @grid.cells_in(chunk, region)
+  opened.remove_all(open)
+  start = opened.first() else return
+  open.add_all(opened)
+  @blocks.set_mask(chunk, open)
+
+  origin = @grid.origin(chunk)
+  added = Outline.of(opened, open, start, @grid, origin).bounds
+  @pockets.share_bounds(chunk, Probe.between(added.low(), added.high()))
+  cells = open.flood(start)
+  outline = Outline.of(cells, open, start, @grid, origin)
+  joined = @pockets.in_chunk(chunk).filter(id => cells.has(@pockets.outline(id).anchor))
+  @link_faces(@unite(chunk, joined, outline, owner), origin, cells)
+}
+
+// Makes one pocket of none or more in a chunk, with all of their links, and returns it.
+fn Graph.unite(
+  edit self,
+  chunk: ChunkId,
+  ids: [PocketId],
+  outline: Outline,
+  owner: Owner,
+) -> PocketId {
+  kept = ids.first() else return @pockets.add(chunk, outline, owner)
+  for gone in ids[1..] {
+    for other in @remove_pocket(gone) { _ = @links.add(kept, other) }
+  }
+
+  @pockets.set_outline(kept, outline)
+  kept
+}
