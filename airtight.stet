@@ -5,13 +5,13 @@
 
 pub module
 
+import ./src/districts { Owner }
 import ./src/geometry
-import ./src/graph { Cut, Graph, Owner }
+import ./src/graph { Cut, Graph, Pieces }
 import ./src/grid { Grid }
 import ./src/leak { path_to_space }
 import ./src/mask { Mask, offset_of }
 import ./src/rooms { Part, Rooms }
-import ./src/search { Marks, Piece, Pieces, find_pieces }
 
 pub type Cell = geometry.Cell
 pub type Region = geometry.Region
@@ -53,19 +53,19 @@ OutOfBounds is Shown {
   }
 }
 
-pub type Ship { graph: Graph, rooms: Rooms, marks: Marks = Marks() }
+pub type Ship { graph: Graph, rooms: Rooms }
 
 // Returns a ship with no blocks, whose box runs from (0, 0, 0) to just short of size.
 pub fn Ship.new(size: Cell) -> Ship fails BadSize {
   box = Grid(size)
-  ship_of(Graph(box, chunk => box.cells_in(chunk, box.bounds)))
+  ship_of(box, chunk => box.cells_in(chunk, box.bounds))
 }
 
 // Returns a ship that has a block at each cell of its box for which is_solid returns true. Its
 // rooms have no air.
 pub fn Ship.from_blocks(size: Cell, is_solid: fn(Cell) -> Bool) -> Ship fails BadSize {
   box = Grid(size)
-  ship_of(Graph(box, chunk => {
+  ship_of(box, chunk => {
     origin = box.origin(chunk)
     inside = box.cells_in(chunk, box.bounds)
     var open = Mask {}
@@ -74,29 +74,13 @@ pub fn Ship.from_blocks(size: Cell, is_solid: fn(Cell) -> Bool) -> Ship fails Ba
     }
 
     open
-  }))
+  })
 }
 
-// Finds the rooms of a graph whose pockets have no owners yet.
-fn ship_of(take graph: Graph) -> Ship {
-  var ship = Ship { graph, rooms: Rooms() }
-  var ids = List<u32>()
-  for chunk in 0..u32(ship.graph.grid.chunk_count()) {
-    ids.append(ship.graph.pockets.in_chunk(chunk))
-  }
-
-  for id in ids {
-    if ship.graph.pockets.outline(id).is_on_edge { _ = ship.graph.assign(id, :space) }
-  }
-
-  for id in ids {
-    if ship.graph.pockets.owner(id) is :nobody {
-      volume = ship.graph.assign(id, :room(ship.rooms.next_id()))
-      _ = ship.rooms.seal(Part { volume, cell: ship.graph.cell_of(id) })
-    }
-  }
-
-  ship
+fn ship_of(box: Grid, open_cells: fn(u32) -> Mask) -> Ship {
+  var found = Rooms()
+  loaded = Graph(box, edit found, open_cells)
+  Ship { graph: loaded, rooms: found }
 }
 
 // Returns the box in which blocks can be placed.
@@ -107,7 +91,7 @@ pub fn Ship.is_open(self, cell: Cell) -> Bool { @graph.is_open(cell) }
 pub fn Ship.place_at(self, cell: Cell) -> Place {
   if not @bounds().has(cell) { return :space }
   pocket = @graph.pocket_at(cell) else return :solid
-  match @graph.pockets.owner(pocket) {
+  match @graph.owner_of(pocket) {
     :space => :space
     :room(id) => :room(@room(id) else panic("a pocket's room exists"))
     :nobody => panic("every pocket has an owner between edits")
@@ -218,10 +202,10 @@ pub fn Ship.fill(edit self, region: Region) -> List<Event> fails OutOfBounds {
   if not @can_edit(region) { fail OutOfBounds { region } }
   var events = List<Event>()
   for owner, cut in @graph.close(region) {
-    pieces = find_pieces(@graph, cut, edit @marks)
+    pieces = @graph.find_pieces(cut)
     match owner {
       :room(id) => events.push(@divide_room(id, cut, pieces))
-      :space => for piece in pieces.enclosed { events.push(:sealed(@seal_room(piece))) }
+      :space => for part in pieces.enclosed { events.push(:sealed(@seal_room(part))) }
       :nobody => panic("every pocket has an owner between edits")
     }
   }
@@ -230,36 +214,27 @@ pub fn Ship.fill(edit self, region: Region) -> List<Event> fails OutOfBounds {
 }
 
 // Replaces a room with the pieces that a cut left of it.
-fn Ship.divide_room(edit self, id: RoomId, cut: Cut, pieces: Pieces) -> Event {
+fn Ship.divide_room(edit self, id: RoomId, cut: Cut, take pieces: Pieces) -> Event {
   claim @total_air() + result.air_lost() == old @total_air()
 
-  var parts = pieces.enclosed.map(piece => @part_of(piece))
-  if pieces.rest is some(pocket) {
+  var parts = take pieces.enclosed
+  if pieces.rest is some(cell) {
     before = @room(id) else panic("a pocket's room exists")
     volume = before.volume - cut.volume - parts.sum(part => part.volume)
-    parts.push(Part { volume, cell: @graph.cell_of(pocket) })
+    parts.push(Part { volume, cell })
   }
 
   if parts.is_empty() { return :filled(@rooms.remove(id)) }
   split = @rooms.split(id, parts)
   if split.after is [room] { return :resized(room) }
-
-  // The rest needs a sweep only if it isn't the largest part, and so has a new id.
-  owner_at = Map.of(split.after, room => (room.cell, Owner.room(room.id)))
-  for at, piece in pieces.enclosed { @graph.assign_all(piece.pockets, owner_at[parts[at].cell]) }
-  if pieces.rest is some(pocket) { _ = @graph.assign(pocket, owner_at[@graph.cell_of(pocket)]) }
-
+  for room in split.after[1..] { @graph.assign(room.cell, :room(room.id)) }
   :split(split)
 }
 
-fn Ship.seal_room(edit self, piece: Piece) -> Room {
-  room = @rooms.seal(@part_of(piece))
-  @graph.assign_all(piece.pockets, :room(room.id))
+fn Ship.seal_room(edit self, part: Part) -> Room {
+  room = @rooms.seal(part)
+  @graph.assign(room.cell, :room(room.id))
   room
-}
-
-fn Ship.part_of(self, piece: Piece) -> Part {
-  Part { volume: piece.volume, cell: @graph.cell_of(piece.pockets[0]) }
 }
 
 fn Ship.can_edit(self, region: Region) -> Bool {

@@ -1,44 +1,28 @@
-// The pockets of every chunk, and the links between them.
+// A ship's open cells, as pockets that are linked from chunk to chunk and grouped into districts.
 //
 // A pocket is a set of open cells that are connected inside one chunk. Two pockets in neighboring
 // chunks are linked when their face masks overlap. So open cells are connected exactly when their
 // pockets are, and a search of this graph stands in for a flood of the whole ship.
-part opening, closing
+part loading, opening, closing, zoning
 
 import ./blocks { Blocks }
+import ./districts { DistrictId, Districts, Owner }
 import ./geometry { Cell, Region, Side, opposite }
 import ./grid { ChunkId, Grid }
 import ./links { Links }
-import ./mask { Mask, Spot, offset_of, spot_of, spot_on_face }
+import ./mask { Mask, offset_of, spot_of, spot_on_face }
 import ./outline { Outline, Probe }
-import ./pockets { PocketId, Pockets, chunk_of }
-import ./rooms { RoomId }
-
-// What a pocket is part of. Between edits every pocket has an owner, which it shares with its
-// links.
-pub type Owner = nobody | space | room(RoomId)
+import ./pockets { PocketId, Pockets, chunk_of, no_district }
+import ./race { Race }
+import ./rooms { Part, RoomId, Rooms }
 
 pub type Graph {
   pub readonly grid: Grid,
   blocks: Blocks,
   pub readonly pockets: Pockets,
   pub readonly links: Links,
-}
-
-// Labels and links every chunk. open_cells has to keep to cells that are inside the box.
-pub fn Graph.new(grid: Grid, open_cells: fn(ChunkId) -> Mask) -> Graph {
-  count = grid.chunk_count()
-  var graph = Graph { grid, blocks: Blocks(count), pockets: Pockets(count), links: Links(grid) }
-  for chunk in 0..u32(grid.chunk_count()) {
-    open = open_cells(chunk)
-    graph.blocks.set_mask(chunk, open)
-    var rest = copy open
-    while rest.first() is some(anchor) {
-      _ = graph.add_pocket(chunk, rest.take_pocket(anchor), open, anchor)
-    }
-  }
-
-  graph
+  pub readonly districts: Districts,
+  race: Race = Race(),
 }
 
 // Everything outside the box is open.
@@ -58,57 +42,67 @@ pub fn Graph.cells_of(self, id: PocketId) -> Mask {
   @blocks.mask(chunk_of(id)).flood(@pockets.outline(id).anchor)
 }
 
-pub fn Graph.cell_of(self, id: PocketId) -> Cell {
-  @grid.origin(chunk_of(id)).plus(offset_of(@pockets.outline(id).anchor))
+fn anchor_cell(grid: Grid, pockets: Pockets, id: PocketId) -> Cell {
+  grid.origin(chunk_of(id)).plus(offset_of(pockets.outline(id).anchor))
 }
 
-pub inline fn Graph.owner_of(self, id: PocketId) -> Owner { @pockets.owner(id) }
-
-// Gives an owner to a pocket and to all that it leads to, and returns how many cells changed hands.
-// It stops at pockets that have that owner already.
-pub simd fn Graph.assign(edit self, start: PocketId, owner: Owner) -> Int {
-  if @pockets.owner(start) == owner { return 0 }
-  @pockets.owner(start) = owner
-  var pending = Deque.of([start]), volume = 0
-  while pending.pop_front() is some(id) {
-    volume += @pockets.outline(id).volume
-    @links.each(id, next => {
-      if replace(edit @pockets.owner(next), owner) != owner { pending.push_back(next) }
-    })
-  }
-
-  volume
+pub inline fn Graph.owner_of(self, id: PocketId) -> Owner {
+  @districts.owner(@pockets.district(id))
 }
 
-// Gives an owner to just these pockets, which have to include all that they lead to.
-pub fn Graph.assign_all(edit self, ids: [PocketId], owner: Owner) {
-  for id in ids { @pockets.owner(id) = owner }
+// Gives an owner to an open cell and to all that it leads to.
+pub fn Graph.assign(edit self, cell: Cell, owner: Owner) {
+  id = @pocket_at(cell) else panic("a room's cell is open")
+  _ = @districts.assign(@pockets.district(id), owner)
 }
 
-// Takes a pocket out of its chunk, and returns those that it was linked to.
+// These keep the districts' counts right, but may leave a district in pieces.
+
+fn Graph.add_pocket(edit self, chunk: ChunkId, outline: Outline, district: DistrictId) -> PocketId {
+  @districts.count_in(district, outline)
+  @pockets.add(chunk, outline, district)
+}
+
+fn Graph.reshape_pocket(edit self, id: PocketId, outline: Outline) {
+  district = @pockets.district(id)
+  @districts.count_out(district, @pockets.outline(id))
+  @districts.count_in(district, outline)
+  @pockets.set_outline(id, outline)
+}
+
+// Returns the pockets that it was linked to.
 fn Graph.remove_pocket(edit self, id: PocketId) -> List<PocketId> {
   others = @links.list(id)
-  for other in others { @links.remove(id, other) }
+  for other in others { @unlink(id, other) }
+  @districts.count_out(@pockets.district(id), @pockets.outline(id))
   @pockets.remove(id)
   others
 }
 
-fn Graph.add_pocket(edit self, chunk: ChunkId, cells: Mask, open: Mask, anchor: Spot) -> PocketId {
-  origin = @grid.origin(chunk)
-  id = @pockets.add(chunk, Outline.of(cells, open, anchor, @grid, origin), :nobody)
-  @link_faces(id, origin, cells)
-  id
+fn Graph.link(edit self, a: PocketId, b: PocketId) {
+  if @links.add(a, b) {
+    @districts.count_links(@pockets.district(a), @pockets.district(b), 1)
+  }
 }
 
-// Links a pocket to each pocket next door whose face mask overlaps its own.
-simd fn Graph.link_faces(edit self, id: PocketId, origin: Cell, cells: Mask) {
+fn Graph.unlink(edit self, a: PocketId, b: PocketId) {
+  @links.remove(a, b)
+  @districts.count_links(@pockets.district(a), @pockets.district(b), -1)
+}
+
+// Returns the pockets next door whose face masks overlap those of some cells. It may list one
+// twice.
+simd fn Graph.pockets_beside(self, origin: Cell, cells: Mask) -> List<PocketId> {
+  var others = List<PocketId>()
   for side in Side.all {
     face = cells.face(side)
     if face.is_empty() { continue }
     neighbor = @grid.chunk_beside(origin, side) else continue
     facing = opposite(side)
     face.within(@blocks.mask(neighbor).face(facing)).each_corner((column, row) => {
-      _ = @links.add(id, @pockets.with_cell(@blocks, neighbor, spot_on_face(facing, column, row)))
+      others.push(@pockets.with_cell(@blocks, neighbor, spot_on_face(facing, column, row)))
     })
   }
+
+  others
 }

@@ -25,13 +25,37 @@ fn expect_sound(graph: Graph) {
   for id, volume in volumes {
     (pocket, others) = (graph.pockets.outline(id), graph.links.list(id))
     expect pocket.volume == volume and pocket.is_on_edge == on_edge.has(id)
-    expect graph.pocket_at(graph.cell_of(id)) == id
+    expect graph.pocket_at(anchor_cell(graph.grid, graph.pockets, id)) == id
     expect others.all(other => links.has((id, other)))
     expect Set.of(others).size == others.size
     link_count += others.size
   }
 
   expect link_count == links.size
+  expect_sound_districts(graph, volumes.keys())
+}
+
+fn expect_sound_districts(graph: Graph, all: [PocketId]) {
+  for district, members in all.group_by(id => graph.pockets.district(id)) {
+    outlines = members.map(id => graph.pockets.outline(id))
+    expect graph.districts.size(district) == members.size
+    expect graph.districts.volume(district) == outlines.sum(outline => outline.volume)
+    expect graph.districts.is_on_edge(district) == outlines.any(outline => outline.is_on_edge)
+
+    var reached: List<PocketId> = [members[0]], done = 0, borders = Map<DistrictId, Int>()
+    while done < reached.size {
+      for next in graph.links.list(reached[done]) {
+        other = graph.pockets.district(next)
+        if other == district { reached.push_unique(next) } else { borders.increment(other) }
+      }
+
+      done += 1
+    }
+
+    expect reached.size == members.size
+    expect borders
+      == Map.of(graph.districts.borders(district), border => (border.other, Int(border.link_count)))
+  }
 }
 
 fn all_cells(grid: Grid) -> List<Cell> {
@@ -47,8 +71,8 @@ fn all_cells(grid: Grid) -> List<Cell> {
 
 fn random_graph(size: Cell, percent_open: Int) -> Graph {
   grid = Grid(size)
-  var rng = random.new(7)
-  Graph(grid, chunk => {
+  var rng = random.new(7), rooms = Rooms()
+  Graph(grid, edit rooms, chunk => {
     inside = grid.cells_in(chunk, grid.bounds)
     var open = Mask {}
     for spot in 0..4096 {
@@ -75,5 +99,24 @@ test "the links are right after each edit" {
     }
 
     expect_sound(graph)
+  }
+}
+
+test "districts stay connected, with the right borders, in a ship of many chunks" {
+  size = each(Cell(200, 100, 1), Cell(1, 100, 130), Cell(1500, 2, 2))
+  var graph = random_graph(size, each(55, 100)), rng = random.new(9)
+  for round in 1..=400 {
+    corner = Cell(rng.below(size.x), rng.below(size.y), rng.below(size.z))
+    region = graph.grid.widened(
+      Region(corner, corner),
+      Cell(rng.below(2) * 20, rng.below(3) / 2 * 20, rng.below(2) * 20),
+    )
+    if rng.below(2) == 0 {
+      graph.open(region, graph.survey(region), :nobody)
+    } else {
+      _ = graph.close(region)
+    }
+
+    if round % 100 == 0 { expect_sound(graph) }
   }
 }

@@ -39,7 +39,7 @@ pub fn Graph.survey(self, region: Region) -> Opening {
 // Removes the blocks in a region, and gives an owner to all that it leads to.
 pub fn Graph.open(edit self, region: Region, opening: Opening, owner: Owner) {
   // This never enters the room whose id lives on, so the largest room costs nothing.
-  for id in opening.pockets { _ = @assign(id, owner) }
+  for id in opening.pockets { _ = @districts.assign(@pockets.district(id), owner) }
   for chunk in @grid.chunks_in(region) { @open_in_chunk(chunk, region, owner) }
 }
 
@@ -56,7 +56,9 @@ fn Graph.open_in_chunk(edit self, chunk: ChunkId, region: Region, owner: Owner) 
   cells = open.flood(start)
   outline = Outline.of(cells, open, start, @grid, origin)
   joined = @pockets.in_chunk(chunk).filter(id => cells.has(@pockets.outline(id).anchor))
-  @link_faces(@unite(chunk, joined, outline, owner), origin, cells)
+  id = @unite(chunk, joined, outline, owner)
+  for other in @pockets_beside(origin, cells) { @link(id, other) }
+  @settle(id)
 }
 
 // Makes one pocket of none or more in a chunk, with all of their links, and returns it.
@@ -67,11 +69,15 @@ fn Graph.unite(
   outline: Outline,
   owner: Owner,
 ) -> PocketId {
-  kept = ids.first() else return @pockets.add(chunk, outline, owner)
+  kept = ids.first() else return @add_pocket(chunk, outline, @districts.add(owner))
   for gone in ids[1..] {
-    for other in @remove_pocket(gone) { _ = @links.add(kept, other) }
+    @try_joining(kept, gone)
+    home = @pockets.district(gone)
+    others = @remove_pocket(gone)
+    for other in others { @link(kept, other) }
+    if home != @pockets.district(kept) { @mend(home, others) }
   }
 
-  @pockets.set_outline(kept, outline)
+  @reshape_pocket(kept, outline)
   kept
 }

@@ -1,7 +1,7 @@
 // The pockets of every chunk. A pocket is a set of open cells that are connected inside one chunk.
 import masks
 import ./blocks { Blocks }
-import ./graph { Owner }
+import ./districts { DistrictId }
 import ./grid { ChunkId }
 import ./layer { each_bit }
 import ./mask { Mask, Spot, offset_of }
@@ -21,6 +21,8 @@ pub inline fn chunk_of(id: PocketId) -> ChunkId { id >> number_bits }
 
 pub inline fn number_of(id: PocketId) -> u32 { id & ((1 << number_bits) - 1) }
 
+pub const no_district: DistrictId = 0xffff_ffff
+
 // An outline's volume takes 13 bits, its anchor 12, and whether it's on the edge one more.
 type Details { bits: u32 }
 
@@ -34,7 +36,7 @@ pub type Pockets {
   shelves: Shelves,
   bounds: List<Bounds> = [],
   details: List<Details> = [],
-  owners: List<Owner> = [],
+  districts: List<DistrictId> = [],
 }
 
 pub fn Pockets.new(chunk_count: Int) -> Pockets { Pockets { shelves: Shelves(chunk_count) } }
@@ -46,7 +48,7 @@ pub inline fn Pockets.slot(self, id: PocketId) -> Int {
   Int(@shelves.of(chunk_of(id)).start) + number_of(id)
 }
 
-pub inline fn Pockets.owner(self, id: PocketId) -> edit Owner { @owners[@slot(id)] }
+pub inline fn Pockets.district(self, id: PocketId) -> edit DistrictId { @districts[@slot(id)] }
 
 pub inline fn Pockets.outline(self, id: PocketId) -> Outline {
   slot = @slot(id)
@@ -125,12 +127,17 @@ pub simd fn Pockets.share_bounds(edit self, chunk: ChunkId, box: Probe) {
   }
 }
 
-pub simd fn Pockets.add(edit self, chunk: ChunkId, outline: Outline, owner: Owner) -> PocketId {
+pub simd fn Pockets.add(
+  edit self,
+  chunk: ChunkId,
+  outline: Outline,
+  district: DistrictId,
+) -> PocketId {
   var unused: PocketId? = none
   @each_where(chunk, bounds => bounds == no_bounds, id => { unused = id })
   id = unused else @push(chunk)
   @set_outline(id, outline)
-  @owner(id) = owner
+  @district(id) = district
   id
 }
 
@@ -138,7 +145,7 @@ fn Pockets.push(edit self, chunk: ChunkId) -> PocketId {
   if @shelves.push(chunk) is some(move) {
     move.apply(edit @bounds, no_bounds)
     move.apply(edit @details, Details { bits: 0 })
-    move.apply(edit @owners, Owner.nobody)
+    move.apply(edit @districts, no_district)
   }
 
   pocket_id(chunk, @shelves.of(chunk).size - 1)
@@ -146,5 +153,5 @@ fn Pockets.push(edit self, chunk: ChunkId) -> PocketId {
 
 pub fn Pockets.remove(edit self, id: PocketId) {
   @set_outline(id, Outline { bounds: no_bounds, volume: 0, anchor: 0, is_on_edge: false })
-  @owner(id) = :nobody
+  @district(id) = no_district
 }

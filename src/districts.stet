@@ -1,0 +1,189 @@
+// A second, much smaller graph above the pockets, so that no edit has to sweep a vast room.
+//
+// A district is a connected set of pockets, of a limited number. A small room is usually one
+// district, and a vast one is some hundreds. Two districts have a border if any link crosses
+// between them, so pockets are connected exactly when their districts are.
+import ./outline { Outline }
+import ./race { Race }
+import ./rooms { RoomId }
+
+pub type DistrictId = u32
+
+// What a district is part of. Once a ship is loaded, each has an owner, and shares it with all that
+// it borders.
+pub type Owner = nobody | space | room(RoomId)
+
+// An owner is stored as a room's id, which is positive, or one of these. During a race, a lower
+// number is the mark of a search.
+const space_code = 0
+const nobody_code = -1
+
+inline fn code_of(owner: Owner) -> Int {
+  match owner {
+    :nobody => nobody_code
+    :space => space_code
+    :room(id) => Int(id)
+  }
+}
+
+pub data Border { other: DistrictId, link_count: u32 }
+
+type District {
+  owner: Int,
+  volume: u32 = 0,
+  size: u32 = 0,        // How many pockets it has.
+  edge_count: u32 = 0,  // How many of those are on the edge of the box.
+  borders: u32 = 0,     // Which list has its borders. Most have none, and share list 0.
+}
+
+pub type Districts {
+  pub readonly max_size: Int,  // Districts aren't joined if they'd have more pockets than this.
+  all: List<District> = [],
+  vacant: List<DistrictId> = [],
+  border_lists: List<List<Border>> = [[]],
+  vacant_lists: List<u32> = [],
+}
+
+pub fn Districts.new(max_size: Int) -> Districts { Districts { max_size } }
+
+// Every district's id is below this.
+pub fn Districts.id_count(self) -> Int { @all.size }
+
+pub inline fn Districts.owner(self, id: DistrictId) -> Owner {
+  code = @all[id].owner
+  if code > 0 { :room(RoomId(code)) } else if code == space_code { :space } else { :nobody }
+}
+
+pub inline fn Districts.size(self, id: DistrictId) -> Int { @all[id].size }
+
+pub inline fn Districts.volume(self, id: DistrictId) -> Int { @all[id].volume }
+
+pub inline fn Districts.is_on_edge(self, id: DistrictId) -> Bool { @all[id].edge_count > 0 }
+
+pub inline fn Districts.borders(self, id: DistrictId) -> [Border] {
+  @border_lists[@all[id].borders]
+}
+
+// Adds a district that has no pockets yet.
+pub fn Districts.add(edit self, owner: Owner) -> DistrictId {
+  id = @vacant.pop() else {
+    @all.push(District { owner: code_of(owner) })
+    return u32(@all.size - 1)
+  }
+
+  @all[id] = District { owner: code_of(owner) }
+  id
+}
+
+pub inline fn Districts.remove_if_empty(edit self, id: DistrictId) {
+  if @all[id].size == 0 { @vacant.push(id) }
+}
+
+pub inline fn Districts.count_in(edit self, id: DistrictId, pocket: Outline) {
+  edit district = @all[id]
+  district.size += 1
+  district.volume += u32(pocket.volume)
+  district.edge_count += u32(pocket.is_on_edge)
+}
+
+pub inline fn Districts.count_out(edit self, id: DistrictId, pocket: Outline) {
+  edit district = @all[id]
+  district.size -= 1
+  district.volume -= u32(pocket.volume)
+  district.edge_count -= u32(pocket.is_on_edge)
+}
+
+// Counts more links between two districts, or fewer. Those inside a district aren't counted.
+pub inline fn Districts.count_links(edit self, a: DistrictId, b: DistrictId, change: Int) {
+  if a == b { return }
+  @change_border(a, b, change)
+  @change_border(b, a, change)
+}
+
+fn Districts.change_border(edit self, id: DistrictId, other: DistrictId, change: Int) {
+  edit list = @all[id].borders
+  if list == 0 {
+    if @vacant_lists.is_empty() { @border_lists.push([]) }
+    list = @vacant_lists.pop() else u32(@border_lists.size - 1)
+  }
+
+  edit borders = @border_lists[list]
+  at = borders.find_where(border => border.other == other) else {
+    borders.push(Border { other, link_count: u32(change) })
+    return
+  }
+
+  borders[at].link_count = u32(borders[at].link_count + change)
+  if borders[at].link_count == 0 { _ = borders.swap_remove(at) }
+  if borders.is_empty() { @vacant_lists.push(replace(edit list, 0)) }
+}
+
+// Only a small district is ever taken in, since each of its pockets has to be relabeled.
+pub inline fn Districts.can_take_in(self, id: DistrictId, small: DistrictId) -> Bool {
+  @size(small) <= @max_size / 4 and @size(id) + @size(small) <= @max_size
+}
+
+// Gives one district all that another had, and removes that one.
+pub fn Districts.take_in(edit self, id: DistrictId, gone: DistrictId) {
+  while @borders(gone).last() is some(border) {
+    Border { other, link_count } = border
+    @count_links(id, other, link_count)
+    @count_links(gone, other, -Int(link_count))
+  }
+
+  before = @all[gone]
+  edit district = @all[id]
+  district.size += before.size
+  district.volume += before.volume
+  district.edge_count += before.edge_count
+  @all[gone] = District { owner: nobody_code }
+  @vacant.push(gone)
+}
+
+// Gives an owner to a district and to all that it leads to, and returns how many cells changed
+// hands. It stops at districts that have that owner already.
+pub fn Districts.assign(edit self, start: DistrictId, owner: Owner) -> Int {
+  code = code_of(owner)
+  if replace(edit @all[start].owner, code) == code { return 0 }
+  var pending = List<DistrictId>(), volume = 0, id = start
+  loop {
+    volume += @volume(id)
+    for border in @border_lists[@all[id].borders] {
+      if replace(edit @all[border.other].owner, code) != code { pending.push(border.other) }
+    }
+
+    id = pending.pop() else return volume
+  }
+}
+
+// Races from districts that have one owner, and visits those that were reached, as Race.each_node
+// does.
+pub inline fn Districts.find_pieces(
+  edit self,
+  seeds: [DistrictId],
+  edit race: Race,
+  visit: fn(DistrictId, Int, u32?),
+) {
+  code = @all[seeds[0]].owner
+  for seed in seeds {
+    if @all[seed].owner == code { @all[seed].owner = nobody_code - race.enter(seed) }
+  }
+
+  race.run((edit running, search, id) => {
+    if @is_on_edge(id) { return running.escape(search) }
+    for border in @border_lists[@all[id].borders] {
+      edit mark = @all[border.other].owner
+      if mark == code {
+        mark = nobody_code - search
+        running.reach(search, border.other)
+      } else {
+        running.meet(search, u32(nobody_code - mark))
+      }
+    }
+  })
+
+  race.each_node((id, piece) => {
+    @all[id].owner = code
+    visit(id, @volume(id), piece)
+  })
+}

@@ -1,0 +1,125 @@
+// Keeps each district connected and of a useful size, as its pockets and links change.
+part of graph
+
+// During a race, a pocket's district is this plus the number of the search that reached it. There
+// can't be so many districts, since each has a pocket.
+const first_mark: u32 = 1 << 31
+
+// Makes a district of a pocket that has none, and the nearest others that have none. It's left half
+// full, so that it has room to grow.
+simd fn Graph.found_district(edit self, founder: PocketId, edit members: List<PocketId>) {
+  id = @districts.add(:nobody)
+  @pockets.district(founder) = id
+  members.clear()
+  members.push(founder)
+  var done = 0
+  while done < members.size {
+    member = members[done]
+    done += 1
+    @districts.count_in(id, @pockets.outline(member))
+    @links.each(member, next => {
+      edit district = @pockets.district(next)
+      if district != no_district {
+        @districts.count_links(id, district, 1)
+      } else if members.size < @districts.max_size / 2 {
+        district = id
+        members.push(next)
+      }
+    })
+  }
+
+  @settle(founder)
+}
+
+// Joins a pocket's district to one next door, if it's small and one has room.
+fn Graph.settle(edit self, id: PocketId) {
+  small = @pockets.district(id)
+  if @districts.size(small) > @districts.max_size / 4 { return }
+  if @districts.borders(small).first_where(border => @districts.can_take_in(border.other, small))
+      is some(border) {
+    @annex(border.other, id)
+  }
+}
+
+// Makes the districts of two pockets that are about to merge into one, if either is small enough.
+fn Graph.try_joining(edit self, a: PocketId, b: PocketId) {
+  (of_a, of_b) = (@pockets.district(a), @pockets.district(b))
+  if of_a == of_b { return }
+  if @districts.size(of_a) < @districts.size(of_b) {
+    if @districts.can_take_in(of_b, of_a) { @annex(of_b, a) }
+  } else if @districts.can_take_in(of_a, of_b) {
+    @annex(of_a, b)
+  }
+}
+
+// Moves a pocket, and all of its district, into another.
+simd fn Graph.annex(edit self, into: DistrictId, start: PocketId) {
+  gone = replace(edit @pockets.district(start), into)
+  var left = @districts.size(gone) - 1, pending: List<PocketId> = [start]
+  while left > 0 {
+    @links.each(pending.pop() else panic("a district is connected"), next => {
+      edit district = @pockets.district(next)
+      if district != gone { return }
+      district = into
+      left -= 1
+      pending.push(next)
+    })
+  }
+
+  @districts.take_in(into, gone)
+}
+
+// Divides a district that has lost a pocket into its connected pieces. Each has one of the seeds,
+// which may also list pockets of other districts.
+simd fn Graph.mend(edit self, home: DistrictId, seeds: [PocketId]) {
+  @districts.remove_if_empty(home)
+  if seeds.size < 2 { return }
+  @race.reset(false)
+  for seed in seeds {
+    edit district = @pockets.district(seed)
+    if district == home { district = first_mark + @race.enter(seed) }
+  }
+
+  var has_met_a_border = false
+  @race.run((edit race, search, id) => {
+    @links.each(id, next => {
+      edit district = @pockets.district(next)
+      if district == home {
+        district = first_mark + search
+        race.reach(search, next)
+      } else if district >= first_mark {
+        race.meet(search, district - first_mark)
+      } else {
+        has_met_a_border = true
+      }
+    })
+  })
+
+  var new_ids = List<DistrictId>()
+  @race.each_node((id, piece) => {
+    @pockets.district(id) = home
+    number = piece else return
+    if number == new_ids.size { new_ids.push(@districts.add(@districts.owner(home))) }
+    @pockets.district(id) = new_ids[number]
+    @districts.count_out(home, @pockets.outline(id))
+    @districts.count_in(new_ids[number], @pockets.outline(id))
+  })
+
+  if new_ids.is_empty() { return }
+  if has_met_a_border { @hand_over_borders(home) }
+  for seed in seeds { @settle(seed) }
+}
+
+// Gives the pieces that the last race split from a district their share of its borders.
+simd fn Graph.hand_over_borders(edit self, home: DistrictId) {
+  @race.each_node((id, piece) => {
+    if piece is none { return }
+    own = @pockets.district(id)
+    @links.each(id, next => {
+      other = @pockets.district(next)
+      if other == own { return }
+      @districts.count_links(own, other, 1)
+      @districts.count_links(home, other, -1)
+    })
+  })
+}
