@@ -37,6 +37,8 @@ pub inline fn Blocks.is_open(self, chunk: ChunkId, spot: Spot) -> Bool {
   @layer(chunk, spot >> 8).has(spot & 15, (spot >> 4) & 15)
 }
 
+pub inline fn Blocks.prefetch(self, chunk: ChunkId) { @ids.prefetch(chunk) }
+
 // Returns a chunk's open cells.
 pub simd fn Blocks.mask(self, chunk: ChunkId) -> Mask {
   var open = Mask {}

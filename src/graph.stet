@@ -18,7 +18,7 @@ import ./rooms { Part, RoomId, Rooms }
 
 pub type Graph {
   pub readonly grid: Grid,
-  blocks: Blocks,
+  pub readonly blocks: Blocks,
   pub readonly pockets: Pockets,
   pub readonly links: Links,
   pub readonly districts: Districts,
@@ -48,6 +48,11 @@ fn anchor_cell(grid: Grid, pockets: Pockets, id: PocketId) -> Cell {
 
 pub inline fn Graph.owner_of(self, id: PocketId) -> Owner {
   @districts.owner(@pockets.district(id))
+}
+
+// Few districts are on the edge, so asking about those first saves reading the pocket.
+pub inline fn Graph.is_on_edge(self, id: PocketId) -> Bool {
+  @districts.is_on_edge(@pockets.district(id)) and @pockets.outline(id).is_on_edge
 }
 
 // Gives an owner to an open cell and to all that it leads to.

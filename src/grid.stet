@@ -49,6 +49,13 @@ pub fn Grid.origin(self, chunk: ChunkId) -> Cell {
   )
 }
 
+// Returns how many chunks lie between a chunk and the nearest side of the box.
+pub inline fn Grid.depth(self, chunk: ChunkId) -> Int {
+  before = chunk_position(@origin(chunk))
+  after = @chunks_across.minus(before).minus(Cell(1, 1, 1))
+  min(min(before.x, min(before.y, before.z)), min(after.x, min(after.y, after.z)))
+}
+
 // Returns the chunk that's next to the one with this origin, unless that side faces space.
 pub fn Grid.chunk_beside(self, origin: Cell, side: Side) -> ChunkId? {
   step = side.step

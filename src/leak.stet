@@ -1,63 +1,112 @@
-// Finds a way out to space. It picks the route through the fewest pockets, and then takes the
-// shortest walk across each of them in turn.
+// Finds a way out to space. It picks the route through the fewest districts, then the fewest
+// pockets along that, and then takes the shortest walk across each pocket in turn.
+import ./districts { DistrictId, Districts }
 import ./geometry { Cell, Side }
 import ./graph { Graph }
 import ./mask { Mask, Spot, chunk_width, offset_of, spot_of }
 import ./pockets { PocketId, chunk_of }
+import ./sweep { Flags, Sweep }
 
-const unvisited: PocketId = 0xffff_ffff
+// This many pockets around the start are searched whatever their districts, so a short route has
+// the fewest pockets of any.
+const nearby_pockets = 256
 
 // Returns the cells from start, which has to be exposed to space, to one just outside the box.
 pub fn path_to_space(graph: Graph, start: Cell) -> List<Cell> {
   if not graph.grid.bounds.has(start) { return [start] }
   route = route_to_edge(graph, graph.pocket_at(start) else panic("a leak starts at an open cell"))
+  for id in route { graph.blocks.prefetch(chunk_of(id)) }
   var path = List<Cell>(), entrance = start
+  path.reserve(route.size * chunk_width)
   for at in 1..route.size {
     side = side_between(graph, route[at - 1], route[at])
-    exits = graph.cells_of(route[at]).touched_from(side)
-    entrance = cross(graph, route[at - 1], entrance, exits, edit path).plus(side.step)
+    if not cross_straight(graph, entrance, side, route[at], edit path) {
+      cross(graph, route[at - 1], entrance, graph.cells_of(route[at]).touched_from(side), edit path)
+    }
+
+    entrance = path[path.size - 1].plus(side.step)
   }
 
   last = route[route.size - 1]
-  exit = cross(graph, last, entrance, graph.grid.edge_cells(chunk_of(last)), edit path)
+  cross(graph, last, entrance, graph.grid.edge_cells(chunk_of(last)), edit path)
+  exit = path[path.size - 1]
   path.push(exit.plus(side_toward_space(graph, exit).step))
   path
 }
 
-// Adds the cells from a pocket's entrance to its nearest exit to a path, and returns that exit.
-fn cross(graph: Graph, id: PocketId, entrance: Cell, exits: Mask, edit path: List<Cell>) -> Cell {
-  origin = graph.grid.origin(chunk_of(id))
-  for spot in shortest_walk(graph.cells_of(id), spot_of(entrance), exits) {
-    path.push(origin.plus(offset_of(spot)))
+// Adds the cells in a line from a pocket's entrance to one side of its chunk, if that leads into
+// the next pocket. Otherwise it adds none, and returns false.
+fn cross_straight(
+  graph: Graph,
+  entrance: Cell,
+  side: Side,
+  next: PocketId,
+  edit path: List<Cell>,
+) -> Bool {
+  (size_before, step) = (path.size, side.step)
+  chunk = graph.grid.chunk_at(entrance) else panic("a pocket is inside the box")
+  var cell = entrance
+  while graph.blocks.is_open(chunk, spot_of(cell)) {
+    path.push(cell)
+    cell = cell.plus(step)
+    if ((cell.x ^ entrance.x) | (cell.y ^ entrance.y) | (cell.z ^ entrance.z)) >= chunk_width {
+      if graph.pocket_at(cell) == next { return true }
+      break
+    }
   }
 
-  path[path.size - 1]
+  path.truncate(size_before)
+  false
 }
 
-// Returns the linked pockets from start to the nearest one that's on the edge of the box.
-fn route_to_edge(graph: Graph, start: PocketId) -> List<PocketId> {
-  var came_from = List.filled(graph.pockets.slot_count(), unvisited), pending = Deque<PocketId>()
-  came_from[graph.pockets.slot(start)] = start
-  var id = start
-  while not graph.pockets.outline(id).is_on_edge {
-    for next in graph.links.list(id) {
-      if came_from[graph.pockets.slot(next)] == unvisited {
-        came_from[graph.pockets.slot(next)] = id
-        pending.push_back(next)
-      }
+// Adds the cells from a pocket's entrance to its nearest exit.
+fn cross(graph: Graph, id: PocketId, entrance: Cell, exits: Mask, edit path: List<Cell>) {
+  origin = entrance.minus(offset_of(spot_of(entrance)))
+  for spot in shortest_walk(graph.blocks.mask(chunk_of(id)), spot_of(entrance), exits) {
+    path.push(origin.plus(offset_of(spot)))
+  }
+}
+
+// Returns the districts from start to the nearest one that's on the edge of the box.
+fn districts_to_edge(districts: Districts, start: DistrictId) -> Flags {
+  var sweep = Sweep(start), seen = Flags(districts.id_count())
+  seen.add(start)
+  while not districts.is_on_edge(sweep.here()) {
+    for border in districts.borders(sweep.here()) {
+      if seen.add(border.other) { sweep.reach(border.other) }
     }
 
-    id = pending.pop_front() else panic("a pocket of space leads to the edge")
+    sweep.move_on()
   }
 
-  var route: List<PocketId> = [id]
-  while id != start {
-    id = came_from[graph.pockets.slot(id)]
-    route.push(id)
+  var on_the_way = Flags(districts.id_count())
+  for id in sweep.route() { on_the_way.add(id) }
+  on_the_way
+}
+
+// Returns the linked pockets from start to one that's on the edge of the box. Any step toward the
+// nearest edge is tried, so that a route through open space is straight.
+simd fn route_to_edge(graph: Graph, start: PocketId) -> List<PocketId> {
+  pockets = graph.pockets
+  on_the_way = districts_to_edge(graph.districts, pockets.district(start))
+  var sweep = Sweep(start), seen = Flags(pockets.slot_count())
+  seen.add(pockets.slot(start))
+  while not graph.is_on_edge(sweep.here()) {
+    graph.links.each(sweep.here(), next => {
+      if not seen.add(pockets.slot(next)) { return }
+      is_worth_trying = on_the_way.has(pockets.district(next))
+        or sweep.reached_count() < nearby_pockets
+        or graph.grid.depth(chunk_of(next)) < graph.grid.depth(chunk_of(sweep.here()))
+      if is_worth_trying {
+        sweep.reach(next)
+        graph.links.prefetch(chunk_of(next))
+      }
+    })
+
+    sweep.move_on()
   }
 
-  route.reverse()
-  route
+  sweep.route()
 }
 
 fn side_between(graph: Graph, from: PocketId, to: PocketId) -> Side {

@@ -54,6 +54,11 @@ pub inline fn Links.each(self, id: PocketId, visit: fn(PocketId)) {
   )
 }
 
+pub inline fn Links.prefetch(self, chunk: ChunkId) {
+  start = Int(@shelves.of(chunk).start)
+  for line in 0..3 { @ends.prefetch(start + line * 16) }
+}
+
 pub simd fn Links.list(self, id: PocketId) -> List<PocketId> {
   var others = List<PocketId>()
   @each(id, other => others.push(other))

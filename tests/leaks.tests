@@ -42,3 +42,13 @@ test "every cell of a cave has a leak path exactly if it reaches space" {
   (ship, survey) = (Ship.from_blocks(size, cell => plain.is_solid(cell)), plain.survey())
   for index in 0..survey.labels.size { plain.expect_true_leak(ship, survey, index) }
 }
+
+test "a leak path through open space goes straight to a side that's about the nearest" {
+  ship = Ship(Cell(320, 320, 320))
+  var rng = random.new(6)
+  for _ in 0..100 {
+    start = Cell(rng.below(320), rng.below(320), rng.below(320))
+    nearest = [start.x, start.y, start.z].map(at => min(at, 319 - at)).min() else 0
+    expect ship.leak_path(start) is some(path) and path.size < nearest + 2 + 16
+  }
+}

@@ -1,0 +1,47 @@
+// A breadth-first search that can tell how it got to where it is. The caller has the graph.
+
+type Step { node: u32, came_from: u32 }
+
+pub type Sweep { steps: List<Step>, at: u32 = 0 }
+
+pub fn Sweep.new(start: u32) -> Sweep { Sweep { steps: [Step { node: start, came_from: 0 }] } }
+
+pub inline fn Sweep.here(self) -> u32 { @steps[@at].node }
+
+pub inline fn Sweep.reached_count(self) -> Int { @steps.size }
+
+// Adds a neighbor of the current node, which it hasn't reached before.
+pub inline fn Sweep.reach(edit self, node: u32) { @steps.push(Step { node, came_from: @at }) }
+
+pub inline fn Sweep.move_on(edit self) {
+  @at += 1
+  if @at == @steps.size { panic("a sweep is only for a goal that can be reached") }
+}
+
+// Returns the nodes from the start to here.
+pub fn Sweep.route(self) -> List<u32> {
+  var route: List<u32> = [@here()], at = @at
+  while at != 0 {
+    at = @steps[at].came_from
+    route.push(@steps[at].node)
+  }
+
+  route.reverse()
+  route
+}
+
+// A set of numbers below a limit.
+pub type Flags { words: List<u64> }
+
+pub fn Flags.new(limit: Int) -> Flags { Flags { words: List.filled(limit / 64 + 1, 0) } }
+
+pub inline fn Flags.has(self, number: Int) -> Bool {
+  ((@words[number >> 6] >> (number & 63)) & 1) != 0
+}
+
+// Returns whether the number is new to the set.
+pub inline fn Flags.add(edit self, number: Int) -> ignorable Bool {
+  if @has(number) { return false }
+  @words[number >> 6] |= u64(1) << (number & 63)
+  true
+}
