@@ -175,10 +175,13 @@ pub fn Ship.clear(edit self, region: Region) -> List<Event> fails OutOfBounds {
     room = @rooms.seal(Part { volume: opening.volume, cell: region.low })
     owner = :room(room.id)
     events.push(:sealed(room))
+  } else if ids is [id] {
+    owner = :room(id)
+    events.push(:resized(@rooms.enlarge(id, opening.volume)))
   } else {
     merge = @rooms.merge(ids, opening.volume)
     owner = :room(merge.after.id)
-    events.push(if ids.size == 1 { :resized(merge.after) } else { :merged(merge) })
+    events.push(:merged(merge))
   }
 
   @graph.open(region, opening, owner)
@@ -200,6 +203,14 @@ pub fn Ship.fill(edit self, region: Region) -> List<Event> fails OutOfBounds {
   }
 
   if not @can_edit(region) { fail OutOfBounds { region } }
+  if region.low == region.high {
+    if not @is_open(region.low) { return [] }
+    if @graph.trim(region.low) is some(trim) {
+      :room(id) = trim.owner else return []
+      return [:resized(@rooms.trim(id, region.low, trim.neighbor))]
+    }
+  }
+
   var events = List<Event>()
   for owner, cut in @graph.close(region) {
     pieces = @graph.find_pieces(cut)

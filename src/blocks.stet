@@ -54,6 +54,12 @@ pub simd fn Blocks.set_mask(edit self, chunk: ChunkId, open: Mask) {
   }
 }
 
+// Opens a solid cell, or makes an open one solid.
+pub simd fn Blocks.flip(edit self, chunk: ChunkId, spot: Spot) {
+  (before, cell) = (@layer(chunk, spot >> 8), Layer.single(spot & 15, (spot >> 4) & 15))
+  @set_id(chunk, spot >> 8, @store(Layer.by_row(y => before.rows[y] ^ cell.rows[y])))
+}
+
 inline fn Blocks.set_id(edit self, chunk: ChunkId, z: Offset, id: LayerId) {
   @user_counts[id] += 1
   before = replace(edit @ids[chunk][z], id)

@@ -13,6 +13,43 @@ pub data Pieces {
   rest: Cell? = none,  // A cell of the piece whose search didn't finish, if there is one.
 }
 
+// One cell was taken from a room or from space, and nothing else changed.
+pub data Trim { owner: Owner, neighbor: Cell }
+
+// Makes an open cell solid, if the cells around it show that its pocket stays whole and keeps its
+// links. Otherwise it does nothing.
+pub fn Graph.trim(edit self, cell: Cell) -> Trim? {
+  if @grid.reaches_edge(cell, cell) { return none }
+  (chunk, spot) = (@grid.chunk_inside(cell), spot_of(cell))
+  @pockets.prefetch(chunk)
+  vicinity = Vicinity.of(@blocks, chunk, spot)
+  if not vicinity.has_a_way_round() or not @keeps_links(cell, vicinity) { return none }
+
+  side = Side.all.first_where(each => vicinity.is_open(each)) else panic("a way round has a cell")
+  neighbor = cell.plus(side.step)
+  id = @pockets.with_cell(@blocks, chunk, spot)
+  before = @pockets.outline(id)
+  anchor = if before.anchor == spot { spot_of(neighbor) } else { before.anchor }
+  @reshape_pocket(id, Outline { ..before, volume: before.volume - 1, anchor })
+  @blocks.flip(chunk, spot)
+  Trim { owner: @owner_of(id), neighbor }
+}
+
+// Whether each step from a cell into another chunk can be made as well from a cell next to it.
+inline fn Graph.keeps_links(self, cell: Cell, vicinity: Vicinity) -> Bool {
+  for out in Side.all {
+    across = cell.plus(out.step)
+    if is_in_same_chunk(cell, across) or not @is_open(across) { continue }
+    has_twin = Side.all.any(side => {
+      side != opposite(out) and vicinity.is_open(side) and @is_open(across.plus(side.step))
+    })
+
+    if not has_twin { return false }
+  }
+
+  true
+}
+
 // Fills a region with blocks, and relabels the pockets that lost cells. What's left of a pocket
 // keeps its owner, even if that room has come apart.
 pub fn Graph.close(edit self, region: Region) -> Map<Owner, Cut> {

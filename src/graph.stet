@@ -10,11 +10,12 @@ import ./districts { DistrictId, Districts, Owner }
 import ./geometry { Cell, Region, Side, opposite }
 import ./grid { ChunkId, Grid }
 import ./links { Links }
-import ./mask { Mask, offset_of, spot_of, spot_on_face }
-import ./outline { Outline, Probe }
+import ./mask { Mask, is_in_same_chunk, offset_of, spot_of, spot_on_face }
+import ./outline { Bounds, Outline }
 import ./pockets { PocketId, Pockets, chunk_of, no_district }
 import ./race { Race }
 import ./rooms { Part, RoomId, Rooms }
+import ./vicinity { Vicinity }
 
 pub type Graph {
   pub readonly grid: Grid,
@@ -35,6 +36,7 @@ pub fn Graph.is_open(self, cell: Cell) -> Bool {
 pub fn Graph.pocket_at(self, cell: Cell) -> PocketId? {
   chunk = try @grid.chunk_at(cell)
   spot = spot_of(cell)
+  @pockets.prefetch(chunk)
   if @blocks.is_open(chunk, spot) { @pockets.with_cell(@blocks, chunk, spot) } else { none }
 }
 

@@ -120,3 +120,19 @@ test "districts stay connected, with the right borders, in a ship of many chunks
     if round % 100 == 0 { expect_sound(graph) }
   }
 }
+
+test "the pockets and links are right after edits of single cells" {
+  (size, percent_open) = (each(Cell(20, 19, 18), Cell(40, 40, 3)), each(30, 55, 80))
+  var graph = random_graph(size, percent_open), rng = random.new(3)
+  for round in 1..=12_000 {
+    cell = Cell(rng.below(size.x), rng.below(size.y), rng.below(size.z))
+    region = Region(cell, cell)
+    if rng.below(100) < percent_open {
+      graph.open(region, graph.survey(region), :nobody)
+    } else if graph.is_open(cell) and graph.trim(cell) is none {
+      _ = graph.close(region)
+    }
+
+    if round % 3000 == 0 { expect_sound(graph) }
+  }
+}

@@ -35,9 +35,12 @@ pub fn Grid.new(size: Cell) -> Grid fails BadSize {
 pub fn Grid.chunk_count(self) -> Int { @chunks_across.x * @chunks_across.y * @chunks_across.z }
 
 // Returns the chunk that has a cell, or none if the cell is outside the box.
-pub fn Grid.chunk_at(self, cell: Cell) -> ChunkId? {
-  if @bounds.has(cell) { @chunk_id(chunk_position(cell)) } else { none }
+pub inline fn Grid.chunk_at(self, cell: Cell) -> ChunkId? {
+  if @bounds.has(cell) { @chunk_inside(cell) } else { none }
 }
+
+// Returns the chunk that has a cell, which has to be inside the box.
+pub inline fn Grid.chunk_inside(self, cell: Cell) -> ChunkId { @chunk_id(chunk_position(cell)) }
 
 // Returns a chunk's lowest cell.
 pub fn Grid.origin(self, chunk: ChunkId) -> Cell {
@@ -118,6 +121,4 @@ fn Grid.chunk_id(self, position: Cell) -> ChunkId {
   u32(position.x + @chunks_across.x * (position.y + @chunks_across.y * position.z))
 }
 
-fn chunk_position(cell: Cell) -> Cell {
-  Cell(cell.x / chunk_width, cell.y / chunk_width, cell.z / chunk_width)
-}
+fn chunk_position(cell: Cell) -> Cell { Cell(cell.x >> 4, cell.y >> 4, cell.z >> 4) }

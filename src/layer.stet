@@ -21,6 +21,10 @@ pub inline fn Layer.crossing(columns: u16, rows: u16) -> Layer {
   Layer.by_row(y => if (rows & row_bits[y]) != 0 { columns } else { 0 })
 }
 
+pub inline fn Layer.single(x: Offset, y: Offset) -> Layer {
+  Layer.crossing(u16(1) << x, u16(1) << y)
+}
+
 pub inline fn Layer.has(self, x: Offset, y: Offset) -> Bool { ((@rows[y] >> x) & 1) != 0 }
 
 pub inline fn Layer.used_rows(self) -> u16 { masks.bitmask_x16(y => @rows[y] != 0) }

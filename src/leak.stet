@@ -3,7 +3,7 @@
 import ./districts { DistrictId, Districts }
 import ./geometry { Cell, Side }
 import ./graph { Graph }
-import ./mask { Mask, Spot, chunk_width, offset_of, spot_of }
+import ./mask { Mask, Spot, chunk_width, is_in_same_chunk, offset_of, spot_of }
 import ./pockets { PocketId, chunk_of }
 import ./sweep { Flags, Sweep }
 
@@ -44,12 +44,12 @@ fn cross_straight(
   edit path: List<Cell>,
 ) -> Bool {
   (size_before, step) = (path.size, side.step)
-  chunk = graph.grid.chunk_at(entrance) else panic("a pocket is inside the box")
+  chunk = graph.grid.chunk_inside(entrance)
   var cell = entrance
   while graph.blocks.is_open(chunk, spot_of(cell)) {
     path.push(cell)
     cell = cell.plus(step)
-    if ((cell.x ^ entrance.x) | (cell.y ^ entrance.y) | (cell.z ^ entrance.z)) >= chunk_width {
+    if not is_in_same_chunk(cell, entrance) {
       if graph.pocket_at(cell) == next { return true }
       break
     }

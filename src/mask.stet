@@ -13,6 +13,10 @@ pub fn spot_of(cell: Cell) -> Spot { (cell.x & 15) + 16 * (cell.y & 15) + 256 * 
 // Returns where a spot is, measured from its chunk's lowest corner.
 pub fn offset_of(spot: Spot) -> Cell { Cell(spot & 15, (spot >> 4) & 15, spot >> 8) }
 
+pub inline fn is_in_same_chunk(a: Cell, b: Cell) -> Bool {
+  (((a.x ^ b.x) | (a.y ^ b.y) | (a.z ^ b.z)) >> 4) == 0
+}
+
 // There's a layer for each z.
 pub data Mask { layers: [Layer; 16] = [Layer {}; 16] }
 
@@ -138,7 +142,7 @@ pub simd fn Mask.flood(self, start: Spot) -> Mask {
   require @has(start)
 
   var found = Mask {}, z: Offset = start >> 8
-  found.layers[z] = Layer.crossing(u16(1) << (start & 15), u16(1) << ((start >> 4) & 15))
+  found.layers[z] = Layer.single(start & 15, (start >> 4) & 15)
 
   // This has a bit for each other layer that has gained cells, and hasn't passed them on.
   var pending: u16 = 0

@@ -11,6 +11,7 @@ pub data Opening {
 }
 
 pub fn Graph.survey(self, region: Region) -> Opening {
+  if region.low == region.high { return @survey_cell(region.low) }
   var opening = Opening { reaches_space: @grid.reaches_edge(region.low, region.high) }
   var rooms = Set<RoomId>()
   for chunk in @grid.chunks_in(@grid.widened(region, Cell(1, 1, 1))) {
@@ -36,11 +37,61 @@ pub fn Graph.survey(self, region: Region) -> Opening {
   opening
 }
 
+fn Graph.survey_cell(self, cell: Cell) -> Opening {
+  if @is_open(cell) { return Opening { reaches_space: false } }
+  var opening = Opening { volume: 1, reaches_space: @grid.reaches_edge(cell, cell) }
+  for side in Side.all {
+    opening.pockets.push_unique(@pocket_at(cell.plus(side.step)) else continue)
+  }
+
+  for id in opening.pockets {
+    if @owner_of(id) is :room(room) {
+      opening.rooms.push_unique(room)
+    } else {
+      opening.reaches_space = true
+    }
+  }
+
+  opening
+}
+
 // Removes the blocks in a region, and gives an owner to all that it leads to.
 pub fn Graph.open(edit self, region: Region, opening: Opening, owner: Owner) {
   // This never enters the room whose id lives on, so the largest room costs nothing.
   for id in opening.pockets { _ = @districts.assign(@pockets.district(id), owner) }
-  for chunk in @grid.chunks_in(region) { @open_in_chunk(chunk, region, owner) }
+  if region.low == region.high {
+    if opening.volume > 0 { @open_cell(region.low, opening.pockets, owner) }
+  } else {
+    for chunk in @grid.chunks_in(region) { @open_in_chunk(chunk, region, owner) }
+  }
+}
+
+// One cell joins just the pockets beside it, so there's no need for a flood.
+fn Graph.open_cell(edit self, cell: Cell, beside: [PocketId], owner: Owner) {
+  (chunk, spot) = (@grid.chunk_inside(cell), spot_of(cell))
+  @blocks.flip(chunk, spot)
+  added = Bounds.between(offset_of(spot), offset_of(spot))
+  var outline = Outline {
+    bounds: added,
+    volume: 1,
+    anchor: spot,
+    is_on_edge: @grid.reaches_edge(cell, cell),
+  }
+
+  joined = beside.filter(id => chunk_of(id) == chunk)
+  for id in joined { outline = outline.union(@pockets.outline(id)) }
+  if joined is [only] and @pockets.outline(only).bounds == outline.bounds.with_exclusive(true) {
+    outline.bounds = outline.bounds.with_exclusive(true)
+  }
+
+  @pockets.share_bounds(chunk, added.probe())
+  id = @unite(chunk, joined, outline, owner)
+  if not outline.bounds.is_exclusive() { @pockets.claim_bounds(id) }
+  for other in beside {
+    if chunk_of(other) != chunk { @link(id, other) }
+  }
+
+  @settle(id)
 }
 
 fn Graph.open_in_chunk(edit self, chunk: ChunkId, region: Region, owner: Owner) {
@@ -52,7 +103,7 @@ fn Graph.open_in_chunk(edit self, chunk: ChunkId, region: Region, owner: Owner) 
 
   origin = @grid.origin(chunk)
   added = Outline.of(opened, open, start, @grid, origin).bounds
-  @pockets.share_bounds(chunk, Probe.between(added.low(), added.high()))
+  @pockets.share_bounds(chunk, added.probe())
   cells = open.flood(start)
   outline = Outline.of(cells, open, start, @grid, origin)
   joined = @pockets.in_chunk(chunk).filter(id => cells.has(@pockets.outline(id).anchor))

@@ -42,6 +42,18 @@ pub inline fn Bounds.meets(self, probe: Probe) -> Bool {
   ((@bits +% probe.bits) & top_bits) == top_bits
 }
 
+// Returns the least bounds that have both, which aren't exclusive.
+pub inline fn Bounds.union(self, other: Bounds) -> Bounds {
+  var bits: u32 = 0
+  for side in 0..6 {
+    bits |= max(@bits & (u32(31) << (5 * side)), other.bits & (u32(31) << (5 * side)))
+  }
+
+  Bounds { bits }
+}
+
+pub inline fn Bounds.probe(self) -> Probe { Probe.between(@low(), @high()) }
+
 pub inline fn Bounds.is_exclusive(self) -> Bool { (@bits & exclusive_bit) != 0 }
 
 pub inline fn Bounds.with_exclusive(self, is_exclusive: Bool) -> Bounds {
@@ -51,6 +63,16 @@ pub inline fn Bounds.with_exclusive(self, is_exclusive: Bool) -> Bounds {
 // The anchor is any one of the pocket's cells. It's on the edge if one of them shares a face with
 // the space outside the ship's box.
 pub data Outline { bounds: Bounds, volume: Int, anchor: Spot, is_on_edge: Bool }
+
+// The outlines can't have a cell in common.
+pub inline fn Outline.union(self, other: Outline) -> Outline {
+  Outline {
+    bounds: @bounds.union(other.bounds),
+    volume: @volume + other.volume,
+    anchor: @anchor,
+    is_on_edge: @is_on_edge or other.is_on_edge,
+  }
+}
 
 // Returns the outline of a pocket, given all of its chunk's open cells.
 pub simd fn Outline.of(cells: Mask, open: Mask, anchor: Spot, grid: Grid, origin: Cell) -> Outline {

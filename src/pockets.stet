@@ -67,6 +67,15 @@ pub inline fn Pockets.set_outline(edit self, id: PocketId, outline: Outline) {
   @details[slot] = Details.of(outline)
 }
 
+// Starts to fetch what a lookup in a chunk will read.
+pub inline fn Pockets.prefetch(self, chunk: ChunkId) {
+  start = Int(@shelves.of(chunk).start)
+  for line in 0..2 {
+    @bounds.prefetch(start + line * 16)
+    @districts.prefetch(start + line * 16)
+  }
+}
+
 pub fn Pockets.exists(self, id: PocketId) -> Bool { @bounds[@slot(id)] != no_bounds }
 
 pub fn Pockets.in_chunk(self, chunk: ChunkId) -> List<PocketId> {
@@ -125,6 +134,15 @@ pub simd fn Pockets.share_bounds(edit self, chunk: ChunkId, box: Probe) {
   for edit bounds in @bounds[shelf.start..][..shelf.size] {
     bounds = bounds.with_exclusive(bounds.is_exclusive() & (not bounds.meets(box)))
   }
+}
+
+// Makes a pocket's bounds exclusive, if they meet no other's.
+pub simd fn Pockets.claim_bounds(edit self, id: PocketId) {
+  slot = @slot(id)
+  probe = @bounds[slot].probe()
+  var count = 0
+  @each_where(chunk_of(id), bounds => bounds.meets(probe), _ => { count += 1 })
+  if count == 1 { @bounds[slot] = @bounds[slot].with_exclusive(true) }
 }
 
 pub simd fn Pockets.add(

@@ -47,6 +47,12 @@ pub inline fn RoomTable.air_in(self, id: RoomId) -> edit Air? {
   entry.air
 }
 
+pub inline fn RoomTable.resize(edit self, id: RoomId, change: Int) -> Room {
+  edit entry = @entry(id) else panic("a room that's resized exists")
+  entry.volume = u32(entry.volume + change)
+  entry.room(id)
+}
+
 // Adds a room, whose id has to be higher than any before it.
 pub fn RoomTable.add(edit self, room: Room) {
   edit page = @pages.get_or_insert(page_number(room.id), Page {})

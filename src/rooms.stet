@@ -80,6 +80,23 @@ pub fn Rooms.remove(edit self, id: RoomId) -> Room {
   room
 }
 
+pub inline fn Rooms.enlarge(edit self, id: RoomId, opened: Volume) -> Room {
+  claim @total_air == old @total_air
+
+  @by_id.resize(id, opened)
+}
+
+// Takes one cell from a room, which still has the cell's neighbor.
+pub inline fn Rooms.trim(edit self, id: RoomId, cell: Cell, neighbor: Cell) -> Room {
+  claim @total_air == old @total_air
+
+  room = @by_id.resize(id, -1)
+  if room.cell != cell { return room }
+  moved = Room { ..room, cell: neighbor }
+  @by_id.update(moved)
+  moved
+}
+
 // Makes one room of one or more, and of the newly opened cells that connect them.
 pub fn Rooms.merge(edit self, ids: [RoomId], opened: Volume) -> Merge {
   require not ids.is_empty()

@@ -187,3 +187,15 @@ test "any edits of a tube keep every rule" (edits: List<(Corner, Corner, Bool)>)
   var trial = Trial(Model(size, cell => is_on_hull(cell, size)))
   for (a, b, is_solid) in edits { trial.rebuild(Region(a.cell(), b.cell()), is_solid) }
 }
+
+// Edits of one cell have their own code. These keep to the corner where eight chunks meet.
+test "random edits of single cells keep every rule" {
+  (size, percent_solid) = (Cell(19, 19, 19), each(20, 45, 70))
+  var rng = random.new(u64(percent_solid))
+  var trial =
+    Trial(Model(size, cell => min(cell.x, min(cell.y, cell.z)) < 13 or is_on_hull(cell, size)))
+  for _ in 0..700 {
+    cell = Cell(13 + rng.below(5), 13 + rng.below(5), 13 + rng.below(41) / 8)
+    trial.rebuild(Region(cell, cell), rng.below(100) < percent_solid)
+  }
+}
