@@ -10,7 +10,7 @@ import ./src/geometry
 import ./src/graph { Cut, Graph, Pieces }
 import ./src/grid { Grid }
 import ./src/leak { path_to_space }
-import ./src/mask { Mask, offset_of }
+import ./src/mask { Mask }
 import ./src/rooms { Part, Rooms }
 
 pub type Cell = geometry.Cell
@@ -65,16 +65,7 @@ pub fn Ship.new(size: Cell) -> Ship fails BadSize {
 // rooms have no air.
 pub fn Ship.from_blocks(size: Cell, is_solid: fn(Cell) -> Bool) -> Ship fails BadSize {
   box = Grid(size)
-  ship_of(box, chunk => {
-    origin = box.origin(chunk)
-    inside = box.cells_in(chunk, box.bounds)
-    var open = Mask {}
-    for spot in 0..4096 {
-      if inside.has(spot) and not is_solid(origin.plus(offset_of(spot))) { open.add(spot) }
-    }
-
-    open
-  })
+  ship_of(box, chunk => box.cells_where(chunk, cell => not is_solid(cell)))
 }
 
 fn ship_of(box: Grid, open_cells: fn(u32) -> Mask) -> Ship {

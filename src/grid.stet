@@ -1,4 +1,6 @@
 // How a ship's box of cells is divided into chunks.
+import hint
+import masks
 import ./geometry { Cell, Region, Side }
 import ./mask { Mask, chunk_width }
 
@@ -98,6 +100,33 @@ pub fn Grid.widened(self, region: Region, margin: Cell) -> Region {
 pub fn Grid.cells_in(self, chunk: ChunkId, region: Region) -> Mask {
   origin = @origin(chunk)
   Mask.of_box(region.low.minus(origin), region.high.minus(origin))
+}
+
+// Returns the cells of a chunk that are in the box and pass a test, which sees them in order.
+pub simd fn Grid.cells_where(self, chunk: ChunkId, test: fn(Cell) -> Bool) -> Mask {
+  hint.no_inline()
+  origin = @origin(chunk)
+  last = @bounds.high.minus(origin)
+
+  // This shows the compiler that the cells of a row differ only in the low bits of x, so that it
+  // can do most of a test's work once for all of them.
+  first_x = Int(u32(origin.x >> 4)) << 4
+  var cells = Mask {}
+  for z in 0..=min(last.z, 15) {
+    for y in 0..=min(last.y, 15) {
+      (cell_y, cell_z) = (origin.y + y, origin.z + z)
+      var row: u16 = 0
+      if last.x >= 15 {
+        row = masks.bitmask_x16(x => test(Cell(first_x | x, cell_y, cell_z)))
+      } else {
+        for x in 0..=last.x { row |= u16(test(Cell(first_x | x, cell_y, cell_z))) << x }
+      }
+
+      cells.layers[z].rows[y] = row
+    }
+  }
+
+  cells
 }
 
 // Whether any cell from low to high, which are in the box, shares a face with the space outside it.

@@ -34,3 +34,17 @@ test "a ship of random blocks has the model's rooms" {
   ship = Ship.from_blocks(size, cell => plain.is_solid(cell))
   plain.expect_same_rooms(ship, plain.survey())
 }
+
+// A caller's test may draw random numbers, so the same seed has to give the same ship.
+test "loading asks about each cell once, a chunk at a time" {
+  size = Cell(35, 17, 18)
+  var asked = List<Cell>()
+  _ = Ship.from_blocks(size, cell => {
+    asked.push(cell)
+    true
+  })
+
+  plain = Model(size, _ => true)
+  cells = List.filled_by(plain.solid.size, index => plain.cell(index))
+  expect asked == cells.sorted_by(cell => (cell.z / 16, cell.y / 16, cell.x / 16))
+}
