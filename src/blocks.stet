@@ -1,92 +1,126 @@
-// The air mask of every chunk. Ships are repetitive, so equal layers are usually stored once, and a
-// chunk just has the numbers of its own.
+// The air mask of every chunk. Ships are repetitive, so a chunk is usually kept as a recipe that
+// fits in one cache line: a stack of layers that it shares with others, and the few cells in which
+// it differs from them.
+import masks
 import ./grid { ChunkId }
-import ./layer { Layer, Offset }
+import ./layer { Layer, each_bit }
 import ./mask { Mask, Spot }
 
-// The largest box has 2^24 layers, so an id fits in 25 bits.
-type LayerId = u32
+type LayerId = u16
 
-const id_bits = 25
+const no_layer: LayerId = 0xffff
+const no_flip: u16 = 0xffff
 
+// A chunk that has a mask of its own has no layers, and its first two flips are that mask's place.
+type Recipe { layers: [LayerId; 16] = [0; 16], flips: [u16; 16] = [no_flip; 16] }
+
+fn Recipe.of_own_mask(place: Int) -> Recipe {
+  var recipe = Recipe { layers: [no_layer; 16] }
+  recipe.flips[0] = u16(place & 0xffff)
+  recipe.flips[1] = u16(place >> 16)
+  recipe
+}
+
+inline fn Recipe.own_mask(self) -> Int? {
+  if @layers[0] == no_layer { Int(@flips[0]) | (Int(@flips[1]) << 16) } else { none }
+}
+
+// Returns a bit for each flip that has this value.
+inline fn Recipe.flips_of(self, flip: u16) -> u16 { masks.bitmask_x16(k => @flips[k] == flip) }
+
+// A shared layer is kept for good. Once there's no room for more, a chunk that needs a new one gets
+// a mask of its own.
 pub type Blocks {
-  ids: List<[LayerId; 16]>,
-  layers: List<Layer>,
-  user_counts: List<u32>,
-  vacant: List<LayerId> = [],
-  // For each hash, this has the last layer that was stored, under a few more bits of its hash. It
-  // may forget a layer, which only costs a second copy.
-  recent: List<u32>,
+  recipes: List<Recipe>,
+  layers: List<Layer> = [],
+  ids_by_hash: List<LayerId>,  // This is an open hash table, which is kept less than half full.
+  own_masks: List<Mask> = [],
 }
 
 // Returns chunks whose cells are all solid.
 pub fn Blocks.new(chunk_count: Int) -> Blocks {
-  Blocks {
-    ids: List.filled(chunk_count, [0; 16]),
-    layers: [Layer {}],
-    user_counts: [u32(chunk_count * 16)],
-    recent: List.filled(1 << min(chunk_count.bit_width() + 3, 16), 0),
+  var blocks = Blocks {
+    recipes: List.filled(chunk_count, Recipe {}),
+    ids_by_hash: List.filled(2 << min((chunk_count + 16).bit_width(), 16), no_layer),
   }
-}
 
-pub inline fn Blocks.layer(self, chunk: ChunkId, z: Offset) -> read Layer {
-  @layers[@ids[chunk][z]]
+  _ = blocks.share(Layer {})
+  blocks
 }
 
 pub inline fn Blocks.is_open(self, chunk: ChunkId, spot: Spot) -> Bool {
-  @layer(chunk, spot >> 8).has(spot & 15, (spot >> 4) & 15)
+  recipe = @recipes[chunk]
+  if recipe.own_mask() is some(place) { return @own_masks[place].has(spot) }
+  in_layer = @layers[recipe.layers[spot >> 8]].has(spot & 15, (spot >> 4) & 15)
+  in_layer != (recipe.flips_of(u16(spot)) != 0)
 }
 
-pub inline fn Blocks.prefetch(self, chunk: ChunkId) { @ids.prefetch(chunk) }
+pub inline fn Blocks.prefetch(self, chunk: ChunkId) { @recipes.prefetch(chunk) }
 
 // Returns a chunk's open cells.
 pub simd fn Blocks.mask(self, chunk: ChunkId) -> Mask {
+  recipe = @recipes[chunk]
+  if recipe.own_mask() is some(place) { return @own_masks[place] }
   var open = Mask {}
-  for z in 0..16 { open.layers[z] = @layer(chunk, z) }
+  for z in 0..16 { open.layers[z] = @layers[recipe.layers[z]] }
+  each_bit(~recipe.flips_of(no_flip), k => open.flip(recipe.flips[k]))
   open
 }
 
 pub simd fn Blocks.set_mask(edit self, chunk: ChunkId, open: Mask) {
-  for z in 0..16 {
-    if open.layers[z].equals(@layer(chunk, z)) { continue }
-    is_repeat = z > 0 and open.layers[z].equals(open.layers[z - 1])
-    @set_id(chunk, z, if is_repeat { @ids[chunk][z - 1] } else { @store(open.layers[z]) })
+  if @recipes[chunk].own_mask() is some(place) {
+    @own_masks[place] = open
+  } else if @share_layers(open) is some(recipe) {
+    @recipes[chunk] = recipe
+  } else {
+    @recipes[chunk] = Recipe.of_own_mask(@own_masks.size)
+    @own_masks.push(open)
   }
 }
 
 // Opens a solid cell, or makes an open one solid.
-pub simd fn Blocks.flip(edit self, chunk: ChunkId, spot: Spot) {
-  (before, cell) = (@layer(chunk, spot >> 8), Layer.single(spot & 15, (spot >> 4) & 15))
-  @set_id(chunk, spot >> 8, @store(Layer.by_row(y => before.rows[y] ^ cell.rows[y])))
+pub inline fn Blocks.flip(edit self, chunk: ChunkId, spot: Spot) {
+  edit recipe = @recipes[chunk]
+  if recipe.own_mask() is some(place) { return @own_masks[place].flip(spot) }
+  (undone, unused) = (recipe.flips_of(u16(spot)), recipe.flips_of(no_flip))
+  if undone != 0 {
+    recipe.flips[undone.trailing_zeros()] = no_flip
+  } else if unused != 0 {
+    recipe.flips[unused.trailing_zeros()] = u16(spot)
+  } else {
+    @flip_and_restack(chunk, spot)
+  }
 }
 
-inline fn Blocks.set_id(edit self, chunk: ChunkId, z: Offset, id: LayerId) {
-  @user_counts[id] += 1
-  before = replace(edit @ids[chunk][z], id)
-  @user_counts[before] -= 1
-  if @user_counts[before] == 0 { @vacant.push(before) }
+fn Blocks.flip_and_restack(edit self, chunk: ChunkId, spot: Spot) {
+  var open = @mask(chunk)
+  open.flip(spot)
+  @set_mask(chunk, open)
 }
 
-// Returns the id of a layer with these cells, to which the caller has to give a user.
-inline fn Blocks.store(edit self, cells: Layer) -> LayerId {
-  hash = hash_of(cells)
-  slot = Int(hash >> 32) & (@recent.size - 1)
-  tag = u32(hash >> (32 + id_bits)) << id_bits
-  known = @recent[slot] ^ tag
-  if known < (1 << id_bits) and @user_counts[known] > 0 and @layers[known].equals(cells) {
-    return known
+// Returns a recipe that has no flips, if there's room for its layers.
+inline fn Blocks.share_layers(edit self, open: Mask) -> Recipe? {
+  var recipe = Recipe {}
+  for z in 0..16 {
+    is_repeat = z > 0 and open.layers[z].equals(open.layers[z - 1])
+    recipe.layers[z] = if is_repeat { recipe.layers[z - 1] } else { try @share(open.layers[z]) }
   }
 
-  id = @vacant.pop() else {
-    @layers.push(cells)
-    @user_counts.push(0)
-    @recent[slot] = tag | u32(@layers.size - 1)
-    return u32(@layers.size - 1)
+  recipe
+}
+
+inline fn Blocks.share(edit self, cells: Layer) -> LayerId? {
+  last_slot = @ids_by_hash.size - 1
+  var slot = hash_of(cells) & last_slot
+  while @ids_by_hash[slot] != no_layer {
+    if @layers[@ids_by_hash[slot]].equals(cells) { return @ids_by_hash[slot] }
+    slot = (slot + 1) & last_slot
   }
 
-  @layers[id] = cells
-  @recent[slot] = tag | id
-  id
+  if @layers.size == last_slot / 2 { return none }
+  @ids_by_hash[slot] = u16(@layers.size)
+  @layers.push(cells)
+  @ids_by_hash[slot]
 }
 
 const row_weights: [u32; 16] = [
@@ -95,8 +129,8 @@ const row_weights: [u32; 16] = [
   0x3184_8bab, 0x21f0_aaad,
 ]
 
-inline fn hash_of(cells: Layer) -> u64 {
+inline fn hash_of(cells: Layer) -> Int {
   var sum: u32 = 0
   for y in 0..16 { sum +%= u32(cells.rows[y]) *% row_weights[y] }
-  u64(sum) *% 0x9e37_79b9_7f4a_7c15
+  Int((u64(sum) *% 0x9e37_79b9_7f4a_7c15) >> 40)
 }

@@ -22,7 +22,7 @@ pub fn Graph.trim(edit self, cell: Cell) -> Trim? {
   if @grid.reaches_edge(cell, cell) { return none }
   (chunk, spot) = (@grid.chunk_inside(cell), spot_of(cell))
   @pockets.prefetch(chunk)
-  vicinity = Vicinity.of(@blocks, chunk, spot)
+  vicinity = Vicinity.of(@blocks.mask(chunk), spot)
   if not vicinity.has_a_way_round() or not @keeps_links(cell, vicinity) { return none }
 
   side = Side.all.first_where(each => vicinity.is_open(each)) else panic("a way round has a cell")

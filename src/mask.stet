@@ -40,6 +40,10 @@ pub fn Mask.add(edit self, spot: Spot) {
   @layers[spot >> 8].rows[(spot >> 4) & 15] |= u16(1) << (spot & 15)
 }
 
+pub inline fn Mask.flip(edit self, spot: Spot) {
+  @layers[spot >> 8].rows[(spot >> 4) & 15] ^= u16(1) << (spot & 15)
+}
+
 pub simd fn Mask.add_all(edit self, other: Mask) {
   for z in 0..16 { @layers[z] = @layers[z].union(other.layers[z]) }
 }

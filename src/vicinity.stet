@@ -1,9 +1,7 @@
 // The 3 x 3 x 3 cells around one, which are nearly always enough to show that a block there would
 // divide nothing. Cells in other chunks are left out.
-import ./blocks { Blocks }
 import ./geometry { Side }
-import ./grid { ChunkId }
-import ./mask { Spot, offset_of }
+import ./mask { Mask, Spot, offset_of }
 
 // This has a bit for each open cell but the middle one, at x + 3 * y + 9 * z.
 pub type Vicinity { open: Int }
@@ -14,13 +12,13 @@ const low_y = 0o007_007_007
 const low_z = 0o000_000_777
 const neighbors = 0o020_252_020
 
-pub inline fn Vicinity.of(blocks: Blocks, chunk: ChunkId, spot: Spot) -> Vicinity {
+pub inline fn Vicinity.of(cells: Mask, spot: Spot) -> Vicinity {
   at = offset_of(spot)
   var open = 0
 
   // At the chunk's side, this reads the middle cell's own row or layer again, and then drops it.
   for z in 0..3 {
-    layer = blocks.layer(chunk, (at.z + z - 1).clamp(0, 15))
+    layer = cells.layers[(at.z + z - 1).clamp(0, 15)]
     for y in 0..3 {
       row = Int(layer.rows[(at.y + y - 1).clamp(0, 15)])
       open |= (((row << 1) >> at.x) & 7) << (3 * y + 9 * z)

@@ -1,18 +1,17 @@
 import random
 import ./geometry { Cell, Region }
-import ./mask { Mask, spot_of }
+import ./mask { spot_of }
 
 test "a vicinity has a way round exactly if a flood of just those cells finds one" {
   percent_open = each(40, 65, 90)
-  var rng = random.new(8), open = Mask {}, blocks = Blocks(1)
+  var rng = random.new(8), open = Mask {}
   for spot in 0..4096 {
     if rng.below(100) < percent_open { open.add(spot) }
   }
 
-  blocks.set_mask(0, open)
   chunk = Region(Cell(0, 0, 0), Cell(15, 15, 15))
   for spot in 0..4096 {
-    (at, vicinity) = (offset_of(spot), Vicinity.of(blocks, 0, spot))
+    (at, vicinity) = (offset_of(spot), Vicinity.of(open, spot))
     var around = Mask.of_box(at.minus(Cell(1, 1, 1)), at.plus(Cell(1, 1, 1))), beside = List<Spot>()
     around.keep_only(open)
     around.remove_all(Mask.of_box(at, at))
