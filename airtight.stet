@@ -194,35 +194,46 @@ pub fn Ship.fill(edit self, region: Region) -> List<Event> fails OutOfBounds {
   }
 
   if not @can_edit(region) { fail OutOfBounds { region } }
-  if region.low == region.high {
-    if not @is_open(region.low) { return [] }
-    if @graph.trim(region.low) is some(trim) {
-      :room(id) = trim.owner else return []
-      return [:resized(@rooms.trim(id, region.low, trim.neighbor))]
-    }
-  }
-
+  if region.low == region.high { return @fill_cell(region.low) }
   var events = List<Event>()
-  for owner, cut in @graph.close(region) {
-    pieces = @graph.find_pieces(cut)
-    match owner {
-      :room(id) => events.push(@divide_room(id, cut, pieces))
-      :space => for part in pieces.enclosed { events.push(:sealed(@seal_room(part))) }
-      :nobody => panic("every pocket has an owner between edits")
-    }
+  for cut in take @graph.close(region) { events.append(@settle_cut(cut)) }
+  events
+}
+
+fn Ship.fill_cell(edit self, cell: Cell) -> List<Event> {
+  claim @total_air() + result.sum(event => event.air_lost()) == old @total_air()
+
+  @graph.prefetch_cell(cell)
+  if not @is_open(cell) { return [] }
+  trim = @graph.trim(cell) else return @settle_cut(@graph.close_cell(cell))
+  :room(id) = trim.owner else return []
+  [:resized(@rooms.trim(id, cell, trim.neighbor))]
+}
+
+// Makes rooms of the pieces that a cut left of a room, or walled off from space.
+fn Ship.settle_cut(edit self, take cut: Cut) -> List<Event> {
+  claim @total_air() + result.sum(event => event.air_lost()) == old @total_air()
+
+  (owner, closed) = (cut.owner, cut.volume)
+  pieces = @graph.find_pieces(cut)
+  var events = List<Event>()
+  match owner {
+    :room(id) => events.push(@divide_room(id, closed, pieces))
+    :space => for part in pieces.enclosed { events.push(:sealed(@seal_room(part))) }
+    :nobody => panic("every pocket has an owner between edits")
   }
 
   events
 }
 
-// Replaces a room with the pieces that a cut left of it.
-fn Ship.divide_room(edit self, id: RoomId, cut: Cut, take pieces: Pieces) -> Event {
+// Replaces a room with the pieces that are left of it, once some of its cells were closed.
+fn Ship.divide_room(edit self, id: RoomId, closed: Int, take pieces: Pieces) -> Event {
   claim @total_air() + result.air_lost() == old @total_air()
 
   var parts = take pieces.enclosed
   if pieces.rest is some(cell) {
     before = @room(id) else panic("a pocket's room exists")
-    volume = before.volume - cut.volume - parts.sum(part => part.volume)
+    volume = before.volume - closed - parts.sum(part => part.volume)
     parts.push(Part { volume, cell })
   }
 

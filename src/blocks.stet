@@ -55,7 +55,7 @@ pub inline fn Blocks.is_open(self, chunk: ChunkId, spot: Spot) -> Bool {
   in_layer != (recipe.flips_of(u16(spot)) != 0)
 }
 
-pub inline fn Blocks.prefetch(self, chunk: ChunkId) { @recipes.prefetch(chunk) }
+pub inline fn Blocks.prefetch(self, chunk: Int) { @recipes.prefetch(chunk) }
 
 // Returns a chunk's open cells.
 pub simd fn Blocks.mask(self, chunk: ChunkId) -> Mask {

@@ -3,6 +3,7 @@ part of graph
 
 // What closing a region did to one room, or to space.
 pub data Cut {
+  owner: Owner,
   volume: Int = 0,             // How many of its cells are now solid.
   seeds: List<PocketId> = [],  // Every part that's left has at least one of these.
   was_on_edge: Bool = false,   // A pocket that was relabeled used to touch the edge of the box.
@@ -18,10 +19,9 @@ pub data Trim { owner: Owner, neighbor: Cell }
 
 // Makes an open cell solid, if the cells around it show that its pocket stays whole and keeps its
 // links. Otherwise it does nothing.
-pub fn Graph.trim(edit self, cell: Cell) -> Trim? {
+pub simd fn Graph.trim(edit self, cell: Cell) -> Trim? {
   if @grid.reaches_edge(cell, cell) { return none }
   (chunk, spot) = (@grid.chunk_inside(cell), spot_of(cell))
-  @pockets.prefetch(chunk)
   vicinity = Vicinity.of(@blocks.mask(chunk), spot)
   if not vicinity.has_a_way_round() or not @keeps_links(cell, vicinity) { return none }
 
@@ -50,24 +50,48 @@ inline fn Graph.keeps_links(self, cell: Cell, vicinity: Vicinity) -> Bool {
   true
 }
 
+// Makes an open cell solid, and relabels its pocket.
+pub simd fn Graph.close_cell(edit self, cell: Cell) -> Cut {
+  (chunk, spot) = (@grid.chunk_inside(cell), spot_of(cell))
+  @links.prefetch(chunk)
+  var open = @blocks.mask(chunk), beside = Mask {}
+  open.flip(spot)
+  for side in Side.all {
+    next = cell.plus(side.step)
+    beside.add(if is_in_same_chunk(cell, next) { spot_of(next) } else { spot })
+  }
+
+  beside.keep_only(open)
+  shards = @find_shards(cell.minus(offset_of(spot)), open, edit beside)
+  stale = @pockets.with_cell(@blocks, chunk, spot)
+  @blocks.flip(chunk, spot)
+  var cut = Cut { owner: @owner_of(stale) }
+  @relabel(stale, shards, Bounds.of_spot(spot).sides(), edit cut)
+  cut
+}
+
 // Fills a region with blocks, and relabels the pockets that lost cells. What's left of a pocket
 // keeps its owner, even if that room has come apart.
-pub fn Graph.close(edit self, region: Region) -> Map<Owner, Cut> {
+pub fn Graph.close(edit self, region: Region) -> List<Cut> {
   var cuts = Map<Owner, Cut>()
   for chunk in @grid.chunks_in(region) {
     (closed, before) = (@grid.cells_in(chunk, region), @blocks.mask(chunk))
     var open = copy before, lost = copy closed
     open.remove_all(closed)
     lost.keep_only(before)
+    first_lost = lost.first() else continue
     @blocks.set_mask(chunk, open)
 
+    origin = @grid.origin(chunk)
+    closed_sides = Outline.of(lost, before, first_lost, @grid, origin).bounds.sides()
     while lost.first() is some(spot) {
       var rest = before.flood(spot)
       lost.remove_all(rest)
       stale = @pockets.with_cells(chunk, rest, spot)
       rest.remove_all(closed)
-      edit cut = cuts.get_or_insert(@owner_of(stale), Cut {})
-      @relabel(stale, open, edit rest, edit cut)
+      owner = @owner_of(stale)
+      edit cut = cuts.get_or_insert(owner, Cut { owner })
+      @relabel(stale, @find_shards(origin, open, edit rest), closed_sides, edit cut)
     }
   }
 
@@ -76,39 +100,92 @@ pub fn Graph.close(edit self, region: Region) -> Map<Owner, Cut> {
     cut.seeds.retain(id => @pockets.exists(id) and @owner_of(id) == owner)
   }
 
-  cuts
+  cuts.values()
 }
 
-// Replaces a pocket with the pieces of what's left of its cells.
-fn Graph.relabel(edit self, stale: PocketId, open: Mask, edit rest: Mask, edit cut: Cut) {
-  (chunk, home, before) = (chunk_of(stale), @pockets.district(stale), @pockets.outline(stale))
-  cut.volume += before.volume
-  if before.is_on_edge { cut.was_on_edge = true }
+// A connected piece of what's left of a pocket, with the sides of the chunk that it touches.
+type Shard { cells: Mask, outline: Outline, sides: Sides }
 
-  origin = @grid.origin(chunk)
-  var unlinked = @remove_pocket(stale), seeds = List<PocketId>()
-  while rest.first() is some(anchor) {
-    cells = rest.take_pocket(anchor)
+// Returns the shards that have any of some cells. The one that's likeliest to lead far comes last.
+simd fn Graph.find_shards(self, origin: Cell, open: Mask, edit starts: Mask) -> List<Shard> {
+  var shards = List<Shard>()
+  while starts.first() is some(anchor) {
+    cells = open.flood(anchor)
+    starts.remove_all(cells)
     outline = Outline.of(cells, open, anchor, @grid, origin)
-    cut.volume -= outline.volume
-    id = @add_pocket(chunk, outline, home)
-    seeds.push(id)
-    for other in @pockets_beside(origin, cells) {
-      @link(id, other)
-      if unlinked.find(other) is some(at) { _ = unlinked.swap_remove(at) }
-    }
+    shards.push(Shard { cells, outline, sides: outline.bounds.sides() })
   }
 
-  seeds.sort_by(id => @pockets.outline(id).volume)
-  seeds.extend(unlinked)
-  @mend(home, seeds)
-  cut.seeds.extend(seeds)
+  main = shards.find_max_by(shard => shard.outline.volume + 4096 * shard.sides.opposite_pairs())
+    else return shards
+  if main != shards.size - 1 { shards.swap(main, shards.size - 1) }
+  if shards.size > 1 {
+    @prefetch_beyond(@grid.chunk_inside(origin), shards[0].sides)
+  }
+
+  shards
+}
+
+// Replaces a pocket with its shards. The last one keeps its id, so most links needn't change.
+simd fn Graph.relabel(edit self, stale: PocketId, shards: [Shard], closed: Sides, edit cut: Cut) {
+  (chunk, home, before) = (chunk_of(stale), @pockets.district(stale), @pockets.outline(stale))
+  cut.volume += before.volume - shards.sum(shard => shard.outline.volume)
+  if before.is_on_edge { cut.was_on_edge = true }
+
+  first_seed = cut.seeds.size
+  if shards.last() is some(main) {
+    var changed = closed
+    for shard in shards[..shards.size - 1] {
+      cut.seeds.push(@add_pocket(chunk, shard.outline, home))
+      changed = changed.union(shard.sides)
+    }
+
+    cut.seeds.push(stale)
+    @reshape_pocket(stale, main.outline)
+    changed.each(side => @relink(stale, side, shards, first_seed, edit cut.seeds))
+  } else {
+    cut.seeds.append(@remove_pocket(stale))
+  }
+
+  @mend(home, cut.seeds[first_seed..])
+}
+
+// Shares out a pocket's links on one side among its shards, whose ids are the seeds from first on.
+// A neighbor that's left with no link to any of them becomes a seed too.
+inline fn Graph.relink(
+  edit self,
+  stale: PocketId,
+  side: Side,
+  shards: [Shard],
+  first: Int,
+  edit seeds: List<PocketId>,
+) {
+  var lost = @links.toward(stale, side)
+  neighbor = chunk_of(lost.first() else return)
+  facing = @blocks.mask(neighbor).face(opposite(side))
+  var gained = List<(PocketId, PocketId)>()
+  for at, shard in shards {
+    if not shard.sides.has(side) { continue }
+    id = seeds[first + at]
+    shard.cells.face(side).within(facing).each_corner((column, row) => {
+      other = @pockets.with_cell(@blocks, neighbor, spot_on_face(opposite(side), column, row))
+      if id == stale { lost.retain(each => each != other) } else { gained.push((id, other)) }
+    })
+  }
+
+  for other in lost {
+    @unlink(stale, other)
+    if not gained.any(link => link.1 == other) { seeds.push(other) }
+  }
+
+  for (id, other) in gained { @link(id, other) }
 }
 
 // Finds out whether new blocks have cut a room apart, or walled off some of space.
-pub fn Graph.find_pieces(edit self, cut: Cut) -> Pieces {
+pub fn Graph.find_pieces(edit self, take cut: Cut) -> Pieces {
   var pieces = Pieces {}
-  if cut.seeds.is_empty() { return pieces }
+  smallest = cut.seeds.find_min_by(id => @districts.size(@pockets.district(id))) else return pieces
+  cut.seeds.swap(0, smallest)
 
   // The race visits its seeds first, and in order, so each piece's first district has a seed.
   seeds = cut.seeds.map(id => @pockets.district(id))

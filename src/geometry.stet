@@ -1,4 +1,5 @@
 // Cells, boxes of cells, and the six directions between them.
+import ./layer { each_bit }
 
 // The position of one block.
 pub data Cell { x: Int, y: Int, z: Int }
@@ -25,6 +26,19 @@ pub table opposite(side: Side) -> Side {
   :high_y => :low_y
   :low_z  => :high_z
   :high_z => :low_z
+}
+
+// A set of sides, with a bit for each in their order.
+pub data Sides { bits: u8 }
+
+pub inline fn Sides.has(self, side: Side) -> Bool { ((@bits >> Int(side)) & 1) != 0 }
+
+pub inline fn Sides.union(self, other: Sides) -> Sides { Sides { bits: @bits | other.bits } }
+
+pub inline fn Sides.opposite_pairs(self) -> Int { (@bits & (@bits >> 1) & 0b01_01_01).count_ones() }
+
+pub inline fn Sides.each(self, visit: fn(Side)) {
+  each_bit(@bits, number => visit(Side.all[number]))
 }
 
 pub fn Cell.plus(self, other: Cell) -> Cell { Cell(@x + other.x, @y + other.y, @z + other.z) }

@@ -7,7 +7,7 @@ part loading, opening, closing, zoning
 
 import ./blocks { Blocks }
 import ./districts { DistrictId, Districts, Owner }
-import ./geometry { Cell, Region, Side, opposite }
+import ./geometry { Cell, Region, Side, Sides, opposite }
 import ./grid { ChunkId, Grid }
 import ./links { Links }
 import ./mask { Mask, is_in_same_chunk, offset_of, spot_of, spot_on_face }
@@ -38,6 +38,36 @@ pub fn Graph.pocket_at(self, cell: Cell) -> PocketId? {
   spot = spot_of(cell)
   @pockets.prefetch(chunk)
   if @blocks.is_open(chunk, spot) { @pockets.with_cell(@blocks, chunk, spot) } else { none }
+}
+
+// Starts to fetch what an edit of a cell, which has to be inside the box, is sure to read.
+pub inline fn Graph.prefetch_cell(self, cell: Cell) {
+  chunk = @grid.chunk_inside(cell)
+  steps = @grid.chunk_steps()
+  for axis, at in [cell.x & 15, cell.y & 15, cell.z & 15] {
+    @blocks.prefetch(chunk + (Int(at == 15) - Int(at == 0)) * steps[2 * axis + 1])
+  }
+
+  @pockets.prefetch_all(chunk)
+}
+
+// Starts to fetch the chunks that a small room would have, if one of its pockets touched these
+// sides. Otherwise a search would wait for each in turn.
+fn Graph.prefetch_beyond(self, chunk: ChunkId, sides: Sides) {
+  steps = @grid.chunk_steps()
+  var chunks = [Int(chunk); 8], count = 1
+  sides.each(side => {
+    if sides.has(opposite(side)) { return }
+    for at in 0..count { chunks[count + at] = chunks[at] + steps[Int(side)] }
+    count *= 2
+  })
+
+  for other in chunks[1..count] {
+    if not (0 <= other < @grid.chunk_count()) { continue }
+    @blocks.prefetch(other)
+    @pockets.prefetch_all(u32(other))
+    @links.prefetch(u32(other))
+  }
 }
 
 pub fn Graph.cells_of(self, id: PocketId) -> Mask {

@@ -130,7 +130,7 @@ test "the pockets and links are right after edits of single cells" {
     if rng.below(100) < percent_open {
       graph.open(region, graph.survey(region), :nobody)
     } else if graph.is_open(cell) and graph.trim(cell) is none {
-      _ = graph.close(region)
+      _ = graph.close_cell(cell)
     }
 
     if round % 3000 == 0 { expect_sound(graph) }

@@ -67,10 +67,13 @@ pub fn Grid.chunk_beside(self, origin: Cell, side: Side) -> ChunkId? {
   @chunk_at(origin.plus(Cell(step.x * chunk_width, step.y * chunk_width, step.z * chunk_width)))
 }
 
-// Returns what a step toward each side adds to a chunk's id.
+// Returns what a step toward each side adds to a chunk's id. Along an axis that has just one chunk
+// it's 0, so that no two steps which can be taken are the same.
 pub fn Grid.chunk_steps(self) -> [Int; 6] {
-  (row, plane) = (@chunks_across.x, @chunks_across.x * @chunks_across.y)
-  [-1, 1, -row, row, -plane, plane]
+  across = @chunks_across
+  (x, y, z) =
+    (Int(across.x > 1), Int(across.y > 1) * across.x, Int(across.z > 1) * across.x * across.y)
+  [-x, x, -y, y, -z, z]
 }
 
 // Returns the chunks that have a cell of a region, which has to be inside the box.

@@ -1,5 +1,6 @@
 // The links between pockets. Two in neighboring chunks are linked when their face masks overlap.
 import masks
+import ./geometry { Side }
 import ./grid { ChunkId, Grid }
 import ./layer { each_bit }
 import ./pockets { PocketId, chunk_of, number_bits, number_of, pocket_id }
@@ -21,7 +22,6 @@ pub fn Links.new(grid: Grid) -> Links {
   Links { steps: grid.chunk_steps(), shelves: Shelves(grid.chunk_count()) }
 }
 
-// In a box that's one chunk wide, two sides have the same step, and either of them will do.
 inline fn Links.end(self, from: PocketId, to: PocketId) -> End {
   step = Int(chunk_of(to)) - chunk_of(from)
   var side: u32 = 0
@@ -62,6 +62,18 @@ pub inline fn Links.prefetch(self, chunk: ChunkId) {
 pub simd fn Links.list(self, id: PocketId) -> List<PocketId> {
   var others = List<PocketId>()
   @each(id, other => others.push(other))
+  others
+}
+
+// Returns the pockets on one side that are linked to a pocket.
+pub inline fn Links.toward(self, id: PocketId, side: Side) -> List<PocketId> {
+  var others = List<PocketId>()
+  @each_where(
+    chunk_of(id),
+    end => (end >> number_bits) == ((number_of(id) << 3) | u32(Int(side))),
+    at => others.push(pocket_id(u32(chunk_of(id) + @steps[Int(side)]), number_of(@ends[at]))),
+  )
+
   others
 }
 

@@ -70,7 +70,7 @@ pub fn Graph.open(edit self, region: Region, opening: Opening, owner: Owner) {
 fn Graph.open_cell(edit self, cell: Cell, beside: [PocketId], owner: Owner) {
   (chunk, spot) = (@grid.chunk_inside(cell), spot_of(cell))
   @blocks.flip(chunk, spot)
-  added = Bounds.between(offset_of(spot), offset_of(spot))
+  added = Bounds.of_spot(spot)
   var outline = Outline {
     bounds: added,
     volume: 1,

@@ -1,9 +1,9 @@
 // What a ship keeps of a pocket's cells. It's a few numbers, since the chunk's air mask has the
 // rest.
-import ./geometry { Cell }
+import ./geometry { Cell, Sides }
 import ./grid { Grid }
 import ./layer { Layer }
-import ./mask { Mask, Spot }
+import ./mask { Mask, Spot, offset_of }
 
 // A box in a chunk, packed so that one addition compares all six of its sides. Each side has five
 // bits, with 16 - low or high + 1. Adding x or 15 - x sets the top one if x is on the inner side.
@@ -31,11 +31,25 @@ pub inline fn Bounds.between(low: Cell, high: Cell) -> Bounds {
   Bounds { bits: pack(Cell(16, 16, 16).minus(low), high.plus(Cell(1, 1, 1))) }
 }
 
+pub inline fn Bounds.of_spot(spot: Spot) -> Bounds {
+  Bounds.between(offset_of(spot), offset_of(spot))
+}
+
 inline fn Bounds.side(self, number: Int) -> Int { (@bits >> (5 * number)) & 31 }
 
 pub inline fn Bounds.low(self) -> Cell { Cell(16 - @side(0), 16 - @side(1), 16 - @side(2)) }
 
 pub inline fn Bounds.high(self) -> Cell { Cell(@side(3) - 1, @side(4) - 1, @side(5) - 1) }
+
+// Returns the sides of the chunk that the box touches.
+pub inline fn Bounds.sides(self) -> Sides {
+  var bits = 0
+  for axis in 0..3 {
+    bits |= ((@side(axis) >> 4) + 2 * (@side(axis + 3) >> 4)) << (2 * axis)
+  }
+
+  Sides { bits: u8(bits) }
+}
 
 // The sum can't carry from one side into the next.
 pub inline fn Bounds.meets(self, probe: Probe) -> Bool {

@@ -69,11 +69,14 @@ pub inline fn Pockets.set_outline(edit self, id: PocketId, outline: Outline) {
 
 // Starts to fetch what a lookup in a chunk will read.
 pub inline fn Pockets.prefetch(self, chunk: ChunkId) {
-  start = Int(@shelves.of(chunk).start)
-  for line in 0..2 {
-    @bounds.prefetch(start + line * 16)
-    @districts.prefetch(start + line * 16)
-  }
+  @shelves.of(chunk).prefetch(@bounds)
+  @shelves.of(chunk).prefetch(@districts)
+}
+
+// Starts to fetch what an edit in a chunk will read.
+pub inline fn Pockets.prefetch_all(self, chunk: ChunkId) {
+  @prefetch(chunk)
+  @shelves.of(chunk).prefetch(@details)
 }
 
 pub fn Pockets.exists(self, id: PocketId) -> Bool { @bounds[@slot(id)] != no_bounds }

@@ -23,7 +23,7 @@ type Search {
 const outside: u32 = 0
 
 // A small piece is usually found in one turn, so start with the seed that's likeliest to be in one.
-const turn_length = 8
+const turn_length = 16
 
 // Its lists are kept from one race to the next.
 pub type Race {

@@ -26,6 +26,12 @@ pub inline fn Shelf.used_bits(self, offset: Int) -> u32 {
   u32((1 << min(@size - offset, group_size)) - 1)
 }
 
+// Starts to fetch both ends of a shelf, which is usually all of it.
+pub inline fn Shelf.prefetch<T>(self, items: [T]) {
+  items.prefetch(@start)
+  items.prefetch(Int(@start) + @size - 1)
+}
+
 // Adds a place at the end of a chunk's shelf, which may have to move.
 pub inline fn Shelves.push(edit self, chunk: ChunkId) -> Move? {
   shelf = @of_chunk[chunk]
