@@ -79,7 +79,7 @@ pub fn Ship.bounds(self) -> Region { @graph.grid.bounds }
 
 pub fn Ship.is_open(self, cell: Cell) -> Bool { @graph.is_open(cell) }
 
-pub fn Ship.place_at(self, cell: Cell) -> Place {
+pub inline fn Ship.place_at(self, cell: Cell) -> Place {
   if not @bounds().has(cell) { return :space }
   pocket = @graph.pocket_at(cell) else return :solid
   match @graph.owner_of(pocket) {
@@ -90,12 +90,12 @@ pub fn Ship.place_at(self, cell: Cell) -> Place {
 }
 
 // Returns the sealed room that has a cell, or none if the cell is solid or exposed to space.
-pub fn Ship.room_at(self, cell: Cell) -> Room? {
+pub simd fn Ship.room_at(self, cell: Cell) -> Room? {
   if @place_at(cell) is :room(room) { room } else { none }
 }
 
 // Returns a room as it is now, or none if it's gone.
-pub fn Ship.room(self, id: RoomId) -> Room? { @rooms.get(id) }
+pub inline fn Ship.room(self, id: RoomId) -> Room? { @rooms.get(id) }
 
 // Returns every sealed room, oldest first.
 pub fn Ship.all_rooms(self) -> List<Room> { @rooms.oldest_first() }

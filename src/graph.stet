@@ -33,7 +33,7 @@ pub fn Graph.is_open(self, cell: Cell) -> Bool {
 }
 
 // Returns the pocket that has a cell, or none if the cell is solid or outside the box.
-pub fn Graph.pocket_at(self, cell: Cell) -> PocketId? {
+pub inline fn Graph.pocket_at(self, cell: Cell) -> PocketId? {
   chunk = try @grid.chunk_at(cell)
   spot = spot_of(cell)
   @pockets.prefetch(chunk)

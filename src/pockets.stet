@@ -1,4 +1,5 @@
 // The pockets of every chunk. A pocket is a set of open cells that are connected inside one chunk.
+import hint
 import masks
 import ./blocks { Blocks }
 import ./districts { DistrictId }
@@ -97,8 +98,25 @@ inline fn Pockets.each_where(self, chunk: ChunkId, test: fn(Bounds) -> Bool, vis
   }
 }
 
-// Returns the pocket that has an open cell. Its bounds nearly always tell, and else a flood does.
-pub simd fn Pockets.with_cell(self, blocks: Blocks, chunk: ChunkId, spot: Spot) -> PocketId {
+// Returns the pocket that has an open cell. In a chunk that has few, their bounds nearly always
+// tell.
+pub inline fn Pockets.with_cell(self, blocks: Blocks, chunk: ChunkId, spot: Spot) -> PocketId {
+  probe = Probe.between(offset_of(spot), offset_of(spot))
+  shelf = @shelves.of(chunk)
+  group = @bounds[shelf.start..][..group_size]
+  around = masks.bitmask_x32(k => group[k].meets(probe)) & shelf.used_bits(0)
+  exclusive = masks.bitmask_x32(k => group[k].is_exclusive()) & around
+  best = if exclusive != 0 { exclusive } else { around }
+  if (best.count_ones() == 1) & (shelf.size <= group_size) {
+    return pocket_id(chunk, best.trailing_zeros())
+  }
+
+  @search_for_cell(blocks, chunk, spot)
+}
+
+// This reads any number of bounds, and floods the pocket if they don't tell.
+simd fn Pockets.search_for_cell(self, blocks: Blocks, chunk: ChunkId, spot: Spot) -> PocketId {
+  hint.no_inline()
   probe = Probe.between(offset_of(spot), offset_of(spot))
   shelf = @shelves.of(chunk)
   var count = 0, last = 0

@@ -1,17 +1,19 @@
 // Keeps rooms in the order of their ids, and finds one with a single read of memory that isn't
 // likely to be cached.
+import hint
 import ./geometry { Cell }
 import ./rooms { Air, Room, RoomId }
 
-// A page has the rooms of 64 ids in a row, with a bit for each id. A room that's removed leaves its
-// entry behind, until half of the page's entries are like that.
-type Page { live: u64 = 0, stored: u64 = 0, entries: List<Entry> = [] }
-  tested claim (@live & ~@stored) == 0 and @entries.size == @stored.count_ones()
+// A page has the rooms of 64 ids in a row, with a bit for each id and an entry for each room.
+type Page { number: Int, live: u64 = 0, entries: List<Entry> = [] }
+  tested claim @entries.size == @live.count_ones()
 
 // No sealed room can have 2^32 cells, since that's all of the largest box.
 type Entry { air: Air, volume: u32, x: u32, y: u32, z: u32 }
 
-pub type RoomTable { pages: Map<Int, Page> = Map() }
+// Pages that have no rooms left are kept until they're half of all, so the numbers seldom have
+// gaps.
+pub type RoomTable { pages: List<Page> = [], empty_count: Int = 0 }
 
 pub fn RoomTable.new() -> RoomTable { RoomTable {} }
 
@@ -19,7 +21,7 @@ fn page_number(id: RoomId) -> Int { Int(id) >> 6 }
 
 fn bit_of(id: RoomId) -> u64 { u64(1) << (Int(id) & 63) }
 
-fn Page.position(self, bit: u64) -> Int { (@stored & (bit -% 1)).count_ones() }
+inline fn Page.position(self, bit: u64) -> Int { (@live & (bit -% 1)).count_ones() }
 
 fn Entry.of(room: Room) -> Entry {
   cell = room.cell
@@ -30,8 +32,20 @@ inline fn Entry.room(self, id: RoomId) -> Room {
   Room { id, volume: Int(@volume), air: @air, cell: Cell(@x, @y, @z) }
 }
 
+inline fn RoomTable.find_page(self, id: RoomId) -> Int? {
+  number = page_number(id)
+  guess = @pages.size - 1 - ((try @pages.last()).number - number)
+  if @pages.get(guess)?.number == number { guess } else { @search_for_page(number) }
+}
+
+fn RoomTable.search_for_page(self, number: Int) -> Int? {
+  hint.no_inline()
+  at = @pages.partition_point(page => page.number < number)
+  if @pages.get(at)?.number == number { at } else { none }
+}
+
 inline fn RoomTable.entry(self, id: RoomId) -> edit Entry? {
-  edit page = @pages.get(page_number(id)) else return none
+  edit page = @pages[try @find_page(id)]
   if (page.live & bit_of(id)) == 0 { return none }
   page.entries[page.position(bit_of(id))]
 }
@@ -55,11 +69,19 @@ pub inline fn RoomTable.resize(edit self, id: RoomId, change: Int) -> Room {
 
 // Adds a room, whose id has to be higher than any before it.
 pub fn RoomTable.add(edit self, room: Room) {
-  edit page = @pages.get_or_insert(page_number(room.id), Page {})
-  bit = bit_of(room.id)
-  if page.stored >= bit { panic("rooms are added in the order of their ids") }
+  (number, bit) = (page_number(room.id), bit_of(room.id))
+  if @pages.last() is not some(last) or last.number < number {
+    @pages.push(Page { number })
+    @empty_count += 1
+  }
+
+  edit page = @pages[@pages.size - 1]
+  if page.number != number or page.live >= bit {
+    panic("rooms are added in the order of their ids")
+  }
+
+  if page.live == 0 { @empty_count -= 1 }
   page.entries.push(Entry.of(room))
-  page.stored |= bit
   page.live |= bit
 }
 
@@ -69,36 +91,34 @@ pub inline fn RoomTable.update(edit self, room: Room) {
   entry = Entry.of(room)
 }
 
-pub fn RoomTable.remove(edit self, id: RoomId) {
-  edit page = @pages.get(page_number(id)) else panic("a room that's removed exists")
+pub simd fn RoomTable.remove(edit self, id: RoomId) {
+  edit page = @pages[@find_page(id) else panic("a room that's removed has a page")]
+  if (page.live & bit_of(id)) == 0 { panic("a room that's removed exists") }
+  _ = page.entries.remove(page.position(bit_of(id)))
   page.live &= ~bit_of(id)
-  if page.live == 0 {
-    _ = @pages.swap_remove(page_number(id))
-  } else if page.live.count_ones() * 2 <= page.entries.size {
-    var kept = List<Entry>()
-    kept.reserve_exact(page.live.count_ones())
-    page.each_entry((_, entry) => kept.push(entry))
-    page = Page { live: page.live, stored: page.live, entries: kept }
+  if page.entries.size % 16 == 0 { page.entries.shrink_to_fit() }
+  if page.live != 0 { return }
+  @empty_count += 1
+  if @empty_count * 2 > @pages.size {
+    @pages.retain(each => each.live != 0)
+    @empty_count = 0
   }
 }
 
-pub fn RoomTable.oldest_first(self) -> List<Room> {
-  var rooms = List<Room>(), numbers = @pages.keys()
-  numbers.sort_by_int(number => number)
-  rooms.reserve_exact(numbers.sum(number => @pages[number].live.count_ones()))
-  for number in numbers {
-    @pages[number].each_entry((at, entry) => rooms.push(entry.room(RoomId(number * 64 + at))))
+pub simd fn RoomTable.oldest_first(self) -> List<Room> {
+  var rooms = List<Room>()
+  rooms.reserve_exact(@pages.sum(page => page.entries.size))
+  for at, page in @pages {
+    if @pages.get(at + 4) is some(ahead) {
+      for entry in 0..ahead.entries.size by 2 { ahead.entries.prefetch(entry) }
+    }
+
+    var left = page.live
+    for entry in page.entries {
+      rooms.push(entry.room(RoomId(page.number * 64 + left.trailing_zeros())))
+      left &= left - 1
+    }
   }
 
   rooms
-}
-
-// Visits each live entry, with the place of its bit.
-inline fn Page.each_entry(self, visit: fn(Int, Entry)) {
-  var left = @live
-  while left != 0 {
-    at = left.trailing_zeros()
-    visit(at, @entries[@position(u64(1) << at)])
-    left &= left - 1
-  }
 }

@@ -173,7 +173,7 @@ pub inline fn Rooms.existing(self, id: RoomId) -> Room {
   @get(id) else panic("a pocket's room exists")
 }
 
-pub fn Rooms.add_air(edit self, id: RoomId, amount: Air) fails AirError {
+pub simd fn Rooms.add_air(edit self, id: RoomId, amount: Air) fails AirError {
   tested claim fails == ((old self).get(id) is none or old @total_air + amount > Int.max_value())
   claim if succeeds { @total_air == old @total_air + amount } else { identical(self, old self) }
   tested claim every other: RoomId { other == id or @get(other) == (old self).get(other) }
@@ -183,7 +183,7 @@ pub fn Rooms.add_air(edit self, id: RoomId, amount: Air) fails AirError {
   air += amount
 }
 
-pub fn Rooms.take_air(edit self, id: RoomId, amount: Air) fails AirError {
+pub simd fn Rooms.take_air(edit self, id: RoomId, amount: Air) fails AirError {
   tested claim succeeds == ((old self).get(id) is some(before) and before.air >= amount)
   claim if succeeds { @total_air == old @total_air - amount } else { identical(self, old self) }
   tested claim every other: RoomId { other == id or @get(other) == (old self).get(other) }
