@@ -214,15 +214,15 @@ fn Ship.fill_cell(edit self, cell: Cell) -> List<Event> {
 fn Ship.settle_cut(edit self, take cut: Cut) -> List<Event> {
   claim @total_air() + result.sum(event => event.air_lost()) == old @total_air()
 
-  (owner, closed) = (cut.owner, cut.volume)
-  pieces = @graph.find_pieces(cut)
+  pieces = @graph.find_pieces(edit cut)
   var events = List<Event>()
-  match owner {
-    :room(id) => events.push(@divide_room(id, closed, pieces))
+  match cut.owner {
+    :room(id) => events.push(@divide_room(id, cut.volume, pieces))
     :space => for part in pieces.enclosed { events.push(:sealed(@seal_room(part))) }
     :nobody => panic("every pocket has an owner between edits")
   }
 
+  for seed in cut.seeds { @graph.try_unlisting(seed) }
   events
 }
 

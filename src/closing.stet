@@ -128,6 +128,7 @@ simd fn Graph.find_shards(self, origin: Cell, open: Mask, edit starts: Mask) -> 
 
 // Replaces a pocket with its shards. The last one keeps its id, so most links needn't change.
 simd fn Graph.relabel(edit self, stale: PocketId, shards: [Shard], closed: Sides, edit cut: Cut) {
+  @list(stale)
   (chunk, home, before) = (chunk_of(stale), @pockets.district(stale), @pockets.outline(stale))
   cut.volume += before.volume - shards.sum(shard => shard.outline.volume)
   if before.is_on_edge { cut.was_on_edge = true }
@@ -182,7 +183,7 @@ inline fn Graph.relink(
 }
 
 // Finds out whether new blocks have cut a room apart, or walled off some of space.
-pub fn Graph.find_pieces(edit self, take cut: Cut) -> Pieces {
+pub fn Graph.find_pieces(edit self, edit cut: Cut) -> Pieces {
   var pieces = Pieces {}
   smallest = cut.seeds.find_min_by(id => @districts.size(@pockets.district(id))) else return pieces
   cut.seeds.swap(0, smallest)

@@ -1,13 +1,30 @@
 // A second, much smaller graph above the pockets, so that no edit has to sweep a vast room.
 //
-// A district is a connected set of pockets, of a limited number. A small room is usually one
-// district, and a vast one is some hundreds. Two districts have a border if any link crosses
-// between them, so pockets are connected exactly when their districts are.
+// A district is a connected set of pockets, of a limited number. A vast room is some hundreds of
+// them. Two districts have a border if any link crosses between them, so pockets are connected
+// exactly when their districts are.
+//
+// A small room is usually one district that's unlisted: it has no record here, and its id just says
+// which room it is. That keeps the records few enough to stay in the cache. An edit that changes
+// more than such a room's volume lists it first.
 import ./outline { Outline }
 import ./race { Race }
 import ./rooms { RoomId }
 
 pub type DistrictId = u32
+
+// Every listed district has a pocket, so their ids are below 2^31. From there up to this, ids are
+// left free for marks.
+pub const first_unlisted: DistrictId = 3 << 30
+
+pub const no_district: DistrictId = 0xffff_ffff
+
+pub inline fn is_unlisted(id: DistrictId) -> Bool { id >= first_unlisted }
+
+// Returns none if the room's id is too high, and then it has to stay listed.
+pub fn unlisted_id(room: RoomId) -> DistrictId? {
+  if Int(room) < no_district - first_unlisted { first_unlisted + u32(Int(room)) } else { none }
+}
 
 // What a district is part of. Once a ship is loaded, each has an owner, and shares it with all that
 // it borders.
@@ -50,6 +67,7 @@ pub fn Districts.new(max_size: Int) -> Districts { Districts { max_size } }
 pub fn Districts.id_count(self) -> Int { @all.size }
 
 pub inline fn Districts.owner(self, id: DistrictId) -> Owner {
+  if is_unlisted(id) { return :room(RoomId(Int(id - first_unlisted))) }
   code = @all[id].owner
   if code > 0 { :room(RoomId(code)) } else if code == space_code { :space } else { :nobody }
 }
@@ -73,6 +91,17 @@ pub fn Districts.add(edit self, owner: Owner) -> DistrictId {
 
   @all[id] = District { owner: code_of(owner) }
   id
+}
+
+// Whether a listed district is all of a small room.
+pub inline fn Districts.can_unlist(self, id: DistrictId) -> Bool {
+  @size(id) <= @max_size / 4 and @all[id].borders == 0 and not @is_on_edge(id)
+}
+
+// Removes a district that has no borders.
+pub inline fn Districts.remove(edit self, id: DistrictId) {
+  @all[id] = District { owner: nobody_code }
+  @vacant.push(id)
 }
 
 pub inline fn Districts.remove_if_empty(edit self, id: DistrictId) {
@@ -118,9 +147,11 @@ fn Districts.change_border(edit self, id: DistrictId, other: DistrictId, change:
   if borders.is_empty() { @vacant_lists.push(replace(edit list, 0)) }
 }
 
+pub inline fn Districts.has_room(self, id: DistrictId) -> Bool { @size(id) < @max_size * 2 }
+
 // Only a small district is ever taken in, since each of its pockets has to be relabeled.
 pub inline fn Districts.can_take_in(self, id: DistrictId, small: DistrictId) -> Bool {
-  @size(small) <= @max_size / 4 and @size(id) + @size(small) <= @max_size
+  @size(small) <= @max_size / 4 and @has_room(id)
 }
 
 // Gives one district all that another had, and removes that one.
@@ -136,8 +167,7 @@ pub fn Districts.take_in(edit self, id: DistrictId, gone: DistrictId) {
   district.size += before.size
   district.volume += before.volume
   district.edge_count += before.edge_count
-  @all[gone] = District { owner: nobody_code }
-  @vacant.push(gone)
+  @remove(gone)
 }
 
 // Gives an owner to a district and to all that it leads to, and returns how many cells changed

@@ -6,13 +6,15 @@
 part loading, opening, closing, zoning
 
 import ./blocks { Blocks }
-import ./districts { DistrictId, Districts, Owner }
+import ./districts {
+  DistrictId, Districts, Owner, first_unlisted, is_unlisted, no_district, unlisted_id,
+}
 import ./geometry { Cell, Region, Side, Sides, opposite }
 import ./grid { ChunkId, Grid }
 import ./links { Links }
 import ./mask { Mask, is_in_same_chunk, offset_of, spot_of, spot_on_face }
 import ./outline { Bounds, Outline }
-import ./pockets { PocketId, Pockets, chunk_of, no_district }
+import ./pockets { PocketId, Pockets, chunk_of }
 import ./race { Race }
 import ./rooms { Part, RoomId, Rooms }
 import ./vicinity { Vicinity }
@@ -100,10 +102,13 @@ fn Graph.add_pocket(edit self, chunk: ChunkId, outline: Outline, district: Distr
   @pockets.add(chunk, outline, district)
 }
 
-fn Graph.reshape_pocket(edit self, id: PocketId, outline: Outline) {
+inline fn Graph.reshape_pocket(edit self, id: PocketId, outline: Outline) {
   district = @pockets.district(id)
-  @districts.count_out(district, @pockets.outline(id))
-  @districts.count_in(district, outline)
+  if not is_unlisted(district) {
+    @districts.count_out(district, @pockets.outline(id))
+    @districts.count_in(district, outline)
+  }
+
   @pockets.set_outline(id, outline)
 }
 

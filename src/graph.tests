@@ -38,10 +38,6 @@ fn expect_sound(graph: Graph) {
 fn expect_sound_districts(graph: Graph, all: [PocketId]) {
   for district, members in all.group_by(id => graph.pockets.district(id)) {
     outlines = members.map(id => graph.pockets.outline(id))
-    expect graph.districts.size(district) == members.size
-    expect graph.districts.volume(district) == outlines.sum(outline => outline.volume)
-    expect graph.districts.is_on_edge(district) == outlines.any(outline => outline.is_on_edge)
-
     var reached: List<PocketId> = [members[0]], done = 0, borders = Map<DistrictId, Int>()
     while done < reached.size {
       for next in graph.links.list(reached[done]) {
@@ -53,6 +49,15 @@ fn expect_sound_districts(graph: Graph, all: [PocketId]) {
     }
 
     expect reached.size == members.size
+    if is_unlisted(district) {
+      expect borders.is_empty() and members.size <= graph.districts.max_size / 4
+      expect not outlines.any(outline => outline.is_on_edge)
+      continue
+    }
+
+    expect graph.districts.size(district) == members.size
+    expect graph.districts.volume(district) == outlines.sum(outline => outline.volume)
+    expect graph.districts.is_on_edge(district) == outlines.any(outline => outline.is_on_edge)
     expect borders
       == Map.of(graph.districts.borders(district), border => (border.other, Int(border.link_count)))
   }

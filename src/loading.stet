@@ -30,28 +30,47 @@ fn Graph.load_chunk(edit self, chunk: ChunkId, open: Mask) {
   }
 }
 
-// Puts every pocket in a district, and returns in order those that a district was started from.
-fn Graph.found_districts(edit self) -> List<PocketId> {
-  var founders = List<PocketId>(), members = List<PocketId>()
+// The pocket that a district was started from, and the district's volume if it's a small room.
+type Founder { pocket: PocketId, room_volume: u32 = 0 }
+
+// Puts every pocket in a district, and returns their founders in order. Small rooms have no ids
+// yet, so they all get the same one.
+fn Graph.found_districts(edit self) -> List<Founder> {
+  var founders = List<Founder>(), members = List<PocketId>()
   for chunk in 0..u32(@grid.chunk_count()) {
-    for id in @pockets.in_chunk(chunk) {
-      if @pockets.district(id) != no_district { continue }
-      founders.push(id)
-      @found_district(id, edit members)
+    for pocket in @pockets.in_chunk(chunk) {
+      if @pockets.district(pocket) != no_district { continue }
+      district = @found_district(pocket, edit members)
+      if @districts.can_unlist(district) {
+        founders.push(Founder { pocket, room_volume: u32(@districts.volume(district)) })
+        for member in members { @pockets.district(member) = first_unlisted }
+        @districts.remove(district)
+      } else {
+        founders.push(Founder { pocket })
+        @settle(pocket)
+      }
     }
   }
 
   founders
 }
 
-fn Graph.find_rooms(edit self, founders: [PocketId], edit rooms: Rooms) {
+simd fn Graph.find_rooms(edit self, founders: [Founder], edit rooms: Rooms) {
   for id in 0..u32(@districts.id_count()) {
     if @districts.is_on_edge(id) { _ = @districts.assign(id, :space) }
   }
 
-  for id in founders {
-    if @owner_of(id) is not :nobody { continue }
-    volume = @districts.assign(@pockets.district(id), :room(rooms.next_id()))
-    _ = rooms.seal(Part { volume, cell: anchor_cell(@grid, @pockets, id) })
+  for Founder { pocket, room_volume } in founders {
+    var volume: Int = room_volume
+    if volume == 0 {
+      if @owner_of(pocket) is not :nobody { continue }
+      volume = @districts.assign(@pockets.district(pocket), :room(rooms.next_id()))
+    } else if unlisted_id(rooms.next_id()) is some(district) {
+      rezone(edit @pockets, @links, pocket, district, _ => {})
+    } else {
+      @adopt(@districts.add(:room(rooms.next_id())), pocket)
+    }
+
+    _ = rooms.seal(Part { volume, cell: anchor_cell(@grid, @pockets, pocket) })
   }
 }

@@ -37,11 +37,22 @@ pub fn Graph.survey(self, region: Region) -> Opening {
   opening
 }
 
-fn Graph.survey_cell(self, cell: Cell) -> Opening {
-  if @is_open(cell) { return Opening { reaches_space: false } }
+simd fn Graph.survey_cell(self, cell: Cell) -> Opening {
+  (chunk, spot) = (@grid.chunk_inside(cell), spot_of(cell))
+  @pockets.prefetch_all(chunk)
+  @links.prefetch(chunk)
+  @prefetch_beyond(chunk, Bounds.of_spot(spot).sides())
+  if @blocks.is_open(chunk, spot) { return Opening { reaches_space: false } }
+
   var opening = Opening { volume: 1, reaches_space: @grid.reaches_edge(cell, cell) }
   for side in Side.all {
     opening.pockets.push_unique(@pocket_at(cell.plus(side.step)) else continue)
+  }
+
+  for id in opening.pockets {
+    if opening.pockets.size > 1 and is_unlisted(@pockets.district(id)) {
+      @prefetch_beyond(chunk_of(id), @pockets.outline(id).bounds.sides())
+    }
   }
 
   for id in opening.pockets {
@@ -57,41 +68,72 @@ fn Graph.survey_cell(self, cell: Cell) -> Opening {
 
 // Removes the blocks in a region, and gives an owner to all that it leads to.
 pub fn Graph.open(edit self, region: Region, opening: Opening, owner: Owner) {
-  // This never enters the room whose id lives on, so the largest room costs nothing.
-  for id in opening.pockets { _ = @districts.assign(@pockets.district(id), owner) }
-  if region.low == region.high {
-    if opening.volume > 0 { @open_cell(region.low, opening.pockets, owner) }
-  } else {
-    for chunk in @grid.chunks_in(region) { @open_in_chunk(chunk, region, owner) }
-  }
+  if opening.volume == 0 { return }
+  if region.low == region.high { return @open_cell(region.low, opening.pockets, owner) }
+  for id in opening.pockets { @hand_over(id, owner) }
+  for chunk in @grid.chunks_in(region) { @open_in_chunk(chunk, region, owner) }
+  @try_unlisting(@pocket_at(region.low) else panic("the region is open"))
+}
+
+// Lists a pocket's district, and gives an owner to all that it leads to. This never enters the room
+// whose id lives on, so the largest room of a merge costs nothing.
+inline fn Graph.hand_over(edit self, id: PocketId, owner: Owner) {
+  @list(id)
+  _ = @districts.assign(@pockets.district(id), owner)
 }
 
 // One cell joins just the pockets beside it, so there's no need for a flood.
-fn Graph.open_cell(edit self, cell: Cell, beside: [PocketId], owner: Owner) {
+simd fn Graph.open_cell(edit self, cell: Cell, beside: [PocketId], owner: Owner) {
   (chunk, spot) = (@grid.chunk_inside(cell), spot_of(cell))
+  var joined = beside.filter(id => chunk_of(id) == chunk)
+  outline = @outline_with_cell(joined, cell)
   @blocks.flip(chunk, spot)
-  added = Bounds.of_spot(spot)
-  var outline = Outline {
-    bounds: added,
-    volume: 1,
-    anchor: spot,
-    is_on_edge: @grid.reaches_edge(cell, cell),
+  @pockets.share_bounds(chunk, Bounds.of_spot(spot).probe())
+  if joined is [only] and beside.size == 1 and @owner_of(only) == owner {
+    @reshape_pocket(only, outline)
+    return @pockets.claim_bounds(only)
   }
 
-  joined = beside.filter(id => chunk_of(id) == chunk)
-  for id in joined { outline = outline.union(@pockets.outline(id)) }
-  if joined is [only] and @pockets.outline(only).bounds == outline.bounds.with_exclusive(true) {
-    outline.bounds = outline.bounds.with_exclusive(true)
+  if joined.find_where(id => not is_unlisted(@pockets.district(id))) is some(at) {
+    joined.swap(0, at)
   }
 
-  @pockets.share_bounds(chunk, added.probe())
+  if joined.first() is some(host) { @adopt_small_rooms(host, beside, owner) }
+  for id in beside { @hand_over(id, owner) }
   id = @unite(chunk, joined, outline, owner)
-  if not outline.bounds.is_exclusive() { @pockets.claim_bounds(id) }
+  @pockets.claim_bounds(id)
   for other in beside {
     if chunk_of(other) != chunk { @link(id, other) }
   }
 
   @settle(id)
+  @try_unlisting(id)
+}
+
+// Returns the outline of some pockets, together with a solid cell that's about to join them.
+inline fn Graph.outline_with_cell(self, joined: [PocketId], cell: Cell) -> Outline {
+  var outline = Outline {
+    bounds: Bounds.of_spot(spot_of(cell)),
+    volume: 1,
+    anchor: spot_of(cell),
+    is_on_edge: @grid.reaches_edge(cell, cell),
+  }
+
+  for id in joined { outline = outline.union(@pockets.outline(id)) }
+  if joined is [only] and @pockets.outline(only).bounds == outline.bounds.with_exclusive(true) {
+    outline.bounds = outline.bounds.with_exclusive(true)
+  }
+
+  outline
+}
+
+// Moves the unlisted rooms that are about to join a pocket straight into its district.
+inline fn Graph.adopt_small_rooms(edit self, host: PocketId, guests: [PocketId], owner: Owner) {
+  @hand_over(host, owner)
+  home = @pockets.district(host)
+  for id in guests {
+    if is_unlisted(@pockets.district(id)) and @districts.has_room(home) { @adopt(home, id) }
+  }
 }
 
 fn Graph.open_in_chunk(edit self, chunk: ChunkId, region: Region, owner: Owner) {

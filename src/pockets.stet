@@ -2,7 +2,7 @@
 import hint
 import masks
 import ./blocks { Blocks }
-import ./districts { DistrictId }
+import ./districts { DistrictId, no_district }
 import ./grid { ChunkId }
 import ./layer { each_bit }
 import ./mask { Mask, Spot, offset_of }
@@ -21,8 +21,6 @@ pub inline fn pocket_id(chunk: ChunkId, number: Int) -> PocketId {
 pub inline fn chunk_of(id: PocketId) -> ChunkId { id >> number_bits }
 
 pub inline fn number_of(id: PocketId) -> u32 { id & ((1 << number_bits) - 1) }
-
-pub const no_district: DistrictId = 0xffff_ffff
 
 // An outline's volume takes 13 bits, its anchor 12, and whether it's on the edge one more.
 type Details { bits: u32 }
@@ -160,6 +158,7 @@ pub simd fn Pockets.share_bounds(edit self, chunk: ChunkId, box: Probe) {
 // Makes a pocket's bounds exclusive, if they meet no other's.
 pub simd fn Pockets.claim_bounds(edit self, id: PocketId) {
   slot = @slot(id)
+  if @bounds[slot].is_exclusive() { return }
   probe = @bounds[slot].probe()
   var count = 0
   @each_where(chunk_of(id), bounds => bounds.meets(probe), _ => { count += 1 })

@@ -1,13 +1,16 @@
 // Keeps each district connected and of a useful size, as its pockets and links change.
 part of graph
 
-// During a race, a pocket's district is this plus the number of the search that reached it. There
-// can't be so many districts, since each has a pocket.
+// During a race, a pocket's district is this plus the number of the search that reached it.
 const first_mark: u32 = 1 << 31
 
 // Makes a district of a pocket that has none, and the nearest others that have none. It's left half
 // full, so that it has room to grow.
-simd fn Graph.found_district(edit self, founder: PocketId, edit members: List<PocketId>) {
+simd fn Graph.found_district(
+  edit self,
+  founder: PocketId,
+  edit members: List<PocketId>,
+) -> DistrictId {
   id = @districts.add(:nobody)
   @pockets.district(founder) = id
   members.clear()
@@ -28,7 +31,7 @@ simd fn Graph.found_district(edit self, founder: PocketId, edit members: List<Po
     })
   }
 
-  @settle(founder)
+  id
 }
 
 // Joins a pocket's district to one next door, if it's small and one has room.
@@ -54,19 +57,54 @@ fn Graph.try_joining(edit self, a: PocketId, b: PocketId) {
 
 // Moves a pocket, and all of its district, into another.
 simd fn Graph.annex(edit self, into: DistrictId, start: PocketId) {
-  gone = replace(edit @pockets.district(start), into)
-  var left = @districts.size(gone) - 1, pending: List<PocketId> = [start]
-  while left > 0 {
-    @links.each(pending.pop() else panic("a district is connected"), next => {
-      edit district = @pockets.district(next)
-      if district != gone { return }
+  gone = @pockets.district(start)
+  rezone(edit @pockets, @links, start, into, _ => {})
+  @districts.take_in(into, gone)
+}
+
+// Moves the pockets of an unlisted room into a listed district.
+simd fn Graph.adopt(edit self, into: DistrictId, start: PocketId) {
+  rezone(edit @pockets, @links, start, into, outline => @districts.count_in(into, outline))
+}
+
+// Lists a pocket's district, if it isn't already.
+inline fn Graph.list(edit self, id: PocketId) {
+  if is_unlisted(@pockets.district(id)) { @adopt(@districts.add(@owner_of(id)), id) }
+}
+
+// Unlists a pocket's district, if it's all of a small room.
+pub simd fn Graph.try_unlisting(edit self, id: PocketId) {
+  listed = @pockets.district(id)
+  if is_unlisted(listed) or not @districts.can_unlist(listed) { return }
+  :room(room) = @districts.owner(listed) else return
+  rezone(edit @pockets, @links, id, unlisted_id(room) else return, _ => {})
+  @districts.remove(listed)
+}
+
+// Gives another district to each pocket in that of start, and visits its outline.
+inline fn rezone(
+  edit pockets: Pockets,
+  links: Links,
+  start: PocketId,
+  into: DistrictId,
+  visit: fn(Outline),
+) {
+  from = replace(edit pockets.district(start), into)
+  var members = List<PocketId>(), done = 0
+  members.reserve(16)
+  members.push(start)
+  while done < members.size {
+    member = members[done]
+    done += 1
+    visit(pockets.outline(member))
+    links.each(member, next => {
+      links.prefetch(chunk_of(next))
+      edit district = pockets.district(next)
+      if district != from { return }
       district = into
-      left -= 1
-      pending.push(next)
+      members.push(next)
     })
   }
-
-  @districts.take_in(into, gone)
 }
 
 // Divides a district that has lost a pocket into its connected pieces. Each has one of the seeds,
@@ -83,6 +121,7 @@ simd fn Graph.mend(edit self, home: DistrictId, seeds: [PocketId]) {
   var has_met_a_border = false
   @race.run((edit race, search, id) => {
     @links.each(id, next => {
+      @links.prefetch(chunk_of(next))
       edit district = @pockets.district(next)
       if district == home {
         district = first_mark + search
