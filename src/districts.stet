@@ -54,7 +54,7 @@ type District {
 }
 
 pub type Districts {
-  pub readonly max_size: Int,  // Districts aren't joined if they'd have more pockets than this.
+  pub readonly max_size: Int,  // Past this many pockets, a district takes in only tiny ones.
   all: List<District> = [],
   vacant: List<DistrictId> = [],
   border_lists: List<List<Border>> = [[]],
@@ -147,11 +147,13 @@ fn Districts.change_border(edit self, id: DistrictId, other: DistrictId, change:
   if borders.is_empty() { @vacant_lists.push(replace(edit list, 0)) }
 }
 
-pub inline fn Districts.has_room(self, id: DistrictId) -> Bool { @size(id) < @max_size * 2 }
+pub inline fn Districts.has_room(self, id: DistrictId) -> Bool { @size(id) < @max_size * 4 }
 
-// Only a small district is ever taken in, since each of its pockets has to be relabeled.
+// Only a small district is ever taken in, since each of its pockets has to be relabeled. A tiny one
+// may go over the limit, or else a full district would gather a fringe of them.
 pub inline fn Districts.can_take_in(self, id: DistrictId, small: DistrictId) -> Bool {
-  @size(small) <= @max_size / 4 and @has_room(id)
+  if @size(small) <= @max_size / 16 { return @has_room(id) }
+  @size(small) <= @max_size / 4 and @size(id) + @size(small) <= @max_size
 }
 
 // Gives one district all that another had, and removes that one.

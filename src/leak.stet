@@ -1,5 +1,5 @@
 // Finds a way out to space. It picks the route through the fewest districts, then the fewest
-// pockets along that, and then takes the shortest walk across each pocket in turn.
+// pockets from each of those to the next, and then the shortest walk across each pocket in turn.
 import ./districts { DistrictId, Districts }
 import ./geometry { Cell, Side }
 import ./graph { Graph }
@@ -67,8 +67,9 @@ fn cross(graph: Graph, id: PocketId, entrance: Cell, exits: Mask, edit path: Lis
   }
 }
 
-// Returns the districts from start to the nearest one that's on the edge of the box.
-fn districts_to_edge(districts: Districts, start: DistrictId) -> Flags {
+// Numbers the districts from start to the nearest one that's on the edge of the box, from 1. All
+// others get 0.
+fn stages_to_edge(districts: Districts, start: DistrictId) -> List<u32> {
   var sweep = Sweep(start), seen = Flags(districts.id_count())
   seen.add(start)
   while not districts.is_on_edge(sweep.here()) {
@@ -79,34 +80,38 @@ fn districts_to_edge(districts: Districts, start: DistrictId) -> Flags {
     sweep.move_on()
   }
 
-  var on_the_way = Flags(districts.id_count())
-  for id in sweep.route() { on_the_way.add(id) }
-  on_the_way
+  var stages = List<u32>.filled(districts.id_count(), 0)
+  for at, id in sweep.route() { stages[id] = u32(at + 1) }
+  stages
 }
 
 // Returns the linked pockets from start to one that's on the edge of the box. Any step toward the
-// nearest edge is tried, so that a route through open space is straight.
+// nearest edge is tried, so that a route through open space is straight. A pocket isn't judged
+// until its turn comes, by when it has been fetched.
 simd fn route_to_edge(graph: Graph, start: PocketId) -> List<PocketId> {
   pockets = graph.pockets
-  on_the_way = districts_to_edge(graph.districts, pockets.district(start))
-  var sweep = Sweep(start), seen = Flags(pockets.slot_count())
+  stages = stages_to_edge(graph.districts, pockets.district(start))
+  var sweep = Sweep(start), seen = Flags(pockets.slot_count()), furthest: u32 = 1
   seen.add(pockets.slot(start))
-  while not graph.is_on_edge(sweep.here()) {
-    graph.links.each(sweep.here(), next => {
-      if not seen.add(pockets.slot(next)) { return }
-      is_worth_trying = on_the_way.has(pockets.district(next))
-        or sweep.reached_count() < nearby_pockets
-        or graph.grid.depth(chunk_of(next)) < graph.grid.depth(chunk_of(sweep.here()))
-      if is_worth_trying {
+  loop {
+    here = sweep.here()
+    stage = stages[pockets.district(here)]
+    furthest = max(furthest, stage)
+    is_worth_trying = stage == furthest
+      or sweep.reached_count() < nearby_pockets
+      or graph.grid.depth(chunk_of(here)) < graph.grid.depth(chunk_of(sweep.previous()))
+    if is_worth_trying {
+      if graph.is_on_edge(here) { return sweep.route() }
+      graph.links.each(here, next => {
+        if not seen.add(pockets.slot(next)) { return }
         sweep.reach(next)
+        pockets.prefetch_district(next)
         graph.links.prefetch(chunk_of(next))
-      }
-    })
+      })
+    }
 
     sweep.move_on()
   }
-
-  sweep.route()
 }
 
 fn side_between(graph: Graph, from: PocketId, to: PocketId) -> Side {

@@ -72,6 +72,8 @@ pub inline fn Pockets.prefetch(self, chunk: ChunkId) {
   @shelves.of(chunk).prefetch(@districts)
 }
 
+pub inline fn Pockets.prefetch_district(self, id: PocketId) { @districts.prefetch(@slot(id)) }
+
 // Starts to fetch what an edit in a chunk will read.
 pub inline fn Pockets.prefetch_all(self, chunk: ChunkId) {
   @prefetch(chunk)

@@ -8,6 +8,8 @@ pub fn Sweep.new(start: u32) -> Sweep { Sweep { steps: [Step { node: start, came
 
 pub inline fn Sweep.here(self) -> u32 { @steps[@at].node }
 
+pub inline fn Sweep.previous(self) -> u32 { @steps[@steps[@at].came_from].node }
+
 pub inline fn Sweep.reached_count(self) -> Int { @steps.size }
 
 // Adds a neighbor of the current node, which it hasn't reached before.
