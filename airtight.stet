@@ -77,7 +77,7 @@ fn ship_of(box: Grid, open_cells: fn(u32) -> Mask) -> Ship {
 // Returns the box in which blocks can be placed.
 pub fn Ship.bounds(self) -> Region { @graph.grid.bounds }
 
-pub fn Ship.is_open(self, cell: Cell) -> Bool { @graph.is_open(cell) }
+pub simd fn Ship.is_open(self, cell: Cell) -> Bool { @graph.is_open(cell) }
 
 pub inline fn Ship.place_at(self, cell: Cell) -> Place {
   if not @bounds().has(cell) { return :space }

@@ -53,7 +53,6 @@ inline fn Graph.keeps_links(self, cell: Cell, vicinity: Vicinity) -> Bool {
 // Makes an open cell solid, and relabels its pocket.
 pub simd fn Graph.close_cell(edit self, cell: Cell) -> Cut {
   (chunk, spot) = (@grid.chunk_inside(cell), spot_of(cell))
-  @links.prefetch(chunk)
   var open = @blocks.mask(chunk), beside = Mask {}
   open.flip(spot)
   for side in Side.all {
@@ -161,7 +160,7 @@ inline fn Graph.relink(
   first: Int,
   edit seeds: List<PocketId>,
 ) {
-  var lost = @links.toward(stale, side)
+  var lost = @pockets.linked_toward(stale, side)
   neighbor = chunk_of(lost.first() else return)
   facing = @blocks.mask(neighbor).face(opposite(side))
   var gained = List<(PocketId, PocketId)>()

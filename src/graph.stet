@@ -11,7 +11,6 @@ import ./districts {
 }
 import ./geometry { Cell, Region, Side, Sides, opposite }
 import ./grid { ChunkId, Grid }
-import ./links { Links }
 import ./mask { Mask, is_in_same_chunk, offset_of, spot_of, spot_on_face }
 import ./outline { Bounds, Outline }
 import ./pockets { PocketId, Pockets, chunk_of }
@@ -23,13 +22,12 @@ pub type Graph {
   pub readonly grid: Grid,
   pub readonly blocks: Blocks,
   pub readonly pockets: Pockets,
-  pub readonly links: Links,
   pub readonly districts: Districts,
   race: Race = Race(),
 }
 
 // Everything outside the box is open.
-pub fn Graph.is_open(self, cell: Cell) -> Bool {
+pub inline fn Graph.is_open(self, cell: Cell) -> Bool {
   chunk = @grid.chunk_at(cell) else return true
   @blocks.is_open(chunk, spot_of(cell))
 }
@@ -68,7 +66,6 @@ fn Graph.prefetch_beyond(self, chunk: ChunkId, sides: Sides) {
     if not (0 <= other < @grid.chunk_count()) { continue }
     @blocks.prefetch(other)
     @pockets.prefetch_all(u32(other))
-    @links.prefetch(u32(other))
   }
 }
 
@@ -114,7 +111,7 @@ inline fn Graph.reshape_pocket(edit self, id: PocketId, outline: Outline) {
 
 // Returns the pockets that it was linked to.
 fn Graph.remove_pocket(edit self, id: PocketId) -> List<PocketId> {
-  others = @links.list(id)
+  others = @pockets.linked(id)
   for other in others { @unlink(id, other) }
   @districts.count_out(@pockets.district(id), @pockets.outline(id))
   @pockets.remove(id)
@@ -122,13 +119,13 @@ fn Graph.remove_pocket(edit self, id: PocketId) -> List<PocketId> {
 }
 
 fn Graph.link(edit self, a: PocketId, b: PocketId) {
-  if @links.add(a, b) {
+  if @pockets.link(a, b) {
     @districts.count_links(@pockets.district(a), @pockets.district(b), 1)
   }
 }
 
 fn Graph.unlink(edit self, a: PocketId, b: PocketId) {
-  @links.remove(a, b)
+  @pockets.unlink(a, b)
   @districts.count_links(@pockets.district(a), @pockets.district(b), -1)
 }
 

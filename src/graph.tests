@@ -23,7 +23,7 @@ fn expect_sound(graph: Graph) {
   expect chunks.sum(chunk => graph.pockets.in_chunk(chunk).size) == volumes.size
   var link_count = 0
   for id, volume in volumes {
-    (pocket, others) = (graph.pockets.outline(id), graph.links.list(id))
+    (pocket, others) = (graph.pockets.outline(id), graph.pockets.linked(id))
     expect pocket.volume == volume and pocket.is_on_edge == on_edge.has(id)
     expect graph.pocket_at(anchor_cell(graph.grid, graph.pockets, id)) == id
     expect others.all(other => links.has((id, other)))
@@ -40,7 +40,7 @@ fn expect_sound_districts(graph: Graph, all: [PocketId]) {
     outlines = members.map(id => graph.pockets.outline(id))
     var reached: List<PocketId> = [members[0]], done = 0, borders = Map<DistrictId, Int>()
     while done < reached.size {
-      for next in graph.links.list(reached[done]) {
+      for next in graph.pockets.linked(reached[done]) {
         other = graph.pockets.district(next)
         if other == district { reached.push_unique(next) } else { borders.increment(other) }
       }

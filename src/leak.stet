@@ -19,7 +19,7 @@ pub fn path_to_space(graph: Graph, start: Cell) -> List<Cell> {
   var path = List<Cell>(), entrance = start
   path.reserve(route.size * chunk_width)
   for at in 1..route.size {
-    side = side_between(graph, route[at - 1], route[at])
+    side = graph.pockets.side_between(route[at - 1], route[at])
     if not cross_straight(graph, entrance, side, route[at], edit path) {
       cross(graph, route[at - 1], entrance, graph.cells_of(route[at]).touched_from(side), edit path)
     }
@@ -102,22 +102,16 @@ simd fn route_to_edge(graph: Graph, start: PocketId) -> List<PocketId> {
       or graph.grid.depth(chunk_of(here)) < graph.grid.depth(chunk_of(sweep.previous()))
     if is_worth_trying {
       if graph.is_on_edge(here) { return sweep.route() }
-      graph.links.each(here, next => {
+      pockets.each_linked(here, next => {
         if not seen.add(pockets.slot(next)) { return }
         sweep.reach(next)
         pockets.prefetch_district(next)
-        graph.links.prefetch(chunk_of(next))
+        pockets.prefetch_links(chunk_of(next))
       })
     }
 
     sweep.move_on()
   }
-}
-
-fn side_between(graph: Graph, from: PocketId, to: PocketId) -> Side {
-  origin = graph.grid.origin(chunk_of(from))
-  Side.all.first_where(side => graph.grid.chunk_beside(origin, side) == chunk_of(to))
-    else panic("linked pockets are in neighboring chunks")
 }
 
 fn side_toward_space(graph: Graph, cell: Cell) -> Side {

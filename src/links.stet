@@ -1,114 +1,146 @@
 // The links between pockets. Two in neighboring chunks are linked when their face masks overlap.
-import masks
-import ./geometry { Side }
-import ./grid { ChunkId, Grid }
-import ./layer { each_bit }
-import ./pockets { PocketId, chunk_of, number_bits, number_of, pocket_id }
-import ./shelves { Shelves, group_size }
+part of pockets
 
-// A chunk lists its ends of its pockets' links, in no order. An end has the number of the pocket,
-// then three bits for the side, and then the number of the pocket next door.
-type End = u32
+// A chunk keeps its ends of its pockets' links, in no order. From its lowest bit up, an end has:
+// - 6 low bits of the number next door, 3 for the side, and 6 low bits of its own pocket's number
+// - a bit that's always set
+// - 5 high bits of the number next door, and 5 of its own.
+// So an end nearly always fits in half a word, and then it may share one with another.
+pub type End = u32
 
-const own_number_shift = number_bits + 3
+const end_flag: u32 = 1 << 15
+const side_bits: u32 = 7 << 6
+const own_bits: u32 = 0x3e0_fe00
+const all_bits: u32 = 0xffff_ffff
 
-pub type Links {
-  steps: [Int; 6],  // What a step toward each side adds to a chunk's id.
-  shelves: Shelves,
-  ends: List<End> = [],
+inline fn end_from(id: PocketId) -> End {
+  ((number_of(id) & 63) << 9) | end_flag | ((number_of(id) >> 6) << 21)
 }
 
-pub fn Links.new(grid: Grid) -> Links {
-  Links { steps: grid.chunk_steps(), shelves: Shelves(grid.chunk_count()) }
+pub inline fn end_between(from: PocketId, side: Side, to: PocketId) -> End {
+  end_from(from) | (u32(Int(side)) << 6) | (number_of(to) & 63) | ((number_of(to) >> 6) << 16)
 }
 
-inline fn Links.end(self, from: PocketId, to: PocketId) -> End {
+inline fn is_pair(word: u32) -> Bool { (word >> 31) != 0 }
+
+inline fn first_end(word: u32) -> End {
+  if is_pair(word) { word & 0xffff } else { word }
+}
+
+inline fn Pockets.far_pocket(self, chunk: ChunkId, end: End) -> PocketId {
+  pocket_id(u32(chunk + @steps[(end >> 6) & 7]), (end & 63) | ((end >> 10) & (31 << 6)))
+}
+
+// Returns the side of one pocket's chunk that has another's.
+pub inline fn Pockets.side_between(self, from: PocketId, to: PocketId) -> Side {
   step = Int(chunk_of(to)) - chunk_of(from)
-  var side: u32 = 0
-  for k in 1..6 {
-    side = if @steps[k] == step { u32(k) } else { side }
-  }
-
-  (number_of(from) << own_number_shift) | (side << number_bits) | number_of(to)
+  axis = Int(step.abs() == @steps[3]) + 2 * Int(step.abs() == @steps[5])
+  Side.all[2 * axis + Int(step > 0)]
 }
 
-// Visits the place in the list of each end in a chunk that passes a test.
-inline fn Links.each_where(self, chunk: ChunkId, test: fn(End) -> Bool, visit: fn(Int)) {
+// Returns a bit for each end in a group that agrees with wanted in some bits. The first ends of its
+// words come before the second ones.
+inline fn Pockets.matching_ends(self, shelf: Shelf, offset: Int, wanted: End, bits: u32) -> u64 {
+  group = @shelves.words[shelf.start() + offset..][..group_size]
+  used = group_bits(shelf.link_words - offset)
+  firsts = masks.bitmask_x32(k => (first_end(group[k]) & bits) == wanted) & used
+  seconds = masks.bitmask_x32(k => ((group[k] >> 16) & bits) == wanted) & used
+  u64(firsts) | (u64(seconds) << 32)
+}
+
+// Returns the end that a bit from matching_ends stands for.
+inline fn Pockets.end_at(self, group_start: Int, bit: Int) -> End {
+  first_end(@shelves.words[group_start + (bit & 31)] >> ((bit & 32) >> 1))
+}
+
+// Visits each end in a chunk that matches, along with its word's place.
+inline fn Pockets.each_end(self, chunk: ChunkId, wanted: End, bits: u32, visit: fn(Int, End)) {
   shelf = @shelves.of(chunk)
-  for offset in 0..shelf.size by group_size {
-    group = @ends[shelf.start + offset..][..group_size]
-    passed = masks.bitmask_x32(k => test(group[k])) & shelf.used_bits(offset)
-    each_bit(passed, k => visit(shelf.start + offset + k))
+  for offset in 0..shelf.link_words by group_size {
+    start = shelf.start() + offset
+    each_bit(
+      @matching_ends(shelf, offset, wanted, bits),
+      k => visit(start + (k & 31), @end_at(start, k)),
+    )
   }
 }
 
 // Visits each pocket that's linked to one. This should be called from a `simd fn`.
-pub inline fn Links.each(self, id: PocketId, visit: fn(PocketId)) {
-  @each_where(
-    chunk_of(id),
-    end => (end >> own_number_shift) == number_of(id),
-    at => {
-      end = @ends[at]
-      visit(pocket_id(u32(chunk_of(id) + @steps[(end >> number_bits) & 7]), number_of(end)))
-    },
-  )
+pub inline fn Pockets.each_linked(self, id: PocketId, visit: fn(PocketId)) {
+  @each_end(chunk_of(id), end_from(id), own_bits, (_, end) => visit(@far_pocket(chunk_of(id), end)))
 }
 
-pub inline fn Links.prefetch(self, chunk: ChunkId) {
-  start = Int(@shelves.of(chunk).start)
-  for line in 0..3 { @ends.prefetch(start + line * 16) }
-}
-
-pub simd fn Links.list(self, id: PocketId) -> List<PocketId> {
+pub simd fn Pockets.linked(self, id: PocketId) -> List<PocketId> {
   var others = List<PocketId>()
-  @each(id, other => others.push(other))
+  @each_linked(id, other => others.push(other))
   others
 }
 
-// Returns the pockets on one side that are linked to a pocket.
-pub inline fn Links.toward(self, id: PocketId, side: Side) -> List<PocketId> {
+pub inline fn Pockets.linked_toward(self, id: PocketId, side: Side) -> List<PocketId> {
   var others = List<PocketId>()
-  @each_where(
-    chunk_of(id),
-    end => (end >> number_bits) == ((number_of(id) << 3) | u32(Int(side))),
-    at => others.push(pocket_id(u32(chunk_of(id) + @steps[Int(side)]), number_of(@ends[at]))),
-  )
+  @each_end(chunk_of(id), end_between(id, side, 0), own_bits | side_bits, (_, end) => {
+    others.push(@far_pocket(chunk_of(id), end))
+  })
 
   others
 }
 
-inline fn Links.find(self, from: PocketId, to: PocketId) -> Int? {
-  wanted = @end(from, to)
+// Visits each pocket that's linked to one, and lets its district be changed.
+pub inline fn Pockets.edit_linked(edit self, id: PocketId, visit: fn(PocketId, edit DistrictId)) {
+  shelf = @shelves.of(chunk_of(id))
+  for offset in 0..shelf.link_words by group_size {
+    each_bit(@matching_ends(shelf, offset, end_from(id), own_bits), k => {
+      next = @far_pocket(chunk_of(id), @end_at(shelf.start() + offset, k))
+      @prefetch_links(chunk_of(next))
+      visit(next, edit @district(next))
+    })
+  }
+}
+
+inline fn Pockets.find_end(self, chunk: ChunkId, end: End) -> Int? {
   var found: Int? = none
-  @each_where(chunk_of(from), end => end == wanted, at => { found = at })
+  @each_end(chunk, end, all_bits, (at, _) => { found = at })
   found
 }
 
 // Links two pockets, and returns false if they were linked already.
-pub simd fn Links.add(edit self, a: PocketId, b: PocketId) -> Bool {
-  if @find(a, b) is not none { return false }
-  @add_end(a, b)
-  @add_end(b, a)
+pub simd fn Pockets.link(edit self, a: PocketId, b: PocketId) -> Bool {
+  side = @side_between(a, b)
+  if @find_end(chunk_of(a), end_between(a, side, b)) is not none { return false }
+  @add_end(chunk_of(a), end_between(a, side, b))
+  @add_end(chunk_of(b), end_between(b, opposite(side), a))
   true
 }
 
-inline fn Links.add_end(edit self, from: PocketId, to: PocketId) {
-  if @shelves.push(chunk_of(from)) is some(move) { move.apply(edit @ends, 0) }
-  @ends[@last_place(chunk_of(from))] = @end(from, to)
-}
-
-pub simd fn Links.remove(edit self, a: PocketId, b: PocketId) {
-  @remove_end(a, b)
-  @remove_end(b, a)
-}
-
-inline fn Links.remove_end(edit self, from: PocketId, to: PocketId) {
-  at = @find(from, to) else panic("a link is listed at both of its ends")
-  @ends[at] = @ends[@last_place(chunk_of(from))]
-  @shelves.pop(chunk_of(from))
-}
-
-inline fn Links.last_place(self, chunk: ChunkId) -> Int {
+inline fn Pockets.add_end(edit self, chunk: ChunkId, end: End) {
   shelf = @shelves.of(chunk)
-  Int(shelf.start) + shelf.size - 1
+  most: u32 = if end <= 0xffff { 0xffff } else { 0 }
+  for offset in 0..shelf.link_words by group_size {
+    edit group = @shelves.words[shelf.start() + offset..][..group_size]
+    roomy = masks.bitmask_x32(k => group[k] <= most) & group_bits(shelf.link_words - offset)
+    if roomy == 0 { continue }
+    edit word = group[roomy.trailing_zeros()]
+    word = (word << 16) | end
+    return
+  }
+
+  @shelves.grow(chunk, 0, 1)
+  @shelves.words[@shelves.of(chunk).start() + shelf.link_words] = end
+}
+
+pub simd fn Pockets.unlink(edit self, a: PocketId, b: PocketId) {
+  side = @side_between(a, b)
+  @remove_end(chunk_of(a), end_between(a, side, b))
+  @remove_end(chunk_of(b), end_between(b, opposite(side), a))
+}
+
+inline fn Pockets.remove_end(edit self, chunk: ChunkId, end: End) {
+  at = @find_end(chunk, end) else panic("a link is listed at both of its ends")
+  edit word = @shelves.words[at]
+  word = if is_pair(word) { (word >> 16) ^ (word & 0xffff) ^ end } else { 0 }
+}
+
+pub inline fn Pockets.prefetch_links(self, chunk: ChunkId) {
+  start = @shelves.of(chunk).start()
+  @shelves.prefetch(start, start + group_size, 3)
 }

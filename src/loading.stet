@@ -8,8 +8,7 @@ pub fn Graph.new(grid: Grid, edit rooms: Rooms, open_cells: fn(ChunkId) -> Mask)
   var graph = Graph {
     grid,
     blocks: Blocks(count),
-    pockets: Pockets(count),
-    links: Links(grid),
+    pockets: Pockets(grid),
     // This makes a search of one district about as costly as a search of all of them.
     districts: Districts(max(count.isqrt(), 4)),
   }
@@ -26,7 +25,7 @@ fn Graph.load_chunk(edit self, chunk: ChunkId, open: Mask) {
   while rest.first() is some(anchor) {
     cells = rest.take_pocket(anchor)
     id = @pockets.add(chunk, Outline.of(cells, open, anchor, @grid, origin), no_district)
-    for other in @pockets_beside(origin, cells) { _ = @links.add(id, other) }
+    for other in @pockets_beside(origin, cells) { _ = @pockets.link(id, other) }
   }
 }
 
@@ -66,7 +65,7 @@ simd fn Graph.find_rooms(edit self, founders: [Founder], edit rooms: Rooms) {
       if @owner_of(pocket) is not :nobody { continue }
       volume = @districts.assign(@pockets.district(pocket), :room(rooms.next_id()))
     } else if unlisted_id(rooms.next_id()) is some(district) {
-      rezone(edit @pockets, @links, pocket, district, _ => {})
+      rezone(edit @pockets, pocket, district, _ => {})
     } else {
       @adopt(@districts.add(:room(rooms.next_id())), pocket)
     }

@@ -40,7 +40,6 @@ pub fn Graph.survey(self, region: Region) -> Opening {
 simd fn Graph.survey_cell(self, cell: Cell) -> Opening {
   (chunk, spot) = (@grid.chunk_inside(cell), spot_of(cell))
   @pockets.prefetch_all(chunk)
-  @links.prefetch(chunk)
   @prefetch_beyond(chunk, Bounds.of_spot(spot).sides())
   if @blocks.is_open(chunk, spot) { return Opening { reaches_space: false } }
 

@@ -7,7 +7,9 @@ import ./mask { Mask, Spot, offset_of }
 
 // A box in a chunk, packed so that one addition compares all six of its sides. Each side has five
 // bits, with 16 - low or high + 1. Adding x or 15 - x sets the top one if x is on the inner side.
-pub type Bounds { bits: u32 }
+pub data Bounds { bits: u32 }
+
+pub inline fn Bounds.new(bits: u32) -> Bounds { Bounds { bits } }
 
 pub const no_bounds = Bounds { bits: 0 }
 

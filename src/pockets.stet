@@ -1,13 +1,16 @@
 // The pockets of every chunk. A pocket is a set of open cells that are connected inside one chunk.
+part links
+
 import hint
 import masks
 import ./blocks { Blocks }
-import ./districts { DistrictId, no_district }
-import ./grid { ChunkId }
+import ./districts { DistrictId }
+import ./geometry { Side, opposite }
+import ./grid { ChunkId, Grid }
 import ./layer { each_bit }
 import ./mask { Mask, Spot, offset_of }
 import ./outline { Bounds, Outline, Probe, no_bounds }
-import ./shelves { Shelves, group_size }
+import ./shelves { Shelf, Shelves, column_count, group_bits, group_size }
 
 // This is a chunk's id, and then a number within the chunk, which has at most 2^11 pockets.
 pub type PocketId = u32
@@ -22,38 +25,44 @@ pub inline fn chunk_of(id: PocketId) -> ChunkId { id >> number_bits }
 
 pub inline fn number_of(id: PocketId) -> u32 { id & ((1 << number_bits) - 1) }
 
-// An outline's volume takes 13 bits, its anchor 12, and whether it's on the edge one more.
-type Details { bits: u32 }
+// These are the columns of a shelf. A number that isn't in use has no bounds. In the details, an
+// outline's volume takes 13 bits, its anchor 12, and whether it's on the edge one more.
+const bounds_column = 0
+const district_column = 1
+const details_column = 2
 
-inline fn Details.of(outline: Outline) -> Details {
-  Details { bits: u32((outline.volume << 13) | (Int(outline.is_on_edge) << 12) | outline.anchor) }
-}
-
-// The lists share their slots. They're apart so that a lookup reads few cache lines. A number that
-// isn't in use has no bounds and no volume.
 pub type Pockets {
   shelves: Shelves,
-  bounds: List<Bounds> = [],
-  details: List<Details> = [],
-  districts: List<DistrictId> = [],
+  steps: [Int; 6],  // What a step toward each side adds to a chunk's id.
 }
 
-pub fn Pockets.new(chunk_count: Int) -> Pockets { Pockets { shelves: Shelves(chunk_count) } }
+pub fn Pockets.new(grid: Grid) -> Pockets {
+  Pockets { shelves: Shelves(grid.chunk_count()), steps: grid.chunk_steps() }
+}
 
-// Each pocket has a slot of its own below this, until another is added.
-pub fn Pockets.slot_count(self) -> Int { @bounds.size }
+// Each pocket has a slot of its own below this, until a pocket or a link is added.
+pub fn Pockets.slot_count(self) -> Int { @shelves.words.size / column_count }
 
 pub inline fn Pockets.slot(self, id: PocketId) -> Int {
-  Int(@shelves.of(chunk_of(id)).start) + number_of(id)
+  @shelves.of(chunk_of(id)).start() / column_count + number_of(id)
 }
 
-pub inline fn Pockets.district(self, id: PocketId) -> edit DistrictId { @districts[@slot(id)] }
+inline fn Pockets.place(self, id: PocketId, column: Int) -> Int {
+  @shelves.of(chunk_of(id)).column(column) + number_of(id)
+}
+
+inline fn Pockets.word(self, id: PocketId, column: Int) -> edit u32 {
+  @shelves.words[@place(id, column)]
+}
+
+pub inline fn Pockets.district(self, id: PocketId) -> edit DistrictId { @word(id, district_column) }
+
+pub inline fn Pockets.bounds(self, id: PocketId) -> Bounds { Bounds(@word(id, bounds_column)) }
 
 pub inline fn Pockets.outline(self, id: PocketId) -> Outline {
-  slot = @slot(id)
-  bits = @details[slot].bits
+  bits = @word(id, details_column)
   Outline {
-    bounds: @bounds[slot],
+    bounds: @bounds(id),
     volume: bits >> 13,
     anchor: bits & 4095,
     is_on_edge: (bits & 4096) != 0,
@@ -61,26 +70,29 @@ pub inline fn Pockets.outline(self, id: PocketId) -> Outline {
 }
 
 pub inline fn Pockets.set_outline(edit self, id: PocketId, outline: Outline) {
-  slot = @slot(id)
-  @bounds[slot] = outline.bounds
-  @details[slot] = Details.of(outline)
+  @word(id, bounds_column) = outline.bounds.bits
+  @word(id, details_column) =
+    u32((outline.volume << 13) | (Int(outline.is_on_edge) << 12) | outline.anchor)
 }
 
 // Starts to fetch what a lookup in a chunk will read.
 pub inline fn Pockets.prefetch(self, chunk: ChunkId) {
-  @shelves.of(chunk).prefetch(@bounds)
-  @shelves.of(chunk).prefetch(@districts)
+  shelf = @shelves.of(chunk)
+  start = shelf.column(bounds_column)
+  @shelves.prefetch(start, max(start + group_size, shelf.column(details_column)), 4)
 }
 
-pub inline fn Pockets.prefetch_district(self, id: PocketId) { @districts.prefetch(@slot(id)) }
+pub inline fn Pockets.prefetch_district(self, id: PocketId) {
+  @shelves.words.prefetch(@place(id, district_column))
+}
 
 // Starts to fetch what an edit in a chunk will read.
 pub inline fn Pockets.prefetch_all(self, chunk: ChunkId) {
-  @prefetch(chunk)
-  @shelves.of(chunk).prefetch(@details)
+  shelf = @shelves.of(chunk)
+  @shelves.prefetch(shelf.start(), shelf.column(column_count), 8)
 }
 
-pub fn Pockets.exists(self, id: PocketId) -> Bool { @bounds[@slot(id)] != no_bounds }
+pub fn Pockets.exists(self, id: PocketId) -> Bool { @bounds(id) != no_bounds }
 
 pub fn Pockets.in_chunk(self, chunk: ChunkId) -> List<PocketId> {
   List
@@ -88,12 +100,16 @@ pub fn Pockets.in_chunk(self, chunk: ChunkId) -> List<PocketId> {
     .filter(id => @exists(id))
 }
 
+inline fn Pockets.bounds_from(self, shelf: Shelf, offset: Int) -> [u32] {
+  @shelves.words[shelf.column(bounds_column) + offset..][..group_size]
+}
+
 // Visits each pocket of a chunk whose bounds pass a test.
 inline fn Pockets.each_where(self, chunk: ChunkId, test: fn(Bounds) -> Bool, visit: fn(PocketId)) {
   shelf = @shelves.of(chunk)
   for offset in 0..shelf.size by group_size {
-    group = @bounds[shelf.start + offset..][..group_size]
-    passed = masks.bitmask_x32(k => test(group[k])) & shelf.used_bits(offset)
+    group = @bounds_from(shelf, offset)
+    passed = masks.bitmask_x32(k => test(Bounds(group[k]))) & group_bits(shelf.size - offset)
     each_bit(passed, k => visit(pocket_id(chunk, offset + k)))
   }
 }
@@ -103,9 +119,9 @@ inline fn Pockets.each_where(self, chunk: ChunkId, test: fn(Bounds) -> Bool, vis
 pub inline fn Pockets.with_cell(self, blocks: Blocks, chunk: ChunkId, spot: Spot) -> PocketId {
   probe = Probe.between(offset_of(spot), offset_of(spot))
   shelf = @shelves.of(chunk)
-  group = @bounds[shelf.start..][..group_size]
-  around = masks.bitmask_x32(k => group[k].meets(probe)) & shelf.used_bits(0)
-  exclusive = masks.bitmask_x32(k => group[k].is_exclusive()) & around
+  group = @bounds_from(shelf, 0)
+  around = masks.bitmask_x32(k => Bounds(group[k]).meets(probe)) & group_bits(shelf.size)
+  exclusive = masks.bitmask_x32(k => Bounds(group[k]).is_exclusive()) & around
   best = if exclusive != 0 { exclusive } else { around }
   if (best.count_ones() == 1) & (shelf.size <= group_size) {
     return pocket_id(chunk, best.trailing_zeros())
@@ -121,9 +137,9 @@ simd fn Pockets.search_for_cell(self, blocks: Blocks, chunk: ChunkId, spot: Spot
   shelf = @shelves.of(chunk)
   var count = 0, last = 0
   for offset in 0..shelf.size by group_size {
-    group = @bounds[shelf.start + offset..][..group_size]
-    around = masks.bitmask_x32(k => group[k].meets(probe)) & shelf.used_bits(offset)
-    exclusive = masks.bitmask_x32(k => group[k].is_exclusive()) & around
+    group = @bounds_from(shelf, offset)
+    around = masks.bitmask_x32(k => Bounds(group[k]).meets(probe)) & group_bits(shelf.size - offset)
+    exclusive = masks.bitmask_x32(k => Bounds(group[k]).is_exclusive()) & around
     if exclusive != 0 { return pocket_id(chunk, offset + exclusive.trailing_zeros()) }
     if around != 0 {
       (count, last) = (count + around.count_ones(), offset + around.trailing_zeros())
@@ -152,19 +168,21 @@ pub simd fn Pockets.with_cells(self, chunk: ChunkId, cells: Mask, spot: Spot) ->
 // Notes that cells in a box have been opened, so that bounds which meet it are no longer exclusive.
 pub simd fn Pockets.share_bounds(edit self, chunk: ChunkId, box: Probe) {
   shelf = @shelves.of(chunk)
-  for edit bounds in @bounds[shelf.start..][..shelf.size] {
-    bounds = bounds.with_exclusive(bounds.is_exclusive() & (not bounds.meets(box)))
+  for offset in 0..shelf.size by group_size {
+    edit group = @shelves.words[shelf.column(bounds_column) + offset..][..group_size]
+    met = masks.bitmask_x32(k => Bounds(group[k]).meets(box)) & group_bits(shelf.size - offset)
+    each_bit(met, k => { group[k] = Bounds(group[k]).with_exclusive(false).bits })
   }
 }
 
 // Makes a pocket's bounds exclusive, if they meet no other's.
 pub simd fn Pockets.claim_bounds(edit self, id: PocketId) {
-  slot = @slot(id)
-  if @bounds[slot].is_exclusive() { return }
-  probe = @bounds[slot].probe()
+  own = @bounds(id)
+  if own.is_exclusive() { return }
+  probe = own.probe()
   var count = 0
   @each_where(chunk_of(id), bounds => bounds.meets(probe), _ => { count += 1 })
-  if count == 1 { @bounds[slot] = @bounds[slot].with_exclusive(true) }
+  @word(id, bounds_column) = own.with_exclusive(count == 1).bits
 }
 
 pub simd fn Pockets.add(
@@ -182,16 +200,10 @@ pub simd fn Pockets.add(
 }
 
 fn Pockets.push(edit self, chunk: ChunkId) -> PocketId {
-  if @shelves.push(chunk) is some(move) {
-    move.apply(edit @bounds, no_bounds)
-    move.apply(edit @details, Details { bits: 0 })
-    move.apply(edit @districts, no_district)
-  }
-
-  pocket_id(chunk, @shelves.of(chunk).size - 1)
+  id = pocket_id(chunk, @shelves.of(chunk).size)
+  @shelves.grow(chunk, 1, 0)
+  id
 }
 
-pub fn Pockets.remove(edit self, id: PocketId) {
-  @set_outline(id, Outline { bounds: no_bounds, volume: 0, anchor: 0, is_on_edge: false })
-  @district(id) = no_district
-}
+// The pocket can't have any links.
+pub fn Pockets.remove(edit self, id: PocketId) { @word(id, bounds_column) = no_bounds.bits }

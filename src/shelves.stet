@@ -1,18 +1,38 @@
-// Gives each chunk a stretch of one long list, which takes far less memory than a list for each.
+// Gives each chunk a stretch of one long list, so that all of its pockets and links are in a few
+// neighboring cache lines. A shelf has the words of its links, and then three columns, each with a
+// word for every pocket. A word that isn't in use is 0.
 import ./grid { ChunkId }
 
-// A shelf is searched this many items at a time, so the list has to run that far past its last one.
+// A shelf is searched this many words at a time, so the list has to run that far past its last one.
 pub const group_size = 32
 
-pub data Shelf { start: u32 = 0, size: u16 = 0, capacity: u16 = 0 }
+pub const column_count = 3
 
-// The items of a shelf that was full have to be copied to its new place.
-pub data Move { from: Int, to: Int, size: Int, list_size: Int }
+// Shelves are measured in units of this many words.
+const unit = 4
+
+pub data Shelf { place: u32 = 0, link_words: u16 = 0, size: u16 = 0 }
+
+pub inline fn Shelf.start(self) -> Int { Int(@place) * unit }
+
+pub inline fn Shelf.column(self, number: Int) -> Int { @start() + @link_words + number * @size }
+
+inline fn Shelf.length(self) -> Int { Int(@link_words) + column_count * Int(@size) }
+
+// Lengths are rounded up to five significant bits, so there are few of them, and a stretch that one
+// chunk leaves soon suits another.
+fn Shelf.units(self) -> Int {
+  needed = @length().ceil_div(unit)
+  needed.round_up(1 << max(needed.bit_width() - 5, 0))
+}
+
+// Returns a bit for each word of a group, if this many are left to search.
+pub inline fn group_bits(left: Int) -> u32 { u32((1 << min(left, group_size)) - 1) }
 
 pub type Shelves {
   of_chunk: List<Shelf>,
-  pub readonly list_size: Int = group_size,
-  vacant_by_capacity: Map<u16, List<u32>> = Map(),
+  pub words: List<u32> = List.filled(group_size, 0),
+  vacant_by_units: List<List<u32>> = [],
 }
 
 pub fn Shelves.new(chunk_count: Int) -> Shelves {
@@ -21,50 +41,46 @@ pub fn Shelves.new(chunk_count: Int) -> Shelves {
 
 pub inline fn Shelves.of(self, chunk: ChunkId) -> Shelf { @of_chunk[chunk] }
 
-// Returns a bit for each item of a shelf's group that's in use. The group begins at offset.
-pub inline fn Shelf.used_bits(self, offset: Int) -> u32 {
-  u32((1 << min(@size - offset, group_size)) - 1)
+// Starts to fetch some words, or as many of them as fit in a number of cache lines.
+pub inline fn Shelves.prefetch(self, from: Int, end: Int, lines: Int) {
+  for line in 0..lines { @words.prefetch(min(from + line * 16, end - 1)) }
 }
 
-// Starts to fetch both ends of a shelf, which is usually all of it.
-pub inline fn Shelf.prefetch<T>(self, items: [T]) {
-  items.prefetch(@start)
-  items.prefetch(Int(@start) + @size - 1)
-}
-
-// Adds a place at the end of a chunk's shelf, which may have to move.
-pub inline fn Shelves.push(edit self, chunk: ChunkId) -> Move? {
-  shelf = @of_chunk[chunk]
-  move = if shelf.size == shelf.capacity { @make_room(chunk, shelf.size + 1) } else { none }
-  @of_chunk[chunk].size += 1
-  move
-}
-
-pub inline fn Shelves.pop(edit self, chunk: ChunkId) { @of_chunk[chunk].size -= 1 }
-
-// Capacities have four significant bits, so there are few of them, and a stretch that one chunk
-// leaves soon suits another.
-fn Shelves.make_room(edit self, chunk: ChunkId, size: Int) -> Move {
-  capacity = u16(size.round_up(1 << max(size.bit_width() - 4, 1)))
-  start = @vacant_by_capacity.get_or_insert(capacity, []).pop() else {
-    @list_size += capacity
-    return @move(chunk, u32(@list_size - capacity - group_size), capacity)
-  }
-
-  @move(chunk, start, capacity)
-}
-
-fn Shelves.move(edit self, chunk: ChunkId, start: u32, capacity: u16) -> Move {
+// Moves a chunk to a shelf that has room for at least this many more pockets and words of links.
+pub fn Shelves.grow(edit self, chunk: ChunkId, pockets: Int, link_words: Int) {
   before = @of_chunk[chunk]
-  if before.capacity > 0 {
-    @vacant_by_capacity.get_or_insert(before.capacity, []).push(before.start)
+  var after = Shelf {
+    link_words: before.link_words + u16(link_words),
+    size: before.size + u16(pockets),
   }
 
-  @of_chunk[chunk] = Shelf { ..before, start, capacity }
-  Move { from: before.start, to: start, size: before.size, list_size: @list_size }
+  units = after.units()
+  if pockets > 0 {
+    after.size += u16((units * unit - after.length()) / column_count)
+  }
+
+  after.link_words += u16(units * unit - after.length())
+  after.place = @find_place(units)
+  @of_chunk[chunk] = after
+  if before.length() == 0 { return }
+
+  @words.copy_items(before.start(), after.start(), before.link_words)
+  for number in 0..column_count {
+    @words.copy_items(before.column(number), after.column(number), before.size)
+  }
+
+  @vacant_by_units.grow_to(before.units() + 1, [])
+  @vacant_by_units[before.units()].push(before.place)
 }
 
-pub fn Move.apply<T: Plain>(self, edit items: List<T>, filler: T) {
-  items.grow_to(@list_size, filler)
-  items.copy_items(@from, @to, @size)
+// Returns the place of a stretch of zeros.
+fn Shelves.find_place(edit self, units: Int) -> u32 {
+  if edit @vacant_by_units.get(units) is some(vacant) and vacant.pop() is some(place) {
+    @words[Int(place) * unit..][..units * unit].fill(0)
+    return place
+  }
+
+  place = u32((@words.size - group_size) / unit)
+  @words.grow_by(units * unit, 0)
+  place
 }

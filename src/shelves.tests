@@ -1,24 +1,34 @@
 import random
 
-test "each chunk keeps its own items as its shelf grows and moves" {
-  var rng = random.new(4)
-  var shelves = Shelves(5)
-  var items = List<Int>()
-  var plain = List.filled(5, List<Int>())
-  for step in 0..2000 {
-    chunk = u32(rng.below(5))
-    if rng.below(3) == 0 and plain[chunk].pop() is not none {
-      shelves.pop(chunk)
-    } else {
-      if shelves.push(chunk) is some(move) { move.apply(edit items, -1) }
-      items[shelves.of(chunk).start + plain[chunk].size] = step
-      plain[chunk].push(step)
+test "each chunk keeps its own words as its shelf grows and moves" {
+  var rng = random.new(4), shelves = Shelves(5)
+
+  // Each chunk has a list for each column, and then one for its links.
+  var plain = List.filled(5, List.filled(column_count + 1, List<u32>()))
+  for step in 1..2000 {
+    (chunk, changed) = (u32(rng.below(5)), rng.below(column_count + 1))
+    edit items = plain[chunk][changed]
+    if items.size == stretch(shelves.of(chunk), changed).1 {
+      shelves.grow(chunk, Int(changed != column_count), Int(changed == column_count))
     }
 
-    for number, expected in plain {
-      shelf = shelves.of(u32(number))
-      expect items[shelf.start..shelf.start + shelf.size] == expected
-      expect shelf.size == 0 or shelf.start + shelf.size + group_size <= items.size
+    shelves.words[stretch(shelves.of(chunk), changed).0 + items.size] = u32(step)
+    items.push(u32(step))
+    for owner, lists in plain {
+      for number, expected in lists {
+        (start, size) = stretch(shelves.of(u32(owner)), number)
+        expect shelves.words[start..][..size]
+          == expected + List.filled(size - expected.size, u32(0))
+        expect start + size + group_size <= shelves.words.size
+      }
     }
+  }
+}
+
+fn stretch(shelf: Shelf, number: Int) -> (Int, Int) {
+  if number == column_count {
+    (shelf.start(), Int(shelf.link_words))
+  } else {
+    (shelf.column(number), Int(shelf.size))
   }
 }

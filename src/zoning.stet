@@ -20,8 +20,7 @@ simd fn Graph.found_district(
     member = members[done]
     done += 1
     @districts.count_in(id, @pockets.outline(member))
-    @links.each(member, next => {
-      edit district = @pockets.district(next)
+    @pockets.edit_linked(member, (next, edit district) => {
       if district != no_district {
         @districts.count_links(id, district, 1)
       } else if members.size < @districts.max_size / 2 {
@@ -58,13 +57,13 @@ fn Graph.try_joining(edit self, a: PocketId, b: PocketId) {
 // Moves a pocket, and all of its district, into another.
 simd fn Graph.annex(edit self, into: DistrictId, start: PocketId) {
   gone = @pockets.district(start)
-  rezone(edit @pockets, @links, start, into, _ => {})
+  rezone(edit @pockets, start, into, _ => {})
   @districts.take_in(into, gone)
 }
 
 // Moves the pockets of an unlisted room into a listed district.
 simd fn Graph.adopt(edit self, into: DistrictId, start: PocketId) {
-  rezone(edit @pockets, @links, start, into, outline => @districts.count_in(into, outline))
+  rezone(edit @pockets, start, into, outline => @districts.count_in(into, outline))
 }
 
 // Lists a pocket's district, if it isn't already.
@@ -77,18 +76,12 @@ pub simd fn Graph.try_unlisting(edit self, id: PocketId) {
   listed = @pockets.district(id)
   if is_unlisted(listed) or not @districts.can_unlist(listed) { return }
   :room(room) = @districts.owner(listed) else return
-  rezone(edit @pockets, @links, id, unlisted_id(room) else return, _ => {})
+  rezone(edit @pockets, id, unlisted_id(room) else return, _ => {})
   @districts.remove(listed)
 }
 
 // Gives another district to each pocket in that of start, and visits its outline.
-inline fn rezone(
-  edit pockets: Pockets,
-  links: Links,
-  start: PocketId,
-  into: DistrictId,
-  visit: fn(Outline),
-) {
+inline fn rezone(edit pockets: Pockets, start: PocketId, into: DistrictId, visit: fn(Outline)) {
   from = replace(edit pockets.district(start), into)
   var members = List<PocketId>(), done = 0
   members.reserve(16)
@@ -97,9 +90,7 @@ inline fn rezone(
     member = members[done]
     done += 1
     visit(pockets.outline(member))
-    links.each(member, next => {
-      links.prefetch(chunk_of(next))
-      edit district = pockets.district(next)
+    pockets.edit_linked(member, (next, edit district) => {
       if district != from { return }
       district = into
       members.push(next)
@@ -120,9 +111,7 @@ simd fn Graph.mend(edit self, home: DistrictId, seeds: [PocketId]) {
 
   var has_met_a_border = false
   @race.run((edit race, search, id) => {
-    @links.each(id, next => {
-      @links.prefetch(chunk_of(next))
-      edit district = @pockets.district(next)
+    @pockets.edit_linked(id, (next, edit district) => {
       if district == home {
         district = first_mark + search
         race.reach(search, next)
@@ -154,7 +143,7 @@ simd fn Graph.hand_over_borders(edit self, home: DistrictId) {
   @race.each_node((id, piece) => {
     if piece is none { return }
     own = @pockets.district(id)
-    @links.each(id, next => {
+    @pockets.each_linked(id, next => {
       other = @pockets.district(next)
       if other == own { return }
       @districts.count_links(own, other, 1)
