@@ -5,15 +5,16 @@
 // pockets are, and a search of this graph stands in for a flood of the whole ship.
 part loading, opening, closing, zoning
 
+import parallel
 import ./blocks { Blocks }
 import ./districts {
   DistrictId, Districts, Owner, first_unlisted, is_unlisted, no_district, unlisted_id,
 }
 import ./geometry { Cell, Region, Side, Sides, opposite }
 import ./grid { ChunkId, Grid }
-import ./mask { Mask, is_in_same_chunk, offset_of, spot_of, spot_on_face }
+import ./mask { Mask, Spot, is_in_same_chunk, offset_of, spot_of, spot_on_face }
 import ./outline { Bounds, Outline }
-import ./pockets { PocketId, Pockets, chunk_of }
+import ./pockets { End, PocketId, Pockets, chunk_of, end_between }
 import ./race { Race }
 import ./rooms { Part, RoomId, Rooms }
 import ./vicinity { Vicinity }
@@ -133,15 +134,28 @@ fn Graph.unlink(edit self, a: PocketId, b: PocketId) {
 // twice.
 simd fn Graph.pockets_beside(self, origin: Cell, cells: Mask) -> List<PocketId> {
   var others = List<PocketId>()
+  @each_crossing(origin, cells, (_, neighbor, _, far) => {
+    others.push(@pockets.with_cell(@blocks, neighbor, far))
+  })
+
+  others
+}
+
+// Visits at least one step through each patch where some of a chunk's cells touch open ones next
+// door. It's given the side, the chunk there, and the spots that the step is from and to.
+inline fn Graph.each_crossing(
+  self,
+  origin: Cell,
+  cells: Mask,
+  visit: fn(Side, ChunkId, Spot, Spot),
+) {
   for side in Side.all {
     face = cells.face(side)
     if face.is_empty() { continue }
     neighbor = @grid.chunk_beside(origin, side) else continue
     facing = opposite(side)
     face.within(@blocks.mask(neighbor).face(facing)).each_corner((column, row) => {
-      others.push(@pockets.with_cell(@blocks, neighbor, spot_on_face(facing, column, row)))
+      visit(side, neighbor, spot_on_face(side, column, row), spot_on_face(facing, column, row))
     })
   }
-
-  others
 }

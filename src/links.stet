@@ -112,6 +112,24 @@ pub simd fn Pockets.link(edit self, a: PocketId, b: PocketId) -> Bool {
   true
 }
 
+// Returns how many words a chunk's ends are likely to take.
+fn words_for_ends(ends: Int, pockets: Int) -> Int {
+  if pockets > 64 { ends } else { ends.ceil_div(2) }
+}
+
+// Gives a chunk that has no links its ends of some. The caller has to stock their far ends too.
+pub simd fn Pockets.stock_ends(edit self, chunk: ChunkId, ends: [End]) {
+  shelf = @shelves.of(chunk)
+  var done = 0
+  for edit word in @shelves.words[shelf.start()..][..shelf.link_words] {
+    if done + 2 > ends.size or (ends[done] | ends[done + 1]) > 0xffff { break }
+    word = (ends[done] << 16) | ends[done + 1]
+    done += 2
+  }
+
+  for end in ends[done..] { @add_end(chunk, end) }
+}
+
 inline fn Pockets.add_end(edit self, chunk: ChunkId, end: End) {
   shelf = @shelves.of(chunk)
   most: u32 = if end <= 0xffff { 0xffff } else { 0 }

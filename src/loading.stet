@@ -1,6 +1,9 @@
 // Builds the graph of a whole ship at once.
 part of graph
 
+// This many chunks are shared out among the cores at a time.
+const batch_size = 1024
+
 // Labels and links every chunk, and adds the sealed rooms to rooms, in the order of their first
 // cells. open_cells has to keep to cells that are inside the box.
 pub fn Graph.new(grid: Grid, edit rooms: Rooms, open_cells: fn(ChunkId) -> Mask) -> Graph {
@@ -13,20 +16,60 @@ pub fn Graph.new(grid: Grid, edit rooms: Rooms, open_cells: fn(ChunkId) -> Mask)
     districts: Districts(max(count.isqrt(), 4)),
   }
 
-  for chunk in 0..u32(count) { graph.load_chunk(chunk, open_cells(chunk)) }
+  for chunk in 0..u32(count) { graph.blocks.set_mask(chunk, open_cells(chunk)) }
+  graph.label_chunks()
+  graph.link_chunks()
   graph.find_rooms(graph.found_districts(), edit rooms)
   graph
 }
 
-fn Graph.load_chunk(edit self, chunk: ChunkId, open: Mask) {
-  @blocks.set_mask(chunk, open)
-  origin = @grid.origin(chunk)
-  var rest = copy open
-  while rest.first() is some(anchor) {
-    cells = rest.take_pocket(anchor)
-    id = @pockets.add(chunk, Outline.of(cells, open, anchor, @grid, origin), no_district)
-    for other in @pockets_beside(origin, cells) { _ = @pockets.link(id, other) }
+fn Graph.label_chunks(edit self) {
+  for first in 0..@grid.chunk_count() by batch_size {
+    count = min(batch_size, @grid.chunk_count() - first)
+    for at, (outlines, most_links) in parallel.filled_by(count, at => @label(u32(first + at))) {
+      @pockets.stock(u32(first + at), outlines, most_links, no_district)
+    }
   }
+}
+
+// Returns a chunk's pockets, and the most links that they can have.
+simd fn Graph.label(self, chunk: ChunkId) -> (List<Outline>, Int) {
+  (origin, open) = (@grid.origin(chunk), @blocks.mask(chunk))
+  var rest = copy open, outlines = List<Outline>(), crossings = 0
+  outlines.reserve(32)
+  while rest.first() is some(anchor) {
+    outlines.push(Outline.of(rest.take_pocket(anchor), open, anchor, @grid, origin))
+  }
+
+  @each_crossing(origin, open, (_, _, _, _) => { crossings += 1 })
+  (outlines, crossings)
+}
+
+fn Graph.link_chunks(edit self) {
+  for first in 0..@grid.chunk_count() by batch_size {
+    count = min(batch_size, @grid.chunk_count() - first)
+    for at, ends in parallel.filled_by(count, at => @find_ends(u32(first + at))) {
+      @pockets.stock_ends(u32(first + at), ends)
+    }
+  }
+}
+
+// Returns a chunk's ends of its pockets' links.
+simd fn Graph.find_ends(self, chunk: ChunkId) -> List<End> {
+  var ends = List<End>(), side_start = 0, last_side = Side.low_x
+  ends.reserve(64)
+  @each_crossing(@grid.origin(chunk), @blocks.mask(chunk), (side, neighbor, near, far) => {
+    if replace(edit last_side, side) != side { side_start = ends.size }
+    end = end_between(
+      @pockets.with_cell(@blocks, chunk, near),
+      side,
+      @pockets.with_cell(@blocks, neighbor, far),
+    )
+
+    if not ends[side_start..].has(end) { ends.push(end) }
+  })
+
+  ends
 }
 
 // The pocket that a district was started from, and the district's volume if it's a small room.

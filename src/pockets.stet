@@ -199,6 +199,21 @@ pub simd fn Pockets.add(
   id
 }
 
+// Gives a chunk its first pockets, which are all in one district, and room for their links.
+pub fn Pockets.stock(
+  edit self,
+  chunk: ChunkId,
+  outlines: [Outline],
+  links: Int,
+  district: DistrictId,
+) {
+  @shelves.grow(chunk, outlines.size, words_for_ends(links, outlines.size))
+  for number, outline in outlines {
+    @set_outline(pocket_id(chunk, number), outline)
+    @district(pocket_id(chunk, number)) = district
+  }
+}
+
 fn Pockets.push(edit self, chunk: ChunkId) -> PocketId {
   id = pocket_id(chunk, @shelves.of(chunk).size)
   @shelves.grow(chunk, 1, 0)
