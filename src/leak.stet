@@ -105,8 +105,7 @@ simd fn route_to_edge(graph: Graph, start: PocketId) -> List<PocketId> {
       pockets.each_linked(here, next => {
         if not seen.add(pockets.slot(next)) { return }
         sweep.reach(next)
-        pockets.prefetch_district(next)
-        pockets.prefetch_links(chunk_of(next))
+        pockets.prefetch_all(chunk_of(next))
       })
     }
 

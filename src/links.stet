@@ -41,7 +41,7 @@ pub inline fn Pockets.side_between(self, from: PocketId, to: PocketId) -> Side {
 // Returns a bit for each end in a group that agrees with wanted in some bits. The first ends of its
 // words come before the second ones.
 inline fn Pockets.matching_ends(self, shelf: Shelf, offset: Int, wanted: End, bits: u32) -> u64 {
-  group = @shelves.words[shelf.start() + offset..][..group_size]
+  group = @shelves.words[shelf.links_start() + offset..][..group_size]
   used = group_bits(shelf.link_words - offset)
   firsts = masks.bitmask_x32(k => (first_end(group[k]) & bits) == wanted) & used
   seconds = masks.bitmask_x32(k => ((group[k] >> 16) & bits) == wanted) & used
@@ -57,7 +57,7 @@ inline fn Pockets.end_at(self, group_start: Int, bit: Int) -> End {
 inline fn Pockets.each_end(self, chunk: ChunkId, wanted: End, bits: u32, visit: fn(Int, End)) {
   shelf = @shelves.of(chunk)
   for offset in 0..shelf.link_words by group_size {
-    start = shelf.start() + offset
+    start = shelf.links_start() + offset
     each_bit(
       @matching_ends(shelf, offset, wanted, bits),
       k => visit(start + (k & 31), @end_at(start, k)),
@@ -90,8 +90,8 @@ pub inline fn Pockets.edit_linked(edit self, id: PocketId, visit: fn(PocketId, e
   shelf = @shelves.of(chunk_of(id))
   for offset in 0..shelf.link_words by group_size {
     each_bit(@matching_ends(shelf, offset, end_from(id), own_bits), k => {
-      next = @far_pocket(chunk_of(id), @end_at(shelf.start() + offset, k))
-      @prefetch_links(chunk_of(next))
+      next = @far_pocket(chunk_of(id), @end_at(shelf.links_start() + offset, k))
+      @prefetch_all(chunk_of(next))
       visit(next, edit @district(next))
     })
   }
@@ -121,7 +121,7 @@ fn words_for_ends(ends: Int, pockets: Int) -> Int {
 pub simd fn Pockets.stock_ends(edit self, chunk: ChunkId, ends: [End]) {
   shelf = @shelves.of(chunk)
   var done = 0
-  for edit word in @shelves.words[shelf.start()..][..shelf.link_words] {
+  for edit word in @shelves.words[shelf.links_start()..][..shelf.link_words] {
     if done + 2 > ends.size or (ends[done] | ends[done + 1]) > 0xffff { break }
     word = (ends[done] << 16) | ends[done + 1]
     done += 2
@@ -134,7 +134,7 @@ inline fn Pockets.add_end(edit self, chunk: ChunkId, end: End) {
   shelf = @shelves.of(chunk)
   most: u32 = if end <= 0xffff { 0xffff } else { 0 }
   for offset in 0..shelf.link_words by group_size {
-    edit group = @shelves.words[shelf.start() + offset..][..group_size]
+    edit group = @shelves.words[shelf.links_start() + offset..][..group_size]
     roomy = masks.bitmask_x32(k => group[k] <= most) & group_bits(shelf.link_words - offset)
     if roomy == 0 { continue }
     edit word = group[roomy.trailing_zeros()]
@@ -143,7 +143,7 @@ inline fn Pockets.add_end(edit self, chunk: ChunkId, end: End) {
   }
 
   @shelves.grow(chunk, 0, 1)
-  @shelves.words[@shelves.of(chunk).start() + shelf.link_words] = end
+  @shelves.words[@shelves.of(chunk).links_start() + shelf.link_words] = end
 }
 
 pub simd fn Pockets.unlink(edit self, a: PocketId, b: PocketId) {
@@ -156,9 +156,4 @@ inline fn Pockets.remove_end(edit self, chunk: ChunkId, end: End) {
   at = @find_end(chunk, end) else panic("a link is listed at both of its ends")
   edit word = @shelves.words[at]
   word = if is_pair(word) { (word >> 16) ^ (word & 0xffff) ^ end } else { 0 }
-}
-
-pub inline fn Pockets.prefetch_links(self, chunk: ChunkId) {
-  start = @shelves.of(chunk).start()
-  @shelves.prefetch(start, start + group_size, 3)
 }

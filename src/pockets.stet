@@ -44,7 +44,7 @@ pub fn Pockets.new(grid: Grid) -> Pockets {
 pub fn Pockets.slot_count(self) -> Int { @shelves.words.size / column_count }
 
 pub inline fn Pockets.slot(self, id: PocketId) -> Int {
-  @shelves.of(chunk_of(id)).start() / column_count + number_of(id)
+  @shelves.start(chunk_of(id)) / column_count + number_of(id)
 }
 
 inline fn Pockets.place(self, id: PocketId, column: Int) -> Int {
@@ -76,21 +76,10 @@ pub inline fn Pockets.set_outline(edit self, id: PocketId, outline: Outline) {
 }
 
 // Starts to fetch what a lookup in a chunk will read.
-pub inline fn Pockets.prefetch(self, chunk: ChunkId) {
-  shelf = @shelves.of(chunk)
-  start = shelf.column(bounds_column)
-  @shelves.prefetch(start, max(start + group_size, shelf.column(details_column)), 4)
-}
+pub inline fn Pockets.prefetch(self, chunk: ChunkId) { @shelves.prefetch(chunk, 3) }
 
-pub inline fn Pockets.prefetch_district(self, id: PocketId) {
-  @shelves.words.prefetch(@place(id, district_column))
-}
-
-// Starts to fetch what an edit in a chunk will read.
-pub inline fn Pockets.prefetch_all(self, chunk: ChunkId) {
-  shelf = @shelves.of(chunk)
-  @shelves.prefetch(shelf.start(), shelf.column(column_count), 8)
-}
+// Starts to fetch what an edit or a search in a chunk will read.
+pub inline fn Pockets.prefetch_all(self, chunk: ChunkId) { @shelves.prefetch(chunk, 7) }
 
 pub fn Pockets.exists(self, id: PocketId) -> Bool { @bounds(id) != no_bounds }
 

@@ -1,6 +1,6 @@
 // Gives each chunk a stretch of one long list, so that all of its pockets and links are in a few
-// neighboring cache lines. A shelf has the words of its links, and then three columns, each with a
-// word for every pocket. A word that isn't in use is 0.
+// neighboring cache lines. A shelf has a word with its sizes, then three columns with a word for
+// each pocket, and then the words of its links. The first shelf is empty, and chunks start there.
 import ./grid { ChunkId }
 
 // A shelf is searched this many words at a time, so the list has to run that far past its last one.
@@ -13,11 +13,11 @@ const unit = 4
 
 pub data Shelf { place: u32 = 0, link_words: u16 = 0, size: u16 = 0 }
 
-pub inline fn Shelf.start(self) -> Int { Int(@place) * unit }
+pub inline fn Shelf.links_start(self) -> Int { @column(column_count) }
 
-pub inline fn Shelf.column(self, number: Int) -> Int { @start() + @link_words + number * @size }
+pub inline fn Shelf.column(self, number: Int) -> Int { Int(@place) * unit + 1 + number * @size }
 
-inline fn Shelf.length(self) -> Int { Int(@link_words) + column_count * Int(@size) }
+inline fn Shelf.length(self) -> Int { 1 + Int(@link_words) + column_count * Int(@size) }
 
 // Lengths are rounded up to five significant bits, so there are few of them, and a stretch that one
 // chunk leaves soon suits another.
@@ -30,25 +30,30 @@ fn Shelf.units(self) -> Int {
 pub inline fn group_bits(left: Int) -> u32 { u32((1 << min(left, group_size)) - 1) }
 
 pub type Shelves {
-  of_chunk: List<Shelf>,
-  pub words: List<u32> = List.filled(group_size, 0),
+  places: List<u32>,
+  pub words: List<u32> = List.filled(unit + group_size, 0),
   vacant_by_units: List<List<u32>> = [],
 }
 
-pub fn Shelves.new(chunk_count: Int) -> Shelves {
-  Shelves { of_chunk: List.filled(chunk_count, Shelf {}) }
+pub fn Shelves.new(chunk_count: Int) -> Shelves { Shelves { places: List.filled(chunk_count, 0) } }
+
+pub inline fn Shelves.of(self, chunk: ChunkId) -> Shelf {
+  place = @places[chunk]
+  sizes = @words[Int(place) * unit]
+  Shelf { place, link_words: u16(sizes >> 16), size: u16(sizes & 0xffff) }
 }
 
-pub inline fn Shelves.of(self, chunk: ChunkId) -> Shelf { @of_chunk[chunk] }
+pub inline fn Shelves.start(self, chunk: ChunkId) -> Int { Int(@places[chunk]) * unit }
 
-// Starts to fetch some words, or as many of them as fit in a number of cache lines.
-pub inline fn Shelves.prefetch(self, from: Int, end: Int, lines: Int) {
-  for line in 0..lines { @words.prefetch(min(from + line * 16, end - 1)) }
+// Starts to fetch the first cache lines of a chunk's shelf.
+pub inline fn Shelves.prefetch(self, chunk: ChunkId, lines: Int) {
+  start = @start(chunk)
+  for line in 0..lines { @words.prefetch(start + line * 16) }
 }
 
 // Moves a chunk to a shelf that has room for at least this many more pockets and words of links.
 pub fn Shelves.grow(edit self, chunk: ChunkId, pockets: Int, link_words: Int) {
-  before = @of_chunk[chunk]
+  before = @of(chunk)
   var after = Shelf {
     link_words: before.link_words + u16(link_words),
     size: before.size + u16(pockets),
@@ -61,10 +66,11 @@ pub fn Shelves.grow(edit self, chunk: ChunkId, pockets: Int, link_words: Int) {
 
   after.link_words += u16(units * unit - after.length())
   after.place = @find_place(units)
-  @of_chunk[chunk] = after
-  if before.length() == 0 { return }
+  @places[chunk] = after.place
+  @words[@start(chunk)] = (u32(after.link_words) << 16) | u32(after.size)
+  if before.place == 0 { return }
 
-  @words.copy_items(before.start(), after.start(), before.link_words)
+  @words.copy_items(before.links_start(), after.links_start(), before.link_words)
   for number in 0..column_count {
     @words.copy_items(before.column(number), after.column(number), before.size)
   }

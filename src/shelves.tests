@@ -27,7 +27,7 @@ test "each chunk keeps its own words as its shelf grows and moves" {
 
 fn stretch(shelf: Shelf, number: Int) -> (Int, Int) {
   if number == column_count {
-    (shelf.start(), Int(shelf.link_words))
+    (shelf.links_start(), Int(shelf.link_words))
   } else {
     (shelf.column(number), Int(shelf.size))
   }
