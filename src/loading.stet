@@ -2,7 +2,7 @@
 part of graph
 
 // This many chunks are shared out among the cores at a time.
-const batch_size = 1024
+const batch_size = 256
 
 // Labels and links every chunk, and adds the sealed rooms to rooms, in the order of their first
 // cells. open_cells has to keep to cells that are inside the box.

@@ -2,18 +2,26 @@
 // likely to be cached.
 import hint
 import ./geometry { Cell }
+import ./layer { each_bit }
 import ./rooms { Air, Room, RoomId }
 
-// A page has the rooms of 64 ids in a row, with a bit for each id and an entry for each room.
-type Page { number: Int, live: u64 = 0, entries: List<Entry> = [] }
-  tested claim @entries.size == @live.count_ones()
+// A page has a bit for each of 64 ids in a row, and says where their entries start.
+type Page { number: Int, start: Int, live: u64 = 0, stored: u64 = 0 }
+  tested claim (@live & ~@stored) == 0
 
 // No sealed room can have 2^32 cells, since that's all of the largest box.
 type Entry { air: Air, volume: u32, x: u32, y: u32, z: u32 }
 
-// Pages that have no rooms left are kept until they're half of all, so the numbers seldom have
-// gaps.
-pub type RoomTable { pages: List<Page> = [], empty_count: Int = 0 }
+// A room that's removed leaves its entry behind, until an eighth of the entries are like that.
+pub type RoomTable { pages: List<Page> = [], entries: List<Entry> = [], removed_count: Int = 0 }
+  tested claim every at in 1..@pages.size {
+    @pages[at - 1].number < @pages[at].number and @pages[at - 1].end() == @pages[at].start
+  }
+  tested claim (@pages.first()?.start else 0) == 0
+  tested claim @entries.size == @pages.sum(page => page.stored.count_ones())
+  tested claim @entries.size == @pages.sum(page => page.live.count_ones()) + @removed_count
+
+spec fn Page.end(self) -> Int { @start + @stored.count_ones() }
 
 pub fn RoomTable.new() -> RoomTable { RoomTable {} }
 
@@ -21,7 +29,7 @@ fn page_number(id: RoomId) -> Int { Int(id) >> 6 }
 
 fn bit_of(id: RoomId) -> u64 { u64(1) << (Int(id) & 63) }
 
-inline fn Page.position(self, bit: u64) -> Int { (@live & (bit -% 1)).count_ones() }
+inline fn Page.position(self, bit: u64) -> Int { @start + (@stored & (bit -% 1)).count_ones() }
 
 fn Entry.of(room: Room) -> Entry {
   cell = room.cell
@@ -45,9 +53,9 @@ fn RoomTable.search_for_page(self, number: Int) -> Int? {
 }
 
 inline fn RoomTable.entry(self, id: RoomId) -> edit Entry? {
-  edit page = @pages[try @find_page(id)]
+  page = @pages[try @find_page(id)]
   if (page.live & bit_of(id)) == 0 { return none }
-  page.entries[page.position(bit_of(id))]
+  @entries[page.position(bit_of(id))]
 }
 
 pub inline fn RoomTable.get(self, id: RoomId) -> Room? {
@@ -71,17 +79,16 @@ pub inline fn RoomTable.resize(edit self, id: RoomId, change: Int) -> Room {
 pub fn RoomTable.add(edit self, room: Room) {
   (number, bit) = (page_number(room.id), bit_of(room.id))
   if @pages.last() is not some(last) or last.number < number {
-    @pages.push(Page { number })
-    @empty_count += 1
+    @pages.push(Page { number, start: @entries.size })
   }
 
   edit page = @pages[@pages.size - 1]
-  if page.number != number or page.live >= bit {
+  if page.number != number or page.stored >= bit {
     panic("rooms are added in the order of their ids")
   }
 
-  if page.live == 0 { @empty_count -= 1 }
-  page.entries.push(Entry.of(room))
+  @entries.push(Entry.of(room))
+  page.stored |= bit
   page.live |= bit
 }
 
@@ -91,33 +98,41 @@ pub inline fn RoomTable.update(edit self, room: Room) {
   entry = Entry.of(room)
 }
 
-pub simd fn RoomTable.remove(edit self, id: RoomId) {
+pub fn RoomTable.remove(edit self, id: RoomId) {
   edit page = @pages[@find_page(id) else panic("a room that's removed has a page")]
   if (page.live & bit_of(id)) == 0 { panic("a room that's removed exists") }
-  _ = page.entries.remove(page.position(bit_of(id)))
   page.live &= ~bit_of(id)
-  if page.entries.size % 16 == 0 { page.entries.shrink_to_fit() }
-  if page.live != 0 { return }
-  @empty_count += 1
-  if @empty_count * 2 > @pages.size {
-    @pages.retain(each => each.live != 0)
-    @empty_count = 0
+  @removed_count += 1
+  if @removed_count * 8 > @entries.size { @compact() }
+}
+
+// Empty pages are kept until they're half of all, since a page is found fastest if none is missing.
+simd fn RoomTable.compact(edit self) {
+  var kept = 0
+  for edit page in @pages {
+    start = kept
+    each_bit(page.live, at => {
+      @entries[kept] = @entries[page.position(u64(1) << at)]
+      kept += 1
+    })
+
+    page = Page { ..page, start, stored: page.live }
+  }
+
+  @entries.truncate(kept)
+  @removed_count = 0
+  if @pages.count(page => page.live == 0) * 2 > @pages.size {
+    @pages.retain(page => page.live != 0)
   }
 }
 
 pub simd fn RoomTable.oldest_first(self) -> List<Room> {
   var rooms = List<Room>()
-  rooms.reserve_exact(@pages.sum(page => page.entries.size))
-  for at, page in @pages {
-    if @pages.get(at + 4) is some(ahead) {
-      for entry in 0..ahead.entries.size by 2 { ahead.entries.prefetch(entry) }
-    }
-
-    var left = page.live
-    for entry in page.entries {
-      rooms.push(entry.room(RoomId(page.number * 64 + left.trailing_zeros())))
-      left &= left - 1
-    }
+  rooms.reserve_exact(@entries.size - @removed_count)
+  for page in @pages {
+    each_bit(page.live, at => {
+      rooms.push(@entries[page.position(u64(1) << at)].room(RoomId(page.number * 64 + at)))
+    })
   }
 
   rooms

@@ -29,7 +29,7 @@ test "a table's memory follows its rooms, and not the ids that it has used" {
   var rooms = RoomTable()
   for id in 1..=1000 { rooms.add(room_with(RoomId(id), 0)) }
   for id in 2..=999 { rooms.remove(RoomId(id)) }
-  expect rooms.pages.size <= 4 and rooms.pages.sum(page => page.entries.size) == 2
+  expect rooms.pages.size <= 4 and rooms.entries.size == 2
   for id in -100..1100 {
     expect (rooms.get(RoomId(id)) is not none) == (id == 1 or id == 1000)
   }
