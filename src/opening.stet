@@ -126,12 +126,15 @@ inline fn Graph.outline_with_cell(self, joined: [PocketId], cell: Cell) -> Outli
   outline
 }
 
-// Moves the unlisted rooms that are about to join a pocket straight into its district.
+// Moves the unlisted rooms that are about to join a pocket straight into its district. That leaves
+// it in pieces until they have, so it's only done if there's no other district that could annex it.
 inline fn Graph.adopt_small_rooms(edit self, host: PocketId, guests: [PocketId], owner: Owner) {
   @hand_over(host, owner)
   home = @pockets.district(host)
+  is_alone = guests.all(id => @pockets.district(id) == home or is_unlisted(@pockets.district(id)))
+  if not is_alone or not @districts.has_room(home) { return }
   for id in guests {
-    if is_unlisted(@pockets.district(id)) and @districts.has_room(home) { @adopt(home, id) }
+    if @pockets.district(id) != home { @adopt(home, id) }
   }
 }
 
