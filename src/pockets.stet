@@ -83,10 +83,11 @@ pub inline fn Pockets.prefetch_all(self, chunk: ChunkId) { @shelves.prefetch(chu
 
 pub fn Pockets.exists(self, id: PocketId) -> Bool { @bounds(id) != no_bounds }
 
-pub fn Pockets.in_chunk(self, chunk: ChunkId) -> List<PocketId> {
-  List
-    .filled_by(@shelves.of(chunk).size, number => pocket_id(chunk, number))
-    .filter(id => @exists(id))
+pub simd fn Pockets.in_chunk(self, chunk: ChunkId) -> List<PocketId> {
+  var ids = List<PocketId>()
+  ids.reserve(@shelves.of(chunk).size)
+  @each_where(chunk, bounds => bounds != no_bounds, id => ids.push(id))
+  ids
 }
 
 inline fn Pockets.bounds_from(self, shelf: Shelf, offset: Int) -> [u32] {
@@ -174,6 +175,8 @@ pub simd fn Pockets.claim_bounds(edit self, id: PocketId) {
   @word(id, bounds_column) = own.with_exclusive(count == 1).bits
 }
 
+// This takes the lowest number that's free, since a shelf may have room for more than an id can
+// hold.
 pub simd fn Pockets.add(
   edit self,
   chunk: ChunkId,
@@ -181,7 +184,7 @@ pub simd fn Pockets.add(
   district: DistrictId,
 ) -> PocketId {
   var unused: PocketId? = none
-  @each_where(chunk, bounds => bounds == no_bounds, id => { unused = id })
+  @each_where(chunk, bounds => bounds == no_bounds, id => { unused = unused else id })
   id = unused else @push(chunk)
   @set_outline(id, outline)
   @district(id) = district

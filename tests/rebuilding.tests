@@ -219,3 +219,11 @@ test "a long run of edits in wide, flat caves leaves the model's rooms" {
   plain.expect_same_rooms(ship, survey)
   for index in 0..survey.labels.size by 97 { plain.expect_true_leak(ship, survey, index) }
 }
+
+test "a chunk that has the most pockets that it can keeps them all through edits" {
+  (size, reach) = (Cell(34, 17, 17), each(Cell(0, 0, 0), Cell(1, 2, 0)))
+  var trial = Trial(Model(size, cell => (cell.x + cell.y + cell.z) % 2 == 0))
+  for cell in [Cell(8, 8, 8), Cell(15, 9, 8), Cell(16, 1, 1)] {
+    for is_solid in [false, true] { trial.rebuild(Region(cell, cell.plus(reach)), is_solid) }
+  }
+}
