@@ -36,7 +36,7 @@ pub fn path_to_space(graph: Graph, start: Cell) -> List<Cell> {
 
 // Adds the cells in a line from a pocket's entrance to one side of its chunk, if that leads into
 // the next pocket. Otherwise it adds none, and returns false.
-fn cross_straight(
+simd fn cross_straight(
   graph: Graph,
   entrance: Cell,
   side: Side,
@@ -74,7 +74,7 @@ fn stages_to_edge(districts: Districts, start: DistrictId) -> List<u32> {
   seen.add(start)
   while not districts.is_on_edge(sweep.here()) {
     for border in districts.borders(sweep.here()) {
-      if seen.add(border.other) { sweep.reach(border.other) }
+      sweep.reach(border.other, seen.add(border.other))
     }
 
     sweep.move_on()
@@ -103,8 +103,7 @@ simd fn route_to_edge(graph: Graph, start: PocketId) -> List<PocketId> {
     if is_worth_trying {
       if graph.is_on_edge(here) { return sweep.route() }
       pockets.each_linked(here, next => {
-        if not seen.add(pockets.slot(next)) { return }
-        sweep.reach(next)
+        sweep.reach(next, seen.add(pockets.slot(next)))
         pockets.prefetch_all(chunk_of(next))
       })
     }
@@ -119,7 +118,7 @@ fn side_toward_space(graph: Graph, cell: Cell) -> Side {
 }
 
 // Returns the spots from start to the nearest exit, keeping to the open cells of one chunk.
-fn shortest_walk(open: Mask, start: Spot, exits: Mask) -> List<Spot> {
+simd fn shortest_walk(open: Mask, start: Spot, exits: Mask) -> List<Spot> {
   // within[n] has the open cells that are at most n steps from an exit.
   var within = List<Mask>(), reached = exits
   reached.keep_only(open)

@@ -12,8 +12,11 @@ pub inline fn Sweep.previous(self) -> u32 { @steps[@steps[@at].came_from].node }
 
 pub inline fn Sweep.reached_count(self) -> Int { @steps.size }
 
-// Adds a neighbor of the current node, which it hasn't reached before.
-pub inline fn Sweep.reach(edit self, node: u32) { @steps.push(Step { node, came_from: @at }) }
+// Adds a neighbor of the current node, if it's new. That's hard to predict, so there's no branch.
+pub inline fn Sweep.reach(edit self, node: u32, is_new: Bool) {
+  @steps.push(Step { node, came_from: @at })
+  @steps.truncate(@steps.size - 1 + Int(is_new))
+}
 
 pub inline fn Sweep.move_on(edit self) {
   @at += 1
@@ -37,13 +40,9 @@ pub type Flags { words: List<u64> }
 
 pub fn Flags.new(limit: Int) -> Flags { Flags { words: List.filled(limit / 64 + 1, 0) } }
 
-pub inline fn Flags.has(self, number: Int) -> Bool {
-  ((@words[number >> 6] >> (number & 63)) & 1) != 0
-}
-
 // Returns whether the number is new to the set.
 pub inline fn Flags.add(edit self, number: Int) -> ignorable Bool {
-  if @has(number) { return false }
-  @words[number >> 6] |= u64(1) << (number & 63)
-  true
+  bit = u64(1) << (number & 63)
+  edit word = @words[number >> 6]
+  (replace(edit word, word | bit) & bit) == 0
 }
