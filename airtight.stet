@@ -84,7 +84,7 @@ pub inline fn Ship.place_at(self, cell: Cell) -> Place {
   pocket = @graph.pocket_at(cell) else return :solid
   match @graph.owner_of(pocket) {
     :space => :space
-    :room(id) => :room(@room(id) else panic("a pocket's room exists"))
+    :room(id) => :room(@rooms.existing(id))
     :nobody => panic("every pocket has an owner between edits")
   }
 }
@@ -95,7 +95,7 @@ pub simd fn Ship.room_at(self, cell: Cell) -> Room? {
 }
 
 // Returns a room as it is now, or none if it's gone.
-pub inline fn Ship.room(self, id: RoomId) -> Room? { @rooms.get(id) }
+pub fn Ship.room(self, id: RoomId) -> Room? { @rooms.get(id) }
 
 // Returns every sealed room, oldest first.
 pub fn Ship.all_rooms(self) -> List<Room> { @rooms.oldest_first() }
@@ -120,6 +120,10 @@ pub fn Ship.leak_path(self, start: Cell) -> List<Cell>? {
 
 // This goes by the chunks' air masks, and not by the pockets that the path was found from.
 fn Ship.is_way_out(self, start: Cell, path: [Cell]) -> Bool {
+  claim if result {
+    every at in 1..path.size { path[at - 1].shares_a_face_with(path[at]) }
+  }
+
   if path.first() != start or @bounds().has(path[path.size - 1]) { return false }
   for at in 1..path.size {
     if not path[at - 1].shares_a_face_with(path[at]) { return false }

@@ -7,19 +7,22 @@ import ./rooms { Air, Room, RoomId }
 
 // A page has a bit for each of 64 ids in a row, and says where their entries start.
 type Page { number: Int, start: Int, live: u64 = 0, stored: u64 = 0 }
-  tested claim (@live & ~@stored) == 0
 
 // No sealed room can have 2^32 cells, since that's all of the largest box.
 type Entry { air: Air, volume: u32, x: u32, y: u32, z: u32 }
 
 // A room that's removed leaves its entry behind, until an eighth of the entries are like that.
 pub type RoomTable { pages: List<Page> = [], entries: List<Entry> = [], removed_count: Int = 0 }
-  tested claim every at in 1..@pages.size {
+
+pub spec fn RoomTable.is_sound(self) -> Bool {
+  (every at in 1..@pages.size {
     @pages[at - 1].number < @pages[at].number and @pages[at - 1].end() == @pages[at].start
-  }
-  tested claim (@pages.first()?.start else 0) == 0
-  tested claim @entries.size == @pages.sum(page => page.stored.count_ones())
-  tested claim @entries.size == @pages.sum(page => page.live.count_ones()) + @removed_count
+  })
+    and (@pages.first()?.start else 0) == 0
+    and @pages.all(page => (page.live & ~page.stored) == 0)
+    and @entries.size == @pages.sum(page => page.stored.count_ones())
+    and @entries.size == @pages.sum(page => page.live.count_ones()) + @removed_count
+}
 
 spec fn Page.end(self) -> Int { @start + @stored.count_ones() }
 
@@ -111,10 +114,13 @@ simd fn RoomTable.compact(edit self) {
   var kept = 0
   for edit page in @pages {
     start = kept
-    each_bit(page.live, at => {
-      @entries[kept] = @entries[page.position(u64(1) << at)]
+    var left = page.live
+    while left != 0 {
+      bit = left & ~(left - 1)
+      @entries[kept] = @entries[page.position(bit)]
       kept += 1
-    })
+      left ^= bit
+    }
 
     page = Page { ..page, start, stored: page.live }
   }

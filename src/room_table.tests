@@ -19,6 +19,7 @@ test "a table has the same rooms as a plain list" {
       rooms.remove(plain.remove(rng.below(plain.size)).id)
     }
 
+    claim rooms.is_sound()
     asked = RoomId(rng.below(step + 200) - 100)
     expect rooms.get(asked) == plain.first_where(room => room.id == asked)
     if step % 20 == 0 { expect rooms.oldest_first() == plain }

@@ -47,10 +47,20 @@ AirError is Shown {
 
 // The total has to fit in an Int, so that no merge can overflow.
 pub type Rooms { by_id: RoomTable = RoomTable(), last_id: Int = 0, pub readonly total_air: Air = 0 }
-  tested claim @total_air == @by_id.oldest_first().sum(room => room.air)
-  tested claim @by_id.oldest_first().all(room => Int(room.id) <= @last_id)
 
-pub fn Rooms.new() -> Rooms { Rooms {} }
+// Each edit claims to keep this true. As a `tested claim` on the type, it would block the proofs
+// about Ship.fill.
+spec fn Rooms.is_sound(self) -> Bool {
+  @by_id.is_sound()
+    and @total_air == @by_id.oldest_first().sum(room => room.air)
+    and @by_id.oldest_first().all(room => Int(room.id) <= @last_id)
+}
+
+pub fn Rooms.new() -> Rooms {
+  claim result.is_sound()
+
+  Rooms {}
+}
 
 pub inline fn Rooms.get(self, id: RoomId) -> Room? { @by_id.get(id) }
 
@@ -62,6 +72,7 @@ pub fn Rooms.next_id(self) -> RoomId { RoomId(@last_id + 1) }
 // Adds a room that has no air.
 pub fn Rooms.seal(edit self, part: Part) -> Room {
   claim @total_air == old @total_air
+  tested claim if (old self).is_sound() { @is_sound() }
 
   room = Room { id: @next_id(), volume: part.volume, air: 0, cell: part.cell }
   @last_id += 1
@@ -71,8 +82,10 @@ pub fn Rooms.seal(edit self, part: Part) -> Room {
 
 // Removes a room, along with its air, and returns it.
 pub fn Rooms.remove(edit self, id: RoomId) -> Room {
-  tested claim (old self).get(id) == result and @get(id) is none
+  claim (old self).get(id) == result
+  tested claim if (old self).is_sound() { @get(id) is none }
   claim @total_air == old @total_air - result.air
+  tested claim if (old self).is_sound() { @is_sound() }
 
   room = @existing(id)
   @by_id.remove(id)
@@ -82,6 +95,7 @@ pub fn Rooms.remove(edit self, id: RoomId) -> Room {
 
 pub inline fn Rooms.enlarge(edit self, id: RoomId, opened: Volume) -> Room {
   claim @total_air == old @total_air
+  tested claim if (old self).is_sound() { @is_sound() }
 
   @by_id.resize(id, opened)
 }
@@ -89,6 +103,7 @@ pub inline fn Rooms.enlarge(edit self, id: RoomId, opened: Volume) -> Room {
 // Takes one cell from a room, which still has the cell's neighbor.
 pub inline fn Rooms.trim(edit self, id: RoomId, cell: Cell, neighbor: Cell) -> Room {
   claim @total_air == old @total_air
+  tested claim if (old self).is_sound() { @is_sound() }
 
   room = @by_id.resize(id, -1)
   if room.cell != cell { return room }
@@ -101,7 +116,8 @@ pub inline fn Rooms.trim(edit self, id: RoomId, cell: Cell, neighbor: Cell) -> R
 pub fn Rooms.merge(edit self, ids: [RoomId], opened: Volume) -> Merge {
   require not ids.is_empty()
   claim @total_air == old @total_air
-  tested claim @get(result.after.id) == result.after
+  tested claim if (old self).is_sound() { @is_sound() }
+  claim @get(result.after.id) == result.after
 
   var before = ids.map(id => @existing(id))
   before.sort_by(room => (-room.volume, Int(room.id)))
@@ -120,6 +136,7 @@ pub fn Rooms.merge(edit self, ids: [RoomId], opened: Volume) -> Merge {
 pub fn Rooms.split(edit self, id: RoomId, take parts: List<Part>) -> Split {
   require not parts.is_empty()
   claim @total_air == old @total_air
+  tested claim if (old self).is_sound() { @is_sound() }
 
   before = @existing(id)
   parts.sort_by(part => -part.volume)
@@ -174,9 +191,15 @@ pub inline fn Rooms.existing(self, id: RoomId) -> Room {
 }
 
 pub simd fn Rooms.add_air(edit self, id: RoomId, amount: Air) fails AirError {
-  tested claim fails == ((old self).get(id) is none or old @total_air + amount > Int.max_value())
+  tested claim if (old self).is_sound() {
+    fails == ((old self).get(id) is none or old @total_air + amount > Int.max_value())
+  }
+
   claim if succeeds { @total_air == old @total_air + amount } else { identical(self, old self) }
-  tested claim every other: RoomId { other == id or @get(other) == (old self).get(other) }
+  tested claim if (old self).is_sound() { @is_sound() }
+  tested claim if (old self).is_sound() {
+    every other: RoomId { other == id or @get(other) == (old self).get(other) }
+  }
 
   edit air = @by_id.air_in(id) else fail :no_such_room
   @total_air = @total_air.checked_add(amount) else fail :too_much_air
@@ -184,9 +207,15 @@ pub simd fn Rooms.add_air(edit self, id: RoomId, amount: Air) fails AirError {
 }
 
 pub simd fn Rooms.take_air(edit self, id: RoomId, amount: Air) fails AirError {
-  tested claim succeeds == ((old self).get(id) is some(before) and before.air >= amount)
+  tested claim if (old self).is_sound() {
+    succeeds == ((old self).get(id) is some(before) and before.air >= amount)
+  }
+
   claim if succeeds { @total_air == old @total_air - amount } else { identical(self, old self) }
-  tested claim every other: RoomId { other == id or @get(other) == (old self).get(other) }
+  tested claim if (old self).is_sound() { @is_sound() }
+  tested claim if (old self).is_sound() {
+    every other: RoomId { other == id or @get(other) == (old self).get(other) }
+  }
 
   edit air = @by_id.air_in(id) else fail :no_such_room
   if air < amount { fail :not_enough_air }
