@@ -25,9 +25,7 @@ pub fn Graph.survey(self, region: Region) -> Opening {
 
     touched.keep_only(open)
     while touched.first() is some(spot) {
-      cells = open.flood(spot)
-      touched.remove_all(cells)
-      id = @pockets.with_cells(chunk, cells, spot)
+      id = @take_pocket(chunk, open, spot, edit touched)
       opening.pockets.push(id)
       if @owner_of(id) is :room(room) { rooms.add(room) } else { opening.reaches_space = true }
     }
@@ -35,6 +33,24 @@ pub fn Graph.survey(self, region: Region) -> Opening {
 
   opening.rooms = rooms.keys()
   opening
+}
+
+// Returns the pocket that has a spot, and removes its cells from some open ones.
+simd fn Graph.take_pocket(
+  self,
+  chunk: ChunkId,
+  open: Mask,
+  spot: Spot,
+  edit left: Mask,
+) -> PocketId {
+  if @pockets.by_bounds(chunk, spot) is some(id) and @pockets.bounds(id).is_exclusive() {
+    left.remove_all(Mask.of_box(@pockets.bounds(id).low(), @pockets.bounds(id).high()))
+    return id
+  }
+
+  cells = open.flood(spot)
+  left.remove_all(cells)
+  @pockets.with_cells(chunk, cells, spot)
 }
 
 simd fn Graph.survey_cell(self, cell: Cell) -> Opening {
@@ -152,7 +168,7 @@ fn Graph.open_in_chunk(edit self, chunk: ChunkId, region: Region, owner: Owner) 
   outline = Outline.of(cells, open, start, @grid, origin)
   joined = @pockets.in_chunk(chunk).filter(id => cells.has(@pockets.outline(id).anchor))
   id = @unite(chunk, joined, outline, owner)
-  for other in @pockets_beside(origin, cells) { @link(id, other) }
+  for other in @pockets_beside(origin, opened) { @link(id, other) }
   @settle(id)
 }
 

@@ -104,20 +104,21 @@ inline fn Pockets.each_where(self, chunk: ChunkId, test: fn(Bounds) -> Bool, vis
   }
 }
 
-// Returns the pocket that has an open cell. In a chunk that has few, their bounds nearly always
-// tell.
+// Returns the pocket that has an open cell.
 pub inline fn Pockets.with_cell(self, blocks: Blocks, chunk: ChunkId, spot: Spot) -> PocketId {
+  @by_bounds(chunk, spot) else @search_for_cell(blocks, chunk, spot)
+}
+
+// In a chunk that has few pockets, their bounds nearly always tell which has an open cell.
+pub inline fn Pockets.by_bounds(self, chunk: ChunkId, spot: Spot) -> PocketId? {
   probe = Probe.between(offset_of(spot), offset_of(spot))
   shelf = @shelves.of(chunk)
   group = @bounds_from(shelf, 0)
   around = masks.bitmask_x32(k => Bounds(group[k]).meets(probe)) & group_bits(shelf.size)
   exclusive = masks.bitmask_x32(k => Bounds(group[k]).is_exclusive()) & around
   best = if exclusive != 0 { exclusive } else { around }
-  if (best.count_ones() == 1) & (shelf.size <= group_size) {
-    return pocket_id(chunk, best.trailing_zeros())
-  }
-
-  @search_for_cell(blocks, chunk, spot)
+  is_sure = (best.count_ones() == 1) & (shelf.size <= group_size)
+  if is_sure { pocket_id(chunk, best.trailing_zeros()) } else { none }
 }
 
 // This reads any number of bounds, and floods the pocket if they don't tell.
