@@ -50,15 +50,13 @@ type District {
   volume: u32 = 0,
   size: u32 = 0,        // How many pockets it has.
   edge_count: u32 = 0,  // How many of those are on the edge of the box.
-  borders: u32 = 0,     // Which list has its borders. Most have none, and share list 0.
+  borders: List<Border> = [],
 }
 
 pub type Districts {
   pub readonly max_size: Int,  // Past this many pockets, a district takes in only tiny ones.
   all: List<District> = [],
   vacant: List<DistrictId> = [],
-  border_lists: List<List<Border>> = [[]],
-  vacant_lists: List<u32> = [],
 }
 
 pub fn Districts.new(max_size: Int) -> Districts { Districts { max_size } }
@@ -78,9 +76,7 @@ pub inline fn Districts.volume(self, id: DistrictId) -> Int { @all[id].volume }
 
 pub inline fn Districts.is_on_edge(self, id: DistrictId) -> Bool { @all[id].edge_count > 0 }
 
-pub inline fn Districts.borders(self, id: DistrictId) -> [Border] {
-  @border_lists[@all[id].borders]
-}
+pub inline fn Districts.borders(self, id: DistrictId) -> [Border] { @all[id].borders }
 
 // Adds a district that has no pockets yet.
 pub fn Districts.add(edit self, owner: Owner) -> DistrictId {
@@ -95,7 +91,7 @@ pub fn Districts.add(edit self, owner: Owner) -> DistrictId {
 
 // Whether a listed district is all of a small room.
 pub inline fn Districts.can_unlist(self, id: DistrictId) -> Bool {
-  @size(id) <= @max_size / 4 and @all[id].borders == 0 and not @is_on_edge(id)
+  @size(id) <= @max_size / 4 and @borders(id).is_empty() and not @is_on_edge(id)
 }
 
 // Removes a district that has no borders.
@@ -130,13 +126,7 @@ pub inline fn Districts.count_links(edit self, a: DistrictId, b: DistrictId, cha
 }
 
 fn Districts.change_border(edit self, id: DistrictId, other: DistrictId, change: Int) {
-  edit list = @all[id].borders
-  if list == 0 {
-    if @vacant_lists.is_empty() { @border_lists.push([]) }
-    list = @vacant_lists.pop() else u32(@border_lists.size - 1)
-  }
-
-  edit borders = @border_lists[list]
+  edit borders = @all[id].borders
   at = borders.find_where(border => border.other == other) else {
     borders.push(Border { other, link_count: u32(change) })
     return
@@ -144,7 +134,6 @@ fn Districts.change_border(edit self, id: DistrictId, other: DistrictId, change:
 
   borders[at].link_count = u32(borders[at].link_count + change)
   if borders[at].link_count == 0 { _ = borders.swap_remove(at) }
-  if borders.is_empty() { @vacant_lists.push(replace(edit list, 0)) }
 }
 
 pub inline fn Districts.has_room(self, id: DistrictId) -> Bool { @size(id) < @max_size * 4 }
@@ -164,12 +153,12 @@ pub fn Districts.take_in(edit self, id: DistrictId, gone: DistrictId) {
     @count_links(gone, other, -Int(link_count))
   }
 
-  before = @all[gone]
+  before = replace(edit @all[gone], District { owner: nobody_code })
   edit district = @all[id]
   district.size += before.size
   district.volume += before.volume
   district.edge_count += before.edge_count
-  @remove(gone)
+  @vacant.push(gone)
 }
 
 // Gives an owner to a district and to all that it leads to, and returns how many cells changed
@@ -180,7 +169,8 @@ pub fn Districts.assign(edit self, start: DistrictId, owner: Owner) -> Int {
   var pending = List<DistrictId>(), volume = 0, id = start
   loop {
     volume += @volume(id)
-    for border in @border_lists[@all[id].borders] {
+    for at in 0..@borders(id).size {
+      border = @borders(id)[at]
       if replace(edit @all[border.other].owner, code) != code { pending.push(border.other) }
     }
 
@@ -203,7 +193,8 @@ pub inline fn Districts.find_pieces(
 
   race.run((edit running, search, id) => {
     if @is_on_edge(id) { return running.escape(search) }
-    for border in @border_lists[@all[id].borders] {
+    for at in 0..@borders(id).size {
+      border = @borders(id)[at]
       edit mark = @all[border.other].owner
       if mark == code {
         mark = nobody_code - search

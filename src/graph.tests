@@ -141,3 +141,17 @@ test "the pockets and links are right after edits of single cells" {
     if round % 3000 == 0 { expect_sound(graph) }
   }
 }
+
+test "a small room is unlisted unless its id is too high, and keeps its id either way" {
+  (number, can_unlist) =
+    each((1, true), ((1 << 30) - 2, true), ((1 << 30) - 1, false), (1 << 40, false))
+  var graph = random_graph(Cell(5, 3, 3), 0)
+  for x in 1..=3 {
+    region = Region(Cell(x, 1, 1), Cell(x, 1, 1))
+    graph.open(region, graph.survey(region), :room(RoomId(number)))
+    id = graph.pocket_at(region.low) else panic("the cell is open")
+    expect graph.owner_of(id) == :room(RoomId(number))
+    expect is_unlisted(graph.pockets.district(id)) == can_unlist
+    expect_sound(graph)
+  }
+}
