@@ -22,3 +22,4 @@ SPEC.md is a brief, and leaves these open. Each has the answer that the package 
 - An edit that changes no sealed room returns no events. No room is in more than one event of an edit.
 - A room's `cell` may move when an edit changes that room.
 - `take_air` takes all that was asked for, or none.
+- `from_blocks` asks about each cell once, on the caller's thread. It goes a chunk at a time, and x changes fastest and z slowest, both among chunks and inside one.

@@ -1,6 +1,6 @@
 # airtight
 
-A Stet package that tracks the sealed rooms of a block spaceship while players rebuild it. It gives you each room's volume and air, tells you when rooms split, merge or are breached, and finds a path to any leak. A typical edit takes about ten microseconds, even in a station of hundreds of millions of cells.
+A Stet package that tracks the sealed rooms of a block spaceship while players rebuild it. It gives you each room's volume and air, tells you when rooms split, merge or are breached, and finds a path to any leak. A typical edit takes about a microsecond, even in a station of hundreds of millions of cells.
 
 ## Using it
 Add the package to your project with `stet add PATH_TO_THIS_FOLDER games/airtight`.
@@ -63,34 +63,47 @@ An edit that reaches outside the box fails with `OutOfBounds`. The air calls fai
 To save a ship, keep its blocks, and each room's `cell` and `air`. To load it, call `from_blocks`, and then `add_air` for the room at each of those cells.
 
 ## How it works
-- The box is divided into chunks of 16 x 16 x 16, each with a bit mask of its open cells. A flood on 64 cells at a time finds the chunk's *pockets* (src/mask.stet).
-- Pockets in neighboring chunks are linked if their face masks overlap (src/shape.stet, src/graph.stet). A room is a connected set of pockets, none of which touches the edge of the box.
-- An edit relabels only the pockets that it touches. Removing blocks can only join rooms, and placing them can only divide rooms. To see whether it has, searches race outward from the cut, and stop when just one is left (src/search.stet).
+- The box is divided into chunks of 16 x 16 x 16, each with a bit mask of its open cells. A mask is usually kept in 64 bytes, as shared layers and the cells that differ from them (src/blocks.stet). A flood on a whole layer at a time finds the chunk's *pockets* (src/mask.stet).
+- Pockets in neighboring chunks are linked if their face masks overlap (src/pockets.stet, src/links.stet). A room is a connected set of pockets, none of which touches the edge of the box.
+- A small room's pockets are labeled with its id. A vast room's are grouped into *districts*, which make a far smaller graph, so no edit has to sweep its pockets (src/districts.stet, src/zoning.stet).
+- An edit relabels only the pockets that it touches. Removing blocks can only join rooms (src/opening.stet), and placing them can only divide rooms (src/closing.stet). The cells around a new block usually show that it divides nothing. Otherwise searches race outward from the cut, and stop when just one is left (src/race.stet).
 - src/rooms.stet keeps the rooms and their air, and src/leak.stet finds paths.
 
 ## Speed
-These are median times on one core of an AMD EPYC. The station fills its box with cabins whose doors are all open, so that it's one room. Build the benchmark with `stet build bench/main.stet -o tmp/bench`, and run `tmp/bench 1024 256 1024`.
+These are median times on four cores of a shared AMD EPYC, where they vary by about a quarter with its other work. Only loading uses more than one core. Build a benchmark as in `stet build bench/game/main.stet -o tmp/game`.
+
+bench/game/ plays the long game in TICKET.md, in a station of 900 x 200 x 900 cells that has some 60,000 rooms.
+
+| | Before tuning | Now |
+|-|-:|-:|
+| Load it, and give every room air | 1.2 s | 0.13 s |
+| Play 10,000 frames | 18 s | 1.6 s |
+| The slowest frame | 167 ms | 3.8 ms |
+| Peak memory | 163 MB | 29 MB |
+
+bench/main.stet takes a size, as in `1024 256 1024`. Its station fills its box with cabins whose doors are all open, so that it's one room.
 
 | Station | 512 x 128 x 512 | 1024 x 256 x 1024 | 2048 x 1024 x 2048 |
 |-|-:|-:|-:|
-| Place a block | 6 us | 9 us | 10 us |
-| Remove a block | 2 us | 2 us | 2 us |
-| Shut a closet's door | 4 us | 4 us | 4 us |
-| Split the station in half | 0.6 ms | 11 ms | 116 ms |
-| Merge the halves | 0.2 ms | 3 ms | 51 ms |
-| Breach the whole station | 0.5 ms | 6 ms | 83 ms |
-| Patch that breach | 0.6 ms | 8 ms | 110 ms |
-| Find the leak from the far corner | 0.4 ms | 3 ms | 45 ms |
-| Load it | 0.15 s | 1.3 s | 22 s |
+| Place a block | < 1 us | < 1 us | 1 us |
+| Remove a block | < 1 us | < 1 us | < 1 us |
+| Shut a closet's door | 1 us | 1 us | 1 us |
+| Split the station in half | 11 us | 40 us | 380 us |
+| Merge the halves | 2 us | 8 us | 90 us |
+| Breach the whole station | 4 us | 14 us | 190 us |
+| Patch that breach | 13 us | 60 us | 720 us |
+| Find the leak from the far corner | 0.1 ms | 0.2 ms | 1.6 ms |
+| Load it | 0.12 s | 0.9 s | 15 s |
+| Peak memory | 5 MB | 16 MB | 195 MB |
 
-So up to the middle size, which takes about 110 MB, even a door that changes the whole station fits in a frame at 60 Hz. Past that, such a door takes several frames. `fill` and `clear` also take a few microseconds for each chunk in their region.
+Loading calls your `is_solid` for every cell, on one core, and that's most of these load times. One that just reads a bit, as the game's does, is far faster. `fill` and `clear` take a few microseconds for each chunk in their region, or tens in a chunk that has hundreds of pockets. bench/unusual/ times a tiny ship, caves, a checkerboard and an empty box.
 
 ## What's proved, and what isn't
 **Proved,** for calls that return:
 - In every split or merge event, the rooms have the same total air afterward as before, to the unit. In a split, each part's share is less than one unit from its exact share by volume.
-- A ship's total air is the sum of its rooms' air. `fill` and `clear` lower it by exactly what their `:breached` and `:filled` events report, and never raise it.
+- `fill` and `clear` lower `total_air()` by exactly what their `:breached` and `:filled` events report, and never raise it. That this total is the sum of the rooms' air is only tested.
 - If `fill` or `clear` is refused, it changes nothing.
 
 **Checked on every call:** a leak path starts at the cell that you gave, moves a face at a time through open cells, and ends outside the box. A wrong path would panic, and never be returned.
 
-**Only tested:** that a room is sealed exactly when no path reaches space, which rooms an edit splits or merges, their volumes, that a leak path is found whenever there is one, and that the events tell you of every change. The tests compare thousands of random edits with a plain model that floods every cell (tests/model.tests). The flooding and the graph are written for speed, and their indexes and sums keep their run-time checks where those aren't proved safe.
+**Only tested:** that a room is sealed exactly when no path reaches space, which rooms an edit splits or merges, their volumes, that a leak path is found whenever there is one, and that the events tell you of every change. The same goes for the `tested` claims in src/rooms.stet: that a removed room is gone, exactly when the air calls fail, and that they leave other rooms alone. The tests compare thousands of random edits with a plain model that floods every cell (tests/model.tests). The flooding and the graph are written for speed, and their indexes and sums keep their run-time checks where those aren't proved safe.
