@@ -1,5 +1,4 @@
 // How a ship's box of cells is divided into chunks.
-import hint
 import masks
 import ./geometry { Cell, Region, Side }
 import ./mask { Mask, chunk_width }
@@ -107,7 +106,6 @@ pub fn Grid.cells_in(self, chunk: ChunkId, region: Region) -> Mask {
 
 // Returns the cells of a chunk that are in the box and pass a test, which sees them in order.
 pub simd fn Grid.cells_where(self, chunk: ChunkId, test: fn(Cell) -> Bool) -> Mask {
-  hint.no_inline()
   origin = @origin(chunk)
   last = @bounds.high.minus(origin)
 

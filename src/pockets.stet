@@ -1,7 +1,6 @@
 // The pockets of every chunk. A pocket is a set of open cells that are connected inside one chunk.
 part links
 
-import hint
 import masks
 import ./blocks { Blocks }
 import ./districts { DistrictId }
@@ -123,7 +122,6 @@ pub inline fn Pockets.by_bounds(self, chunk: ChunkId, spot: Spot) -> PocketId? {
 
 // This reads any number of bounds, and floods the pocket if they don't tell.
 simd fn Pockets.search_for_cell(self, blocks: Blocks, chunk: ChunkId, spot: Spot) -> PocketId {
-  hint.no_inline()
   probe = Probe.between(offset_of(spot), offset_of(spot))
   shelf = @shelves.of(chunk)
   var count = 0, last = 0

@@ -1,6 +1,5 @@
 // Keeps rooms in the order of their ids, and finds one with a single read of memory that isn't
 // likely to be cached.
-import hint
 import ./geometry { Cell }
 import ./layer { each_bit }
 import ./rooms { Air, Room, RoomId }
@@ -20,6 +19,7 @@ pub spec fn RoomTable.is_sound(self) -> Bool {
   })
     and (@pages.first()?.start else 0) == 0
     and @pages.all(page => (page.live & ~page.stored) == 0)
+    and @entries.all(entry => entry.volume > 0)
     and @entries.size == @pages.sum(page => page.stored.count_ones())
     and @entries.size == @pages.sum(page => page.live.count_ones()) + @removed_count
 }
@@ -50,7 +50,6 @@ inline fn RoomTable.find_page(self, id: RoomId) -> Int? {
 }
 
 fn RoomTable.search_for_page(self, number: Int) -> Int? {
-  hint.no_inline()
   at = @pages.partition_point(page => page.number < number)
   if @pages.get(at)?.number == number { at } else { none }
 }
