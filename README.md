@@ -47,7 +47,7 @@ demo/ draws a ship's deck as it's rebuilt and holed. Build it with `stet build d
 | `place_at(cell)` | Returns `:solid`, `:space` or `:room(room)`. `room_at(cell)` and `is_open(cell)` answer parts of that. |
 | `room(id)`, `all_rooms()` | Return sealed rooms. A `Room` has an `id`, a `volume`, its `air` and one `cell` that's in it, as they were when you asked. |
 | `add_air(id, amount)`, `take_air(id, amount)`, `total_air()` | Air is a whole number, in any unit that you like. An amount can't be negative. |
-| `leak_path(cell)` | Returns the open cells from there to just outside the box, or none if the cell is solid or sealed. The path is direct, but not always the shortest. |
+| `leak_path(cell)` | Returns the open cells from there to just outside the box, or none if the cell is solid or sealed. |
 
 | Event | What happened |
 |-|-|
@@ -60,6 +60,8 @@ demo/ draws a ship's deck as it's rebuilt and holed. Build it with `stet build d
 
 An edit that reaches outside the box fails with `OutOfBounds`. The air calls fail with an `AirError` if the room is gone, if it has too little, or if the ship's total wouldn't fit in an Int. A box can have up to 2^20 chunks, as 2048 x 1024 x 2048 does, and a larger one fails with `BadSize`.
 
+A leak path isn't always the shortest. It passes through the fewest chunks if the way out is among the nearest 256 or so pockets (see below), or across an empty hangar in a box of up to 65,536 chunks, such as 640 x 640 x 640. A longer path is found roughly and then straightened, so it still crosses an empty hangar without a detour, but it may pass over the nearest hole for another.
+
 To save a ship, keep its blocks, and each room's `cell` and `air`. To load it, call `from_blocks`, and then `add_air` for the room at each of those cells.
 
 ## How it works
@@ -67,7 +69,7 @@ To save a ship, keep its blocks, and each room's `cell` and `air`. To load it, c
 - Pockets in neighboring chunks are linked if their face masks overlap (src/pockets.stet, src/links.stet). A room is a connected set of pockets, none of which touches the edge of the box.
 - A small room's pockets are labeled with its id. A vast room's are grouped into *districts*, which make a far smaller graph, so no edit has to sweep its pockets (src/districts.stet, src/zoning.stet).
 - An edit relabels only the pockets that it touches. Removing blocks can only join rooms (src/opening.stet), and placing them can only divide rooms (src/closing.stet). The cells around a new block usually show that it divides nothing. Otherwise searches race outward from the cut, and stop when just one is left (src/race.stet).
-- src/rooms.stet keeps the rooms and their air, and src/leak.stet finds paths.
+- src/rooms.stet keeps the rooms and their air, and src/route.stet and src/leak.stet find paths.
 
 ## Speed
 These are median times on four cores of a shared AMD EPYC, where they vary by about a quarter with its other work. Only loading uses more than one core. Build a benchmark as in `stet build bench/game/main.stet -o tmp/game`.

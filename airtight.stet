@@ -101,8 +101,8 @@ pub fn Ship.room(self, id: RoomId) -> Room? { @rooms.get(id) }
 pub fn Ship.all_rooms(self) -> List<Room> { @rooms.oldest_first() }
 
 // Returns a way for air to escape from a cell, or none if the cell is solid or in a sealed room.
-// The path begins with start, and ends with its first cell outside the box. It's a direct one, but
-// not always the shortest.
+// The path begins with start, and ends with its first cell outside the box. It isn't always the
+// shortest, and README.md says how close it comes.
 pub fn Ship.leak_path(self, start: Cell) -> List<Cell>? {
   claim (result is not none) == (@place_at(start) is :space)
   claim if result is some(path) {

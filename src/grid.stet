@@ -60,6 +60,12 @@ pub inline fn Grid.depth(self, chunk: ChunkId) -> Int {
   min(min(before.x, min(before.y, before.z)), min(after.x, min(after.y, after.z)))
 }
 
+// Returns how many steps lead from one chunk to another, if nothing is in the way.
+pub fn Grid.steps_between(self, from: ChunkId, to: ChunkId) -> Int {
+  gap = @origin(to).minus(@origin(from))
+  (gap.x.abs() + gap.y.abs() + gap.z.abs()) / chunk_width
+}
+
 // Returns the chunk that's next to the one with this origin, unless that side faces space.
 pub fn Grid.chunk_beside(self, origin: Cell, side: Side) -> ChunkId? {
   step = side.step

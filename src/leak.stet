@@ -1,15 +1,9 @@
-// Finds a way out to space. It picks the route through the fewest districts, then the fewest
-// pockets from each of those to the next, and then the shortest walk across each pocket in turn.
-import ./districts { DistrictId, Districts }
+// Finds a way out to space, by the shortest walk across each pocket of a route in turn.
 import ./geometry { Cell, Side }
 import ./graph { Graph }
 import ./mask { Mask, Spot, chunk_width, is_in_same_chunk, offset_of, spot_of }
 import ./pockets { PocketId, chunk_of }
-import ./sweep { Flags, Sweep }
-
-// This many pockets around the start are searched whatever their districts, so a short route has
-// the fewest pockets of any.
-const nearby_pockets = 256
+import ./route { route_to_edge }
 
 // Returns the cells from start, which has to be exposed to space, to one just outside the box.
 pub fn path_to_space(graph: Graph, start: Cell) -> List<Cell> {
@@ -64,51 +58,6 @@ fn cross(graph: Graph, id: PocketId, entrance: Cell, exits: Mask, edit path: Lis
   origin = entrance.minus(offset_of(spot_of(entrance)))
   for spot in shortest_walk(graph.blocks.mask(chunk_of(id)), spot_of(entrance), exits) {
     path.push(origin.plus(offset_of(spot)))
-  }
-}
-
-// Numbers the districts from start to the nearest one that's on the edge of the box, from 1. All
-// others get 0.
-fn stages_to_edge(districts: Districts, start: DistrictId) -> List<u32> {
-  var sweep = Sweep(start), seen = Flags(districts.id_count())
-  seen.add(start)
-  while not districts.is_on_edge(sweep.here()) {
-    for border in districts.borders(sweep.here()) {
-      sweep.reach(border.other, seen.add(border.other))
-    }
-
-    sweep.move_on()
-  }
-
-  var stages = List<u32>.filled(districts.id_count(), 0)
-  for at, id in sweep.route() { stages[id] = u32(at + 1) }
-  stages
-}
-
-// Returns the linked pockets from start to one that's on the edge of the box. Any step toward the
-// nearest edge is tried, so that a route through open space is straight. A pocket isn't judged
-// until its turn comes, by when it has been fetched.
-simd fn route_to_edge(graph: Graph, start: PocketId) -> List<PocketId> {
-  pockets = graph.pockets
-  stages = stages_to_edge(graph.districts, pockets.district(start))
-  var sweep = Sweep(start), seen = Flags(pockets.slot_count()), furthest: u32 = 1
-  seen.add(pockets.slot(start))
-  loop {
-    here = sweep.here()
-    stage = stages[pockets.district(here)]
-    furthest = max(furthest, stage)
-    is_worth_trying = stage == furthest
-      or sweep.reached_count() < nearby_pockets
-      or graph.grid.depth(chunk_of(here)) < graph.grid.depth(chunk_of(sweep.previous()))
-    if is_worth_trying {
-      if graph.is_on_edge(here) { return sweep.route() }
-      pockets.each_linked(here, next => {
-        sweep.reach(next, seen.add(pockets.slot(next)))
-        pockets.prefetch_all(chunk_of(next))
-      })
-    }
-
-    sweep.move_on()
   }
 }
 

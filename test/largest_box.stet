@@ -19,7 +19,12 @@ fn main() {
 
   if ship.remove_block(Cell(0, 1, 1)) != [:breached(small)] { panic("the hole vents one part") }
   if ship.total_air() != Int.max_value() - small.air { panic("the other part keeps its air") }
-  if ship.leak_path(Cell(999, 1022, 2046)) is not some([.., last]) or last != Cell(-1, 1, 1) {
-    panic("the leak is at the hole")
+  path = ship.leak_path(Cell(999, 1022, 2046)) else panic("the vented part leaks")
+  if path.last() != Cell(-1, 1, 1) { panic("the leak is at the hole") }
+  if path.size != 1000 + 1021 + 2045 + 1 { panic("the path to a corner is the shortest") }
+
+  _ = ship.remove_block(Cell(1900, 1023, 300))
+  if ship.leak_path(Cell(1200, 700, 1800))?.size != 700 + 324 + 1500 + 1 {
+    panic("the path to the middle of a wall is the shortest")
   }
 }

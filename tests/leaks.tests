@@ -52,3 +52,64 @@ test "a leak path through open space goes straight to a side that's about the ne
     expect ship.leak_path(start) is some(path) and path.size < nearest + 2 + 16
   }
 }
+
+// Returns an empty hangar whose hull has this much space around it. It's hollowed out by an edit,
+// which leaves longer and thinner districts than loading does.
+fn hangar(size: Cell, margin: Int) -> Ship {
+  (low, one) = (Cell(margin, margin, margin), Cell(1, 1, 1))
+  high = low.plus(size).minus(one)
+  var ship = Ship(size.plus(low).plus(low))
+  _ = ship.fill(Region(low, high))
+  _ = ship.clear(Region(low.plus(one), high.minus(one)))
+  ship
+}
+
+test "a leak path across an empty hangar is the shortest" {
+  var ship = hangar(Cell(200, 180, 200), 0)
+  _ = ship.remove_block(Cell(190, 179, 70))
+  expect ship.leak_path(Cell(120, 160, 180))?.size == 201
+}
+
+test "a leak path goes to the nearer of a hangar's two holes" {
+  var ship = hangar(Cell(200, 180, 200), 0)
+  for hole in [Cell(0, 10, 70), Cell(100, 179, 180)] { _ = ship.remove_block(hole) }
+  expect ship.leak_path(Cell(140, 170, 130))?.size == 101
+}
+
+fn steps_between(a: Cell, b: Cell) -> Int {
+  (a.x - b.x).abs() + (a.y - b.y).abs() + (a.z - b.z).abs()
+}
+
+// A route is measured in chunks, so on each axis it may take one hole to be 15 cells nearer than it
+// is, and another to be 15 further.
+test "in any hangar, a leak path goes straight to a hole that's about the nearest" {
+  (size, margin) = (each(Cell(200, 180, 200), Cell(500, 14, 400)), each(0, 21))
+  var ship = hangar(size, margin), rng = random.new(4)
+  for round in 0..24 {
+    holes = List.filled_by(1 + round % 3, _ => random_hole(edit rng, size, margin))
+    for hole in holes { _ = ship.remove_block(hole) }
+    for _ in 0..8 {
+      start = random_cell_inside(edit rng, size, margin)
+      path = ship.leak_path(start) else panic("the hangar leaks")
+      exit = path.find_where(cell => holes.has(cell)) else panic("the path goes through a hole")
+      expect exit == steps_between(start, path[exit])
+      expect holes.all(hole => path.size <= steps_between(start, hole) + margin + 2 + 3 * 30)
+    }
+
+    for hole in holes { _ = ship.place_block(hole) }
+  }
+}
+
+fn random_cell_inside(edit rng: random.Rng, size: Cell, margin: Int) -> Cell {
+  offset = Cell(rng.below(size.x - 2), rng.below(size.y - 2), rng.below(size.z - 2))
+  offset.plus(Cell(margin + 1, margin + 1, margin + 1))
+}
+
+fn random_hole(edit rng: random.Rng, size: Cell, margin: Int) -> Cell {
+  (cell, far) = (random_cell_inside(edit rng, size, margin), rng.below(2))
+  match rng.below(3) {
+    0 => Cell { ..cell, x: margin + far * (size.x - 1) }
+    1 => Cell { ..cell, y: margin + far * (size.y - 1) }
+    else => Cell { ..cell, z: margin + far * (size.z - 1) }
+  }
+}

@@ -1,0 +1,152 @@
+// Chooses the pockets that a leak path goes through.
+//
+// The best route has the fewest pockets, but a sweep for it would take longer than a frame in a
+// huge station. So a long route goes through the fewest districts instead. Those can have any
+// shape, which makes it wander, and so it's straightened afterward.
+import ./districts { DistrictId, Districts }
+import ./geometry { opposite }
+import ./graph { Graph }
+import ./outline { Outline }
+import ./pockets { PocketId, chunk_of }
+import ./sweep { Flags, Sweep }
+
+// The sweep for the best route may visit this many pockets, and one more for every so many cells in
+// those that are uncluttered. So it soon gives up among cabins, but it crosses a hangar, where a
+// detour is plain to see.
+const nearby_pockets = 256
+const roomy_volume = 768
+
+// This many take a few milliseconds.
+const most_swept_pockets = 1 << 16
+
+// Returns the linked pockets from start, which has to be exposed to space, to one that's on the
+// edge of the box.
+pub fn route_to_edge(graph: Graph, start: PocketId) -> List<PocketId> {
+  straight = beeline(graph, start, id => graph.grid.depth(chunk_of(id)))
+  if graph.is_on_edge(straight[straight.size - 1]) { return straight }
+  fewest_pockets(graph, start) else straightened(graph, fewest_districts(graph, start))
+}
+
+// Follows links from start for as long as one leads nearer to some goal.
+simd fn beeline(graph: Graph, start: PocketId, distance: fn(PocketId) -> Int) -> List<PocketId> {
+  var route = List<PocketId>(), nearer: PocketId? = start
+  while nearer.take() is some(here) {
+    route.push(here)
+    left = distance(here)
+    graph.pockets.each_linked(here, next => {
+      if nearer is none and distance(next) < left { nearer = next }
+    })
+  }
+
+  route
+}
+
+// Returns the best route, or none if it would take too long to find.
+simd fn fewest_pockets(graph: Graph, start: PocketId) -> List<PocketId>? {
+  var sweep = Sweep(start), seen = Flags(graph.pockets.slot_count()), volume = 0
+  seen.add(graph.pockets.slot(start))
+  for visited in 0..most_swept_pockets {
+    outline = graph.pockets.outline(sweep.here())
+    if outline.is_on_edge { return sweep.route() }
+    if is_uncluttered(outline) { volume += outline.volume }
+    if visited > nearby_pockets + volume / roomy_volume { break }
+    reach_linked(graph, edit sweep, edit seen)
+    sweep.move_on()
+  }
+
+  none
+}
+
+fn is_uncluttered(pocket: Outline) -> Bool {
+  span = pocket.bounds.high().minus(pocket.bounds.low())
+  8 * pocket.volume >= 7 * (span.x + 1) * (span.y + 1) * (span.z + 1)
+}
+
+// Returns a route that has the fewest pockets from each of its districts to the next. Any step
+// toward the nearest edge is tried too, so that it's straight once it's out in open space. A pocket
+// isn't judged until its turn comes, by when it has been fetched.
+simd fn fewest_districts(graph: Graph, start: PocketId) -> List<PocketId> {
+  pockets = graph.pockets
+  stages = stages_to_edge(graph.districts, pockets.district(start))
+  var sweep = Sweep(start), seen = Flags(pockets.slot_count()), furthest: u32 = 1
+  seen.add(pockets.slot(start))
+  loop {
+    here = sweep.here()
+    stage = stages[pockets.district(here)]
+    furthest = max(furthest, stage)
+    is_worth_trying = stage == furthest
+      or graph.grid.depth(chunk_of(here)) < graph.grid.depth(chunk_of(sweep.previous()))
+    if is_worth_trying {
+      if graph.is_on_edge(here) { return sweep.route() }
+      reach_linked(graph, edit sweep, edit seen)
+    }
+
+    sweep.move_on()
+  }
+}
+
+inline fn reach_linked(graph: Graph, edit sweep: Sweep, edit seen: Flags) {
+  graph.pockets.each_linked(sweep.here(), next => {
+    sweep.reach(next, seen.add(graph.pockets.slot(next)))
+    graph.pockets.prefetch_all(chunk_of(next))
+  })
+}
+
+// Numbers the districts from start to the nearest one that's on the edge of the box, from 1. All
+// others get 0.
+fn stages_to_edge(districts: Districts, start: DistrictId) -> List<u32> {
+  var sweep = Sweep(start), seen = Flags(districts.id_count())
+  seen.add(start)
+  while not districts.is_on_edge(sweep.here()) {
+    for border in districts.borders(sweep.here()) {
+      sweep.reach(border.other, seen.add(border.other))
+    }
+
+    sweep.move_on()
+  }
+
+  var stages = List<u32>.filled(districts.id_count(), 0)
+  for at, id in sweep.route() { stages[id] = u32(at + 1) }
+  stages
+}
+
+// Cuts across each place where a route doubles back, unless something is in the way.
+fn straightened(graph: Graph, winding: [PocketId]) -> List<PocketId> {
+  var route = List<PocketId>()
+  for id in winding {
+    route.push(id)
+    from = start_of_detour(graph, route) else continue
+    shortcut =
+      beeline(graph, route[from], other => graph.grid.steps_between(chunk_of(other), chunk_of(id)))
+    if shortcut.last() == id {
+      route.truncate(from)
+      route.append(shortcut)
+    }
+  }
+
+  without_loops(route)  // A shortcut may have crossed another part of the route.
+}
+
+// Returns where a route took the latest step that's the opposite of its last one.
+fn start_of_detour(graph: Graph, route: [PocketId]) -> Int? {
+  [.., previous, last] = route else return none
+  heading = graph.pockets.side_between(previous, last)
+  for at in reverse 0..route.size - 2 {
+    side = graph.pockets.side_between(route[at], route[at + 1])
+    if side == opposite(heading) { return at }
+    if side == heading { break }  // The same detour was tried at that step.
+  }
+
+  none
+}
+
+fn without_loops(route: [PocketId]) -> List<PocketId> {
+  var last_visits = Map<PocketId, Int>(), kept = List<PocketId>(), next = 0
+  for at, id in route { last_visits[id] = at }
+  while route.get(next) is some(id) {
+    kept.push(id)
+    next = last_visits[id] + 1
+  }
+
+  kept
+}
