@@ -30,10 +30,11 @@ pub fn Model.is_solid(self, cell: Cell) -> Bool { @index(cell) is some(index) an
 
 // Sets every cell from low to high, inclusive.
 pub fn Model.set(edit self, low: Cell, high: Cell, is_solid: Bool) {
-  for index in 0..@solid.size {
-    cell = @cell(index)
-    if low.x <= cell.x <= high.x and low.y <= cell.y <= high.y and low.z <= cell.z <= high.z {
-      @solid[index] = is_solid
+  for z in low.z..=high.z {
+    for y in low.y..=high.y {
+      for x in low.x..=high.x {
+        @solid[@index(Cell(x, y, z)) else panic("the cell is in the box")] = is_solid
+      }
     }
   }
 }
@@ -111,7 +112,7 @@ pub fn Model.expect_true_leak(self, ship: Ship, survey: Survey, index: Int) {
   path = found else return
   expect path[0] == @cell(index) and Set.of(path).size == path.size
   for at, cell in path {
-    expect not @is_solid(cell) and (@index(cell) is none) == (at == path.size - 1)
+    expect not @is_solid(cell) and ship.bounds().has(cell) == (at < path.size - 1)
     expect at == 0 or neighbors(path[at - 1]).has(cell)
   }
 }

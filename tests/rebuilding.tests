@@ -1,25 +1,19 @@
 // Rebuilds ships at random, and checks the rules against the model after every edit.
 import airtight { Cell, Event, Region, Room, RoomId, Ship }
 import random
+import ./ledger { Ledger }
 import ./model { Model, Survey }
 
-type Trial {
-  ship: Ship,
-  plain: Model,
-  survey: Survey,
-  followed: Map<RoomId, Room>,  // The rooms that a game would know of from the events alone.
-  used_ids: Set<RoomId>,
-  kinds_seen: Set<Text> = Set(),
-}
+type Trial { ship: Ship, plain: Model, survey: Survey, ledger: Ledger }
 
-fn Trial.new(take plain: Model) -> Trial {
-  ship = Ship.from_blocks(plain.size, cell => plain.is_solid(cell))
-  followed = Map.of(ship.all_rooms(), room => (room.id, room))
-  Trial { ship, survey: plain.survey(), plain, followed, used_ids: Set.of(followed.keys()) }
+// The ship's box may be larger than the model's. The rest of it is open, and so part of space.
+fn Trial.new(take plain: Model, box: Cell? = none) -> Trial {
+  var ship = Ship.from_blocks(box else plain.size, cell => plain.is_solid(cell))
+  ledger = Ledger(edit ship)
+  Trial { ship, survey: plain.survey(), plain, ledger }
 }
 
 fn Trial.rebuild(edit self, region: Region, is_solid: Bool) {
-  @add_air_to_empty_rooms()
   (survey_before, air_before) = (copy @survey, @air_by_number())
   events = if is_solid { @ship.fill(region) } else { @ship.clear(region) }
   @plain.set(region.low, region.high, is_solid)
@@ -30,16 +24,8 @@ fn Trial.rebuild(edit self, region: Region, is_solid: Bool) {
   lost = @expect_air_followed_cells(survey_before, air_before)
   expect events.sum(event => event.air_lost()) == lost
   expect @ship.total_air() == air_before.sum() - lost
-  for event in events { @follow(event) }
-  expect @followed == Map.of(@ship.all_rooms(), room => (room.id, room))
-}
-
-fn Trial.add_air_to_empty_rooms(edit self) {
-  for id, edit room in @followed {
-    if room.air > 0 { continue }
-    room.air = 1 + Int(id) * 7919 % 1009
-    @ship.add_air(id, room.air)
-  }
+  @ledger.follow(edit @ship, events)
+  @ledger.expect_all_rooms(@ship)
 }
 
 fn Trial.air_by_number(self) -> List<Int> {
@@ -82,34 +68,6 @@ fn Trial.expect_air_followed_cells(self, before: Survey, air_before: [Int]) -> I
 
   expect unexplained.all(amount => amount == 0)
   lost
-}
-
-fn Trial.follow(edit self, event: Event) {
-  match event {
-    :sealed(room) => @replace_rooms("sealed", [], [room])
-    :resized(room) => @replace_rooms("resized", [@followed[room.id]], [room])
-    :merged(merge) => @replace_rooms("merged", merge.before, [merge.after])
-    :split(split) => @replace_rooms("split", [split.before], split.after)
-    :filled(room) => @replace_rooms("filled", [room], [])
-    :breached(room) => @replace_rooms("breached", [room], [])
-  }
-}
-
-fn Trial.replace_rooms(edit self, kind: Str, before: [Room], after: [Room]) {
-  @kinds_seen.add(kind)
-  expect before.map(room => -room.volume).is_sorted()
-    and after.map(room => -room.volume).is_sorted()
-  for room in before { expect @followed.swap_remove(room.id) == room }
-  for at, room in after {
-    expect if at == 0 and not before.is_empty() {
-      room.id == before[0].id
-    } else {
-      not @used_ids.has(room.id)
-    }
-
-    @used_ids.add(room.id)
-    @followed[room.id] = room
-  }
 }
 
 // Returns a single cell, a bar, a wall or a box. Most keep clear of the hull, so that rooms last.
@@ -158,7 +116,8 @@ test "a long run of edits has every kind of event" {
   size = Cell(36, 20, 3)
   var rng = random.new(5), trial = Trial(Model(size, cell => is_on_hull(cell, size)))
   trial.rebuild_at_random(edit rng, 2000)
-  expect trial.kinds_seen == Set.of(["sealed", "resized", "merged", "split", "filled", "breached"])
+  expect trial.ledger.kinds_seen
+    == Set.of(["sealed", "resized", "merged", "split", "filled", "breached"])
 }
 
 fn is_on_hull(cell: Cell, size: Cell) -> Bool { hull_of(size).any(wall => wall.has(cell)) }
@@ -197,6 +156,43 @@ test "random edits of single cells keep every rule" {
   for _ in 0..700 {
     cell = Cell(13 + rng.below(5), 13 + rng.below(5), 13 + rng.below(41) / 8)
     trial.rebuild(Region(cell, cell), rng.below(100) < percent_solid)
+  }
+}
+
+// The middle chunk has a neighbor on every side. Half of the edits are on or beside its faces.
+test "random edits around an inner chunk keep every rule" {
+  set_time_limit(120s)
+  (size, percent_solid) = (Cell(35, 35, 35), each(0, 62, 70, 100))
+  var rng = random.new(u64(percent_solid))
+  var trial = Trial(Model(size, cell => is_on_hull(cell, size) or rng.below(100) < percent_solid))
+  for _ in 0..6 {
+    trial.rebuild_at_random(edit rng, 20)
+    for _ in 0..20 {
+      corner = near_inner_faces(edit rng)
+      other = if rng.below(2) == 0 { corner } else { near_inner_faces(edit rng) }
+      trial.rebuild(Region(corner, other), trial.ship.is_open(corner))
+    }
+  }
+}
+
+fn near_inner_faces(edit rng: random.Rng) -> Cell {
+  near = [15, 16, 17, 30, 31, 32]
+  Cell(near[rng.below(6)], near[rng.below(6)], near[rng.below(6)])
+}
+
+// These boxes allow districts of 8, 16 and 32 pockets.
+test "random edits keep every rule whatever size the districts are" {
+  set_time_limit(120s)
+  (size, box) = (Cell(66, 4, 66), each(Cell(128, 4, 128), Cell(256, 4, 256), Cell(512, 4, 512)))
+  var rng = random.new(u64(box.x))
+  var trial = Trial(Model(size, cell => is_on_hull(cell, size) or rng.below(100) < 52), box)
+  for _ in 0..4 {
+    for _ in 0..100 {
+      cell = Cell(1 + rng.below(64), 1 + rng.below(2), 1 + rng.below(64))
+      trial.rebuild(Region(cell, cell), trial.ship.is_open(cell))
+    }
+
+    trial.rebuild_at_random(edit rng, 40)
   }
 }
 
