@@ -26,6 +26,7 @@ fn expect_sound(graph: Graph) {
     (pocket, others) = (graph.pockets.outline(id), graph.pockets.linked(id))
     expect pocket.volume == volume and pocket.is_on_edge == on_edge.has(id)
     expect graph.pocket_at(anchor_cell(graph.grid, graph.pockets, id)) == id
+    expect_true_bounds(graph, id)
     expect others.all(other => links.has((id, other)))
     expect Set.of(others).size == others.size
     link_count += others.size
@@ -33,6 +34,14 @@ fn expect_sound(graph: Graph) {
 
   expect link_count == links.size
   expect_sound_districts(graph, volumes.keys())
+}
+
+// Bounds may be too wide, but exclusive ones can't have a cell of another pocket.
+fn expect_true_bounds(graph: Graph, id: PocketId) {
+  (bounds, cells) = (graph.pockets.bounds(id), graph.cells_of(id))
+  var inside = Mask.of_box(bounds.low(), bounds.high())
+  inside.keep_only(if bounds.is_exclusive() { graph.blocks.mask(chunk_of(id)) } else { cells })
+  expect inside == cells and cells.volume() == graph.pockets.outline(id).volume
 }
 
 fn expect_sound_districts(graph: Graph, all: [PocketId]) {
@@ -127,7 +136,8 @@ test "districts stay connected, with the right borders, in a ship of many chunks
 }
 
 test "the pockets and links are right after edits of single cells" {
-  (size, percent_open) = (each(Cell(20, 19, 18), Cell(40, 40, 3)), each(30, 55, 80))
+  (size, percent_open) =
+    (each(Cell(20, 19, 18), Cell(40, 40, 3), Cell(34, 34, 34)), each(30, 55, 80))
   var graph = random_graph(size, percent_open), rng = random.new(3)
   for round in 1..=12_000 {
     cell = Cell(rng.below(size.x), rng.below(size.y), rng.below(size.z))

@@ -80,6 +80,22 @@ pub fn Model.survey(self) -> Survey {
   Survey { labels, volumes }
 }
 
+// Returns the cells of the sealed room that has an open cell, unless there's none or it has more
+// than this many.
+pub fn Model.small_room_at(self, start: Cell, most: Int) -> List<Cell>? {
+  var members: List<Cell> = [start], done = 0
+  while members.get(done) is some(cell) {
+    if @index(cell) is none or members.size > most { return none }
+    for next in neighbors(cell) {
+      if not @is_solid(next) { members.push_unique(next) }
+    }
+
+    done += 1
+  }
+
+  members
+}
+
 // Expects a ship to have just the model's rooms, with the same cells in each.
 pub fn Model.expect_same_rooms(self, ship: Ship, survey: Survey) {
   rooms = ship.all_rooms()

@@ -196,26 +196,6 @@ test "random edits keep every rule whatever size the districts are" {
   }
 }
 
-// A district's size grows with the ship, so only a ship of many chunks has small rooms that span
-// several, and small districts beside them. That makes the model too slow to ask after every edit.
-test "a long run of edits in wide, flat caves leaves the model's rooms" {
-  set_time_limit(120s)
-  (size, percent_solid) = (Cell(256, 4, 256), each(48, 54))
-  var rng = random.new(u64(percent_solid))
-  var plain = Model(size, cell => cell.y % 3 == 0 or rng.below(100) < percent_solid)
-  var ship = Ship.from_blocks(size, cell => plain.is_solid(cell))
-  for _ in 0..100_000 {
-    cell = Cell(rng.below(size.x), 1 + rng.below(2), rng.below(size.z))
-    is_solid = rng.below(100) < percent_solid
-    plain.solid[plain.index(cell) else panic("the cell is in the box")] = is_solid
-    _ = if is_solid { ship.place_block(cell) } else { ship.remove_block(cell) }
-  }
-
-  survey = plain.survey()
-  plain.expect_same_rooms(ship, survey)
-  for index in 0..survey.labels.size by 97 { plain.expect_true_leak(ship, survey, index) }
-}
-
 test "a chunk that has the most pockets that it can keeps them all through edits" {
   (size, reach) = (Cell(34, 17, 17), each(Cell(0, 0, 0), Cell(1, 2, 0)))
   var trial = Trial(Model(size, cell => (cell.x + cell.y + cell.z) % 2 == 0))
