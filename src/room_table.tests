@@ -4,6 +4,14 @@ fn room_with(id: RoomId, air: Air) -> Room {
   Room { id, volume: 0xffff_ffff - air, air, cell: Cell(air, 0, 0xff_ffff) }
 }
 
+// The proofs don't need this, but the table's memory does.
+fn expect_no_gaps(rooms: RoomTable) {
+  var end = 0
+  for page in rooms.pages { expect replace(edit end, page.end()) == page.start }
+  expect rooms.entries.size == end
+  expect rooms.entries.size == rooms.pages.sum(page => page.live.count_ones()) + rooms.removed_count
+}
+
 test "a table has the same rooms as a plain list" {
   (seed, percent_added) = (each(0..3), each(35, 50, 70))
   var rng = random.new(u64(seed)), rooms = RoomTable(), plain = List<Room>()
@@ -19,7 +27,7 @@ test "a table has the same rooms as a plain list" {
       rooms.remove(plain.remove(rng.below(plain.size)).id)
     }
 
-    claim rooms.is_sound()
+    expect_no_gaps(rooms)
     asked = RoomId(rng.below(step + 200) - 100)
     expect rooms.get(asked) == plain.first_where(room => room.id == asked)
     if step % 20 == 0 { expect rooms.oldest_first() == plain }

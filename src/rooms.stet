@@ -51,8 +51,7 @@ pub type Rooms { by_id: RoomTable = RoomTable(), last_id: Int = 0, pub readonly 
 // Each edit claims to keep this true. As a `tested claim` on the type, it would block the proofs
 // about Ship.fill.
 spec fn Rooms.is_sound(self) -> Bool {
-  @by_id.is_sound()
-    and @total_air == @by_id.oldest_first().sum(room => room.air)
+  @total_air == @by_id.oldest_first().sum(room => room.air)
     and @by_id.oldest_first().all(room => Int(room.id) <= @last_id)
 }
 
@@ -97,7 +96,10 @@ pub inline fn Rooms.enlarge(edit self, id: RoomId, opened: Volume) -> Room {
   claim @total_air == old @total_air
   tested claim if (old self).is_sound() { @is_sound() }
 
-  @by_id.resize(id, opened)
+  var room = @existing(id)
+  room.volume += opened
+  @by_id.update(room)
+  room
 }
 
 // Takes one cell from a room, which still has the cell's neighbor.
@@ -105,11 +107,11 @@ pub inline fn Rooms.trim(edit self, id: RoomId, cell: Cell, neighbor: Cell) -> R
   claim @total_air == old @total_air
   tested claim if (old self).is_sound() { @is_sound() }
 
-  room = @by_id.resize(id, -1)
-  if room.cell != cell { return room }
-  moved = Room { ..room, cell: neighbor }
-  @by_id.update(moved)
-  moved
+  var room = @existing(id)
+  room.volume -= 1
+  if room.cell == cell { room.cell = neighbor }
+  @by_id.update(room)
+  room
 }
 
 // Makes one room of one or more, and of the newly opened cells that connect them.
@@ -201,9 +203,9 @@ pub simd fn Rooms.add_air(edit self, id: RoomId, amount: Air) fails AirError {
     every other: RoomId { other == id or @get(other) == (old self).get(other) }
   }
 
-  edit air = @by_id.air_in(id) else fail :no_such_room
+  room = @get(id) else fail :no_such_room
   @total_air = @total_air.checked_add(amount) else fail :too_much_air
-  air += amount
+  @by_id.update(Room { ..room, air: room.air + amount })
 }
 
 pub simd fn Rooms.take_air(edit self, id: RoomId, amount: Air) fails AirError {
@@ -217,8 +219,8 @@ pub simd fn Rooms.take_air(edit self, id: RoomId, amount: Air) fails AirError {
     every other: RoomId { other == id or @get(other) == (old self).get(other) }
   }
 
-  edit air = @by_id.air_in(id) else fail :no_such_room
-  if air < amount { fail :not_enough_air }
-  air -= amount
+  room = @get(id) else fail :no_such_room
+  if room.air < amount { fail :not_enough_air }
+  @by_id.update(Room { ..room, air: room.air - amount })
   @total_air -= amount
 }
