@@ -1,4 +1,6 @@
 // The record of a ship's sealed rooms and their air. It knows nothing of chunks or pockets.
+part proofs/rooms
+
 import ./geometry { Cell }
 import ./room_table { RoomTable }
 
@@ -20,13 +22,21 @@ pub data Part { volume: Volume, cell: Cell }
 // Rooms that became one. They're listed largest first, and the new room has the first one's id.
 pub type Merge { pub readonly before: List<Room>, pub readonly after: Room }
   claim @after.air == @before.sum(room => room.air)
+  claim @before.size > 0 and @before[0].id == @after.id and are_largest_first(@before)
 
 // A room that was divided. Its parts are listed largest first, and the first keeps its id.
 pub type Split { pub readonly before: Room, pub readonly after: List<Room> }
   claim @after.sum(room => room.air) == @before.air
+  claim @after.size > 0 and @after[0].id == @before.id and are_largest_first(@after)
   claim every room in @after {
     is_fair(room.air, @before.air, room.volume, @after.sum(part => part.volume))
   }
+
+spec fn are_largest_first(rooms: [Room]) -> Bool {
+  every at in 1..rooms.size { rooms[at - 1].volume >= rooms[at].volume }
+}
+
+pub spec fn has_id(rooms: [Room], id: RoomId) -> Bool { rooms.any(room => room.id == id) }
 
 // Whether a share of some air is less than one unit from air * volume / whole.
 spec fn is_fair(share: Int, air: Int, volume: Int, whole: Int) -> Bool {
@@ -46,101 +56,190 @@ AirError is Shown {
 }
 
 // The total has to fit in an Int, so that no merge can overflow.
-pub type Rooms { by_id: RoomTable = RoomTable(), last_id: Int = 0, pub readonly total_air: Air = 0 }
+pub type Rooms {
+  by_id: RoomTable = RoomTable(),
+  pub readonly last_id: Int = 0,
+  pub readonly total_air: Air = 0,
+}
+  claim @last_id >= 0 and every id: RoomId { @by_id.held(id) is none or 1 <= Int(id) <= @last_id }
+  claim @total_air == air_up_to(@by_id, @last_id)
 
-// Each edit claims to keep this true. As a `tested claim` on the type, it would block the proofs
-// about Ship.fill.
-spec fn Rooms.is_sound(self) -> Bool {
-  @total_air == @by_id.oldest_first().sum(room => room.air)
-    and @by_id.oldest_first().all(room => Int(room.id) <= @last_id)
+// What `get` returns.
+pub spec fn Rooms.held(self, id: RoomId) -> Room? { @by_id.held(id) }
+
+// Whether these are the same rooms as before, but for the one that has an id.
+pub spec fn Rooms.differ_only_at(self, before: Rooms, changed: RoomId) -> Bool {
+  every id: RoomId { id == changed or @held(id) == before.held(id) }
 }
 
-pub fn Rooms.new() -> Rooms {
-  claim result.is_sound()
+pub fn Rooms.new() -> Rooms { Rooms {} }
 
-  Rooms {}
+pub inline fn Rooms.get(self, id: RoomId) -> Room? {
+  claim result == @held(id)
+
+  @by_id.get(id)
 }
 
-pub inline fn Rooms.get(self, id: RoomId) -> Room? { @by_id.get(id) }
+pub fn Rooms.oldest_first(self) -> List<Room> {
+  claim every at in 1..result.size { Int(result[at - 1].id) < Int(result[at].id) }
+  claim every room in result { @held(room.id) == room }
+  claim every id: RoomId {
+    if @held(id) is some(room) { result.has(room) }
+  }
 
-pub fn Rooms.oldest_first(self) -> List<Room> { @by_id.oldest_first() }
+  claim result.sum(room => room.air) == @total_air
+
+  rooms = @by_id.oldest_first()
+  proof unfold @by_id.is_listed_by(rooms, Int.max_value() + 1)
+  proof listed_air(@by_id, rooms, @last_id)
+  rooms
+}
 
 // Returns the id that the next new room will get.
 pub fn Rooms.next_id(self) -> RoomId { RoomId(@last_id + 1) }
 
 // Adds a room that has no air.
 pub fn Rooms.seal(edit self, part: Part) -> Room {
-  claim @total_air == old @total_air
-  tested claim if (old self).is_sound() { @is_sound() }
+  claim @total_air == old @total_air and @last_id == old @last_id + 1
+  claim result == Room { id: RoomId(@last_id), volume: part.volume, air: 0, cell: part.cell }
+  claim @held(result.id) == result and @differ_only_at(old self, result.id)
 
   room = Room { id: @next_id(), volume: part.volume, air: 0, cell: part.cell }
-  @last_id += 1
-  @by_id.add(room)
+  @add(room)
   room
+}
+
+fn Rooms.add(edit self, room: Room) {
+  proved require Int(room.id) == @last_id + 1
+  claim @total_air == old @total_air + room.air and @last_id == old @last_id + 1
+  claim @held(room.id) == room and @differ_only_at(old self, room.id)
+
+  @by_id.add(room)
+  @last_id += 1
+  proof changing_a_room(old @by_id, @by_id, room.id, old @last_id)
+  @total_air += room.air
 }
 
 // Removes a room, along with its air, and returns it.
 pub fn Rooms.remove(edit self, id: RoomId) -> Room {
-  claim (old self).get(id) == result
-  tested claim if (old self).is_sound() { @get(id) is none }
-  claim @total_air == old @total_air - result.air
-  tested claim if (old self).is_sound() { @is_sound() }
+  claim @total_air == old @total_air - result.air and @last_id == old @last_id
+  claim (old self).held(id) == result
+  claim @held(id) is none and @differ_only_at(old self, id)
 
   room = @existing(id)
   @by_id.remove(id)
+  proof changing_a_room(old @by_id, @by_id, id, @last_id)
   @total_air -= room.air
   room
 }
 
-pub inline fn Rooms.enlarge(edit self, id: RoomId, opened: Volume) -> Room {
-  claim @total_air == old @total_air
-  tested claim if (old self).is_sound() { @is_sound() }
+// Replaces the room that has the same id.
+inline fn Rooms.replace(edit self, before: Room, after: Room) {
+  proved require @held(after.id) == before
+  claim @total_air == old @total_air - before.air + after.air and @last_id == old @last_id
+  claim @held(after.id) == after and @differ_only_at(old self, after.id)
 
-  var room = @existing(id)
-  room.volume += opened
-  @by_id.update(room)
-  room
+  @by_id.update(after)
+  proof changing_a_room(old @by_id, @by_id, after.id, @last_id)
+  @total_air += after.air - before.air
+}
+
+pub inline fn Rooms.enlarge(edit self, id: RoomId, opened: Volume) -> Room {
+  claim @total_air == old @total_air and @last_id == old @last_id
+  claim (old self).held(id) is some(before)
+    and result.air == before.air
+    and result.volume == before.volume + opened
+  claim @held(id) == result and @differ_only_at(old self, id)
+
+  before = @existing(id)
+  after = Room { ..before, volume: before.volume + opened }
+  @replace(before, after)
+  after
 }
 
 // Takes one cell from a room, which still has the cell's neighbor.
 pub inline fn Rooms.trim(edit self, id: RoomId, cell: Cell, neighbor: Cell) -> Room {
-  claim @total_air == old @total_air
-  tested claim if (old self).is_sound() { @is_sound() }
+  claim @total_air == old @total_air and @last_id == old @last_id
+  claim (old self).held(id) is some(before)
+    and result.air == before.air
+    and result.volume == before.volume - 1
+  claim @held(id) == result and @differ_only_at(old self, id)
 
-  var room = @existing(id)
-  room.volume -= 1
-  if room.cell == cell { room.cell = neighbor }
-  @by_id.update(room)
-  room
+  before = @existing(id)
+  kept_cell = if before.cell == cell { neighbor } else { before.cell }
+  after = Room { ..before, volume: before.volume - 1, cell: kept_cell }
+  @replace(before, after)
+  after
 }
 
 // Makes one room of one or more, and of the newly opened cells that connect them.
 pub fn Rooms.merge(edit self, ids: [RoomId], opened: Volume) -> Merge {
   require not ids.is_empty()
-  claim @total_air == old @total_air
-  tested claim if (old self).is_sound() { @is_sound() }
-  claim @get(result.after.id) == result.after
+  claim @total_air == old @total_air and @last_id == old @last_id
+  claim every room in result.before { (old self).held(room.id) == room }
+  claim @held(result.after.id) == result.after
+  claim every id: RoomId {
+    id == result.after.id
+      or @held(id) == if has_id(result.before, id) { none } else { (old self).held(id) }
+  }
 
   var before = ids.map(id => @existing(id))
   before.sort_by(room => (-room.volume, Int(room.id)))
+  prove every room in before { @held(room.id) == room }
   after = Room {
     ..before[0],
     volume: opened + before.sum(room => room.volume),
     air: before.sum(room => room.air),
   }
 
-  for room in before[1..] { @by_id.remove(room.id) }
-  @by_id.update(after)
+  for at in 1..before.size {
+    invariant @last_id == old @last_id
+      and @total_air == old @total_air + before[0].air - before[..at].sum(room => room.air)
+    invariant every id: RoomId {
+      @held(id) == if has_id(before[1..at], id) { none } else { (old self).held(id) }
+    }
+
+    _ = @remove(before[at].id)
+  }
+
+  @replace(@existing(after.id), after)
   Merge { before, after }
 }
 
 // Replaces a room with one or more parts, which share its air by volume.
 pub fn Rooms.split(edit self, id: RoomId, take parts: List<Part>) -> Split {
   require not parts.is_empty()
-  claim @total_air == old @total_air
-  tested claim if (old self).is_sound() { @is_sound() }
+  claim @total_air == old @total_air and @last_id == old @last_id + result.after.size - 1
+  claim (old self).held(id) == result.before
+  claim every at in 1..result.after.size { Int(result.after[at].id) == old @last_id + at }
+  claim every room in result.after { @held(room.id) == room }
+  claim every other: RoomId {
+    has_id(result.after, other) or @held(other) == (old self).held(other)
+  }
 
-  before = @existing(id)
+  split = divide(@existing(id), parts, @last_id)
+  @replace(split.before, split.after[0])
+  for at in 1..split.after.size {
+    invariant @last_id == old @last_id + at - 1
+    invariant @total_air
+      == old @total_air - split.before.air + split.after[..at].sum(room => room.air)
+    invariant every done in 0..at { @held(split.after[done].id) == split.after[done] }
+    invariant every other: RoomId {
+      has_id(split.after, other) or @held(other) == (old self).held(other)
+    }
+
+    @add(split.after[at])
+  }
+
+  split
+}
+
+// Makes rooms of a room's parts. All but the largest get the ids that follow last_id.
+fn divide(before: Room, take parts: List<Part>, last_id: Int) -> Split {
+  require not parts.is_empty()
+  claim result.before == before
+  claim every at in 1..result.after.size { Int(result.after[at].id) == last_id + at }
+
   parts.sort_by(part => -part.volume)
   shares = share_out(before.air, parts)
   var after = List<Room>()
@@ -148,21 +247,15 @@ pub fn Rooms.split(edit self, id: RoomId, take parts: List<Part>) -> Split {
     invariant after.size == at and after.sum(room => room.air) == shares[..at].sum()
     invariant after.sum(room => room.volume) == parts[..at].sum(each => each.volume)
     invariant every done, room in after {
-      room.air == shares[done] and room.volume == parts[done].volume
+      room.air == shares[done]
+        and room.volume == parts[done].volume
+        and Int(room.id) == if done == 0 { Int(before.id) } else { last_id + done }
     }
 
-    room = Room {
-      id: if at == 0 { id } else { RoomId(@last_id + at) },
-      volume: part.volume,
-      air: shares[at],
-      cell: part.cell,
-    }
-
-    if at == 0 { @by_id.update(room) } else { @by_id.add(room) }
-    after.push(room)
+    id = if at == 0 { before.id } else { RoomId(last_id + at) }
+    after.push(Room { id, volume: part.volume, air: shares[at], cell: part.cell })
   }
 
-  @last_id += parts.size - 1
   Split { before, after }
 }
 
@@ -193,34 +286,34 @@ pub inline fn Rooms.existing(self, id: RoomId) -> Room {
 }
 
 pub simd fn Rooms.add_air(edit self, id: RoomId, amount: Air) fails AirError {
-  tested claim if (old self).is_sound() {
-    fails == ((old self).get(id) is none or old @total_air + amount > Int.max_value())
-  }
-
-  claim if succeeds { @total_air == old @total_air + amount } else { identical(self, old self) }
-  tested claim if (old self).is_sound() { @is_sound() }
-  tested claim if (old self).is_sound() {
-    every other: RoomId { other == id or @get(other) == (old self).get(other) }
-  }
+  claim (fails :no_such_room) == ((old self).held(id) is none)
+  claim fails == ((old self).held(id) is none or old @total_air + amount > Int.max_value())
+  claim never fails :not_enough_air
+  claim if succeeds { @gained_air(old self, id, amount) } else { identical(self, old self) }
 
   room = @get(id) else fail :no_such_room
-  @total_air = @total_air.checked_add(amount) else fail :too_much_air
-  @by_id.update(Room { ..room, air: room.air + amount })
+  if amount > Int.max_value() - @total_air { fail :too_much_air }
+  @replace(room, Room { ..room, air: room.air + amount })
 }
 
 pub simd fn Rooms.take_air(edit self, id: RoomId, amount: Air) fails AirError {
-  tested claim if (old self).is_sound() {
-    succeeds == ((old self).get(id) is some(before) and before.air >= amount)
-  }
-
-  claim if succeeds { @total_air == old @total_air - amount } else { identical(self, old self) }
-  tested claim if (old self).is_sound() { @is_sound() }
-  tested claim if (old self).is_sound() {
-    every other: RoomId { other == id or @get(other) == (old self).get(other) }
-  }
+  claim (fails :no_such_room) == ((old self).held(id) is none)
+  claim succeeds == ((old self).held(id) is some(before) and before.air >= amount)
+  claim never fails :too_much_air
+  claim if succeeds { @gained_air(old self, id, -amount) } else { identical(self, old self) }
 
   room = @get(id) else fail :no_such_room
   if room.air < amount { fail :not_enough_air }
-  @by_id.update(Room { ..room, air: room.air - amount })
-  @total_air -= amount
+  @replace(room, Room { ..room, air: room.air - amount })
+}
+
+// Whether one room has this much more air than before, and nothing else has changed.
+pub spec fn Rooms.gained_air(self, before: Rooms, id: RoomId, amount: Int) -> Bool {
+  before.held(id) is some(was)
+    and @held(id) is some(now)
+    and now.air == was.air + amount
+    and now == Room { ..was, air: now.air }
+    and @total_air == before.total_air + amount
+    and @last_id == before.last_id
+    and @differ_only_at(before, id)
 }
