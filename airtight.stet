@@ -5,13 +5,15 @@
 
 pub module
 
+part src/rules, src/proofs/events
+
 import ./src/districts { Owner }
 import ./src/geometry
-import ./src/graph { Cut, Graph, Pieces }
+import ./src/graph { Cut, Graph, Opening, Pieces }
 import ./src/grid { Grid }
 import ./src/leak { path_to_space }
 import ./src/mask { Mask }
-import ./src/rooms { Part, Rooms }
+import ./src/rooms { Part, Rooms, has_id }
 
 pub type Cell = geometry.Cell
 pub type Region = geometry.Region
@@ -95,10 +97,21 @@ pub simd fn Ship.room_at(self, cell: Cell) -> Room? {
 }
 
 // Returns a room as it is now, or none if it's gone.
-pub fn Ship.room(self, id: RoomId) -> Room? { @rooms.get(id) }
+pub fn Ship.room(self, id: RoomId) -> Room? {
+  claim result == @rooms.held(id)
+  claim never panics
+
+  @rooms.get(id)
+}
 
 // Returns every sealed room, oldest first.
-pub fn Ship.all_rooms(self) -> List<Room> { @rooms.oldest_first() }
+pub fn Ship.all_rooms(self) -> List<Room> {
+  claim every room: Room { result.has(room) == (@room(room.id) == room) }
+  claim every at in 1..result.size { Int(result[at - 1].id) < Int(result[at].id) }
+  claim result.sum(room => room.air) == @total_air()
+
+  @rooms.oldest_first()
+}
 
 // Returns a way for air to escape from a cell, or none if the cell is solid or in a sealed room.
 // The path begins with start, and ends with its first cell outside the box. It isn't always the
@@ -137,16 +150,41 @@ pub fn Ship.total_air(self) -> Air { @rooms.total_air }
 
 // Pumps air into a sealed room, as a tank does.
 pub fn Ship.add_air(edit self, id: RoomId, amount: Air) fails AirError {
+  claim (fails :no_such_room) == ((old self).room(id) is none)
+  claim fails == ((old self).room(id) is none or old @total_air() + amount > Int.max_value())
+  claim never fails :not_enough_air
+  claim if succeeds { @rooms.gained_air(old @rooms, id, amount) } else { identical(self, old self) }
+  claim identical(@graph, old @graph)
+
   @rooms.add_air(id, amount)
 }
 
 // Takes air out of a sealed room, as its crew does. If the room has too little, it takes none.
 pub fn Ship.take_air(edit self, id: RoomId, amount: Air) fails AirError {
+  claim (fails :no_such_room) == ((old self).room(id) is none)
+  claim succeeds == ((old self).room(id) is some(room) and room.air >= amount)
+  claim never fails :too_much_air
+  claim if succeeds {
+    @rooms.gained_air(old @rooms, id, -amount)
+  } else {
+    identical(self, old self)
+  }
+
+  claim identical(@graph, old @graph)
+
   @rooms.take_air(id, amount)
 }
 
 // Opens one cell, as when a block is mined or a door opens.
 pub fn Ship.remove_block(edit self, cell: Cell) -> List<Event> fails OutOfBounds {
+  claim fails == not (old self).bounds().has(cell)
+  claim if fails { identical(self, old self) }
+  claim if succeeds {
+    @total_air() + result.sum(event => event.air_lost()) == old @total_air()
+  }
+
+  claim if succeeds { tell_all(result, old @rooms, @rooms) }
+
   @clear(Region(cell, cell))
 }
 
@@ -158,33 +196,69 @@ pub fn Ship.clear(edit self, region: Region) -> List<Event> fails OutOfBounds {
     @total_air() + result.sum(event => event.air_lost()) == old @total_air()
   }
 
+  claim if succeeds { tell_all(result, old @rooms, @rooms) }
+
   if not @can_edit(region) { fail OutOfBounds { region } }
   opening = @graph.survey(region)
   if opening.volume == 0 { return [] }
 
-  ids = opening.rooms
-  var events = List<Event>(), owner = Owner.space
-  if opening.reaches_space {
-    for id in ids { events.push(:breached(@rooms.remove(id))) }
-  } else if ids.is_empty() {
-    room = @rooms.seal(Part { volume: opening.volume, cell: region.low })
-    owner = :room(room.id)
-    events.push(:sealed(room))
-  } else if ids is [id] {
-    owner = :room(id)
-    events.push(:resized(@rooms.enlarge(id, opening.volume)))
-  } else {
-    merge = @rooms.merge(ids, opening.volume)
-    owner = :room(merge.after.id)
-    events.push(:merged(merge))
+  (events, owner) = join_rooms(edit @rooms, opening, region.low)
+  @graph.open(region, opening, owner)
+  events
+}
+
+// Makes one body of air of all that an opening connects, and returns its owner too.
+inline fn join_rooms(edit all: Rooms, opening: Opening, cell: Cell) -> (List<Event>, Owner) {
+  claim all.total_air + result.0.sum(event => event.air_lost()) == old all.total_air
+  claim tell_all(result.0, old all, all)
+
+  if opening.reaches_space { return (breach_rooms(edit all, opening.rooms), :space) }
+  (event, id) = match opening.rooms {
+    [] => {
+      room = all.seal(Part { volume: opening.volume, cell })
+      (Event.sealed(room), room.id)
+    }
+    [only] => (Event.resized(all.enlarge(only, opening.volume)), only)
+    else => {
+      merge = all.merge(opening.rooms, opening.volume)
+      (Event.merged(merge), merge.after.id)
+    }
   }
 
-  @graph.open(region, opening, owner)
+  proof one_event(event, old all, all)
+  ([event], :room(id))
+}
+
+fn breach_rooms(edit all: Rooms, ids: [RoomId]) -> List<Event> {
+  claim all.total_air + result.sum(event => event.air_lost()) == old all.total_air
+  claim tell_all(result, old all, all)
+
+  var events = List<Event>()
+  for id in ids {
+    invariant tell_all(events, old all, all)
+    invariant every gone: RoomId {
+      if any_names(events, gone) { all.held(gone) is none }
+    }
+
+    spec before = all
+    event = Event.breached(all.remove(id))
+    proof one_more_event(events, event, old all, before, all)
+    events.push(event)
+  }
+
   events
 }
 
 // Makes one cell solid, as when a block is built or a door shuts.
 pub fn Ship.place_block(edit self, cell: Cell) -> List<Event> fails OutOfBounds {
+  claim fails == not (old self).bounds().has(cell)
+  claim if fails { identical(self, old self) }
+  claim if succeeds {
+    @total_air() + result.sum(event => event.air_lost()) == old @total_air()
+  }
+
+  claim if succeeds { tell_all(result, old @rooms, @rooms) }
+
   @fill(Region(cell, cell))
 }
 
@@ -197,32 +271,73 @@ pub fn Ship.fill(edit self, region: Region) -> List<Event> fails OutOfBounds {
     @total_air() + result.sum(event => event.air_lost()) == old @total_air()
   }
 
+  claim if succeeds { tell_all(result, old @rooms, @rooms) }
+
   if not @can_edit(region) { fail OutOfBounds { region } }
   if region.low == region.high { return @fill_cell(region.low) }
-  var events = List<Event>()
-  for cut in take @graph.close(region) { events.append(@settle_cut(cut)) }
-  events
+  @settle_cuts(@graph.close(region))
 }
 
 fn Ship.fill_cell(edit self, cell: Cell) -> List<Event> {
   claim @total_air() + result.sum(event => event.air_lost()) == old @total_air()
+  claim tell_all(result, old @rooms, @rooms)
 
   @graph.prefetch_cell(cell)
   if not @is_open(cell) { return [] }
   trim = @graph.trim(cell) else return @settle_cut(@graph.close_cell(cell))
   :room(id) = trim.owner else return []
-  [:resized(@rooms.trim(id, cell, trim.neighbor))]
+  event = Event.resized(@rooms.trim(id, cell, trim.neighbor))
+  proof one_event(event, old @rooms, @rooms)
+  [event]
+}
+
+fn Ship.settle_cuts(edit self, take cuts: List<Cut>) -> List<Event> {
+  require cuts.all(cut => cut.owner is not :room(id) or Int(id) <= @rooms.last_id)
+  proved require every j in 0..cuts.size {
+    every i in 0..j { cuts[i].owner != cuts[j].owner }
+  }
+
+  claim @total_air() + result.sum(event => event.air_lost()) == old @total_air()
+  claim tell_all(result, old @rooms, @rooms)
+
+  var events = List<Event>()
+  for at, cut in take cuts {
+    invariant @total_air() + events.sum(event => event.air_lost()) == old @total_air()
+    invariant tell_all(events, old @rooms, @rooms)
+    invariant every id: RoomId {
+      if any_names(events, id) {
+        Int(id) <= @rooms.last_id
+          and every later in at..(old cuts).size { (old cuts)[later].owner != :room(id) }
+      }
+    }
+
+    spec before = @rooms
+    more = @settle_cut(cut)
+    proof more_events(events, more, old @rooms, before, @rooms)
+    events.append(more)
+  }
+
+  events
 }
 
 // Makes rooms of the pieces that a cut left of a room, or walled off from space.
 fn Ship.settle_cut(edit self, take cut: Cut) -> List<Event> {
   claim @total_air() + result.sum(event => event.air_lost()) == old @total_air()
+  claim tell_all(result, old @rooms, @rooms)
+  claim every id: RoomId {
+    if any_names(result, id) {
+      (cut.owner == :room(id) or Int(id) > old @rooms.last_id) and Int(id) <= @rooms.last_id
+    }
+  }
 
   pieces = @graph.find_pieces(edit cut)
-  var events = List<Event>()
-  match cut.owner {
-    :room(id) => events.push(@divide_room(id, cut.volume, pieces))
-    :space => for part in pieces.enclosed { events.push(:sealed(@seal_room(part))) }
+  events: List<Event> = match cut.owner {
+    :room(id) => {
+      event = @divide_room(id, cut.volume, pieces)
+      proof one_event(event, old @rooms, @rooms)
+      [event]
+    }
+    :space => @seal_rooms(pieces.enclosed)
     :nobody => panic("every pocket has an owner between edits")
   }
 
@@ -233,6 +348,12 @@ fn Ship.settle_cut(edit self, take cut: Cut) -> List<Event> {
 // Replaces a room with the pieces that are left of it, once some of its cells were closed.
 fn Ship.divide_room(edit self, id: RoomId, closed: Int, take pieces: Pieces) -> Event {
   claim @total_air() + result.air_lost() == old @total_air()
+  claim result.tells_all(old @rooms, @rooms)
+  claim every other: RoomId {
+    if result.names(other) {
+      (other == id or Int(other) > old @rooms.last_id) and Int(other) <= @rooms.last_id
+    }
+  }
 
   var parts = take pieces.enclosed
   if pieces.rest is some(cell) {
@@ -248,10 +369,28 @@ fn Ship.divide_room(edit self, id: RoomId, closed: Int, take pieces: Pieces) -> 
   :split(split)
 }
 
-fn Ship.seal_room(edit self, part: Part) -> Room {
-  room = @rooms.seal(part)
-  @graph.assign(room.cell, :room(room.id))
-  room
+fn Ship.seal_rooms(edit self, parts: [Part]) -> List<Event> {
+  claim @total_air() + result.sum(event => event.air_lost()) == old @total_air()
+  claim tell_all(result, old @rooms, @rooms)
+  claim every id: RoomId {
+    if any_names(result, id) { old @rooms.last_id < Int(id) <= @rooms.last_id }
+  }
+
+  var events = List<Event>()
+  for part in parts {
+    invariant tell_all(events, old @rooms, @rooms)
+    invariant every id: RoomId {
+      if any_names(events, id) { old @rooms.last_id < Int(id) <= @rooms.last_id }
+    }
+
+    spec before = @rooms
+    room = @rooms.seal(part)
+    @graph.assign(room.cell, :room(room.id))
+    proof one_more_event(events, :sealed(room), old @rooms, before, @rooms)
+    events.push(:sealed(room))
+  }
+
+  events
 }
 
 fn Ship.can_edit(self, region: Region) -> Bool {

@@ -72,8 +72,14 @@ pub simd fn Graph.close_cell(edit self, cell: Cell) -> Cut {
 // Fills a region with blocks, and relabels the pockets that lost cells. What's left of a pocket
 // keeps its owner, even if that room has come apart.
 pub fn Graph.close(edit self, region: Region) -> List<Cut> {
+  claim every j in 0..result.size {
+    every i in 0..j { result[i].owner != result[j].owner }
+  }
+
   var cuts = Map<Owner, Cut>()
   for chunk in @grid.chunks_in(region) {
+    invariant every owner, cut in cuts { cut.owner == owner }
+
     (closed, before) = (@grid.cells_in(chunk, region), @blocks.mask(chunk))
     var open = copy before, lost = copy closed
     open.remove_all(closed)
@@ -84,6 +90,8 @@ pub fn Graph.close(edit self, region: Region) -> List<Cut> {
     origin = @grid.origin(chunk)
     closed_sides = Outline.of(lost, before, first_lost, @grid, origin).bounds.sides()
     while lost.first() is some(spot) {
+      invariant every key, each in cuts { each.owner == key }
+
       var rest = before.flood(spot)
       lost.remove_all(rest)
       stale = @pockets.with_cells(chunk, rest, spot)

@@ -63,8 +63,10 @@ fn RoomTable.search_for_page(self, number: Int) -> Int? {
 
 inline fn RoomTable.find_entry(self, id: RoomId) -> Int? {
   claim result == entry_index(@pages, id)
+  claim if result is some(at) { 0 <= at < @entries.size }
 
   page = @pages[try @find_page(id)]
+  proof entry_is_in_page(page, Int(id) & 63)
   if (page.live & bit_of(id)) == 0 { none } else { page.position(bit_of(id)) }
 }
 

@@ -1,0 +1,54 @@
+// The words that a ship's claims use.
+part of airtight
+
+// Whether an edit's events say just what became of the rooms. A room that no event names is as it
+// was, and none is named by two.
+spec fn tell_all(events: [Event], before: Rooms, after: Rooms) -> Bool {
+  opaque
+
+  claim if result { before.last_id <= after.last_id }
+  claim if events.is_empty() and identical(before, after) { result }
+
+  reuses_no_id(before, after) and every id: RoomId {
+    events.count(event => event.names(id)) <= 1
+      and (any_names(events, id) or after.held(id) == before.held(id))
+      and every event in events {
+        if event.names(id) { event.is_true_of(id, before.held(id), after.held(id)) }
+      }
+  }
+}
+
+// Every id that a ship has used is at most its last_id.
+spec fn reuses_no_id(before: Rooms, after: Rooms) -> Bool {
+  before.last_id <= after.last_id and every id: RoomId {
+    if before.held(id) is none and after.held(id) is not none { Int(id) > before.last_id }
+  }
+}
+
+spec fn any_names(events: [Event], id: RoomId) -> Bool { events.any(event => event.names(id)) }
+
+spec fn Event.names(self, id: RoomId) -> Bool {
+  match self {
+    :sealed(room) | :resized(room) | :filled(room) | :breached(room) => room.id == id
+    :merged(merge) => has_id(merge.before, id)
+    :split(split) => has_id(split.after, id)
+  }
+}
+
+// Whether an event agrees with what a ship held under an id that it names, before the edit and
+// after.
+spec fn Event.is_true_of(self, id: RoomId, before: Room?, after: Room?) -> Bool {
+  match self {
+    :sealed(room) => before is none and after == room and room.air == 0
+    :resized(room) => before?.air == room.air and after == room
+    :filled(room) | :breached(room) => before == room and after is none
+    :merged(merge) => agree_with(merge.before, id, before)
+      and after == if id == merge.after.id { merge.after } else { none }
+    :split(split) => agree_with(split.after, id, after)
+      and before == if id == split.before.id { split.before } else { none }
+  }
+}
+
+spec fn agree_with(listed: [Room], id: RoomId, held: Room?) -> Bool {
+  every room in listed { room.id != id or held == room }
+}
