@@ -18,6 +18,10 @@ const row_bits: [u16; 16] = [
 
 // Returns the cells where these columns cross these rows. Each is given as a bit.
 pub inline fn Layer.crossing(columns: u16, rows: u16) -> Layer {
+  claim every y in 0..16 {
+    result.rows[y] == if has_bit(rows, y) { columns } else { 0 }
+  }
+
   Layer.by_row(y => if (rows & row_bits[y]) != 0 { columns } else { 0 })
 }
 
@@ -27,7 +31,11 @@ pub inline fn Layer.single(x: Offset, y: Offset) -> Layer {
 
 pub inline fn Layer.has(self, x: Offset, y: Offset) -> Bool { ((@rows[y] >> x) & 1) != 0 }
 
-pub inline fn Layer.used_rows(self) -> u16 { masks.bitmask_x16(y => @rows[y] != 0) }
+pub inline fn Layer.used_rows(self) -> u16 {
+  claim every y in 0..16 { has_bit(result, y) == (@rows[y] != 0) }
+
+  masks.bitmask_x16(y => @rows[y] != 0)
+}
 
 pub inline fn Layer.used_columns(self) -> u16 {
   var columns: u16 = 0
@@ -35,25 +43,39 @@ pub inline fn Layer.used_columns(self) -> u16 {
   columns
 }
 
-pub inline fn Layer.is_empty(self) -> Bool { @used_rows() == 0 }
+pub inline fn Layer.is_empty(self) -> Bool {
+  claim result == every y in 0..16 { @rows[y] == 0 }
+
+  @used_rows() == 0
+}
 
 pub inline fn Layer.equals(self, other: Layer) -> Bool {
+  claim result == (self == other)
+
   masks.bitmask_x16(y => @rows[y] == other.rows[y]) == 0xffff
 }
 
 pub inline fn Layer.column(self, x: Offset) -> u16 {
+  claim every y in 0..16 { has_bit(result, y) == @has(x, y) }
+
   masks.bitmask_x16(y => (@rows[y] & (u16(1) << x)) != 0)
 }
 
 pub inline fn Layer.union(self, other: Layer) -> Layer {
+  claim every y in 0..16 { result.rows[y] == @rows[y] | other.rows[y] }
+
   Layer.by_row(y => @rows[y] | other.rows[y])
 }
 
 pub inline fn Layer.within(self, other: Layer) -> Layer {
+  claim every y in 0..16 { result.rows[y] == @rows[y] & other.rows[y] }
+
   Layer.by_row(y => @rows[y] & other.rows[y])
 }
 
 pub inline fn Layer.without(self, other: Layer) -> Layer {
+  claim every y in 0..16 { result.rows[y] == @rows[y] & ~other.rows[y] }
+
   Layer.by_row(y => @rows[y] & ~other.rows[y])
 }
 

@@ -1,7 +1,10 @@
 // A set of cells in one chunk of 16 x 16 x 16, as a bit for each cell, and the flood that finds
 // which of them are connected.
-import ./geometry { Cell, Side }
+part proofs/mask
+
+import ./geometry { Cell, Side, opposite }
 import ./layer { Layer, Offset }
+import ./proofs/ranks { rank, rank_of_u16, rank_steps }
 
 pub const chunk_width = 16
 
@@ -23,13 +26,21 @@ pub data Mask { layers: [Layer; 16] = [Layer {}; 16] }
 // Returns the chunk's cells from low to high, inclusive. The corners are measured from the chunk's
 // lowest corner, and may lie outside it.
 pub simd fn Mask.of_box(low: Cell, high: Cell) -> Mask {
+  claim every spot: Spot { result.has(spot) == is_between(low, offset_of(spot), high) }
+
   layer = Layer.crossing(bits_between(low.x, high.x), bits_between(low.y, high.y))
   var mask = Mask {}
   for z in max(low.z, 0)..=min(high.z, 15) { mask.layers[z] = layer }
   mask
 }
 
+pub spec fn is_between(low: Cell, cell: Cell, high: Cell) -> Bool {
+  low.x <= cell.x <= high.x and low.y <= cell.y <= high.y and low.z <= cell.z <= high.z
+}
+
 fn bits_between(low: Int, high: Int) -> u16 {
+  claim every k in 0..16 { has_bit(result, k) == (low <= k <= high) }
+
   below = (1 << low.clamp(0, 16)) - 1
   u16(((1 << (high + 1).clamp(0, 16)) - 1) & ~below)
 }
@@ -37,34 +48,80 @@ fn bits_between(low: Int, high: Int) -> u16 {
 pub fn Mask.has(self, spot: Spot) -> Bool { @layers[spot >> 8].has(spot & 15, (spot >> 4) & 15) }
 
 pub fn Mask.add(edit self, spot: Spot) {
+  claim every each: Spot { @has(each) == ((old self).has(each) or each == spot) }
+
   @layers[spot >> 8].rows[(spot >> 4) & 15] |= u16(1) << (spot & 15)
 }
 
 pub inline fn Mask.flip(edit self, spot: Spot) {
+  claim every each: Spot { @has(each) == ((old self).has(each) != (each == spot)) }
+
   @layers[spot >> 8].rows[(spot >> 4) & 15] ^= u16(1) << (spot & 15)
 }
 
 pub simd fn Mask.add_all(edit self, other: Mask) {
+  claim every spot: Spot { @has(spot) == ((old self).has(spot) or other.has(spot)) }
+
   for z in 0..16 { @layers[z] = @layers[z].union(other.layers[z]) }
 }
 
 pub simd fn Mask.remove_all(edit self, other: Mask) {
+  claim every spot: Spot { @has(spot) == ((old self).has(spot) and not other.has(spot)) }
+
   for z in 0..16 { @layers[z] = @layers[z].without(other.layers[z]) }
 }
 
 pub simd fn Mask.keep_only(edit self, other: Mask) {
+  claim every spot: Spot { @has(spot) == ((old self).has(spot) and other.has(spot)) }
+
   for z in 0..16 { @layers[z] = @layers[z].within(other.layers[z]) }
 }
 
 pub simd fn Mask.volume(self) -> Int {
+  claim result == range_list(0, 16).sum(y => @count_at(y, 16))
+  claim if result == 0 {
+    every spot: Spot { not @has(spot) }
+  }
+
   var counts = [u16(0); 16]
   for z in 0..16 {
-    for y in 0..16 { counts[y] += u16(@layers[z].rows[y].count_ones()) }
+    invariant every y in 0..16 { counts[y] == @count_at(y, z) }
+
+    for y in 0..16 {
+      invariant every row in 0..16 {
+        counts[row] == if row < y { @count_at(row, z + 1) } else { @count_at(row, z) }
+      }
+
+      proof counting_a_row(self, y, z)
+      counts[y] += u16(@layers[z].rows[y].count_ones())
+    }
   }
 
   var total: u16 = 0
-  for y in 0..16 { total += counts[y] }
+  for y in 0..16 {
+    invariant total == range_list(0, y).sum(row => @count_at(row, 16))
+    invariant every row in 0..y { counts[row] <= total }
+
+    total += counts[y]
+  }
+
+  prove every spot: Spot {
+    if @has(spot) { counts[(spot >> 4) & 15] > 0 }
+  } by {
+    cell_is_counted(self, spot)
+  }
+
   total
+}
+
+// How many of the mask's cells have this y, in its lowest layers.
+spec fn Mask.count_at(self, y: Offset, layer_count: Int) -> Int {
+  opaque
+
+  require 0 <= layer_count <= 16
+  claim result >= 0 and (layer_count > 0 or result == 0)
+
+  range_list(0, layer_count).sum(z => range_list(0, 16).count(x => @layers[z].has(x, y)))
 }
 
 // Returns the mask's cells, along with all in the chunk that share a face with one.
@@ -99,6 +156,12 @@ pub fn Mask.touched_from(self, side: Side) -> Mask {
 
 // Returns the cells on one side of the chunk. Opposite sides use the same bit for cells that touch.
 pub simd fn Mask.face(self, side: Side) -> Layer {
+  claim every column in 0..16 {
+    every row in 0..16 {
+      result.has(column, row) == @has(spot_on_face(side, column, row))
+    }
+  }
+
   match side {
     :low_x => Layer.by_row(z => @layers[z].column(0))
     :high_x => Layer.by_row(z => @layers[z].column(15))
@@ -121,8 +184,21 @@ pub inline fn spot_on_face(side: Side, column: Offset, row: Offset) -> Spot {
   }
 }
 
+// The same bit of two faces that meet stands for cells that are a step apart.
+pub proof fn faces_line_up(side: Side, column: Offset, row: Offset) {
+  spec near = offset_of(spot_on_face(side, column, row))
+  claim spot_of(near.plus(side.step)) == spot_on_face(opposite(side), column, row)
+  claim not is_in_same_chunk(near, near.plus(side.step))
+}
+
 // Returns the lowest spot in the mask.
 pub simd fn Mask.first(self) -> Spot? {
+  claim if result is some(spot) {
+    @has(spot)
+  } else {
+    every spot: Spot { not @has(spot) }
+  }
+
   for z in 0..16 {
     rows = @layers[z].used_rows()
     if rows == 0 { continue }

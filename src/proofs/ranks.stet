@@ -22,7 +22,9 @@ pub spec fn bits_from(word: u64, k: Int) -> u64 {
   if k == 64 { 0 } else { word & ~((u64(1) << k) -% 1) }
 }
 
-proof fn rank_steps(word: u64, k: Int) {
+pub proof fn rank_of_u16(word: u16) { claim rank(word, 16) == word.count_ones() }
+
+pub proof fn rank_steps(word: u64, k: Int) {
   require 0 <= k < 64
   claim rank(word, k + 1) == rank(word, k) + Int(has_bit(word, k))
 }
