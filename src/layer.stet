@@ -1,4 +1,6 @@
 // A square of 16 x 16 cells, with a bit for each. In a `simd fn`, it's a single vector.
+part proofs/layer
+
 import masks
 
 // A row, a column or a layer of a chunk.
@@ -81,11 +83,15 @@ pub inline fn Layer.without(self, other: Layer) -> Layer {
 
 // The count has to be a constant where this is inlined, or it isn't a vector instruction.
 inline fn Layer.moved_along_y(self, count: Int) -> Layer {
+  claim every y in 0..16 { result.rows[y] == @row(y - count) }
+
   Layer.by_row(y => if 0 <= y - count < 16 { @rows[y - count] } else { 0 })
 }
 
 // Returns the cells, along with all in the layer that share an edge with one.
 pub inline fn Layer.spread(self) -> Layer {
+  claim every y in 0..16 { result.rows[y] == @row_reached(y) }
+
   along_x = Layer.by_row(y => @rows[y] | (@rows[y] <<% 1) | (@rows[y] >> 1))
   along_x.union(@moved_along_y(1)).union(@moved_along_y(-1))
 }
@@ -106,18 +112,30 @@ pub inline fn each_bit(bits: u64, visit: fn(Int)) {
 
 // Returns the cells of this layer that can be reached from the seeds, which have to be in it.
 pub inline fn Layer.flood(self, seeds: Layer) -> Layer {
+  proved require seeds.is_in(self)
+  claim @grows(seeds, result) and result.is_shut_in(self)
+
   var cells = seeds
+  proof growing_by_nothing(self, seeds)
   loop {
+    invariant @grows(seeds, cells)
+
     next = cells.spread().within(self)
+    proof spreading(self, cells, next)
     if next.without(cells).is_empty() { return cells }
     rows = Layer.by_row(y => flood_row(next.rows[y], @rows[y]))
-    cells = @flood_columns(rows, 1).union(@flood_columns(rows, -1))
+    (up, down) = (@flood_columns(rows, 1), @flood_columns(rows, -1))
+    proof flooding_rows(self, next, rows)
+    cells = up.union(down)
+    proof growing_two_ways(self, rows, up, down, cells)
   }
 }
 
 // Runs each seed both ways along its row until it meets a block. A carry takes it up, and strides
 // that double take it down.
 inline fn flood_row(seeds: u16, open: u16) -> u16 {
+  claim is_row_flood(open, seeds, result)
+
   by_2 = open & (open >> 1)
   by_4 = by_2 & (by_2 >> 2)
   by_8 = by_4 & (by_4 >> 4)
@@ -130,12 +148,27 @@ inline fn flood_row(seeds: u16, open: u16) -> u16 {
 
 // Runs each seed one way along its column until it meets a block, in strides that double.
 inline fn Layer.flood_columns(self, seeds: Layer, step: Int) -> Layer {
+  proved require step == 1 or step == -1
+  claim if seeds.is_in(self) { @grows(seeds, result) }
+
   by_2 = @within(@moved_along_y(step))
   by_4 = by_2.within(by_2.moved_along_y(2 * step))
   by_8 = by_4.within(by_4.moved_along_y(4 * step))
-  seeds.stride(self, step).stride(by_2, 2 * step).stride(by_4, 4 * step).stride(by_8, 8 * step)
+  proof single_steps(self, step)
+  proof double_steps(self, self, by_2, step)
+  proof double_steps(self, by_2, by_4, 2 * step)
+  proof double_steps(self, by_4, by_8, 4 * step)
+  var cells = @stride(seeds, self, step)
+  cells = @stride(cells, by_2, 2 * step)
+  cells = @stride(cells, by_4, 4 * step)
+  @stride(cells, by_8, 8 * step)
 }
 
-inline fn Layer.stride(self, landings: Layer, count: Int) -> Layer {
-  @union(@moved_along_y(count).within(landings))
+inline fn Layer.stride(self, cells: Layer, landings: Layer, count: Int) -> Layer {
+  proved require @has_strides(landings, count)
+  claim if cells.is_in(self) { @grows(cells, result) }
+
+  after = cells.union(cells.moved_along_y(count).within(landings))
+  proof striding(self, cells, landings, count, after)
+  after
 }

@@ -1,9 +1,9 @@
 // A set of cells in one chunk of 16 x 16 x 16, as a bit for each cell, and the flood that finds
 // which of them are connected.
-part proofs/mask
+part proofs/flood, proofs/mask, proofs/steps
 
 import ./geometry { Cell, Side, opposite }
-import ./layer { Layer, Offset }
+import ./layer { Layer, Offset, is_subset, spread_row }
 import ./proofs/ranks { rank, rank_of_u16, rank_steps }
 
 pub const chunk_width = 16
@@ -209,6 +209,40 @@ pub simd fn Mask.first(self) -> Spot? {
   none
 }
 
+// Whether no step from one of these cells leads to an open one that's not among them.
+pub spec fn Mask.is_shut_in(self, open: Mask) -> Bool {
+  opaque
+
+  every from: Spot {
+    every to: Spot {
+      if @has(from) and are_neighbors(from, to) and open.has(to) { @has(to) }
+    }
+  }
+}
+
+pub spec fn are_neighbors(a: Spot, b: Spot) -> Bool {
+  (from, to) = (offset_of(a), offset_of(b))
+  (from.x - to.x).abs() + (from.y - to.y).abs() + (from.z - to.z).abs() == 1
+}
+
+pub spec fn Mask.is_in(self, other: Mask) -> Bool {
+  opaque
+
+  every spot: Spot {
+    if @has(spot) { other.has(spot) }
+  }
+}
+
+// Whether these are just the open cells that start leads to. No step leaves them, and no fewer
+// cells around start are like that.
+pub spec fn Mask.is_pocket_of(self, open: Mask, start: Spot) -> Bool {
+  opaque
+
+  @has(start) and @is_in(open) and @is_shut_in(open) and every other: Mask {
+    if other.has(start) and other.is_shut_in(open) { @is_in(other) }
+  }
+}
+
 // Removes the cells that are connected to start, and returns them.
 pub fn Mask.take_pocket(edit self, start: Spot) -> Mask {
   pocket = @flood(start)
@@ -220,22 +254,40 @@ pub fn Mask.take_pocket(edit self, start: Spot) -> Mask {
 // the layers that the flood reaches, so a small pocket is cheap.
 pub simd fn Mask.flood(self, start: Spot) -> Mask {
   require @has(start)
+  claim result.is_pocket_of(self, start)
 
   var found = Mask {}, z: Offset = start >> 8
   found.layers[z] = Layer.single(start & 15, (start >> 4) & 15)
 
   // This has a bit for each other layer that has gained cells, and hasn't passed them on.
   var pending: u16 = 0
+  proof starting_a_flood(self, start, found)
   loop {
+    invariant is_flooding(self, start, found)
+    invariant every k in 0..16 { k == z or has_bit(pending, k) or is_settled(self, found, k) }
+
+    spec (before, waiting) = (found, pending)
     cells = @layers[z].flood(found.layers[z])
     found.layers[z] = cells
     pending &= ~(u16(1) << z)
     if z > 0 and @spill(edit found, z - 1, cells) { pending |= u16(1) << (z - 1) }
-    if z < 15 and @spill(edit found, z + 1, cells) {
+    has_risen = z < 15 and @spill(edit found, z + 1, cells)
+    proof flooding_a_layer(self, start, before, found, z)
+    prove every k in 0..16 {
+      if has_bit(waiting, k) and k != z { has_bit(pending, k) }
+    }
+
+    prove z == 0 or has_bit(pending, z - 1) or found.layers[z - 1] == before.layers[z - 1]
+    prove every k in 0..16 {
+      (has_risen and k == z + 1) or has_bit(pending, k) or is_settled(self, found, k)
+    }
+
+    if has_risen {
       z += 1
     } else if pending != 0 {
       z = pending.trailing_zeros()
     } else {
+      proof ending_a_flood(self, start, found)
       return found
     }
   }
@@ -243,6 +295,10 @@ pub simd fn Mask.flood(self, start: Spot) -> Mask {
 
 // Lets a flood into some cells of a layer, and returns whether it gained any.
 inline fn Mask.spill(self, edit found: Mask, z: Offset, cells: Layer) -> Bool {
+  claim every k in 0..16 { k == z or found.layers[k] == (old found).layers[k] }
+  claim is_spill(@layers[z], cells, (old found).layers[z], found.layers[z])
+  claim result or found == old found
+
   gained = cells.within(@layers[z]).without(found.layers[z])
   if gained.is_empty() { return false }
   found.layers[z] = found.layers[z].union(gained)
