@@ -1,9 +1,11 @@
 // The air mask of every chunk. Ships are repetitive, so a chunk is usually kept as a recipe that
 // fits in one cache line: a stack of layers that it shares with others, and the few cells in which
 // it differs from them.
+part proofs/blocks
+
 import masks
 import ./grid { ChunkId }
-import ./layer { Layer, each_bit }
+import ./layer { Layer }
 import ./mask { Mask, Spot }
 
 type LayerId = u16
@@ -15,6 +17,8 @@ const no_flip: u16 = 0xffff
 type Recipe { layers: [LayerId; 16] = [0; 16], flips: [u16; 16] = [no_flip; 16] }
 
 fn Recipe.of_own_mask(place: Int) -> Recipe {
+  claim result.own_mask() == place
+
   var recipe = Recipe { layers: [no_layer; 16] }
   recipe.flips[0] = u16(place & 0xffff)
   recipe.flips[1] = u16(place >> 16)
@@ -26,7 +30,35 @@ inline fn Recipe.own_mask(self) -> Int? {
 }
 
 // Returns a bit for each flip that has this value.
-inline fn Recipe.flips_of(self, flip: u16) -> u16 { masks.bitmask_x16(k => @flips[k] == flip) }
+inline fn Recipe.flips_of(self, flip: u16) -> u16 {
+  claim every k in 0..16 { has_bit(result, k) == (@flips[k] == flip) }
+  claim if result == 0 { not @flips.has(flip) } else { @flips[result.trailing_zeros()] == flip }
+
+  masks.bitmask_x16(k => @flips[k] == flip)
+}
+
+// Returns false if there's no room for another flip.
+inline fn Recipe.try_flipping(edit self, spot: Spot) -> Bool {
+  proved require @has_no_repeats()
+  claim @layers == old @layers and @has_no_repeats()
+  claim result or self == old self
+  claim if result {
+    every each: Spot {
+      @flips_at(each) == ((old self).flips_at(each) != (each == spot))
+    }
+  }
+
+  (undone, unused) = (@flips_of(u16(spot)), @flips_of(no_flip))
+  if undone != 0 {
+    @flips[undone.trailing_zeros()] = no_flip
+  } else if unused != 0 {
+    @flips[unused.trailing_zeros()] = u16(spot)
+  } else {
+    return false
+  }
+
+  true
+}
 
 // A shared layer is kept for good. Once there's no room for more, a chunk that needs a new one gets
 // a mask of its own.
@@ -36,19 +68,42 @@ pub type Blocks {
   ids_by_hash: List<LayerId>,  // This is an open hash table, which is kept less than half full.
   own_masks: List<Mask> = [],
 }
+  claim @ids_by_hash.size <= 1 << 17 and @layers.size <= (@ids_by_hash.size - 1) / 2
+  claim every id in @ids_by_hash { id == no_layer or id < @layers.size }
+  claim every recipe in @recipes { recipe.is_valid(@layers.size, @own_masks.size) }
+  claim share_no_mask(@recipes)
+
+// What `is_open` returns. Unlike code, it's known to have a value for every chunk.
+pub spec fn Blocks.has(self, chunk: ChunkId, spot: Spot) -> Bool {
+  opaque
+
+  @recipes.get(chunk) is some(recipe) and recipe.has(@layers, @own_masks, spot)
+}
+
+// Whether every chunk but one has the cells that it had before.
+pub spec fn Blocks.differ_only_in(self, before: Blocks, changed: ChunkId) -> Bool {
+  every chunk: ChunkId {
+    every spot: Spot {
+      chunk == changed or @has(chunk, spot) == before.has(chunk, spot)
+    }
+  }
+}
 
 // Returns chunks whose cells are all solid.
 pub fn Blocks.new(chunk_count: Int) -> Blocks {
   var blocks = Blocks {
-    recipes: List.filled(chunk_count, Recipe {}),
+    recipes: [],
     ids_by_hash: List.filled(2 << min((chunk_count + 16).bit_width(), 16), no_layer),
   }
 
-  _ = blocks.share(Layer {})
+  solid = blocks.share(Layer {}) else panic("there's room for the first layer")
+  blocks.recipes = List.filled(chunk_count, Recipe { layers: [solid; 16] })
   blocks
 }
 
 pub inline fn Blocks.is_open(self, chunk: ChunkId, spot: Spot) -> Bool {
+  claim result == @has(chunk, spot)
+
   recipe = @recipes[chunk]
   if recipe.own_mask() is some(place) { return @own_masks[place].has(spot) }
   in_layer = @layers[recipe.layers[spot >> 8]].has(spot & 15, (spot >> 4) & 15)
@@ -59,40 +114,72 @@ pub inline fn Blocks.prefetch(self, chunk: Int) { @recipes.prefetch(chunk) }
 
 // Returns a chunk's open cells.
 pub simd fn Blocks.mask(self, chunk: ChunkId) -> Mask {
+  claim every spot: Spot { result.has(spot) == @has(chunk, spot) }
+
   recipe = @recipes[chunk]
   if recipe.own_mask() is some(place) { return @own_masks[place] }
   var open = Mask {}
   for z in 0..16 { open.layers[z] = @layers[recipe.layers[z]] }
-  each_bit(~recipe.flips_of(no_flip), k => open.flip(recipe.flips[k]))
+  var left = ~recipe.flips_of(no_flip)
+  while left != 0 {
+    invariant every k in 0..16 {
+      if has_bit(left, k) { recipe.flips[k] != no_flip }
+    }
+
+    invariant every spot: Spot {
+      open.has(spot) == (recipe.stack_has(@layers, spot) != recipe.has_flipped(left, spot))
+    }
+
+    proof next_flip(recipe, left)
+    open.flip(recipe.flips[left.trailing_zeros()])
+    left &= left - 1
+  }
+
   open
 }
 
 pub simd fn Blocks.set_mask(edit self, chunk: ChunkId, open: Mask) {
+  claim every spot: Spot { @has(chunk, spot) == open.has(spot) }
+  claim @differ_only_in(old self, chunk)
+
   if @recipes[chunk].own_mask() is some(place) {
     @own_masks[place] = open
   } else if @share_layers(open) is some(recipe) {
+    proof stacking(recipe, @layers, @own_masks, open)
     @recipes[chunk] = recipe
   } else {
     @recipes[chunk] = Recipe.of_own_mask(@own_masks.size)
     @own_masks.push(open)
   }
+
+  proof changing_a_chunk(old self, @recipes, @layers, @own_masks, chunk)
 }
 
 // Opens a solid cell, or makes an open one solid.
 pub inline fn Blocks.flip(edit self, chunk: ChunkId, spot: Spot) {
-  edit recipe = @recipes[chunk]
-  if recipe.own_mask() is some(place) { return @own_masks[place].flip(spot) }
-  (undone, unused) = (recipe.flips_of(u16(spot)), recipe.flips_of(no_flip))
-  if undone != 0 {
-    recipe.flips[undone.trailing_zeros()] = no_flip
-  } else if unused != 0 {
-    recipe.flips[unused.trailing_zeros()] = u16(spot)
-  } else {
-    @flip_and_restack(chunk, spot)
+  claim every each: Spot {
+    @has(chunk, each) == ((old self).has(chunk, each) != (each == spot))
   }
+
+  claim @differ_only_in(old self, chunk)
+
+  edit recipe = @recipes[chunk]
+  if recipe.own_mask() is some(place) {
+    @own_masks[place].flip(spot)
+  } else if not recipe.try_flipping(spot) {
+    return @flip_and_restack(chunk, spot)
+  }
+
+  proof changing_a_chunk(old self, @recipes, @layers, @own_masks, chunk)
 }
 
 fn Blocks.flip_and_restack(edit self, chunk: ChunkId, spot: Spot) {
+  claim every each: Spot {
+    @has(chunk, each) == ((old self).has(chunk, each) != (each == spot))
+  }
+
+  claim @differ_only_in(old self, chunk)
+
   var open = @mask(chunk)
   open.flip(spot)
   @set_mask(chunk, open)
@@ -100,8 +187,17 @@ fn Blocks.flip_and_restack(edit self, chunk: ChunkId, spot: Spot) {
 
 // Returns a recipe that has no flips, if there's room for its layers.
 inline fn Blocks.share_layers(edit self, open: Mask) -> Recipe? {
+  claim @only_adds_layers(old self)
+  claim if result is some(recipe) {
+    recipe.flips == [no_flip; 16]
+      and every z in 0..16 { @layers.get(recipe.layers[z]) == open.layers[z] }
+  }
+
   var recipe = Recipe {}
   for z in 0..16 {
+    invariant @only_adds_layers(old self) and recipe.flips == [no_flip; 16]
+    invariant every done in 0..z { @layers.get(recipe.layers[done]) == open.layers[done] }
+
     is_repeat = z > 0 and open.layers[z].equals(open.layers[z - 1])
     recipe.layers[z] = if is_repeat { recipe.layers[z - 1] } else { try @share(open.layers[z]) }
   }
@@ -110,6 +206,9 @@ inline fn Blocks.share_layers(edit self, open: Mask) -> Recipe? {
 }
 
 inline fn Blocks.share(edit self, cells: Layer) -> LayerId? {
+  claim @only_adds_layers(old self)
+  claim if result is some(id) { @layers.get(id) == cells }
+
   last_slot = @ids_by_hash.size - 1
   var slot = hash_of(cells) & last_slot
   while @ids_by_hash[slot] != no_layer {
