@@ -79,7 +79,11 @@ fn ship_of(box: Grid, open_cells: fn(u32) -> Mask) -> Ship {
 // Returns the box in which blocks can be placed.
 pub fn Ship.bounds(self) -> Region { @graph.grid.bounds }
 
-pub simd fn Ship.is_open(self, cell: Cell) -> Bool { @graph.is_open(cell) }
+pub simd fn Ship.is_open(self, cell: Cell) -> Bool {
+  claim result == @graph.has_open(cell)
+
+  @graph.is_open(cell)
+}
 
 pub inline fn Ship.place_at(self, cell: Cell) -> Place {
   if not @bounds().has(cell) { return :space }
@@ -184,6 +188,9 @@ pub fn Ship.remove_block(edit self, cell: Cell) -> List<Event> fails OutOfBounds
   }
 
   claim if succeeds { tell_all(result, old @rooms, @rooms) }
+  claim if succeeds {
+    @graph.is_rebuilt(old @graph, Region(cell, cell), is_open: true)
+  }
 
   @clear(Region(cell, cell))
 }
@@ -197,6 +204,7 @@ pub fn Ship.clear(edit self, region: Region) -> List<Event> fails OutOfBounds {
   }
 
   claim if succeeds { tell_all(result, old @rooms, @rooms) }
+  claim if succeeds { @graph.is_rebuilt(old @graph, region, is_open: true) }
 
   if not @can_edit(region) { fail OutOfBounds { region } }
   opening = @graph.survey(region)
@@ -258,6 +266,9 @@ pub fn Ship.place_block(edit self, cell: Cell) -> List<Event> fails OutOfBounds 
   }
 
   claim if succeeds { tell_all(result, old @rooms, @rooms) }
+  claim if succeeds {
+    @graph.is_rebuilt(old @graph, Region(cell, cell), is_open: false)
+  }
 
   @fill(Region(cell, cell))
 }
@@ -272,6 +283,7 @@ pub fn Ship.fill(edit self, region: Region) -> List<Event> fails OutOfBounds {
   }
 
   claim if succeeds { tell_all(result, old @rooms, @rooms) }
+  claim if succeeds { @graph.is_rebuilt(old @graph, region, is_open: false) }
 
   if not @can_edit(region) { fail OutOfBounds { region } }
   if region.low == region.high { return @fill_cell(region.low) }
@@ -279,6 +291,8 @@ pub fn Ship.fill(edit self, region: Region) -> List<Event> fails OutOfBounds {
 }
 
 fn Ship.fill_cell(edit self, cell: Cell) -> List<Event> {
+  proved require @bounds().has(cell)
+  claim @graph.is_rebuilt(old @graph, Region(cell, cell), is_open: false)
   claim @total_air() + result.sum(event => event.air_lost()) == old @total_air()
   claim tell_all(result, old @rooms, @rooms)
 

@@ -20,6 +20,13 @@ pub data Trim { owner: Owner, neighbor: Cell }
 // Makes an open cell solid, if the cells around it show that its pocket stays whole and keeps its
 // links. Otherwise it does nothing.
 pub simd fn Graph.trim(edit self, cell: Cell) -> Trim? {
+  proved require @grid.bounds.has(cell) and @has_open(cell)
+  claim if result is none {
+    identical(self, old self)
+  } else {
+    @is_rebuilt(old self, Region(cell, cell), false)
+  }
+
   if @grid.reaches_edge(cell, cell) { return none }
   (chunk, spot) = (@grid.chunk_inside(cell), spot_of(cell))
   vicinity = Vicinity.of(@blocks.mask(chunk), spot)
@@ -31,7 +38,7 @@ pub simd fn Graph.trim(edit self, cell: Cell) -> Trim? {
   before = @pockets.outline(id)
   anchor = if before.anchor == spot { spot_of(neighbor) } else { before.anchor }
   @reshape_pocket(id, Outline { ..before, volume: before.volume - 1, anchor })
-  @blocks.flip(chunk, spot)
+  @flip(cell)
   Trim { owner: @owner_of(id), neighbor }
 }
 
@@ -52,6 +59,9 @@ inline fn Graph.keeps_links(self, cell: Cell, vicinity: Vicinity) -> Bool {
 
 // Makes an open cell solid, and relabels its pocket.
 pub simd fn Graph.close_cell(edit self, cell: Cell) -> Cut {
+  proved require @grid.bounds.has(cell) and @has_open(cell)
+  claim @is_rebuilt(old self, Region(cell, cell), false)
+
   (chunk, spot) = (@grid.chunk_inside(cell), spot_of(cell))
   var open = @blocks.mask(chunk), beside = Mask {}
   open.flip(spot)
@@ -63,7 +73,7 @@ pub simd fn Graph.close_cell(edit self, cell: Cell) -> Cut {
   beside.keep_only(open)
   shards = @find_shards(cell.minus(offset_of(spot)), open, edit beside)
   stale = @pockets.with_cell(@blocks, chunk, spot)
-  @blocks.flip(chunk, spot)
+  @flip(cell)
   var cut = Cut { owner: @owner_of(stale) }
   @relabel(stale, shards, Bounds.of_spot(spot).sides(), edit cut)
   cut
@@ -72,34 +82,18 @@ pub simd fn Graph.close_cell(edit self, cell: Cell) -> Cut {
 // Fills a region with blocks, and relabels the pockets that lost cells. What's left of a pocket
 // keeps its owner, even if that room has come apart.
 pub fn Graph.close(edit self, region: Region) -> List<Cut> {
+  proved require @grid.bounds.has(region.low) and @grid.bounds.has(region.high)
+  claim @is_rebuilt(old self, region, false)
   claim every j in 0..result.size {
     every i in 0..j { result[i].owner != result[j].owner }
   }
 
   var cuts = Map<Owner, Cut>()
-  for chunk in @grid.chunks_in(region) {
-    invariant every owner, cut in cuts { cut.owner == owner }
+  chunks = @grid.chunks_in(region)
+  for at, chunk in chunks {
+    invariant are_by_owner(cuts) and @is_rebuilt_in(old self, region, chunks[..at], false)
 
-    (closed, before) = (@grid.cells_in(chunk, region), @blocks.mask(chunk))
-    var open = copy before, lost = copy closed
-    open.remove_all(closed)
-    lost.keep_only(before)
-    first_lost = lost.first() else continue
-    @blocks.set_mask(chunk, open)
-
-    origin = @grid.origin(chunk)
-    closed_sides = Outline.of(lost, before, first_lost, @grid, origin).bounds.sides()
-    while lost.first() is some(spot) {
-      invariant every key, each in cuts { each.owner == key }
-
-      var rest = before.flood(spot)
-      lost.remove_all(rest)
-      stale = @pockets.with_cells(chunk, rest, spot)
-      rest.remove_all(closed)
-      owner = @owner_of(stale)
-      edit cut = cuts.get_or_insert(owner, Cut { owner })
-      @relabel(stale, @find_shards(origin, open, edit rest), closed_sides, edit cut)
-    }
+    @close_in_chunk(chunk, region, edit cuts)
   }
 
   // A seed may have been removed when its own chunk's turn came, and its id given to another room.
@@ -108,6 +102,36 @@ pub fn Graph.close(edit self, region: Region) -> List<Cut> {
   }
 
   cuts.values()
+}
+
+spec fn are_by_owner(cuts: Map<Owner, Cut>) -> Bool {
+  every owner, cut in cuts { cut.owner == owner }
+}
+
+fn Graph.close_in_chunk(edit self, chunk: ChunkId, region: Region, edit cuts: Map<Owner, Cut>) {
+  proved require are_by_owner(cuts)
+  claim are_by_owner(cuts) and @is_rebuilt_in(old self, region, [chunk], false)
+
+  (closed, before) = (@grid.cells_in(chunk, region), @blocks.mask(chunk))
+  var open = copy before, lost = copy closed
+  open.remove_all(closed)
+  lost.keep_only(before)
+  first_lost = lost.first() else return
+  @blocks.set_mask(chunk, open)
+
+  origin = @grid.origin(chunk)
+  closed_sides = Outline.of(lost, before, first_lost, @grid, origin).bounds.sides()
+  while lost.first() is some(spot) {
+    invariant are_by_owner(cuts)
+
+    var rest = before.flood(spot)
+    lost.remove_all(rest)
+    stale = @pockets.with_cells(chunk, rest, spot)
+    rest.remove_all(closed)
+    owner = @owner_of(stale)
+    edit cut = cuts.get_or_insert(owner, Cut { owner })
+    @relabel(stale, @find_shards(origin, open, edit rest), closed_sides, edit cut)
+  }
 }
 
 // A connected piece of what's left of a pocket, with the sides of the chunk that it touches.

@@ -11,7 +11,7 @@ import ./districts {
   DistrictId, Districts, Owner, first_unlisted, is_unlisted, no_district, unlisted_id,
 }
 import ./geometry { Cell, Region, Side, Sides, opposite }
-import ./grid { ChunkId, Grid }
+import ./grid { ChunkId, Grid, cell_has_its_own_spot }
 import ./mask { Mask, Spot, is_in_same_chunk, offset_of, spot_of, spot_on_face }
 import ./outline { Bounds, Outline }
 import ./pockets { End, PocketId, Pockets, chunk_of, end_between }
@@ -27,10 +27,48 @@ pub type Graph {
   race: Race = Race(),
 }
 
-// Everything outside the box is open.
+// What `is_open` returns. Everything outside the box is open.
+pub spec fn Graph.has_open(self, cell: Cell) -> Bool { is_open_in(@grid, @blocks, cell) }
+
+spec fn is_open_in(grid: Grid, blocks: Blocks, cell: Cell) -> Bool {
+  grid.chunk_with(cell) is not some(chunk) or blocks.has(chunk, spot_of(cell))
+}
+
+// Whether a region's cells are all open, or all solid, and every other cell is as it was before.
+pub spec fn Graph.is_rebuilt(self, before: Graph, region: Region, is_open: Bool) -> Bool {
+  @grid == before.grid and every cell: Cell {
+    @has_open(cell) == if region.has(cell) { is_open } else { before.has_open(cell) }
+  }
+}
+
+// The same, for just the part of a region that's in some chunks.
+spec fn Graph.is_rebuilt_in(
+  self,
+  before: Graph,
+  region: Region,
+  chunks: [ChunkId],
+  is_open: Bool,
+) -> Bool {
+  @grid == before.grid and every cell: Cell {
+    is_edited = region.has(cell) and @grid.chunk_with(cell) is some(chunk) and chunks.has(chunk)
+    @has_open(cell) == if is_edited { is_open } else { before.has_open(cell) }
+  }
+}
+
 pub inline fn Graph.is_open(self, cell: Cell) -> Bool {
+  claim result == @has_open(cell)
+
   chunk = @grid.chunk_at(cell) else return true
   @blocks.is_open(chunk, spot_of(cell))
+}
+
+// Opens a solid cell of the box, or makes an open one solid. The caller has to mend its pockets.
+inline fn Graph.flip(edit self, cell: Cell) {
+  proved require @grid.bounds.has(cell)
+  claim @is_rebuilt(old self, Region(cell, cell), not (old self).has_open(cell))
+
+  proof cell_has_its_own_spot(@grid, cell)
+  @blocks.flip(@grid.chunk_inside(cell), spot_of(cell))
 }
 
 // Returns the pocket that has a cell, or none if the cell is solid or outside the box.

@@ -1,7 +1,9 @@
 // How a ship's box of cells is divided into chunks.
+part proofs/grid
+
 import masks
 import ./geometry { Cell, Region, Side }
-import ./mask { Mask, chunk_width }
+import ./mask { Mask, chunk_width, is_between, offset_of, spot_of }
 
 // A chunk has at most 2^11 pockets, and all of a ship's pockets have to be numbered in 32 bits.
 pub const max_chunks = 1 << 20
@@ -17,6 +19,21 @@ BadSize is Shown {
 }
 
 pub type Grid { pub readonly bounds: Region, chunks_across: Cell }
+  claim @bounds.low == Cell(0, 0, 0)
+  claim @chunks_across.x == (@bounds.high.x >> 4) + 1
+  claim @chunks_across.y == (@bounds.high.y >> 4) + 1
+  claim @chunks_across.z == (@bounds.high.z >> 4) + 1
+  claim @chunks_across.x * @chunks_across.y * @chunks_across.z <= max_chunks
+
+// What `chunk_at` returns.
+pub spec fn Grid.chunk_with(self, cell: Cell) -> ChunkId? {
+  opaque
+
+  claim (result is not none) == @bounds.has(cell) by { number_fits(self, cell) }
+
+  number = @chunk_number(chunk_position(cell))
+  if @bounds.has(cell) and 0 <= number < max_chunks { u32(number) } else { none }
+}
 
 pub fn Grid.new(size: Cell) -> Grid fails BadSize {
   if not [size.x, size.y, size.z].all(side => 1 <= side <= max_chunks * chunk_width) {
@@ -24,27 +41,50 @@ pub fn Grid.new(size: Cell) -> Grid fails BadSize {
   }
 
   last = size.minus(Cell(1, 1, 1))
-  grid = Grid {
-    bounds: Region(Cell(0, 0, 0), last),
-    chunks_across: chunk_position(last).plus(Cell(1, 1, 1)),
-  }
-
-  if grid.chunk_count() > max_chunks { fail BadSize { size } }
-  grid
+  across = chunk_position(last).plus(Cell(1, 1, 1))
+  if across.x * across.y * across.z > max_chunks { fail BadSize { size } }
+  Grid { bounds: Region(Cell(0, 0, 0), last), chunks_across: across }
 }
 
 pub fn Grid.chunk_count(self) -> Int { @chunks_across.x * @chunks_across.y * @chunks_across.z }
 
 // Returns the chunk that has a cell, or none if the cell is outside the box.
 pub inline fn Grid.chunk_at(self, cell: Cell) -> ChunkId? {
+  claim result == @chunk_with(cell)
+
   if @bounds.has(cell) { @chunk_inside(cell) } else { none }
 }
 
 // Returns the chunk that has a cell, which has to be inside the box.
-pub inline fn Grid.chunk_inside(self, cell: Cell) -> ChunkId { @chunk_id(chunk_position(cell)) }
+pub inline fn Grid.chunk_inside(self, cell: Cell) -> ChunkId {
+  claim if @bounds.has(cell) { @chunk_with(cell) == result }
+
+  @chunk_id(chunk_position(cell))
+}
+
+// No two cells of the box have the same chunk and spot.
+pub proof fn cell_has_its_own_spot(grid: Grid, cell: Cell) {
+  claim every other: Cell {
+    if grid.bounds.has(cell)
+        and grid.chunk_with(other) == grid.chunk_with(cell)
+        and spot_of(other) == spot_of(cell) {
+      other == cell
+    }
+  } by {
+    spot_gives_offset(other)
+  }
+
+  spot_gives_offset(cell)
+  if grid.chunk_with(cell) is some(chunk) { numbers_give_positions(grid, chunk) }
+}
 
 // Returns a chunk's lowest cell.
 pub fn Grid.origin(self, chunk: ChunkId) -> Cell {
+  claim every cell: Cell {
+    if @chunk_with(cell) == chunk { is_origin_of(cell, result) }
+  }
+
+  proof numbers_give_positions(self, chunk)
   row = Int(chunk) / @chunks_across.x
   Cell(
     Int(chunk) % @chunks_across.x * chunk_width,
@@ -83,12 +123,24 @@ pub fn Grid.chunk_steps(self) -> [Int; 6] {
 
 // Returns the chunks that have a cell of a region, which has to be inside the box.
 pub fn Grid.chunks_in(self, region: Region) -> List<ChunkId> {
+  claim every cell: Cell {
+    if region.has(cell) and @chunk_with(cell) is some(chunk) { result.has(chunk) }
+  }
+
   low = chunk_position(region.low)
   high = chunk_position(region.high)
   var chunks = List<ChunkId>()
-  for z in low.z..=high.z {
-    for y in low.y..=high.y {
-      for x in low.x..=high.x { chunks.push(@chunk_id(Cell(x, y, z))) }
+  for z in low.z..high.z + 1 {
+    invariant @lists_chunks(chunks, low, high, low.x, low.y, z)
+
+    for y in low.y..high.y + 1 {
+      invariant @lists_chunks(chunks, low, high, low.x, y, z)
+
+      for x in low.x..high.x + 1 {
+        invariant @lists_chunks(chunks, low, high, x, y, z)
+
+        chunks.push(@chunk_id(Cell(x, y, z)))
+      }
     }
   }
 
@@ -97,6 +149,12 @@ pub fn Grid.chunks_in(self, region: Region) -> List<ChunkId> {
 
 // Returns a region with a margin around it, as far as that's inside the box.
 pub fn Grid.widened(self, region: Region, margin: Cell) -> Region {
+  claim every cell: Cell {
+    if min(margin.x, min(margin.y, margin.z)) >= 0 and region.has(cell) and @bounds.has(cell) {
+      result.has(cell)
+    }
+  }
+
   (low, high, last) = (region.low.minus(margin), region.high.plus(margin), @bounds.high)
   Region(
     Cell(max(low.x, 0), max(low.y, 0), max(low.z, 0)),
@@ -106,7 +164,15 @@ pub fn Grid.widened(self, region: Region, margin: Cell) -> Region {
 
 // Returns the cells of a chunk that are in a region.
 pub fn Grid.cells_in(self, chunk: ChunkId, region: Region) -> Mask {
+  claim every cell: Cell {
+    if @chunk_with(cell) == chunk { result.has(spot_of(cell)) == region.has(cell) }
+  }
+
   origin = @origin(chunk)
+  prove every cell: Cell { offset_of(spot_of(cell)) == offset_in_chunk(cell) } by {
+    spot_gives_offset(cell)
+  }
+
   Mask.of_box(region.low.minus(origin), region.high.minus(origin))
 }
 
@@ -154,6 +220,8 @@ pub fn Grid.edge_cells(self, chunk: ChunkId) -> Mask {
 }
 
 fn Grid.chunk_id(self, position: Cell) -> ChunkId {
+  claim result == @chunk_number(position)
+
   u32(position.x + @chunks_across.x * (position.y + @chunks_across.y * position.z))
 }
 

@@ -79,6 +79,7 @@ pub simd fn Mask.keep_only(edit self, other: Mask) {
 
 pub simd fn Mask.volume(self) -> Int {
   claim result == range_list(0, 16).sum(y => @count_at(y, 16))
+  claim result >= 0
   claim if result == 0 {
     every spot: Spot { not @has(spot) }
   }

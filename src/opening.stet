@@ -10,11 +10,28 @@ pub data Opening {
   reaches_space: Bool,
 }
 
+// Whether an opening's volume is 0 only if its region is all open, and exactly then for one cell.
+pub spec fn Graph.is_counted_by(self, region: Region, opening: Opening) -> Bool {
+  if opening.volume == 0 {
+    every cell: Cell {
+      if region.has(cell) { @has_open(cell) }
+    }
+  } else {
+    region.low != region.high or not @has_open(region.low)
+  }
+}
+
 pub fn Graph.survey(self, region: Region) -> Opening {
+  claim if @grid.bounds.has(region.low) { @is_counted_by(region, result) }
+
   if region.low == region.high { return @survey_cell(region.low) }
   var opening = Opening { reaches_space: @grid.reaches_edge(region.low, region.high) }
   var rooms = Set<RoomId>()
-  for chunk in @grid.chunks_in(@grid.widened(region, Cell(1, 1, 1))) {
+  chunks = @grid.chunks_in(@grid.widened(region, Cell(1, 1, 1)))
+  for at, chunk in chunks {
+    invariant opening.volume >= 0
+    invariant opening.volume > 0 or @is_rebuilt_in(self, region, chunks[..at], true)
+
     open = @blocks.mask(chunk)
     var solid = @grid.cells_in(chunk, region), touched = Mask {}
     solid.remove_all(open)
@@ -54,6 +71,8 @@ simd fn Graph.take_pocket(
 }
 
 simd fn Graph.survey_cell(self, cell: Cell) -> Opening {
+  claim if @grid.bounds.has(cell) { (result.volume == 0) == @has_open(cell) }
+
   (chunk, spot) = (@grid.chunk_inside(cell), spot_of(cell))
   @pockets.prefetch_all(chunk)
   @prefetch_beyond(chunk, Bounds.of_spot(spot).sides())
@@ -83,10 +102,19 @@ simd fn Graph.survey_cell(self, cell: Cell) -> Opening {
 
 // Removes the blocks in a region, and gives an owner to all that it leads to.
 pub fn Graph.open(edit self, region: Region, opening: Opening, owner: Owner) {
+  proved require @grid.bounds.has(region.low) and @is_counted_by(region, opening)
+  claim @is_rebuilt(old self, region, true)
+
   if opening.volume == 0 { return }
   if region.low == region.high { return @open_cell(region.low, opening.pockets, owner) }
   for id in opening.pockets { @hand_over(id, owner) }
-  for chunk in @grid.chunks_in(region) { @open_in_chunk(chunk, region, owner) }
+  chunks = @grid.chunks_in(region)
+  for at, chunk in chunks {
+    invariant @is_rebuilt_in(old self, region, chunks[..at], true)
+
+    @open_in_chunk(chunk, region, owner)
+  }
+
   @try_unlisting(@pocket_at(region.low) else panic("the region is open"))
 }
 
@@ -99,10 +127,13 @@ inline fn Graph.hand_over(edit self, id: PocketId, owner: Owner) {
 
 // One cell joins just the pockets beside it, so there's no need for a flood.
 simd fn Graph.open_cell(edit self, cell: Cell, beside: [PocketId], owner: Owner) {
+  proved require @grid.bounds.has(cell) and not @has_open(cell)
+  claim @is_rebuilt(old self, Region(cell, cell), true)
+
   (chunk, spot) = (@grid.chunk_inside(cell), spot_of(cell))
   var joined = beside.filter(id => chunk_of(id) == chunk)
   outline = @outline_with_cell(joined, cell)
-  @blocks.flip(chunk, spot)
+  @flip(cell)
   @pockets.share_bounds(chunk, Bounds.of_spot(spot).probe())
   if joined is [only] and beside.size == 1 and @owner_of(only) == owner {
     @reshape_pocket(only, outline)
@@ -155,6 +186,8 @@ inline fn Graph.adopt_small_rooms(edit self, host: PocketId, guests: [PocketId],
 }
 
 fn Graph.open_in_chunk(edit self, chunk: ChunkId, region: Region, owner: Owner) {
+  claim @is_rebuilt_in(old self, region, [chunk], true)
+
   var open = @blocks.mask(chunk), opened = @grid.cells_in(chunk, region)
   opened.remove_all(open)
   start = opened.first() else return

@@ -1,0 +1,69 @@
+// Why each chunk of the box has a number of its own.
+part of grid
+
+spec fn Grid.chunk_number(self, position: Cell) -> Int {
+  opaque
+
+  position.x + @chunks_across.x * (position.y + @chunks_across.y * position.z)
+}
+
+spec fn offset_in_chunk(cell: Cell) -> Cell { Cell(cell.x & 15, cell.y & 15, cell.z & 15) }
+
+spec fn is_origin_of(cell: Cell, origin: Cell) -> Bool {
+  offset = offset_in_chunk(cell)
+  cell.x == origin.x + offset.x and cell.y == origin.y + offset.y and cell.z == origin.z + offset.z
+}
+
+proof fn spot_gives_offset(cell: Cell) { claim offset_of(spot_of(cell)) == offset_in_chunk(cell) }
+
+proof fn two_digits(low: Int, base: Int, high: Int, limit: Int) {
+  require 0 <= low < base, 0 <= high < limit
+
+  spec number = low + base * high
+  claim 0 <= number < base * limit and number % base == low and number / base == high
+}
+
+proof fn number_fits(grid: Grid, cell: Cell) {
+  spec across = grid.chunks_across
+  spec at = chunk_position(cell)
+  spec number = grid.chunk_number(at)
+  claim if grid.bounds.has(cell) {
+    0 <= number < max_chunks
+      and number % across.x == at.x
+      and number / across.x % across.y == at.y
+      and number / across.x / across.y == at.z
+  } by {
+    two_digits(at.y, across.y, at.z, across.z)
+    two_digits(at.x, across.x, at.y + across.y * at.z, across.y * across.z)
+    unfold grid.chunk_number(at)
+  }
+}
+
+proof fn numbers_give_positions(grid: Grid, chunk: ChunkId) {
+  spec across = grid.chunks_across
+  claim every cell: Cell {
+    if grid.chunk_with(cell) == chunk {
+      chunk % across.x == cell.x >> 4
+        and chunk / across.x % across.y == cell.y >> 4
+        and chunk / across.x / across.y == cell.z >> 4
+    }
+  } by {
+    number_fits(grid, cell)
+  }
+}
+
+// Whether a list has each chunk from low to high that a loop over them reaches before (x, y, z).
+spec fn Grid.lists_chunks(
+  self,
+  chunks: [ChunkId],
+  low: Cell,
+  high: Cell,
+  x: Int,
+  y: Int,
+  z: Int,
+) -> Bool {
+  every at: Cell {
+    is_done = at.z < z or (at.z == z and (at.y < y or (at.y == y and at.x < x)))
+    if is_between(low, at, high) and is_done { chunks.any(chunk => chunk == @chunk_number(at)) }
+  }
+}
