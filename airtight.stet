@@ -15,6 +15,8 @@ import ./src/leak { path_to_space }
 import ./src/mask { Mask }
 import ./src/rooms { Part, Rooms, has_id }
 
+pub type Side = geometry.Side
+
 pub type Cell = geometry.Cell
 pub type Region = geometry.Region
 pub type Room = rooms.Room

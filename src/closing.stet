@@ -27,9 +27,12 @@ pub simd fn Graph.trim(edit self, cell: Cell) -> Trim? {
     @is_rebuilt(old self, Region(cell, cell), false)
   }
 
+  claim if result is not none { @divides_nothing(cell) }
+
   if @grid.reaches_edge(cell, cell) { return none }
   (chunk, spot) = (@grid.chunk_inside(cell), spot_of(cell))
-  vicinity = Vicinity.of(@blocks.mask(chunk), spot)
+  open = @blocks.mask(chunk)
+  vicinity = Vicinity.of(open, spot)
   if not vicinity.has_a_way_round() or not @keeps_links(cell, vicinity) { return none }
 
   side = Side.all.first_where(each => vicinity.is_open(each)) else panic("a way round has a cell")
@@ -39,22 +42,59 @@ pub simd fn Graph.trim(edit self, cell: Cell) -> Trim? {
   anchor = if before.anchor == spot { spot_of(neighbor) } else { before.anchor }
   @reshape_pocket(id, Outline { ..before, volume: before.volume - 1, anchor })
   @flip(cell)
+  proof trimming(old self, self, cell, open, vicinity)
   Trim { owner: @owner_of(id), neighbor }
+}
+
+// Whether a block's open neighbors all lead to one another. Those in its own chunk do so inside it,
+// and each of the others is two steps from one of those.
+spec fn Graph.divides_nothing(self, block: Cell) -> Bool {
+  opaque
+
+  (every open: Mask {
+    if @is_mask_at(block, open) { joins_neighbors(open, spot_of(block)) }
+  })
+    and every out: Side {
+      across = block.toward(out)
+      @grid.bounds.has(across)
+        and (is_in_same_chunk(block, across) or not @has_open(across) or any side: Side {
+          side != opposite(out)
+            and @is_open_in_chunk(block, side)
+            and @has_open(across.toward(side))
+        })
+    }
+}
+
+spec fn Graph.is_mask_at(self, cell: Cell, open: Mask) -> Bool {
+  @grid.chunk_with(cell) is some(chunk)
+    and every spot: Spot { open.has(spot) == @blocks.has(chunk, spot) }
+}
+
+spec fn Graph.is_open_in_chunk(self, cell: Cell, side: Side) -> Bool {
+  is_in_same_chunk(cell, cell.toward(side)) and @has_open(cell.toward(side))
 }
 
 // Whether each step from a cell into another chunk can be made as well from a cell next to it.
 inline fn Graph.keeps_links(self, cell: Cell, vicinity: Vicinity) -> Bool {
-  for out in Side.all {
-    across = cell.plus(out.step)
-    if is_in_same_chunk(cell, across) or not @is_open(across) { continue }
-    has_twin = Side.all.any(side => {
-      side != opposite(out) and vicinity.is_open(side) and @is_open(across.plus(side.step))
-    })
+  claim if result {
+    every out: Side { @has_twin(cell, vicinity, out) }
+  }
 
-    if not has_twin { return false }
+  for out in Side.all {
+    if not @keeps_link(cell, vicinity, out) { return false }
   }
 
   true
+}
+
+inline fn Graph.keeps_link(self, cell: Cell, vicinity: Vicinity, out: Side) -> Bool {
+  claim if result { @has_twin(cell, vicinity, out) }
+
+  across = cell.plus(out.step)
+  if is_in_same_chunk(cell, across) or not @is_open(across) { return true }
+  Side.all.any(side => {
+    side != opposite(out) and vicinity.is_open(side) and @is_open(across.plus(side.step))
+  })
 }
 
 // Makes an open cell solid, and relabels its pocket.

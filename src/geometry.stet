@@ -43,6 +43,13 @@ pub inline fn Sides.each(self, visit: fn(Side)) {
 
 pub fn Cell.plus(self, other: Cell) -> Cell { Cell(@x + other.x, @y + other.y, @z + other.z) }
 
+// What `plus(side.step)` returns. Where that would overflow, it's the cell itself.
+pub spec fn Cell.toward(self, side: Side) -> Cell {
+  (x, y, z) = (@x + side.step.x, @y + side.step.y, @z + side.step.z)
+  fits = min(x, min(y, z)) >= Int.min_value() and max(x, max(y, z)) <= Int.max_value()
+  if fits { Cell { x, y, z } } else { self }
+}
+
 pub fn Cell.minus(self, other: Cell) -> Cell { Cell(@x - other.x, @y - other.y, @z - other.z) }
 
 pub fn Cell.shares_a_face_with(self, other: Cell) -> Bool {

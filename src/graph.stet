@@ -3,7 +3,7 @@
 // A pocket is a set of open cells that are connected inside one chunk. Two pockets in neighboring
 // chunks are linked when their face masks overlap. So open cells are connected exactly when their
 // pockets are, and a search of this graph stands in for a flood of the whole ship.
-part loading, opening, closing, zoning
+part loading, opening, closing, zoning, proofs/trimming
 
 import parallel
 import ./blocks { Blocks }
@@ -11,13 +11,13 @@ import ./districts {
   DistrictId, Districts, Owner, first_unlisted, is_unlisted, no_district, unlisted_id,
 }
 import ./geometry { Cell, Region, Side, Sides, opposite }
-import ./grid { ChunkId, Grid, cell_has_its_own_spot }
+import ./grid { ChunkId, Grid, cell_has_its_own_spot, step_inside_chunk }
 import ./mask { Mask, Spot, is_in_same_chunk, offset_of, spot_of, spot_on_face }
 import ./outline { Bounds, Outline }
 import ./pockets { End, PocketId, Pockets, chunk_of, end_between }
 import ./race { Race }
 import ./rooms { Part, RoomId, Rooms }
-import ./vicinity { Vicinity }
+import ./vicinity { Vicinity, joins_neighbors, open_side_is_real, way_round_is_real }
 
 pub type Graph {
   pub readonly grid: Grid,
@@ -65,6 +65,10 @@ pub inline fn Graph.is_open(self, cell: Cell) -> Bool {
 // Opens a solid cell of the box, or makes an open one solid. The caller has to mend its pockets.
 inline fn Graph.flip(edit self, cell: Cell) {
   proved require @grid.bounds.has(cell)
+  claim @grid.chunk_with(cell) is some(chunk) and every spot: Spot {
+    @blocks.has(chunk, spot) == ((old @blocks).has(chunk, spot) != (spot == spot_of(cell)))
+  }
+
   claim @is_rebuilt(old self, Region(cell, cell), not (old self).has_open(cell))
 
   proof cell_has_its_own_spot(@grid, cell)

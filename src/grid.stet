@@ -3,7 +3,7 @@ part proofs/grid
 
 import masks
 import ./geometry { Cell, Region, Side }
-import ./mask { Mask, chunk_width, is_between, offset_of, spot_of }
+import ./mask { Mask, chunk_width, is_between, is_in_same_chunk, offset_of, spot_of }
 
 // A chunk has at most 2^11 pockets, and all of a ship's pockets have to be numbered in 32 bits.
 pub const max_chunks = 1 << 20

@@ -67,3 +67,24 @@ spec fn Grid.lists_chunks(
     if is_between(low, at, high) and is_done { chunks.any(chunk => chunk == @chunk_number(at)) }
   }
 }
+
+pub proof fn step_inside_chunk(grid: Grid, cell: Cell, side: Side) {
+  spec next = cell.toward(side)
+  spec offset = offset_of(spot_of(cell)).toward(side)
+
+  require grid.bounds.has(cell),
+    grid.bounds.has(next),
+    is_between(Cell(0, 0, 0), offset, Cell(15, 15, 15))
+
+  claim grid.chunk_with(next) == grid.chunk_with(cell) and is_in_same_chunk(cell, next)
+  claim offset_of(spot_of(next)) == offset
+
+  spot_gives_offset(cell)
+  spot_gives_offset(next)
+  prove chunk_position(next) == chunk_position(cell) by { cases side }
+  same_position(cell, next)
+}
+
+proof fn same_position(a: Cell, b: Cell) {
+  claim is_in_same_chunk(a, b) == (chunk_position(a) == chunk_position(b))
+}

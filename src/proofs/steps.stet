@@ -20,13 +20,13 @@ proof fn cells_are_in(part: Mask, whole: Mask) {
 }
 
 // Whether a mask has the cell at an offset, which may be outside its chunk.
-spec fn Mask.has_at(self, x: Int, y: Int, z: Int) -> Bool {
+pub spec fn Mask.has_at(self, x: Int, y: Int, z: Int) -> Bool {
   opaque
 
   0 <= x < 16 and 0 <= y < 16 and 0 <= z < 16 and @layers[z].has(x, y)
 }
 
-spec fn Mask.has_beside(self, x: Int, y: Int, z: Int) -> Bool {
+pub spec fn Mask.has_beside(self, x: Int, y: Int, z: Int) -> Bool {
   @has_at(x - 1, y, z)
     or @has_at(x + 1, y, z)
     or @has_at(x, y - 1, z)
@@ -145,13 +145,10 @@ proof fn stepping(open: Mask, cells: Mask, from: Cell, x: Offset, y: Offset, z: 
   }
 }
 
-proof fn shut_in_cell(open: Mask, cells: Mask, x: Offset, y: Offset, z: Offset) {
+pub proof fn stepping_from_any_side(open: Mask, cells: Mask, x: Int, y: Int, z: Int) {
   require cells.is_shut_in(open)
-  claim not has_bit(cells.row_reached(y, z) & open.row_at(y, z) & ~cells.row_at(y, z), x)
+  claim if open.has_at(x, y, z) and cells.has_beside(x, y, z) { cells.has_at(x, y, z) }
 
-  bit_reached(cells, x, y, z)
-  bit_of_row(cells, x, y, z)
-  bit_of_row(open, x, y, z)
   if open.has_at(x, y, z) {
     stepping(open, cells, Cell(x - 1, y, z), x, y, z)
     stepping(open, cells, Cell(x + 1, y, z), x, y, z)
@@ -160,6 +157,16 @@ proof fn shut_in_cell(open: Mask, cells: Mask, x: Offset, y: Offset, z: Offset) 
     stepping(open, cells, Cell(x, y, z - 1), x, y, z)
     stepping(open, cells, Cell(x, y, z + 1), x, y, z)
   }
+}
+
+proof fn shut_in_cell(open: Mask, cells: Mask, x: Offset, y: Offset, z: Offset) {
+  require cells.is_shut_in(open)
+  claim not has_bit(cells.row_reached(y, z) & open.row_at(y, z) & ~cells.row_at(y, z), x)
+
+  bit_reached(cells, x, y, z)
+  bit_of_row(cells, x, y, z)
+  bit_of_row(open, x, y, z)
+  stepping_from_any_side(open, cells, x, y, z)
 }
 
 proof fn no_bits_make_zero(row: u16) {
