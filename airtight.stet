@@ -61,6 +61,8 @@ pub type Ship { graph: Graph, rooms: Rooms }
 
 // Returns a ship with no blocks, whose box runs from (0, 0, 0) to just short of size.
 pub fn Ship.new(size: Cell) -> Ship fails BadSize {
+  claim if succeeds { result.total_air() == 0 }
+
   box = Grid(size)
   ship_of(box, chunk => box.cells_in(chunk, box.bounds))
 }
@@ -68,6 +70,8 @@ pub fn Ship.new(size: Cell) -> Ship fails BadSize {
 // Returns a ship that has a block at each cell of its box for which is_solid returns true. Its
 // rooms have no air.
 pub fn Ship.from_blocks(size: Cell, is_solid: fn(Cell) -> Bool) -> Ship fails BadSize {
+  claim if succeeds { result.total_air() == 0 }
+
   box = Grid(size)
   ship_of(box, chunk => box.cells_where(chunk, cell => not is_solid(cell)))
 }
@@ -88,6 +92,9 @@ pub simd fn Ship.is_open(self, cell: Cell) -> Bool {
 }
 
 pub inline fn Ship.place_at(self, cell: Cell) -> Place {
+  claim (result is :solid) == not @graph.has_open(cell)
+  claim if result is :room(room) { @room(room.id) == room }
+
   if not @bounds().has(cell) { return :space }
   pocket = @graph.pocket_at(cell) else return :solid
   match @graph.owner_of(pocket) {

@@ -53,6 +53,8 @@ pub spec fn Cell.toward(self, side: Side) -> Cell {
 pub fn Cell.minus(self, other: Cell) -> Cell { Cell(@x - other.x, @y - other.y, @z - other.z) }
 
 pub fn Cell.shares_a_face_with(self, other: Cell) -> Bool {
+  claim result == (self != other and Side.all.any(side => @toward(side) == other))
+
   (@x - other.x).abs() + (@y - other.y).abs() + (@z - other.z).abs() == 1
 }
 

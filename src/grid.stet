@@ -36,6 +36,13 @@ pub spec fn Grid.chunk_with(self, cell: Cell) -> ChunkId? {
 }
 
 pub fn Grid.new(size: Cell) -> Grid fails BadSize {
+  claim if succeeds {
+    every cell: Cell {
+      result.bounds.has(cell)
+        == (0 <= cell.x < size.x and 0 <= cell.y < size.y and 0 <= cell.z < size.z)
+    }
+  }
+
   if not [size.x, size.y, size.z].all(side => 1 <= side <= max_chunks * chunk_width) {
     fail BadSize { size }
   }
@@ -204,6 +211,12 @@ pub simd fn Grid.cells_where(self, chunk: ChunkId, test: fn(Cell) -> Bool) -> Ma
 
 // Whether any cell from low to high, which are in the box, shares a face with the space outside it.
 pub inline fn Grid.reaches_edge(self, low: Cell, high: Cell) -> Bool {
+  claim if @bounds.has(low) and @bounds.has(high) and is_between(low, low, high) {
+    result == Side.all.any(
+      side => not @bounds.has(low.toward(side)) or not @bounds.has(high.toward(side))
+    )
+  }
+
   last = @bounds.high
   low.x == 0 or low.y == 0 or low.z == 0 or high.x == last.x or high.y == last.y or high.z == last.z
 }

@@ -96,9 +96,21 @@ pub inline fn Layer.spread(self) -> Layer {
   along_x.union(@moved_along_y(1)).union(@moved_along_y(-1))
 }
 
+// Returns the cells that have no neighbor below them in x or y, as a patch's lowest cell hasn't.
+inline fn Layer.corners(self) -> Layer {
+  claim every x in 0..16 {
+    every y in 0..16 {
+      result.has(x, y)
+        == (@has(x, y) and (x == 0 or not @has(x - 1, y)) and (y == 0 or not @has(x, y - 1)))
+    }
+  }
+
+  Layer.by_row(y => @rows[y] & ~(@rows[y] <<% 1)).without(@moved_along_y(1))
+}
+
 // Visits at least one cell of each connected patch, and just one of a rectangle.
 pub inline fn Layer.each_corner(self, visit: fn(Offset, Offset)) {
-  corners = Layer.by_row(y => @rows[y] & ~(@rows[y] <<% 1)).without(@moved_along_y(1))
+  corners = @corners()
   each_bit(corners.used_rows(), y => each_bit(corners.rows[y], x => visit(x, y)))
 }
 

@@ -7,6 +7,8 @@ const batch_size = 256
 // Labels and links every chunk, and adds the sealed rooms to rooms, in the order of their first
 // cells. open_cells has to keep to cells that are inside the box.
 pub fn Graph.new(grid: Grid, edit rooms: Rooms, open_cells: fn(ChunkId) -> Mask) -> Graph {
+  claim result.grid == grid and rooms.total_air == old rooms.total_air
+
   count = grid.chunk_count()
   var graph = Graph {
     grid,
@@ -98,6 +100,8 @@ fn Graph.found_districts(edit self) -> List<Founder> {
 }
 
 simd fn Graph.find_rooms(edit self, founders: [Founder], edit rooms: Rooms) {
+  claim rooms.total_air == old rooms.total_air
+
   for id in 0..u32(@districts.id_count()) {
     if @districts.is_on_edge(id) { _ = @districts.assign(id, :space) }
   }

@@ -1,9 +1,9 @@
 // What a ship keeps of a pocket's cells. It's a few numbers, since the chunk's air mask has the
 // rest.
-import ./geometry { Cell, Sides }
+import ./geometry { Cell, Region, Sides }
 import ./grid { Grid }
 import ./layer { Layer }
-import ./mask { Mask, Spot, offset_of }
+import ./mask { Mask, Spot, is_between, offset_of }
 
 // A box in a chunk, packed so that one addition compares all six of its sides. Each side has five
 // bits, with 16 - low or high + 1. Adding x or 15 - x sets the top one if x is on the inner side.
@@ -51,6 +51,20 @@ pub inline fn Bounds.sides(self) -> Sides {
   }
 
   Sides { bits: u8(bits) }
+}
+
+// Bounds give back their corners, and meet just the boxes that share a cell with them.
+pub proof fn bounds_are_a_box(ours: Region, theirs: Region, is_exclusive: Bool) {
+  spec chunk = Region(Cell(0, 0, 0), Cell(15, 15, 15))
+
+  require chunk.has(ours.low), chunk.has(ours.high), chunk.has(theirs.low), chunk.has(theirs.high)
+
+  spec bounds = Bounds.between(ours.low, ours.high).with_exclusive(is_exclusive)
+  claim bounds.low() == ours.low and bounds.high() == ours.high
+  claim bounds.is_exclusive() == is_exclusive and bounds != no_bounds
+  claim bounds.meets(Probe.between(theirs.low, theirs.high))
+    == (is_between(ours.low, ours.low, theirs.high)
+      and is_between(theirs.low, theirs.low, ours.high))
 }
 
 // The sum can't carry from one side into the next.

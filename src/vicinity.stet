@@ -119,6 +119,9 @@ pub proof fn way_round_is_real(vicinity: Vicinity, before: Mask, spot: Spot, aft
 }
 
 inline fn spread(cells: Int) -> Int {
+  proved require 0 <= cells < 1 << 27
+  claim never panics
+
   along_x = ((cells & ~(low_x << 2)) << 1) | ((cells & ~low_x) >> 1)
   along_y = ((cells & ~(low_y << 6)) << 3) | ((cells & ~low_y) >> 3)
   cells | along_x | along_y | (cells << 9) | (cells >> 9)
