@@ -10,8 +10,6 @@ pub inline fn Sweep.here(self) -> u32 { @steps[@at].node }
 
 pub inline fn Sweep.previous(self) -> u32 { @steps[@steps[@at].came_from].node }
 
-pub inline fn Sweep.reached_count(self) -> Int { @steps.size }
-
 // Adds a neighbor of the current node, if it's new. That's hard to predict, so there's no branch.
 pub inline fn Sweep.reach(edit self, node: u32, is_new: Bool) {
   @steps.push(Step { node, came_from: @at })
