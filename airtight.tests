@@ -36,6 +36,7 @@ test "the districts and their owners are right after every edit" {
 fn Ship.expect_sound_owners(self, region: Region) {
   all = @graph.grid.chunks_in(region).flat_map(chunk => @graph.pockets.in_chunk(chunk))
   expect_sound_districts(@graph, all)
+  expect @graph.districts.id_count() <= all.size  // Or else their records aren't being reused.
   var volumes = Map<Owner, Int>()
   for id in all {
     owner = @graph.owner_of(id)

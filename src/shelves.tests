@@ -25,6 +25,14 @@ test "each chunk keeps its own words as its shelf grows and moves" {
   }
 }
 
+test "a stretch that one chunk leaves is given to the next that needs as much" {
+  var shelves = Shelves(2)
+  for _ in 0..2 { shelves.grow(0, 5, 5) }
+  size = shelves.words.size
+  shelves.grow(1, 5, 5)
+  expect shelves.words.size == size
+}
+
 fn stretch(shelf: Shelf, number: Int) -> (Int, Int) {
   if number == column_count {
     (shelf.links_start(), Int(shelf.link_words))

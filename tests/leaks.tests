@@ -113,3 +113,46 @@ fn random_hole(edit rng: random.Rng, size: Cell, margin: Int) -> Cell {
     else => Cell { ..cell, z: margin + far * (size.z - 1) }
   }
 }
+
+fn crosses_a_border(from: Cell, to: Cell) -> Bool {
+  (from.x / 16, from.y / 16, from.z / 16) != (to.x / 16, to.y / 16, to.z / 16)
+}
+
+// Returns the fewest borders of chunks that air has to cross, from each cell that leads to a hole.
+fn borders_to(plain: Model, holes: [Cell]) -> Map<Cell, Int> {
+  var fewest = Map<Cell, Int>(), pending = Deque<(Cell, Int)>()
+  for hole in holes { pending.push_back((hole, 0)) }
+  while pending.pop_front() is some((cell, count)) {
+    if plain.index(cell) is none or plain.is_solid(cell) or fewest.has(cell) { continue }
+    fewest[cell] = count
+    for next in model.neighbors(cell) {
+      if crosses_a_border(cell, next) {
+        pending.push_back((next, count + 1))
+      } else {
+        pending.push_front((next, count))
+      }
+    }
+  }
+
+  fewest
+}
+
+test "a short leak path through caves passes through the fewest chunks" {
+  inside = Region(Cell(1, 1, 1), Cell(126, 2, 126))
+  holes = [Cell(0, 1, 20), Cell(0, 2, 21), Cell(100, 1, 127), Cell(101, 2, 127)]
+  var rng = random.new(u64(each(0..4)))
+  plain = Model(Cell(128, 4, 128), cell => {
+    if inside.has(cell) { rng.below(100) < 25 } else { not holes.has(cell) }
+  })
+
+  (ship, fewest) =
+    (Ship.from_blocks(plain.size, cell => plain.is_solid(cell)), borders_to(plain, holes))
+  expect fewest.size > 10_000
+  for start, count in fewest {
+    if (start.x + start.z) % 16 != 0 { continue }
+    path = ship.leak_path(start) else panic("the cell leads to a hole")
+    var crossed = 0
+    for at in 1..path.size - 1 { crossed += Int(crosses_a_border(path[at - 1], path[at])) }
+    expect crossed == count
+  }
+}
