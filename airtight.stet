@@ -5,7 +5,7 @@
 
 pub module
 
-part src/rules, src/proofs/events
+part src/rules
 
 import ./src/districts { Owner }
 import ./src/geometry
@@ -242,7 +242,6 @@ inline fn join_rooms(edit all: Rooms, opening: Opening, cell: Cell) -> (List<Eve
     }
   }
 
-  proof one_event(event, old all, all)
   ([event], :room(id))
 }
 
@@ -257,9 +256,7 @@ fn breach_rooms(edit all: Rooms, ids: [RoomId]) -> List<Event> {
       if any_names(events, gone) { all.held(gone) is none }
     }
 
-    spec before = all
     event = Event.breached(all.remove(id))
-    proof one_more_event(events, event, old all, before, all)
     events.push(event)
   }
 
@@ -310,10 +307,11 @@ fn Ship.fill_cell(edit self, cell: Cell) -> List<Event> {
   trim = @graph.trim(cell) else return @settle_cut(@graph.close_cell(cell))
   :room(id) = trim.owner else return []
   event = Event.resized(@rooms.trim(id, cell, trim.neighbor))
-  proof one_event(event, old @rooms, @rooms)
   [event]
 }
 
+// The graph isn't proved, so this checks that no cut's owner is an id that an earlier cut could
+// take.
 fn Ship.settle_cuts(edit self, take cuts: List<Cut>) -> List<Event> {
   require cuts.all(cut => cut.owner is not :room(id) or Int(id) <= @rooms.last_id)
   proved require every j in 0..cuts.size {
@@ -325,7 +323,6 @@ fn Ship.settle_cuts(edit self, take cuts: List<Cut>) -> List<Event> {
 
   var events = List<Event>()
   for at, cut in take cuts {
-    invariant @total_air() + events.sum(event => event.air_lost()) == old @total_air()
     invariant tell_all(events, old @rooms, @rooms)
     invariant every id: RoomId {
       if any_names(events, id) {
@@ -334,9 +331,7 @@ fn Ship.settle_cuts(edit self, take cuts: List<Cut>) -> List<Event> {
       }
     }
 
-    spec before = @rooms
     more = @settle_cut(cut)
-    proof more_events(events, more, old @rooms, before, @rooms)
     events.append(more)
   }
 
@@ -357,7 +352,6 @@ fn Ship.settle_cut(edit self, take cut: Cut) -> List<Event> {
   events: List<Event> = match cut.owner {
     :room(id) => {
       event = @divide_room(id, cut.volume, pieces)
-      proof one_event(event, old @rooms, @rooms)
       [event]
     }
     :space => @seal_rooms(pieces.enclosed)
@@ -402,14 +396,9 @@ fn Ship.seal_rooms(edit self, parts: [Part]) -> List<Event> {
   var events = List<Event>()
   for part in parts {
     invariant tell_all(events, old @rooms, @rooms)
-    invariant every id: RoomId {
-      if any_names(events, id) { old @rooms.last_id < Int(id) <= @rooms.last_id }
-    }
 
-    spec before = @rooms
     room = @rooms.seal(part)
     @graph.assign(room.cell, :room(room.id))
-    proof one_more_event(events, :sealed(room), old @rooms, before, @rooms)
     events.push(:sealed(room))
   }
 

@@ -122,15 +122,10 @@ pub simd fn Blocks.mask(self, chunk: ChunkId) -> Mask {
   for z in 0..16 { open.layers[z] = @layers[recipe.layers[z]] }
   var left = ~recipe.flips_of(no_flip)
   while left != 0 {
-    invariant every k in 0..16 {
-      if has_bit(left, k) { recipe.flips[k] != no_flip }
-    }
-
     invariant every spot: Spot {
       open.has(spot) == (recipe.stack_has(@layers, spot) != recipe.has_flipped(left, spot))
     }
 
-    proof next_flip(recipe, left)
     open.flip(recipe.flips[left.trailing_zeros()])
     left &= left - 1
   }
@@ -145,14 +140,11 @@ pub simd fn Blocks.set_mask(edit self, chunk: ChunkId, open: Mask) {
   if @recipes[chunk].own_mask() is some(place) {
     @own_masks[place] = open
   } else if @share_layers(open) is some(recipe) {
-    proof stacking(recipe, @layers, @own_masks, open)
     @recipes[chunk] = recipe
   } else {
     @recipes[chunk] = Recipe.of_own_mask(@own_masks.size)
     @own_masks.push(open)
   }
-
-  proof changing_a_chunk(old self, @recipes, @layers, @own_masks, chunk)
 }
 
 // Opens a solid cell, or makes an open one solid.
@@ -169,8 +161,6 @@ pub inline fn Blocks.flip(edit self, chunk: ChunkId, spot: Spot) {
   } else if not recipe.try_flipping(spot) {
     return @flip_and_restack(chunk, spot)
   }
-
-  proof changing_a_chunk(old self, @recipes, @layers, @own_masks, chunk)
 }
 
 fn Blocks.flip_and_restack(edit self, chunk: ChunkId, spot: Spot) {
@@ -195,9 +185,6 @@ inline fn Blocks.share_layers(edit self, open: Mask) -> Recipe? {
 
   var recipe = Recipe {}
   for z in 0..16 {
-    invariant @only_adds_layers(old self) and recipe.flips == [no_flip; 16]
-    invariant every done in 0..z { @layers.get(recipe.layers[done]) == open.layers[done] }
-
     is_repeat = z > 0 and open.layers[z].equals(open.layers[z - 1])
     recipe.layers[z] = if is_repeat { recipe.layers[z - 1] } else { try @share(open.layers[z]) }
   }

@@ -162,8 +162,6 @@ fn Graph.close_in_chunk(edit self, chunk: ChunkId, region: Region, edit cuts: Ma
   origin = @grid.origin(chunk)
   closed_sides = Outline.of(lost, before, first_lost, @grid, origin).bounds.sides()
   while lost.first() is some(spot) {
-    invariant are_by_owner(cuts)
-
     var rest = before.flood(spot)
     lost.remove_all(rest)
     stale = @pockets.with_cells(chunk, rest, spot)

@@ -77,12 +77,7 @@ pub proof fn cell_has_its_own_spot(grid: Grid, cell: Cell) {
         and spot_of(other) == spot_of(cell) {
       other == cell
     }
-  } by {
-    spot_gives_offset(other)
   }
-
-  spot_gives_offset(cell)
-  if grid.chunk_with(cell) is some(chunk) { numbers_give_positions(grid, chunk) }
 }
 
 // Returns a chunk's lowest cell.
@@ -91,7 +86,6 @@ pub fn Grid.origin(self, chunk: ChunkId) -> Cell {
     if @chunk_with(cell) == chunk { is_origin_of(cell, result) }
   }
 
-  proof numbers_give_positions(self, chunk)
   row = Int(chunk) / @chunks_across.x
   Cell(
     Int(chunk) % @chunks_across.x * chunk_width,
@@ -176,9 +170,6 @@ pub fn Grid.cells_in(self, chunk: ChunkId, region: Region) -> Mask {
   }
 
   origin = @origin(chunk)
-  prove every cell: Cell { offset_of(spot_of(cell)) == offset_in_chunk(cell) } by {
-    spot_gives_offset(cell)
-  }
 
   Mask.of_box(region.low.minus(origin), region.high.minus(origin))
 }

@@ -128,9 +128,8 @@ pub inline fn Layer.flood(self, seeds: Layer) -> Layer {
   claim @grows(seeds, result) and result.is_shut_in(self)
 
   var cells = seeds
-  proof growing_by_nothing(self, seeds)
   loop {
-    invariant @grows(seeds, cells)
+    invariant @grows(seeds, cells)  // Nothing is taken in that the seeds don't lead to.
 
     next = cells.spread().within(self)
     proof spreading(self, cells, next)

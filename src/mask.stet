@@ -4,7 +4,7 @@ part proofs/flood, proofs/mask, proofs/steps
 
 import ./geometry { Cell, Side, opposite }
 import ./layer { Layer, Offset, is_subset, spread_row }
-import ./proofs/ranks { rank, rank_of_u16, rank_steps }
+import ./proofs/ranks { rank, rank_steps }
 
 pub const chunk_width = 16
 
@@ -89,10 +89,6 @@ pub simd fn Mask.volume(self) -> Int {
     invariant every y in 0..16 { counts[y] == @count_at(y, z) }
 
     for y in 0..16 {
-      invariant every row in 0..16 {
-        counts[row] == if row < y { @count_at(row, z + 1) } else { @count_at(row, z) }
-      }
-
       proof counting_a_row(self, y, z)
       counts[y] += u16(@layers[z].rows[y].count_ones())
     }
@@ -264,24 +260,17 @@ pub simd fn Mask.flood(self, start: Spot) -> Mask {
   var pending: u16 = 0
   proof starting_a_flood(self, start, found)
   loop {
+    // All that's found can be reached, and only this layer and the pending ones lead to any more.
     invariant is_flooding(self, start, found)
     invariant every k in 0..16 { k == z or has_bit(pending, k) or is_settled(self, found, k) }
 
-    spec (before, waiting) = (found, pending)
+    spec before = found
     cells = @layers[z].flood(found.layers[z])
     found.layers[z] = cells
     pending &= ~(u16(1) << z)
     if z > 0 and @spill(edit found, z - 1, cells) { pending |= u16(1) << (z - 1) }
     has_risen = z < 15 and @spill(edit found, z + 1, cells)
     proof flooding_a_layer(self, start, before, found, z)
-    prove every k in 0..16 {
-      if has_bit(waiting, k) and k != z { has_bit(pending, k) }
-    }
-
-    prove z == 0 or has_bit(pending, z - 1) or found.layers[z - 1] == before.layers[z - 1]
-    prove every k in 0..16 {
-      (has_risen and k == z + 1) or has_bit(pending, k) or is_settled(self, found, k)
-    }
 
     if has_risen {
       z += 1

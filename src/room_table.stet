@@ -186,7 +186,6 @@ inline fn compact_page(edit entries: List<Entry>, page: Page, start: Size) -> Pa
   }
 
   proof next_bit(page.live, done)
-  proof subset_has_lower_rank(page.live, page.stored, 64)
   Page { ..page, start, stored: page.live }
 }
 
@@ -196,9 +195,7 @@ fn RoomTable.drop_empty_pages(edit self) {
 
   if @pages.count(page => page.live == 0) * 2 > @pages.size {
     @pages.retain(page => page.live != 0)
-    prove every id: RoomId { entry_index(@pages, id) == entry_index(old @pages, id) } by {
-      dropping_pages(old @pages, @pages, id)
-    }
+    prove every id: RoomId { entry_index(@pages, id) == entry_index(old @pages, id) }
   }
 }
 

@@ -90,7 +90,6 @@ pub fn Rooms.oldest_first(self) -> List<Room> {
   claim result.sum(room => room.air) == @total_air
 
   rooms = @by_id.oldest_first()
-  proof unfold @by_id.is_listed_by(rooms, Int.max_value() + 1)
   proof listed_air(@by_id, rooms, @last_id)
   rooms
 }
@@ -116,7 +115,6 @@ fn Rooms.add(edit self, room: Room) {
 
   @by_id.add(room)
   @last_id += 1
-  proof changing_a_room(old @by_id, @by_id, room.id, old @last_id)
   @total_air += room.air
 }
 
@@ -140,7 +138,6 @@ inline fn Rooms.replace(edit self, before: Room, after: Room) {
   claim @held(after.id) == after and @differ_only_at(old self, after.id)
 
   @by_id.update(after)
-  proof changing_a_room(old @by_id, @by_id, after.id, @last_id)
   @total_air += after.air - before.air
 }
 
@@ -220,13 +217,9 @@ pub fn Rooms.split(edit self, id: RoomId, take parts: List<Part>) -> Split {
   split = divide(@existing(id), parts, @last_id)
   @replace(split.before, split.after[0])
   for at in 1..split.after.size {
-    invariant @last_id == old @last_id + at - 1
     invariant @total_air
       == old @total_air - split.before.air + split.after[..at].sum(room => room.air)
     invariant every done in 0..at { @held(split.after[done].id) == split.after[done] }
-    invariant every other: RoomId {
-      has_id(split.after, other) or @held(other) == (old self).held(other)
-    }
 
     @add(split.after[at])
   }

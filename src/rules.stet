@@ -18,6 +18,17 @@ spec fn tell_all(events: [Event], before: Rooms, after: Rooms) -> Bool {
   }
 }
 
+// The same, for an edit that has one event.
+spec fn Event.tells_all(self, before: Rooms, after: Rooms) -> Bool {
+  reuses_no_id(before, after) and every id: RoomId {
+    if @names(id) {
+      @is_true_of(id, before.held(id), after.held(id))
+    } else {
+      after.held(id) == before.held(id)
+    }
+  }
+}
+
 // Every id that a ship has used is at most its last_id.
 spec fn reuses_no_id(before: Rooms, after: Rooms) -> Bool {
   before.last_id <= after.last_id and every id: RoomId {

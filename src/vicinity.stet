@@ -24,12 +24,8 @@ pub inline fn Vicinity.of(cells: Mask, spot: Spot) -> Vicinity {
 
   // At the chunk's side, this reads the middle cell's own row or layer again, and then drops it.
   for z in 0..3 {
-    invariant has_rows(open, cells, at, 3 * z)
-
     layer = cells.layers[(at.z + z - 1).clamp(0, 15)]
     for y in 0..3 {
-      invariant has_rows(open, cells, at, 3 * z + y)
-
       proof adding_a_row(open, cells, spot, y, z)
       row = Int(layer.rows[(at.y + y - 1).clamp(0, 15)])
       open |= (((row << 1) >> at.x) & 7) << (3 * y + 9 * z)
@@ -57,12 +53,11 @@ pub inline fn Vicinity.has_a_way_round(self) -> Bool {
   goal = @open & neighbors
   var found = goal & -goal
   loop {
+    // All that's found can be reached from the first of the neighbors.
     invariant 0 <= found < 1 << 27 and @leads_to(goal & -goal, found)
 
     before = found
     for _ in 0..4 {
-      invariant 0 <= found < 1 << 27 and @leads_to(goal & -goal, found)
-
       proof spreading(self, goal & -goal, found)
       found = spread(found) & @open
     }
@@ -94,8 +89,6 @@ pub proof fn open_side_is_real(vicinity: Vicinity, open: Mask, spot: Spot, side:
   spec next = offset_of(spot).toward(side)
   claim is_between(Cell(0, 0, 0), next, Cell(15, 15, 15))
     and open.has(spot_at(next.x, next.y, next.z))
-
-  prove has_near(open, spot, 1 + side.step.x, 1 + side.step.y, 1 + side.step.z)
 }
 
 // Where there's a way round, a block divides nothing in its chunk.

@@ -116,9 +116,6 @@ proof fn pass_stays_inside(
     is_settled(open, other, z)
   claim after.layers[k].is_in(other.layers[k])
 
-  unfold is_settled(open, other, z)
-  unfold open.layers[z].grows(before.layers[z], after.layers[z])
-  prove after.layers[z].is_in(other.layers[z])
   if k == z - 1 or k == z + 1 {
     (near, far) = (other.layers[z], other.layers[k])
     spilling_inside(open.layers[k], after.layers[z], before.layers[k], after.layers[k], near, far)
@@ -135,13 +132,8 @@ proof fn staying_settled(open: Mask, before: Mask, after: Mask, z: Offset) {
     is_settled(open, before, z)
   claim is_settled(open, after, z)
 
-  unfold is_settled(open, before, z)
   if z > 0 {
     still_takes_in(open.layers[z - 1], after.layers[z], before.layers[z - 1], after.layers[z - 1])
-  }
-
-  if z < 15 {
-    still_takes_in(open.layers[z + 1], after.layers[z], before.layers[z + 1], after.layers[z + 1])
   }
 }
 
@@ -156,20 +148,12 @@ proof fn flooding_a_layer(open: Mask, start: Spot, before: Mask, after: Mask, z:
     staying_settled(open, before, after, k)
   }
 
-  prove every k in 0..16 {
-    before.layers[k].is_in(after.layers[k]) and after.layers[k].is_in(open.layers[k])
-  } by {
-    pass_only_adds(open, before, after, z, k)
-  }
-
   if z > 0 { pass_only_adds(open, before, after, z, z - 1) }
   if z < 15 { pass_only_adds(open, before, after, z, z + 1) }
   spot_is_in(before, after, start)
-  unfold is_flooding(open, start, before)
   prove every other: Mask {
     if other.has(start) and is_all_settled(open, other) { layers_are_in(after, other) }
   } by {
-    prove layers_are_in(before, other)
     prove every k in 0..16 { after.layers[k].is_in(other.layers[k]) } by {
       pass_stays_inside(open, before, after, z, other, k)
     }
@@ -180,13 +164,11 @@ proof fn ending_a_flood(open: Mask, start: Spot, found: Mask) {
   require is_flooding(open, start, found), is_all_settled(open, found)
   claim found.is_pocket_of(open, start)
 
-  unfold is_flooding(open, start, found)
   cells_are_in(found, open)
   settled_is_shut_in(open, found)
   prove every other: Mask {
     if other.has(start) and other.is_shut_in(open) { found.is_in(other) }
   } by {
     prove every z in 0..16 { is_settled(open, other, z) } by { shut_in_is_settled(open, other, z) }
-    cells_are_in(found, other)
   }
 }

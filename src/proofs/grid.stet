@@ -16,13 +16,6 @@ spec fn is_origin_of(cell: Cell, origin: Cell) -> Bool {
 
 proof fn spot_gives_offset(cell: Cell) { claim offset_of(spot_of(cell)) == offset_in_chunk(cell) }
 
-proof fn two_digits(low: Int, base: Int, high: Int, limit: Int) {
-  require 0 <= low < base, 0 <= high < limit
-
-  spec number = low + base * high
-  claim 0 <= number < base * limit and number % base == low and number / base == high
-}
-
 proof fn number_fits(grid: Grid, cell: Cell) {
   spec across = grid.chunks_across
   spec at = chunk_position(cell)
@@ -32,23 +25,6 @@ proof fn number_fits(grid: Grid, cell: Cell) {
       and number % across.x == at.x
       and number / across.x % across.y == at.y
       and number / across.x / across.y == at.z
-  } by {
-    two_digits(at.y, across.y, at.z, across.z)
-    two_digits(at.x, across.x, at.y + across.y * at.z, across.y * across.z)
-    unfold grid.chunk_number(at)
-  }
-}
-
-proof fn numbers_give_positions(grid: Grid, chunk: ChunkId) {
-  spec across = grid.chunks_across
-  claim every cell: Cell {
-    if grid.chunk_with(cell) == chunk {
-      chunk % across.x == cell.x >> 4
-        and chunk / across.x % across.y == cell.y >> 4
-        and chunk / across.x / across.y == cell.z >> 4
-    }
-  } by {
-    number_fits(grid, cell)
   }
 }
 
@@ -80,8 +56,6 @@ pub proof fn step_inside_chunk(grid: Grid, cell: Cell, side: Side) {
   claim offset_of(spot_of(next)) == offset
 
   spot_gives_offset(cell)
-  spot_gives_offset(next)
-  prove chunk_position(next) == chunk_position(cell) by { cases side }
   same_position(cell, next)
 }
 

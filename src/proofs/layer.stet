@@ -38,15 +38,6 @@ pub spec fn Layer.grows(self, before: Layer, after: Layer) -> Bool {
   }
 }
 
-pub proof fn nested_layers(a: Layer, b: Layer, c: Layer) {
-  claim if a.is_in(b) and b.is_in(c) { a.is_in(c) }
-}
-
-proof fn growing_by_nothing(open: Layer, cells: Layer) {
-  require cells.is_in(open)
-  claim open.grows(cells, cells)
-}
-
 proof fn growing_two_ways(open: Layer, seeds: Layer, a: Layer, b: Layer, both: Layer) {
   require open.grows(seeds, a), open.grows(seeds, b)
   require every y in 0..16 { both.rows[y] == a.rows[y] | b.rows[y] }
@@ -55,12 +46,6 @@ proof fn growing_two_ways(open: Layer, seeds: Layer, a: Layer, b: Layer, both: L
   prove every other: Layer {
     if a.is_in(other) and b.is_in(other) { both.is_in(other) }
   }
-
-  prove a.is_in(both)
-
-  nested_layers(seeds, a, both)
-  unfold open.grows(seeds, a)
-  unfold open.grows(seeds, b)
 }
 
 proof fn spreading_inside(open: Layer, cells: Layer, other: Layer, y: Offset) {
@@ -80,7 +65,6 @@ proof fn spreading(open: Layer, cells: Layer, next: Layer) {
   claim open.grows(cells, next)
   claim if every y in 0..16 { is_subset(next.rows[y], cells.rows[y]) } { cells.is_shut_in(open) }
 
-  prove cells.is_in(next) and next.is_in(open)
   prove every other: Layer {
     if cells.is_in(other) and other.is_shut_in(open) { next.is_in(other) }
   } by {
@@ -108,24 +92,15 @@ proof fn flooding_a_row(open: Layer, before: Layer, after: Layer, other: Layer, 
     is_subset(after.rows[y], other.rows[y])
   } by {
     prove is_subset(spread_row(other.rows[y]) & open.rows[y], other.rows[y])
-    prove is_subset(before.rows[y], other.rows[y])
   }
 
   prove is_subset(before.rows[y], open.rows[y])
-
-  unfold is_row_flood(open.rows[y], before.rows[y], after.rows[y])
 }
 
 proof fn flooding_rows(open: Layer, before: Layer, after: Layer) {
   require before.is_in(open)
   require every y in 0..16 { is_row_flood(open.rows[y], before.rows[y], after.rows[y]) }
   claim open.grows(before, after)
-
-  prove every y in 0..16 {
-    is_subset(before.rows[y], after.rows[y]) and is_subset(after.rows[y], open.rows[y])
-  } by {
-    flooding_a_row(open, before, after, open, y)
-  }
 
   prove every other: Layer {
     if before.is_in(other) and other.is_shut_in(open) { after.is_in(other) }
@@ -163,8 +138,6 @@ proof fn double_steps(open: Layer, near: Layer, far: Layer, count: Int) {
   require every y in 0..16 { far.rows[y] == near.rows[y] & near.row(y - count) }
   claim open.has_strides(far, 2 * count)
 
-  unfold open.has_strides(near, count)
-  prove far.is_in(open)
   prove every other: Layer {
     if other.holds_strides(near, count) { other.holds_strides(far, 2 * count) }
   }
@@ -177,7 +150,6 @@ proof fn striding(open: Layer, cells: Layer, landings: Layer, count: Int, after:
   }
 
   claim if cells.is_in(open) { open.grows(cells, after) } by {
-    unfold open.has_strides(landings, count)
     prove cells.is_in(after) and after.is_in(open)
     prove every other: Layer {
       if cells.is_in(other) and other.holds_strides(landings, count) { after.is_in(other) }
@@ -188,8 +160,4 @@ proof fn striding(open: Layer, cells: Layer, landings: Layer, count: Int, after:
 proof fn growing_twice(open: Layer, a: Layer, b: Layer, c: Layer) {
   about open.grows(a, b), open.grows(b, c)
   claim if open.grows(a, b) and open.grows(b, c) { open.grows(a, c) }
-
-  nested_layers(a, b, c)
-  unfold open.grows(a, b)
-  unfold open.grows(b, c)
 }

@@ -5,9 +5,6 @@ proof fn counting_a_row(cells: Mask, y: Offset, z: Offset) {
   claim cells.count_at(y, z + 1) == cells.count_at(y, z) + cells.layers[z].rows[y].count_ones()
 
   counting_bits(cells.layers[z], y, 16)
-  rank_of_u16(cells.layers[z].rows[y])
-  unfold cells.count_at(y, z + 1)
-  unfold cells.count_at(y, z)
 }
 
 proof fn counting_bits(cells: Layer, y: Offset, width: Int) {
@@ -17,7 +14,6 @@ proof fn counting_bits(cells: Layer, y: Offset, width: Int) {
   if width > 0 {
     counting_bits(cells, y, width - 1)
     rank_steps(cells.rows[y], width - 1)
-    prove has_bit(cells.rows[y], width - 1) == cells.has(width - 1, y)
   }
 }
 
@@ -25,10 +21,7 @@ proof fn cell_is_counted(cells: Mask, spot: Spot) {
   claim if cells.has(spot) { cells.count_at((spot >> 4) & 15, 16) > 0 }
 
   y = (spot >> 4) & 15
-  if cells.has(spot) {
-    prove cells.layers[spot >> 8].rows[y].count_ones() > 0
-    row_is_counted(cells, y, spot >> 8, 16)
-  }
+  if cells.has(spot) { row_is_counted(cells, y, spot >> 8, 16) }
 }
 
 proof fn row_is_counted(cells: Mask, y: Offset, z: Offset, layer_count: Int) {

@@ -22,8 +22,6 @@ pub spec fn bits_from(word: u64, k: Int) -> u64 {
   if k == 64 { 0 } else { word & ~((u64(1) << k) -% 1) }
 }
 
-pub proof fn rank_of_u16(word: u16) { claim rank(word, 16) == word.count_ones() }
-
 pub proof fn rank_steps(word: u64, k: Int) {
   require 0 <= k < 64
   claim rank(word, k + 1) == rank(word, k) + Int(has_bit(word, k))
@@ -62,7 +60,6 @@ pub proof fn subset_has_lower_rank(part: u64, whole: u64, k: Int) {
     subset_has_lower_rank(part, whole, k - 1)
     rank_steps(part, k - 1)
     rank_steps(whole, k - 1)
-    prove if has_bit(part, k - 1) { has_bit(whole, k - 1) }
   }
 }
 
@@ -92,7 +89,6 @@ pub proof fn next_bit(word: u64, done: Int) {
 
   claim if next < 64 { rank(word, next + 1) == rank(word, next) + 1 }
 
-  prove done <= next and every k in done..next { not has_bit(word, k) }
   clear_bits_add_nothing(word, done, next)
   if next < 64 {
     rank_steps(word, next)

@@ -66,8 +66,6 @@ proof fn entry_is_in_page(page: Page, k: Int) {
     has_bit(page.stored, k) and page.start <= at < page.end()
   }
 
-  prove if has_bit(page.live, k) { has_bit(page.stored, k) }
-
   rank_grows(page.stored, 64)
 }
 
@@ -76,10 +74,7 @@ proof fn live_id_is_held(pages: [Page], entries: [Entry], id: RoomId) {
   require page_index(pages, id) is some(at) and (pages[at].live & bit_of(id)) != 0
   claim room_in(pages, entries, id) is not none
 
-  if page_index(pages, id) is some(at) {
-    prove has_bit(pages[at].live, Int(id) & 63)
-    entry_is_in_page(pages[at], Int(id) & 63)
-  }
+  if page_index(pages, id) is some(at) { entry_is_in_page(pages[at], Int(id) & 63) }
 }
 
 proof fn same_numbers(before: [Page], after: [Page], id: RoomId) {
@@ -119,8 +114,6 @@ proof fn adding(before: [Page], entry_count: Int, after: [Page], added: RoomId) 
   claim are_in_order(after) and fit_in(after, entry_count + 1)
   claim every id: RoomId {
     entry_index(after, id) == if id == added { entry_count } else { entry_index(before, id) }
-  } by {
-    same_numbers(before, after, id)
   }
 
   adding_to_page(last, entry_count, added)
@@ -174,8 +167,6 @@ proof fn other_entries_are_ignored(
 
   prove every k in 0..64 {
     if other.entry_index(k) is some(at) { c.get(at) == d.get(at) }
-  } by {
-    entry_is_in_page(other, k)
   }
 }
 
@@ -195,9 +186,6 @@ proof fn compacting(
   claim room_in(after, entries, id) == room_in(before, old_entries, id)
 
   same_numbers(before, after, id)
-  if page_index(after, id) is some(at) {
-    unfold has_same_entries(after[at], entries, before[at], old_entries)
-  }
 }
 
 // This many pages have had their live entries moved to below kept, and the rest are untouched.
@@ -260,23 +248,9 @@ proof fn compacting_ends(start: RoomTable, pages: [Page], entries: [Entry], kept
   }
 }
 
-proof fn dropping_pages(before: [Page], after: [Page], id: RoomId) {
-  require are_in_order(before), after == before.filter(page => page.live != 0)
-  claim entry_index(after, id) == entry_index(before, id)
-}
-
 // The ids of this many pages are all below this.
 spec fn end_of_ids(pages: [Page], count: Int) -> Int {
   if pages.get(count - 1) is some(page) { page.number * 64 + 64 } else { Int.min_value() }
-}
-
-proof fn skipping(by_id: RoomTable, rooms: [Room], from: Int, to: Int) {
-  require from <= to, by_id.is_listed_by(rooms, from)
-  require every id: RoomId {
-    if from <= Int(id) < to { by_id.held(id) is none }
-  }
-
-  claim by_id.is_listed_by(rooms, to)
 }
 
 proof fn skipping_to_page(by_id: RoomTable, rooms: [Room], at: Int, limit: Int) {
@@ -284,21 +258,11 @@ proof fn skipping_to_page(by_id: RoomTable, rooms: [Room], at: Int, limit: Int) 
   require limit
     == if by_id.pages.get(at) is some(page) { page.number * 64 } else { Int.max_value() + 1 }
   claim by_id.is_listed_by(rooms, limit)
-
-  prove every id: RoomId {
-    if end_of_ids(by_id.pages, at) <= Int(id) < limit { by_id.held(id) is none }
-  } by {
-    prove page_index(by_id.pages, id) is none
-  }
-
-  skipping(by_id, rooms, end_of_ids(by_id.pages, at), limit)
 }
 
 proof fn id_in_page(pages: [Page], at: Int, id: RoomId) {
   require are_in_order(pages), 0 <= at < pages.size, 0 <= Int(id) - pages[at].number * 64 < 64
   claim entry_index(pages, id) == pages[at].entry_index(Int(id) - pages[at].number * 64)
-
-  prove page_index(pages, id) == at
 }
 
 proof fn skipping_in_page(by_id: RoomTable, rooms: [Room], at: Int, from: Int, to: Int) {
@@ -310,14 +274,6 @@ proof fn skipping_in_page(by_id: RoomTable, rooms: [Room], at: Int, from: Int, t
     every k in from..to { not has_bit(by_id.pages[at].live, k) }
 
   claim by_id.is_listed_by(rooms, first + to)
-
-  prove every id: RoomId {
-    if first + from <= Int(id) < first + to { by_id.held(id) is none }
-  } by {
-    id_in_page(by_id.pages, at, id)
-  }
-
-  skipping(by_id, rooms, first + from, first + to)
 }
 
 proof fn listing_a_room(by_id: RoomTable, rooms: [Room], at: Int, k: Int, room: Room) {
@@ -329,5 +285,4 @@ proof fn listing_a_room(by_id: RoomTable, rooms: [Room], at: Int, k: Int, room: 
   claim by_id.is_listed_by(rooms + [room], Int(room.id) + 1)
 
   id_in_page(by_id.pages, at, room.id)
-  prove by_id.held(room.id) == room
 }

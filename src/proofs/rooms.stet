@@ -35,13 +35,9 @@ proof fn listed_air(by_id: RoomTable, rooms: [Room], last: Int) {
   decreases last
   claim rooms.sum(room => room.air) == air_up_to(by_id, last)
 
-  if last == 0 {
-    prove rooms.first() is none
-  } else if rooms.last() is some(newest) and Int(newest.id) == last {
+  if last == 0 {} else if rooms.last() is some(newest) and Int(newest.id) == last {
     listed_air(by_id, rooms[..rooms.size - 1], last - 1)
   } else {
-    prove every room in rooms { Int(room.id) < last }
-    prove by_id.held(RoomId(last)) is none
     listed_air(by_id, rooms, last - 1)
   }
 }

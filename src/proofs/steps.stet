@@ -4,19 +4,11 @@ part of mask
 proof fn spot_is_in(part: Mask, whole: Mask, spot: Spot) {
   require layers_are_in(part, whole)
   claim if part.has(spot) { whole.has(spot) }
-
-  unfold part.layers[spot >> 8].is_in(whole.layers[spot >> 8])
 }
 
 proof fn cells_are_in(part: Mask, whole: Mask) {
   require layers_are_in(part, whole)
   claim part.is_in(whole)
-
-  prove every spot: Spot {
-    if part.has(spot) { whole.has(spot) }
-  } by {
-    spot_is_in(part, whole, spot)
-  }
 }
 
 // Whether a mask has the cell at an offset, which may be outside its chunk.
@@ -52,39 +44,8 @@ proof fn bit_of_row(cells: Mask, x: Int, y: Int, z: Int) {
   claim cells.has_at(x, y, z) == has_bit(cells.row_at(y, z), x)
 }
 
-proof fn bit_of_spread(row: u16, a: u16, b: u16, c: u16, d: u16, x: Offset) {
-  claim has_bit(spread_row(row) | a | b | c | d, x)
-    == (has_bit(row, x - 1)
-      or has_bit(row, x)
-      or has_bit(row, x + 1)
-      or has_bit(a, x)
-      or has_bit(b, x)
-      or has_bit(c, x)
-      or has_bit(d, x))
-}
-
 proof fn bit_reached(cells: Mask, x: Offset, y: Offset, z: Offset) {
   claim has_bit(cells.row_reached(y, z), x) == (cells.has_at(x, y, z) or cells.has_beside(x, y, z))
-
-  bit_of_spread(
-    cells.row_at(y, z),
-    cells.row_at(y - 1, z),
-    cells.row_at(y + 1, z),
-    cells.row_at(y, z - 1),
-    cells.row_at(y, z + 1),
-    x,
-  )
-  prove every k in x - 1..x + 2 { cells.has_at(k, y, z) == has_bit(cells.row_at(y, z), k) } by {
-    bit_of_row(cells, k, y, z)
-  }
-
-  prove every k in y - 1..y + 2 { cells.has_at(x, k, z) == has_bit(cells.row_at(k, z), x) } by {
-    bit_of_row(cells, x, k, z)
-  }
-
-  prove every k in z - 1..z + 2 { cells.has_at(x, y, k) == has_bit(cells.row_at(y, k), x) } by {
-    bit_of_row(cells, x, y, k)
-  }
 }
 
 spec fn is_row_shut_in(open: Mask, cells: Mask, y: Offset, z: Offset) -> Bool {
@@ -99,7 +60,6 @@ proof fn settled_row_is_shut_in(open: Mask, cells: Mask, y: Offset, z: Offset) {
   unfold is_settled(open, cells, z)
   prove is_subset((spread_row(row) | cells.row_at(y - 1, z) | cells.row_at(y + 1, z)) & free, row)
   if z > 0 { unfold is_settled(open, cells, z - 1) }
-  if z < 15 { unfold is_settled(open, cells, z + 1) }
   prove is_subset(cells.row_at(y, z - 1) & free, row)
   prove is_subset(cells.row_at(y, z + 1) & free, row)
 }
@@ -109,9 +69,7 @@ proof fn step_stays_inside(open: Mask, cells: Mask, from: Spot, to: Spot) {
   claim cells.has(to)
 
   (a, b) = (offset_of(from), offset_of(to))
-  prove cells.has_at(a.x, a.y, a.z)
   prove cells.has_beside(b.x, b.y, b.z)
-  bit_reached(cells, b.x, b.y, b.z)
   settled_row_is_shut_in(open, cells, b.y, b.z)
 }
 
@@ -138,10 +96,8 @@ proof fn stepping(open: Mask, cells: Mask, from: Cell, x: Offset, y: Offset, z: 
   require cells.is_shut_in(open), open.has_at(x, y, z)
   require (from.x - x).abs() + (from.y - y).abs() + (from.z - z).abs() == 1
   claim if cells.has_at(from.x, from.y, from.z) { cells.has_at(x, y, z) } by {
-    unfold cells.has_at(from.x, from.y, from.z)
     (a, b) = (spot_at(from.x, from.y, from.z), spot_at(x, y, z))
     prove cells.has(a) and are_neighbors(a, b) and open.has(b)
-    prove cells.has(b) by { unfold cells.is_shut_in(open) }
   }
 }
 
@@ -164,7 +120,6 @@ proof fn shut_in_cell(open: Mask, cells: Mask, x: Offset, y: Offset, z: Offset) 
   claim not has_bit(cells.row_reached(y, z) & open.row_at(y, z) & ~cells.row_at(y, z), x)
 
   bit_reached(cells, x, y, z)
-  bit_of_row(cells, x, y, z)
   bit_of_row(open, x, y, z)
   stepping_from_any_side(open, cells, x, y, z)
 }
@@ -191,9 +146,7 @@ proof fn shut_in_takes_in(open: Mask, cells: Mask, from: Offset, to: Offset) {
     is_subset(cells.layers[from].rows[y] & open.layers[to].rows[y], cells.layers[to].rows[y])
   } by {
     shut_in_row(open, cells, y, to)
-    prove is_subset(cells.layers[from].rows[y], cells.row_reached(y, to)) by {
-      cases from == to - 1
-    }
+    prove is_subset(cells.layers[from].rows[y], cells.row_reached(y, to))
   }
 }
 
@@ -209,5 +162,4 @@ proof fn shut_in_is_settled(open: Mask, cells: Mask, z: Offset) {
   }
 
   if z > 0 { shut_in_takes_in(open, cells, z, z - 1) }
-  if z < 15 { shut_in_takes_in(open, cells, z, z + 1) }
 }

@@ -36,7 +36,6 @@ proof fn side_stays_open(
   claim after.is_open_in_chunk(cell, side)
 
   open_side_is_real(vicinity, open, spot_of(cell), side)
-  prove before.grid.bounds.has(cell.toward(side)) and cell.toward(side) != cell by { cases side }
   step_inside_chunk(before.grid, cell, side)
   prove before.has_open(cell.toward(side))
 }

@@ -89,13 +89,6 @@ proof fn flooding_one_side(vicinity: Vicinity, group: Int, found: Int) {
   claim if (rest & found) == found { (group & goal) == 0 } by bits
 }
 
-proof fn staying_inside(vicinity: Vicinity, from: Int, found: Int, group: Int) {
-  require vicinity.leads_to(from, found), vicinity.shuts_in(group)
-  claim if (group & from) == from { (group & found) == found }
-
-  unfold vicinity.leads_to(from, found)
-}
-
 proof fn reaching_the_goal(vicinity: Vicinity, found: Int) {
   spec goal = vicinity.open & neighbors
 
@@ -106,8 +99,6 @@ proof fn reaching_the_goal(vicinity: Vicinity, found: Int) {
       if vicinity.shuts_in(group) { (group & goal) == 0 or (group & goal) == goal }
     } by {
       flooding_one_side(vicinity, group, found)
-      staying_inside(vicinity, goal & -goal, found, group)
-      staying_inside(vicinity, goal & -goal, found, vicinity.open & ~group)
     }
   }
 }
@@ -217,7 +208,6 @@ proof fn middle_is_ignored(vicinity: Vicinity, before: Mask, spot: Spot, after: 
     (i, j, k) = (at.x + x - 1, at.y + y - 1, at.z + z - 1)
     if 0 <= i < 16 and 0 <= j < 16 and 0 <= k < 16 {
       prove before.has_at(i, j, k) == before.has(spot_at(i, j, k))
-      prove after.has_at(i, j, k) == after.has(spot_at(i, j, k))
     }
   }
 }
@@ -257,8 +247,6 @@ proof fn no_cell_is_left_out(
   (at, x, y, z) = (offset_of(spot), k % 3, k / 3 % 3, k / 9)
   bit_left_out(vicinity.open, part.open, x, y, z)
   stepping_from_any_side(open, group, at.x + x - 1, at.y + y - 1, at.z + z - 1)
-  unfold vicinity.is_around(open, spot)
-  unfold part.is_around(group, spot)
   prove if has_cell_beside(part.open, x, y, z) {
     group.has_beside(at.x + x - 1, at.y + y - 1, at.z + z - 1)
   }
@@ -277,10 +265,7 @@ proof fn bit_of_neighbor(vicinity: Vicinity, cells: Mask, spot: Spot, next: Spot
 
   (at, to) = (offset_of(spot), offset_of(next))
   (x, y, z) = (to.x - at.x + 1, to.y - at.y + 1, to.z - at.z + 1)
-  prove cells.has(next) == has_near(cells, spot, x, y, z)
-  prove cells.has(next) == has_cell(vicinity.open, x, y, z) by {
-    unfold vicinity.is_around(cells, spot)
-  }
+  prove cells.has(next) == has_cell(vicinity.open, x, y, z)
 }
 
 spec fn is_neighbor_bit(bit: Int) -> Bool {
@@ -324,10 +309,7 @@ proof fn neighbors_stay_together(
 
   no_cells_make_zero(left_out)
   prove vicinity.shuts_in(part.open)
-  prove (part.open & goal) == 0 or (part.open & goal) == goal by { unfold vicinity.is_whole() }
+  prove (part.open & goal) == 0 or (part.open & goal) == goal
   bit_of_neighbor(vicinity, open, spot, a)
-  bit_of_neighbor(vicinity, open, spot, b)
-  bit_of_neighbor(part, group, spot, a)
-  bit_of_neighbor(part, group, spot, b)
   all_or_none(vicinity.open, part.open, neighbor_bit(spot, a), neighbor_bit(spot, b))
 }
