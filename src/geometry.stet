@@ -63,6 +63,11 @@ pub data Region { low: Cell, high: Cell } where low.x <= high.x, low.y <= high.y
 
 // Returns the box that has these opposite corners, in either order.
 pub fn Region.new(a: Cell, b: Cell) -> Region {
+  claim result.has(a) and result.has(b)
+  claim every other: Region {
+    if other.has(a) and other.has(b) { other.has(result.low) and other.has(result.high) }
+  }
+
   Region {
     low: Cell(min(a.x, b.x), min(a.y, b.y), min(a.z, b.z)),
     high: Cell(max(a.x, b.x), max(a.y, b.y), max(a.z, b.z)),

@@ -188,6 +188,17 @@ pub proof fn faces_line_up(side: Side, column: Offset, row: Offset) {
   claim not is_in_same_chunk(near, near.plus(side.step))
 }
 
+// Every cell from which a step leaves the chunk has a bit in that side's face.
+pub proof fn faces_miss_no_cell(side: Side, spot: Spot) {
+  spec at = offset_of(spot)
+
+  require not is_between(Cell(0, 0, 0), at.toward(side), Cell(15, 15, 15))
+
+  claim spot_on_face(side, at.x, at.y) == spot
+    or spot_on_face(side, at.x, at.z) == spot
+    or spot_on_face(side, at.y, at.z) == spot
+}
+
 // Returns the lowest spot in the mask.
 pub simd fn Mask.first(self) -> Spot? {
   claim if result is some(spot) {
