@@ -6,6 +6,7 @@ SPEC.md is a brief, and leaves these open. Each has the answer that the package 
 - **Where does space begin?** A ship is built inside a box whose size is fixed when it's made, and everything outside the box is space.
 - **How fast does a breached room empty?** At once. Its cells become part of space, so every room that's listed is sealed, and an event says how much air was lost.
 - **Can a block be open on only some faces?** No. A cell is solid or open, and a face is open when the cells on both sides are. A door is a block that the game places and removes.
+- **Does a leak path have to be the shortest?** No, since finding that one would take longer than a frame in a huge station. README.md says how close it comes. A long path may go to a hole that isn't the nearest.
 - **What happens to the air when a room's last cell is filled?** It has nowhere to go, so it's lost, and an event says how much.
 
 ## Rules that must always hold
@@ -15,6 +16,7 @@ SPEC.md is a brief, and leaves these open. Each has the answer that the package 
 4. A room's volume is its number of cells, and each part of a split room gets its fair share of the air, to within one unit.
 5. A game that follows the events knows every room, with its volume and its air.
 6. A call that's refused changes nothing.
+7. An edit changes the cells of its region, and no others.
 
 ## Other rules
 - A room's id is never used again once the room is gone. A patched room gets a new one.

@@ -74,7 +74,7 @@ To save a ship, keep its blocks, and each room's `cell` and `air`. To load it, c
 ## Speed
 These are median times on four cores of a shared AMD EPYC, where they vary by about a quarter with its other work. Only loading uses more than one core. Build a benchmark as in `stet build bench/game/main.stet -o tmp/game`.
 
-bench/game/ plays the long game in TICKET.md, in a station of 900 x 200 x 900 cells that has some 60,000 rooms.
+bench/game/ plays a long game in a station of 900 x 200 x 900 cells that has some 60,000 rooms. Each frame has 70 edits, 200 lookups and 100 changes of air, and one in a hundred also has a breach and ten leak paths.
 
 | | Before tuning | Now |
 |-|-:|-:|
@@ -98,14 +98,32 @@ bench/main.stet takes a size, as in `1024 256 1024`. Its station fills its box w
 | Load it | 0.12 s | 0.9 s | 15 s |
 | Peak memory | 5 MB | 16 MB | 195 MB |
 
-Loading calls your `is_solid` for every cell, on one core, and that's most of these load times. One that just reads a bit, as the game's does, is far faster. `fill` and `clear` take a few microseconds for each chunk in their region, or tens in a chunk that has hundreds of pockets. bench/unusual/ times a tiny ship, caves, a checkerboard and an empty box.
+Loading calls your `is_solid` for every cell, on one core, and that's most of these load times. One that just reads a bit, as the game's does, is far faster. `fill` and `clear` take a few microseconds for each chunk in their region, or tens in a chunk that has hundreds of pockets. A leak path across a vast empty hangar takes up to about 3 ms more than those above, as it searches further for the nearest hole. bench/unusual/ times a tiny ship, caves, a checkerboard and an empty box.
 
 ## What's proved, and what isn't
-**Proved,** for calls that return:
-- In every split or merge event, the rooms have the same total air afterward as before, to the unit. In a split, each part's share is less than one unit from its exact share by volume.
-- `fill` and `clear` lower `total_air()` by exactly what their `:breached` and `:filled` events report, and never raise it. That this total is the sum of the rooms' air is only tested.
-- If `fill` or `clear` is refused, it changes nothing.
+Each proof is about calls that return. None says that an edit can't panic or run forever. `stet prove --list-claims` lists the claims, src/rules.stet defines those on events, and src/proofs/ has the lemmas.
 
-**Checked on every call:** a leak path starts at the cell that you gave, moves a face at a time through open cells, and ends outside the box. A wrong path would panic, and never be returned.
+**Proved of a ship's calls.** An edit is `fill`, `clear`, `place_block` or `remove_block`.
+- An edit is refused exactly when it reaches outside the box, and then it changes nothing. Otherwise it makes every cell of its region solid, or open, and changes `is_open` nowhere else.
+- `place_at` says `:solid` exactly where `is_open` is false, and any room that it returns is the one that `room(id)` does.
+- `all_rooms()` lists just the rooms that `room(id)` finds, in the order of their ids, and `total_air()` is the sum of their air.
+- An edit's events agree with `room(id)`. The rooms that they say came of it, such as a split's parts, are the ones that the ship then holds. Those that they say went are as the ship held them, and are gone. Every other room is unchanged, no room is in two events, and no id is used again.
+- In every split or merge, the rooms have the same total air afterward as before, to the unit, and the largest keeps the id. In a split, each part's share is less than one unit from its exact share by the volumes in the event.
+- An edit lowers `total_air()` by exactly what its `:breached` and `:filled` events report, and never raises it. A resized room keeps its air, and a `:sealed` one has none.
+- `add_air` and `take_air` fail exactly as described above, with that error, and then change nothing. Otherwise they change that room's air and the total by the amount, and no other room or cell.
 
-**Only tested:** that a room is sealed exactly when no path reaches space, which rooms an edit splits or merges, their volumes, that a leak path is found whenever there is one, and that the events tell you of every change. The same goes for the `tested` claims in src/rooms.stet: that a removed room is gone, exactly when the air calls fail, and that they leave other rooms alone. The tests compare thousands of random edits with a plain model that floods every cell (tests/model.tests). The flooding and the graph are written for speed, and their indexes and sums keep their run-time checks where those aren't proved safe.
+**Proved of its parts,** for one chunk at a time:
+- A flood finds just the cells that its start leads to, a face at a time.
+- A mask's volume is its number of cells, and its face masks have just its cells on those sides. The same bit of two faces that meet stands for cells that touch.
+- The packed blocks give back the mask that was stored, and changing one chunk leaves the others alone.
+- When a block is placed without a flood, its open neighbors still lead to one another, even those in other chunks.
+
+**Checked on every call:** a leak path starts at the cell that you gave, moves a face at a time through open cells, and ends outside the box. A wrong path would panic, and never be returned. There's a path, or a panic, exactly where `place_at` says `:space`.
+
+**Only tested:** the proofs stop at the graph of pockets, links and districts that's built from those parts. So it's only tested that:
+- a room is sealed exactly when no path reaches space
+- an edit splits, merges or breaches the right rooms, and their volumes and cells are true
+- a new ship has the blocks that you gave it
+- a leak path is found whenever there is one, and is as short as is said above
+
+The tests compare thousands of random edits with a plain model that floods every cell (tests/model.tests), and check the air and the events after each. That includes boxes with an inner chunk, and with districts of up to 32 pockets. Ships of some 300 chunks get 260,000 more edits, each checked by the cells around it, with a full comparison now and then. The scripts in test/ try the largest and the longest boxes. Indexes and sums keep their run-time checks where those aren't proved safe.
