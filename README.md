@@ -126,4 +126,4 @@ Each proof is about calls that return. None says that an edit can't panic or run
 - a new ship has the blocks that you gave it
 - a leak path is found whenever there is one, and is as short as is said above
 
-The tests compare thousands of random edits with a plain model that floods every cell (tests/model.tests), and check the air and the events after each. That includes boxes with an inner chunk, and with districts of up to 32 pockets. Ships of some 300 chunks get 260,000 more edits, each checked by the cells around it, with a full comparison now and then. The scripts in test/ try the largest and the longest boxes. Indexes and sums keep their run-time checks where those aren't proved safe.
+The tests compare thousands of random edits with a plain model that floods every cell (tests/model.tests), and check the air and the events after each. That includes boxes with an inner chunk, and with districts of up to 32 pockets. Ships of some 300 chunks get 260,000 more edits, each checked by the cells around it, with a full comparison now and then. The scripts in test/ try the largest and the longest boxes, and the sample above in a new project. Indexes and sums keep their run-time checks where those aren't proved safe.

@@ -133,6 +133,17 @@ proof fn single_steps(open: Layer, step: Int) {
   }
 }
 
+proof fn two_strides(cells: Layer, landings: Layer, count: Int, y: Offset) {
+  require cells.holds_strides(landings, count)
+  claim is_subset(
+    cells.row(y - 2 * count) & (landings.rows[y] & landings.row(y - count)),
+    cells.rows[y],
+  )
+
+  prove is_subset(cells.row(y - 2 * count) & landings.row(y - count), cells.row(y - count))
+  prove is_subset(cells.row(y - count) & landings.rows[y], cells.rows[y])
+}
+
 proof fn double_steps(open: Layer, near: Layer, far: Layer, count: Int) {
   require open.has_strides(near, count)
   require every y in 0..16 { far.rows[y] == near.rows[y] & near.row(y - count) }
@@ -140,7 +151,22 @@ proof fn double_steps(open: Layer, near: Layer, far: Layer, count: Int) {
 
   prove every other: Layer {
     if other.holds_strides(near, count) { other.holds_strides(far, 2 * count) }
+  } by {
+    prove every y in 0..16 {
+      is_subset(other.row(y - 2 * count) & far.rows[y], other.rows[y])
+    } by {
+      two_strides(other, near, count, y)
+    }
   }
+}
+
+proof fn striding_inside(cells: Layer, other: Layer, landings: Layer, count: Int, y: Offset) {
+  require cells.is_in(other), other.holds_strides(landings, count)
+  claim is_subset(cells.rows[y] | (cells.row(y - count) & landings.rows[y]), other.rows[y])
+
+  prove is_subset(cells.rows[y], other.rows[y])
+  prove is_subset(cells.row(y - count), other.row(y - count))
+  prove is_subset(other.row(y - count) & landings.rows[y], other.rows[y])
 }
 
 proof fn striding(open: Layer, cells: Layer, landings: Layer, count: Int, after: Layer) {
@@ -153,6 +179,10 @@ proof fn striding(open: Layer, cells: Layer, landings: Layer, count: Int, after:
     prove cells.is_in(after) and after.is_in(open)
     prove every other: Layer {
       if cells.is_in(other) and other.holds_strides(landings, count) { after.is_in(other) }
+    } by {
+      prove every y in 0..16 { is_subset(after.rows[y], other.rows[y]) } by {
+        striding_inside(cells, other, landings, count, y)
+      }
     }
   }
 }
