@@ -76,6 +76,14 @@ test "a leak path goes to the nearer of a hangar's two holes" {
   expect ship.leak_path(Cell(140, 170, 130))?.size == 101
 }
 
+test "a leak path goes to the nearer hole in a hangar that has a low ceiling" {
+  var ship = hangar(Cell(1000, 5, 1000), 14)
+  (near, far) = (Cell(1013, 17, 552), Cell(14, 17, 654))
+  for hole in [near, far] { _ = ship.remove_block(hole) }
+  path = ship.leak_path(Cell(996, 16, 792)) else panic("the hangar leaks")
+  expect path.size == 274 and path.has(near)
+}
+
 fn steps_between(a: Cell, b: Cell) -> Int {
   (a.x - b.x).abs() + (a.y - b.y).abs() + (a.z - b.z).abs()
 }
