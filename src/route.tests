@@ -14,6 +14,72 @@ fn expect_way_out(graph: Graph, start: PocketId, route: [PocketId]) {
   for at in 1..route.size { expect graph.pockets.linked(route[at - 1]).has(route[at]) }
 }
 
+type Hangar { graph: Graph, inside: Region }
+
+// Returns an empty hangar that has a few holes. It's long on one, two or three axes, and its hull
+// may fall anywhere in a chunk.
+fn random_hangar(edit rng: random.Rng) -> Hangar {
+  var spans = match rng.below(3) {
+    0 => [6000, 1 + rng.below(20), 1 + rng.below(6)]
+    1 => [500, 500, 1 + rng.below(8)]
+    else => [150, 130, 90 + rng.below(16)]
+  }
+
+  rng.shuffle(edit spans)
+  (low, one) = (Cell(rng.below(34), rng.below(34), rng.below(34)), Cell(1, 1, 1))
+  inside = Region(low.plus(one), low.plus(Cell(spans[0], spans[1], spans[2])))
+  hull = Region(low, inside.high.plus(one))
+  grid = Grid(hull.high.plus(low).plus(one))
+  var rooms = Rooms()
+  var graph = Graph(grid, edit rooms, chunk => {
+    var open = grid.cells_in(chunk, grid.bounds)
+    open.remove_all(grid.cells_in(chunk, hull))
+    open
+  })
+
+  dig(edit graph, inside)
+  for _ in 0..=rng.below(4) {
+    (cell, wall) = (random_cell(edit rng, inside), [hull.low, hull.high][rng.below(2)])
+    holes = [Cell { ..cell, x: wall.x }, Cell { ..cell, y: wall.y }, Cell { ..cell, z: wall.z }]
+    hole = holes[rng.below(3)]
+    dig(edit graph, Region(hole, hole))
+  }
+
+  Hangar { graph, inside }
+}
+
+fn random_cell(edit rng: random.Rng, region: Region) -> Cell {
+  span = region.high.minus(region.low)
+  region.low.plus(Cell(rng.below(span.x + 1), rng.below(span.y + 1), rng.below(span.z + 1)))
+}
+
+fn Hangar.random_pocket(self, edit rng: random.Rng) -> PocketId {
+  @graph.pocket_at(random_cell(edit rng, @inside)) else panic("the hangar is empty")
+}
+
+// Returns how many pockets the best route has, by a plain search that never gives up.
+fn best_route_size(graph: Graph, start: PocketId) -> Int {
+  var seen = Set.of([start]), ring: List<PocketId> = [start], size = 1
+  while not ring.any(id => graph.is_on_edge(id)) {
+    ring = Set.of(ring.flat_map(id => graph.pockets.linked(id))).difference(seen).keys()
+    seen.extend(ring)
+    size += 1
+  }
+
+  size
+}
+
+test "a route across an empty hangar of any shape has the fewest pockets" {
+  var rng = random.new(u64(each(0..60)))
+  hangar = random_hangar(edit rng)
+  for _ in 0..10 {
+    start = hangar.random_pocket(edit rng)
+    route = route_to_edge(hangar.graph, start)
+    expect_way_out(hangar.graph, start, route)
+    expect route.size == best_route_size(hangar.graph, start)
+  }
+}
+
 // A leak path only takes such a route in a hangar that's far larger than this.
 test "a route through an empty hangar's districts has no detour once it's straightened" {
   var rooms = Rooms(), graph = Graph(Grid(Cell(200, 180, 200)), edit rooms, _ => Mask {})
