@@ -11,8 +11,8 @@ import ./pockets { PocketId, chunk_of }
 import ./sweep { Flags, Sweep }
 
 // The sweep for the best route may visit this many pockets, and one more for every so many cells in
-// those that are uncluttered. So it soon gives up among cabins, but it crosses a hangar, where a
-// detour is plain to see.
+// those that are uncluttered. The first that it visits in a chunk counts as at least that many. So
+// it soon gives up among cabins, but crosses even a low hangar, where a detour is plain to see.
 const nearby_pockets = 256
 const roomy_volume = 768
 
@@ -44,11 +44,13 @@ simd fn beeline(graph: Graph, start: PocketId, distance: fn(PocketId) -> Int) ->
 // Returns the best route, or none if it would take too long to find.
 simd fn fewest_pockets(graph: Graph, start: PocketId) -> List<PocketId>? {
   var sweep = Sweep(start), seen = Flags(graph.pockets.slot_count()), volume = 0
+  var entered = Flags(graph.grid.chunk_count())
   seen.add(graph.pockets.slot(start))
   for visited in 0..most_swept_pockets {
     outline = graph.pockets.outline(sweep.here())
     if outline.is_on_edge { return sweep.route() }
-    if is_uncluttered(outline) { volume += outline.volume }
+    least = if entered.add(chunk_of(sweep.here())) { roomy_volume } else { 0 }
+    volume += if is_uncluttered(outline) { max(outline.volume, least) } else { least }
     if visited > nearby_pockets + volume / roomy_volume { break }
     reach_linked(graph, edit sweep, edit seen)
     sweep.move_on()

@@ -78,10 +78,10 @@ test "a leak path goes to the nearer of a hangar's two holes" {
 
 test "a leak path goes to the nearer hole in a hangar that has a low ceiling" {
   var ship = hangar(Cell(1000, 5, 1000), 14)
-  (near, far) = (Cell(1013, 17, 552), Cell(14, 17, 654))
+  (start, near, far) = (Cell(996, 16, 792), Cell(1013, 17, 552), Cell(14, 17, 654))
   for hole in [near, far] { _ = ship.remove_block(hole) }
-  path = ship.leak_path(Cell(996, 16, 792)) else panic("the hangar leaks")
-  expect path.size == 274 and path.has(near)
+  path = ship.leak_path(start) else panic("the hangar leaks")
+  expect path.find(near) == steps_between(start, near)
 }
 
 fn steps_between(a: Cell, b: Cell) -> Int {
