@@ -1,5 +1,5 @@
 import random
-import ./geometry { Cell, Region }
+import ./geometry { Cell, Region, Side }
 import ./grid { Grid }
 import ./mask { Mask }
 import ./rooms { Rooms }
@@ -10,6 +10,10 @@ fn dig(edit graph: Graph, region: Region) { graph.open(region, graph.survey(regi
 
 fn expect_way_out(graph: Graph, start: PocketId, route: [PocketId]) {
   expect route[0] == start and graph.is_on_edge(route[route.size - 1])
+  expect_linked(graph, route)
+}
+
+fn expect_linked(graph: Graph, route: [PocketId]) {
   expect Set.of(route).size == route.size
   for at in 1..route.size { expect graph.pockets.linked(route[at - 1]).has(route[at]) }
 }
@@ -77,6 +81,36 @@ test "a route across an empty hangar of any shape has the fewest pockets" {
     route = route_to_edge(hangar.graph, start)
     expect_way_out(hangar.graph, start, route)
     expect route.size == best_route_size(hangar.graph, start)
+  }
+}
+
+// Returns the pockets of a walk that goes from one random cell of a hangar to the next.
+fn Hangar.random_route(self, edit rng: random.Rng) -> List<PocketId> {
+  var cells: List<Cell> = [random_cell(edit rng, @inside)]
+  for _ in 0..3 {
+    goal = random_cell(edit rng, @inside)
+    for side in Side.all {
+      while cells.last() is some(here) and Region(here, goal).has(here.plus(side.step)) {
+        cells.push(here.plus(side.step))
+      }
+    }
+  }
+
+  var route = cells.filter_map(cell => @graph.pocket_at(cell))
+  route.dedup()
+  route
+}
+
+test "any route through an empty hangar has no detour once it's straightened" {
+  var rng = random.new(u64(each(0..60)))
+  hangar = random_hangar(edit rng)
+  for _ in 0..10 {
+    winding = hangar.random_route(edit rng)
+    (first, last) = (winding[0], winding[winding.size - 1])
+    route = straightened(hangar.graph, winding)
+    expect_linked(hangar.graph, route)
+    expect route.first() == first and route.last() == last
+    expect route.size == 1 + hangar.graph.grid.steps_between(chunk_of(first), chunk_of(last))
   }
 }
 
