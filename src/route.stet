@@ -6,6 +6,7 @@
 import ./districts { DistrictId, Districts }
 import ./geometry { opposite }
 import ./graph { Graph }
+import ./grid { ChunkId }
 import ./outline { Outline }
 import ./pockets { PocketId, chunk_of }
 import ./sweep { Flags, Sweep }
@@ -22,23 +23,37 @@ const most_swept_pockets = 1 << 16
 // Returns the linked pockets from start, which has to be exposed to space, to one that's on the
 // edge of the box.
 pub fn route_to_edge(graph: Graph, start: PocketId) -> List<PocketId> {
-  straight = beeline(graph, start, id => graph.grid.depth(chunk_of(id)))
-  if graph.is_on_edge(straight[straight.size - 1]) { return straight }
-  fewest_pockets(graph, start) else straightened(graph, fewest_districts(graph, start))
+  beeline(graph, start, chunk => graph.grid.depth(chunk), id => graph.is_on_edge(id))
+    else fewest_pockets(graph, start)
+    else straightened(graph, fewest_districts(graph, start))
 }
 
-// Follows links from start for as long as one leads nearer to some goal.
-simd fn beeline(graph: Graph, start: PocketId, distance: fn(PocketId) -> Int) -> List<PocketId> {
-  var route = List<PocketId>(), nearer: PocketId? = start
-  while nearer.take() is some(here) {
-    route.push(here)
-    left = distance(here)
-    graph.pockets.each_linked(here, next => {
-      if nearer is none and distance(next) < left { nearer = next }
+// Returns a route to a goal along one line of chunks, each nearer than the last, or none if that
+// line is blocked. It tries all the pockets that it reaches in them, since a hole in a wall leads
+// on along both of its sides.
+simd fn beeline(
+  graph: Graph,
+  start: PocketId,
+  distance: fn(ChunkId) -> Int,
+  is_goal: fn(PocketId) -> Bool,
+) -> List<PocketId>? {
+  var sweep = Sweep(start), ahead = List<PocketId>()  // These are in the line's next chunk.
+  while not is_goal(sweep.here()) {
+    if ahead.first() == sweep.here() { ahead.clear() }
+    left = distance(chunk_of(sweep.here()))
+    graph.pockets.each_linked(sweep.here(), next => {
+      is_in_line = chunk_of(next) == chunk_of(ahead.first() else next)
+      if is_in_line and distance(chunk_of(next)) < left and not ahead.has(next) {
+        ahead.push(next)
+        sweep.reach(next, true)
+      }
     })
+
+    if sweep.is_finished() { return none }
+    sweep.move_on()
   }
 
-  route
+  sweep.route()
 }
 
 // Returns the best route, or none if it would take too long to find.
@@ -114,19 +129,33 @@ fn stages_to_edge(districts: Districts, start: DistrictId) -> List<u32> {
 
 // Cuts across each place where a route doubles back, unless something is in the way.
 fn straightened(graph: Graph, winding: [PocketId]) -> List<PocketId> {
-  var route = List<PocketId>()
+  var route = List<PocketId>(), bend = 0  // The route doesn't double back after this place.
   for id in winding {
     route.push(id)
     from = start_of_detour(graph, route) else continue
-    shortcut =
-      beeline(graph, route[from], other => graph.grid.steps_between(chunk_of(other), chunk_of(id)))
-    if shortcut.last() == id {
-      route.truncate(from)
-      route.append(shortcut)
-    }
+    bend = min(bend, from)
+    if cut_across(graph, edit route, from) { continue }
+
+    // The detour may start outside the hull, where an earlier shortcut went between two holes.
+    if bend == from or not cut_across(graph, edit route, bend) { bend = route.size - 1 }
   }
 
   without_loops(route)  // A shortcut may have crossed another part of the route.
+}
+
+// Replaces the end of a route with a beeline, and returns false if that's blocked.
+fn cut_across(graph: Graph, edit route: List<PocketId>, from: Int) -> Bool {
+  goal = route[route.size - 1]
+  shortcut = beeline(
+    graph,
+    route[from],
+    chunk => graph.grid.steps_between(chunk, chunk_of(goal)),
+    id => id == goal,
+  ) else return false
+
+  route.truncate(from)
+  route.append(shortcut)
+  true
 }
 
 // Returns where a route took the latest step that's the opposite of its last one.

@@ -102,7 +102,15 @@ fn Hangar.random_route(self, edit rng: random.Rng) -> List<PocketId> {
 }
 
 test "any route through an empty hangar has no detour once it's straightened" {
-  var rng = random.new(u64(each(0..60)))
+  straighten_in_hangar(u64(each(0..60)))
+}
+
+test "a detour is cut even if a shortcut has gone out by one hole and in by another" {
+  straighten_in_hangar(each(630, 910, 1098))
+}
+
+fn straighten_in_hangar(seed: u64) {
+  var rng = random.new(seed)
   hangar = random_hangar(edit rng)
   for _ in 0..10 {
     winding = hangar.random_route(edit rng)

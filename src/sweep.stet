@@ -16,9 +16,12 @@ pub inline fn Sweep.reach(edit self, node: u32, is_new: Bool) {
   @steps.truncate(@steps.size - 1 + Int(is_new))
 }
 
+// Whether there's no node to move on to.
+pub inline fn Sweep.is_finished(self) -> Bool { @at == @steps.size - 1 }
+
 pub inline fn Sweep.move_on(edit self) {
+  if @is_finished() { panic("a sweep has a node to move on to") }
   @at += 1
-  if @at == @steps.size { panic("a sweep is only for a goal that can be reached") }
 }
 
 // Returns the nodes from the start to here.
