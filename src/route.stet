@@ -12,10 +12,14 @@ import ./pockets { PocketId, chunk_of }
 import ./sweep { Flags, Sweep }
 
 // The sweep for the best route may visit this many pockets, and one more for every so many cells in
-// those that are uncluttered. The first that it visits in a chunk counts as at least that many. So
-// it soon gives up among cabins, but crosses even a low hangar, where a detour is plain to see.
+// those that are uncluttered. So it soon gives up among cabins, but it crosses a hangar, where a
+// detour is plain to see.
 const nearby_pockets = 256
 const roomy_volume = 768
+
+// A low hangar has few cells in each chunk. So a chunk's first uncluttered pocket counts as at
+// least this many, which pays for it and leaves some over for a round wall.
+const least_first_volume = 1024
 
 // This many take a few milliseconds.
 const most_swept_pockets = 1 << 16
@@ -64,8 +68,11 @@ simd fn fewest_pockets(graph: Graph, start: PocketId) -> List<PocketId>? {
   for visited in 0..most_swept_pockets {
     outline = graph.pockets.outline(sweep.here())
     if outline.is_on_edge { return sweep.route() }
-    least = if entered.add(chunk_of(sweep.here())) { roomy_volume } else { 0 }
-    volume += if is_uncluttered(outline) { max(outline.volume, least) } else { least }
+    if is_uncluttered(outline) {
+      is_first = entered.add(chunk_of(sweep.here()))
+      volume += if is_first { max(outline.volume, least_first_volume) } else { outline.volume }
+    }
+
     if visited > nearby_pockets + volume / roomy_volume { break }
     reach_linked(graph, edit sweep, edit seen)
     sweep.move_on()
