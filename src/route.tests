@@ -143,15 +143,20 @@ test "a route through an empty hangar's districts has no detour once it's straig
 
 test "a straightened route through caves follows links, and is never longer" {
   // In narrow caves, walls may be in the way of every shortcut.
-  expect [50, 51, 52, 53, 54, 58, 65].sum(percent_open => straighten_in_caves(percent_open)) > 0
-  expect straighten_in_caves(49) > 0 and straighten_in_caves(55) > 0
+  flat = Cell(400, 4, 400)
+  expect [50, 51, 52, 53, 54, 58, 65].sum(percent => straighten_in_caves(flat, percent)) > 0
+  expect straighten_in_caves(flat, 49) > 0 and straighten_in_caves(flat, 55) > 0
+}
+
+test "a straightened route has no loop, even in caves where a shortcut crosses it" {
+  expect straighten_in_caves(Cell(128, 128, 128), 38, seed: 4) > 0
 }
 
 // Returns how many of the routes got shorter.
-fn straighten_in_caves(percent_open: Int) -> Int {
-  grid = Grid(Cell(400, 4, 400))
-  inside = Region(Cell(1, 1, 1), Cell(398, 2, 398))
-  var rng = random.new(2), rooms = Rooms(), shortened = 0
+fn straighten_in_caves(size: Cell, percent_open: Int, seed: u64 = 2) -> Int {
+  grid = Grid(size)
+  inside = Region(Cell(1, 1, 1), size.minus(Cell(2, 2, 2)))
+  var rng = random.new(seed), rooms = Rooms(), shortened = 0
   var graph = Graph(grid, edit rooms, chunk => {
     grid.cells_where(chunk, cell => inside.has(cell) and rng.below(100) < percent_open)
   })
