@@ -61,7 +61,8 @@ pub type Ship { graph: Graph, rooms: Rooms }
 
 // Returns a ship with no blocks, whose box runs from (0, 0, 0) to just short of size.
 pub fn Ship.new(size: Cell) -> Ship fails BadSize {
-  claim if succeeds { result.total_air() == 0 }
+  claim succeeds == is_allowed_size(size)
+  claim if succeeds { result.total_air() == 0 and result.has_size(size) }
 
   box = Grid(size)
   ship_of(box, chunk => box.cells_in(chunk, box.bounds))
@@ -70,7 +71,8 @@ pub fn Ship.new(size: Cell) -> Ship fails BadSize {
 // Returns a ship that has a block at each cell of its box for which is_solid returns true. Its
 // rooms have no air.
 pub fn Ship.from_blocks(size: Cell, is_solid: fn(Cell) -> Bool) -> Ship fails BadSize {
-  claim if succeeds { result.total_air() == 0 }
+  claim succeeds == is_allowed_size(size)
+  claim if succeeds { result.total_air() == 0 and result.has_size(size) }
 
   box = Grid(size)
   ship_of(box, chunk => box.cells_where(chunk, cell => not is_solid(cell)))
@@ -106,6 +108,8 @@ pub inline fn Ship.place_at(self, cell: Cell) -> Place {
 
 // Returns the sealed room that has a cell, or none if the cell is solid or exposed to space.
 pub simd fn Ship.room_at(self, cell: Cell) -> Room? {
+  claim every room: Room { (result == room) == (@place_at(cell) == :room(room)) }
+
   if @place_at(cell) is :room(room) { room } else { none }
 }
 
@@ -406,5 +410,7 @@ fn Ship.seal_rooms(edit self, parts: [Part]) -> List<Event> {
 }
 
 fn Ship.can_edit(self, region: Region) -> Bool {
+  claim result == every cell: Cell { not region.has(cell) or @bounds().has(cell) }
+
   @bounds().has(region.low) and @bounds().has(region.high)
 }

@@ -1,6 +1,19 @@
 // The words that a ship's claims use.
 part of airtight
 
+// Whether a box has at least one cell, and at most 2^20 chunks.
+spec fn is_allowed_size(size: Cell) -> Bool {
+  min(size.x, min(size.y, size.z)) >= 1
+    and ((size.x + 15) / 16) * ((size.y + 15) / 16) * ((size.z + 15) / 16) <= 1 << 20
+}
+
+// Whether a ship's box runs from (0, 0, 0) to just short of size.
+spec fn Ship.has_size(self, size: Cell) -> Bool {
+  every cell: Cell {
+    @bounds().has(cell) == (0 <= cell.x < size.x and 0 <= cell.y < size.y and 0 <= cell.z < size.z)
+  }
+}
+
 // Whether an edit's events say just what became of the rooms. A room that no event names is as it
 // was, and none is named by two.
 spec fn tell_all(events: [Event], before: Rooms, after: Rooms) -> Bool {
