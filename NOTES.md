@@ -6,7 +6,7 @@ SPEC.md is a brief, and leaves these open. Each has the answer that the package 
 - **Where does space begin?** A ship is built inside a box whose size is fixed when it's made, and everything outside the box is space.
 - **How fast does a breached room empty?** At once. Its cells become part of space, so every room that's listed is sealed, and an event says how much air was lost.
 - **Can a block be open on only some faces?** No. A cell is solid or open, and a face is open when the cells on both sides are. A door is a block that the game places and removes.
-- **Does a leak path have to be the shortest?** No, since finding that one would take longer than a frame in a huge station. README.md says how close it comes. A long path may go to a hole that isn't the nearest.
+- **Does a leak path have to be the shortest?** No, since finding that one would take longer than a frame in a huge station. README.md says how close it comes. A long path may go to a hole that isn't the nearest. The worst seen were 623 cells instead of 444 among cabins, and 2,729 instead of 765 in a hangar that fills the largest box. Always searching for the fewest chunks would take 6 ms a path in a station of 1024 x 256 x 1024, and 140 ms in the largest, instead of 0.3 and 1.6.
 - **What happens to the air when a room's last cell is filled?** It has nowhere to go, so it's lost, and an event says how much.
 
 ## Rules that must always hold

@@ -60,7 +60,7 @@ demo/ draws a ship's deck as it's rebuilt and holed. Build it with `stet build d
 
 An edit that reaches outside the box fails with `OutOfBounds`. The air calls fail with an `AirError` if the room is gone, if it has too little, or if the ship's total wouldn't fit in an Int. A box can have up to 2^20 chunks, as 2048 x 1024 x 2048 does, and a larger one fails with `BadSize`.
 
-A leak path isn't always the shortest. It passes through the fewest chunks if the way out is among the nearest 256 or so pockets (see below), or across an empty hangar in a box of up to 65,536 chunks, such as 640 x 640 x 640. A longer path is found roughly and then straightened, so it still crosses an empty hangar without a detour, but it may pass over the nearest hole for another.
+A leak path isn't always the shortest. It passes through the fewest chunks if the way out is among the nearest 256 or so pockets (see below), or across an empty hangar in a box of up to 65,536 chunks, such as 640 x 640 x 640. A longer path is found roughly and then straightened, so it still crosses an empty hangar without a detour, but it may pass over the nearest hole for one that's several times as far.
 
 To save a ship, keep its blocks, and each room's `cell` and `air`. To load it, call `from_blocks`, and then `add_air` for the room at each of those cells.
 
@@ -98,14 +98,15 @@ bench/main.stet takes a size, as in `1024 256 1024`. Its station fills its box w
 | Load it | 0.12 s | 0.9 s | 15 s |
 | Peak memory | 5 MB | 16 MB | 195 MB |
 
-Loading calls your `is_solid` for every cell, on one core, and that's most of these load times. One that just reads a bit, as the game's does, is far faster. `fill` and `clear` take a few microseconds for each chunk in their region, or tens in a chunk that has hundreds of pockets. A leak path across a vast empty hangar takes up to about 3 ms more than those above, as it searches further for the nearest hole. bench/unusual/ times a tiny ship, caves, a checkerboard and an empty box.
+Loading calls your `is_solid` for every cell, on one core, and that's most of these load times. One that just reads a bit, as the game's does, is far faster. `fill` and `clear` take 5 to 40 microseconds for each chunk of cabins in their region, or a few hundred in a chunk that has hundreds of pockets. So one that covers a whole station takes many frames. A leak path across a vast empty hangar can take 5 to 10 ms, as it searches further for the nearest hole. bench/unusual/ times a tiny ship, caves, a checkerboard and an empty box.
 
 ## What's proved, and what isn't
 Each proof is about calls that return. None says that an edit can't panic or run forever. `stet prove --list-claims` lists the claims, src/rules.stet defines those on events, and src/proofs/ has the lemmas.
 
 **Proved of a ship's calls.** An edit is `fill`, `clear`, `place_block` or `remove_block`.
+- `Ship(size)` is refused exactly when the box has no cells or too many chunks. Otherwise the ship has that box, and no air.
 - An edit is refused exactly when it reaches outside the box, and then it changes nothing. Otherwise it makes every cell of its region solid, or open, and changes `is_open` nowhere else.
-- `place_at` says `:solid` exactly where `is_open` is false, and any room that it returns is the one that `room(id)` does.
+- `place_at` says `:solid` exactly where `is_open` is false, and any room that it returns is the one that `room_at` and `room(id)` do.
 - `all_rooms()` lists just the rooms that `room(id)` finds, in the order of their ids, and `total_air()` is the sum of their air.
 - An edit's events agree with `room(id)`. The rooms that they say came of it, such as a split's parts, are the ones that the ship then holds. Those that they say went are as the ship held them, and are gone. Every other room is unchanged, no room is in two events, and no id is used again.
 - In every split or merge, the rooms have the same total air afterward as before, to the unit, and the largest keeps the id. In a split, each part's share is less than one unit from its exact share by the volumes in the event.
@@ -126,4 +127,4 @@ Each proof is about calls that return. None says that an edit can't panic or run
 - a new ship has the blocks that you gave it
 - a leak path is found whenever there is one, and is as short as is said above
 
-The tests compare thousands of random edits with a plain model that floods every cell (tests/model.tests), and check the air and the events after each. That includes boxes with an inner chunk, and with districts of up to 32 pockets. Ships of some 300 chunks get 260,000 more edits, each checked by the cells around it, with a full comparison now and then. The scripts in test/ try the largest and the longest boxes, and the sample above in a new project. Indexes and sums keep their run-time checks where those aren't proved safe.
+The tests compare thousands of random edits with a plain model that floods every cell (tests/model.tests), and check the air and the events after each. That includes boxes with an inner chunk, and with districts of up to 32 pockets. Ships of some 300 chunks get 260,000 more edits, each checked by the cells around it, with a full comparison now and then. Routes to a leak are compared with a plain search, in hangars of many shapes (src/route.tests). The scripts in test/ try the largest and the longest boxes, a vast hangar and a round one, and the sample above in a new project. Indexes and sums keep their run-time checks where those aren't proved safe.
