@@ -14,9 +14,11 @@ import ./src/grid { Grid }
 import ./src/leak { path_to_space }
 import ./src/mask { Mask }
 import ./src/rooms { Part, Rooms, has_id }
+import ./src/vents { Vents }
 
 pub type Side = geometry.Side
 
+pub type Axis = geometry.Axis
 pub type Cell = geometry.Cell
 pub type Region = geometry.Region
 pub type Room = rooms.Room
@@ -27,6 +29,8 @@ pub type AirError = rooms.AirError
 pub type Merge = rooms.Merge
 pub type Split = rooms.Split
 pub type BadSize = grid.BadSize
+pub type Rate = vents.Rate
+pub type Vent = vents.Vent
 
 // What's at a cell. An open cell is in a sealed room, or else it's exposed to space.
 pub type Place = solid | space | room(Room)
@@ -57,7 +61,19 @@ OutOfBounds is Shown {
   }
 }
 
-pub type Ship { graph: Graph, rooms: Rooms }
+pub type VentError = outside_box | open_cell | rate_too_low
+
+VentError is Shown {
+  fn text(self) -> Text {
+    match self {
+      :outside_box => "a vent has to be inside the ship's box"
+      :open_cell => "only a solid cell can be a vent"
+      :rate_too_low => "a vent's rate has to be at least 1"
+    }
+  }
+}
+
+pub type Ship { graph: Graph, rooms: Rooms, vents: Vents = Vents() }
 
 // Returns a ship with no blocks, whose box runs from (0, 0, 0) to just short of size.
 pub fn Ship.new(size: Cell) -> Ship fails BadSize {
@@ -192,6 +208,18 @@ pub fn Ship.take_air(edit self, id: RoomId, amount: Air) fails AirError {
   @rooms.take_air(id, amount)
 }
 
+// Makes a solid cell a vent, or replaces its axis and rate. It's still a block to every call that
+// doesn't deal in vents, and stays a vent until an edit covers it.
+pub fn Ship.set_vent(edit self, cell: Cell, axis: Axis, rate: Int) fails VentError {
+  if not @bounds().has(cell) { fail :outside_box }
+  if @is_open(cell) { fail :open_cell }
+  if rate < 1 { fail :rate_too_low }
+  @vents.set(Vent { cell, axis, rate })
+}
+
+// Returns every vent, in the order of their cells: by z, then y, then x.
+pub fn Ship.all_vents(self) -> List<Vent> { @vents.all() }
+
 // Opens one cell, as when a block is mined or a door opens.
 pub fn Ship.remove_block(edit self, cell: Cell) -> List<Event> fails OutOfBounds {
   claim fails == not (old self).bounds().has(cell)
@@ -220,6 +248,7 @@ pub fn Ship.clear(edit self, region: Region) -> List<Event> fails OutOfBounds {
   claim if succeeds { @graph.is_rebuilt(old @graph, region, is_open: true) }
 
   if not @can_edit(region) { fail OutOfBounds { region } }
+  @vents.end_in(region)
   opening = @graph.survey(region)
   if opening.volume == 0 { return [] }
 
@@ -267,7 +296,7 @@ fn breach_rooms(edit all: Rooms, ids: [RoomId]) -> List<Event> {
   events
 }
 
-// Makes one cell solid, as when a block is built or a door shuts.
+// Makes one cell solid, as when a block is built, a door shuts or a vent is patched.
 pub fn Ship.place_block(edit self, cell: Cell) -> List<Event> fails OutOfBounds {
   claim fails == not (old self).bounds().has(cell)
   claim if fails { identical(self, old self) }
@@ -296,6 +325,7 @@ pub fn Ship.fill(edit self, region: Region) -> List<Event> fails OutOfBounds {
   claim if succeeds { @graph.is_rebuilt(old @graph, region, is_open: false) }
 
   if not @can_edit(region) { fail OutOfBounds { region } }
+  @vents.end_in(region)
   if region.low == region.high { return @fill_cell(region.low) }
   @settle_cuts(@graph.close(region))
 }

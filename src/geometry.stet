@@ -19,6 +19,13 @@ pub table Side | step: Cell {
   high_z       | Cell(0, 0, 1)
 }
 
+// The step leads to the next higher cell.
+pub table Axis | step: Cell {
+  x            | Cell(1, 0, 0)
+  y            | Cell(0, 1, 0)
+  z            | Cell(0, 0, 1)
+}
+
 pub table opposite(side: Side) -> Side {
   :low_x  => :high_x
   :high_x => :low_x
