@@ -8,6 +8,7 @@ pub module
 part src/rules
 
 import ./src/districts { Owner }
+import ./src/ducts { find_passages }
 import ./src/geometry
 import ./src/graph { Cut, Graph, Opening, Pieces }
 import ./src/grid { Grid }
@@ -31,6 +32,8 @@ pub type Split = rooms.Split
 pub type BadSize = grid.BadSize
 pub type Rate = vents.Rate
 pub type Vent = vents.Vent
+pub type Duct = ducts.Duct
+pub type Outlet = ducts.Outlet
 
 // What's at a cell. An open cell is in a sealed room, or else it's exposed to space.
 pub type Place = solid | space | room(Room)
@@ -219,6 +222,12 @@ pub fn Ship.set_vent(edit self, cell: Cell, axis: Axis, rate: Int) fails VentErr
 
 // Returns every vent, in the order of their cells: by z, then y, then x.
 pub fn Ship.all_vents(self) -> List<Vent> { @vents.all() }
+
+// Returns a room's ducts that aren't idle, in the order of their lowest cells.
+pub fn Ship.ducts_of(self, id: RoomId) -> List<Duct> fails AirError {
+  if @room(id) is none { fail :no_such_room }
+  find_passages(@graph, @vents).filter_map(passage => passage.seen_from(id))
+}
 
 // Opens one cell, as when a block is mined or a door opens.
 pub fn Ship.remove_block(edit self, cell: Cell) -> List<Event> fails OutOfBounds {

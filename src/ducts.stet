@@ -1,0 +1,53 @@
+// Finds what the rows of vents connect. Their ends are looked up afresh each time, so an edit that
+// splits, merges, breaches or seals a room has nothing to tell them.
+import ./geometry { Cell }
+import ./graph { Graph }
+import ./rooms { RoomId }
+import ./vents { Rate, Row, Vents }
+
+// What a duct opens into.
+pub type Outlet = space | room(RoomId)
+
+// A duct, as it's seen from one of the rooms that it serves.
+pub data Duct {
+  cell: Cell,  // Its lowest cell, by which it's known.
+  rate: Rate,
+  end: Cell,  // Its end in this room.
+  leads_to: Outlet,
+}
+
+// A duct that isn't idle, with what's at its lower end and at its higher one.
+pub data Passage { row: Row, below: Outlet, above: Outlet } where below != above
+
+// Returns the ducts that aren't idle, in the order of their lowest cells.
+pub simd fn find_passages(graph: Graph, vents: Vents) -> List<Passage> {
+  vents.rows.iter().filter_map((_, row) => {
+    below = try outlet_at(graph, row.lower_end())
+    above = try outlet_at(graph, row.higher_end())
+    if below == above { none } else { Passage { row, below, above } }
+  })
+}
+
+// Returns none for a solid cell.
+inline fn outlet_at(graph: Graph, cell: Cell) -> Outlet? {
+  if not graph.grid.bounds.has(cell) { return :space }
+  match graph.owner_of(try graph.pocket_at(cell)) {
+    :space => :space
+    :room(id) => :room(id)
+    :nobody => panic("every pocket has an owner between edits")
+  }
+}
+
+// Returns none if neither end is in the room.
+pub fn Passage.seen_from(self, id: RoomId) -> Duct? {
+  (cell, rate) = (@row.cells.low, @row.rate)
+  if @below == :room(id) {
+    return Duct { cell, rate, end: @row.lower_end(), leads_to: @above }
+  }
+
+  if @above == :room(id) {
+    return Duct { cell, rate, end: @row.higher_end(), leads_to: @below }
+  }
+
+  none
+}

@@ -1,0 +1,71 @@
+// Rebuilds ships and their vents at random, and checks them against the model after every change.
+import airtight { Axis, Cell, Region, Ship, Vent }
+import random
+import ./ledger { Ledger }
+import ./vent_model { VentModel }
+
+type Trial { ship: Ship, plain: VentModel = VentModel {}, ledger: Ledger, rng: random.Rng }
+
+// Everything happens in a cube of this many cells a side, at the box's highest corner. So there's
+// space inside the box on three sides, and outside it on the others, and eight chunks meet there.
+const width = 7
+const corner = Cell(13, 13, 13)
+
+fn Trial.new(seed: u64, percent_solid: Int) -> Trial {
+  var rng = random.new(seed)
+  size = corner.plus(Cell(width, width, width))
+  var ship = Ship.from_blocks(size, cell => {
+    Region(corner, size).has(cell) and rng.below(100) < percent_solid
+  })
+
+  ledger = Ledger(edit ship)
+  Trial { ship, ledger, rng }
+}
+
+fn Trial.random_cell(edit self) -> Cell {
+  corner.plus(Cell(@rng.below(width), @rng.below(width), @rng.below(width)))
+}
+
+// Makes vents of the solid cells in a row, from either end.
+fn Trial.drill(edit self) {
+  (axis, is_upward) = (Axis.all[@rng.below(3)], @rng.below(2) == 0)
+  var cell = @random_cell()
+  for _ in 0..=@rng.below(width) {
+    if not @ship.is_open(cell) {
+      rate = 1 + @rng.below(60)
+      @ship.set_vent(cell, axis, rate)
+      @plain.vents[cell] = Vent { cell, axis, rate }
+    }
+
+    cell = if is_upward { cell.plus(axis.step) } else { cell.minus(axis.step) }
+  }
+}
+
+fn Trial.rebuild(edit self) {
+  cell = @random_cell()
+  is_large = @rng.below(12) == 0
+  region = Region(cell, if is_large { @random_cell() } else { cell })
+  is_solid = @rng.below(100) < if is_large { 90 } else { 60 }
+  events = if is_solid { @ship.fill(region) } else { @ship.clear(region) }
+  @plain.edit_region(region)
+  @ledger.follow(edit @ship, events)
+}
+
+fn Trial.change(edit self) {
+  if @rng.below(3) == 0 { @rebuild() } else { @drill() }
+}
+
+fn Trial.expect_same_ducts(self) {
+  expect @ship.all_vents() == @plain.in_order()
+  for room in @ship.all_rooms() {
+    expect @ship.ducts_of(room.id) == @plain.ducts_of(@ship, room.id)
+  }
+}
+
+test "random vents and edits give the model's ducts" (seed: u64) {
+  var trial = Trial(seed, 72)
+  for _ in 0..150 {
+    trial.change()
+    trial.expect_same_ducts()
+  }
+}
