@@ -15,6 +15,7 @@ import ./src/grid { Grid }
 import ./src/leak { path_to_space }
 import ./src/mask { Mask }
 import ./src/rooms { Part, Rooms, has_id }
+import ./src/seepage { seep }
 import ./src/vents { Vents }
 
 pub type Side = geometry.Side
@@ -34,6 +35,7 @@ pub type Rate = vents.Rate
 pub type Vent = vents.Vent
 pub type Duct = ducts.Duct
 pub type Outlet = ducts.Outlet
+pub type Flow = seepage.Flow
 
 // What's at a cell. An open cell is in a sealed room, or else it's exposed to space.
 pub type Place = solid | space | room(Room)
@@ -222,6 +224,10 @@ pub fn Ship.set_vent(edit self, cell: Cell, axis: Axis, rate: Int) fails VentErr
 
 // Returns every vent, in the order of their cells: by z, then y, then x.
 pub fn Ship.all_vents(self) -> List<Vent> { @vents.all() }
+
+// Advances the air by one step, and returns what each duct passed, if anything. Ducts act in the
+// order of their lowest cells, and each sees what the earlier ones did.
+pub fn Ship.step_air(edit self) -> List<Flow> { seep(edit @rooms, find_passages(@graph, @vents)) }
 
 // Returns a room's ducts that aren't idle, in the order of their lowest cells.
 pub fn Ship.ducts_of(self, id: RoomId) -> List<Duct> fails AirError {

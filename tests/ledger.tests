@@ -1,6 +1,6 @@
-// The rooms that a game would know of from the events alone, for other tests to compare with a
-// ship. It pumps air into each room that has none, so that every event has some to account for.
-import airtight { Event, Room, RoomId, Ship }
+// The rooms that a game would know of from events and flows alone, for other tests to compare with
+// a ship. It pumps air into each room that has none, so that every event has some to account for.
+import airtight { Event, Flow, Room, RoomId, Ship }
 
 pub type Ledger {
   rooms: Map<RoomId, Room> = Map(),
@@ -47,6 +47,21 @@ pub fn Ledger.follow(edit self, edit ship: Ship, events: [Event]) {
 
     for room in change.after { @add(edit ship, room) }
     for id in ids { expect ship.room(id) == @rooms.get(id) }
+  }
+
+  expect ship.total_air() == @total_air
+}
+
+// Follows the flows of one step, and checks that none runs toward higher pressure or past level.
+pub fn Ledger.follow_flows(edit self, ship: Ship, flows: [Flow]) {
+  for flow in flows {
+    expect 1 <= flow.amount <= @rooms[flow.giver].air
+    @rooms[flow.giver].air -= flow.amount
+    @total_air -= flow.air_lost()
+    :room(id) = flow.receiver else continue
+    @rooms[id].air += flow.amount
+    (giver, receiver) = (@rooms[flow.giver], @rooms[id])
+    expect giver.air * receiver.volume >= receiver.air * giver.volume
   }
 
   expect ship.total_air() == @total_air

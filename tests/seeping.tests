@@ -1,5 +1,5 @@
 // Rebuilds ships and their vents at random, and checks them against the model after every change.
-import airtight { Axis, Cell, Region, Ship, Vent }
+import airtight { Axis, Cell, Flow, Region, Ship, Vent }
 import random
 import ./ledger { Ledger }
 import ./vent_model { VentModel }
@@ -62,10 +62,52 @@ fn Trial.expect_same_ducts(self) {
   }
 }
 
-test "random vents and edits give the model's ducts" (seed: u64) {
+fn Trial.step(edit self) -> List<Flow> {
+  expected = @plain.next_step(@ship)
+  flows = @ship.step_air()
+  expect flows == expected
+  @ledger.follow_flows(@ship, flows)
+  @ledger.expect_all_rooms(@ship)
+  flows
+}
+
+test "random vents and edits give the model's ducts and flows" (seed: u64) {
   var trial = Trial(seed, 72)
   for _ in 0..150 {
     trial.change()
     trial.expect_same_ducts()
+    _ = trial.step()
+  }
+}
+
+test "a ship that's left alone comes to rest" (seed: u64) {
+  var trial = Trial(seed, 76), steps = 0
+  for _ in 0..100 { trial.drill() }
+  while not trial.step().is_empty() {
+    steps += 1
+    expect steps < 10_000
+  }
+}
+
+// Saves and loads a ship as README.md says to.
+fn reloaded(saved: Ship) -> Ship {
+  size = saved.bounds().high.plus(Cell(1, 1, 1))
+  var ship = Ship.from_blocks(size, cell => not saved.is_open(cell))
+  for room in saved.all_rooms() {
+    ship.add_air(ship.room_at(room.cell)?.id else panic("a saved room is sealed"), room.air)
+  }
+
+  for vent in saved.all_vents() { ship.set_vent(vent.cell, vent.axis, vent.rate) }
+  ship
+}
+
+test "a ship that's saved and loaded passes the same amounts through the same ducts" (seed: u64) {
+  var trial = Trial(seed, 76)
+  for _ in 0..100 { trial.change() }
+  var loaded = reloaded(trial.ship)
+  for _ in 0..20 {
+    expect loaded.step_air().map(flow => (flow.duct, flow.amount))
+      == trial.step().map(flow => (flow.duct, flow.amount))
+    expect trial.ship.all_rooms().all(room => loaded.room_at(room.cell)?.air == room.air)
   }
 }

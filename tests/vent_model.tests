@@ -1,6 +1,6 @@
 // Slow, plain vents that are written from the ticket's words, for other tests to compare with. They
 // work out every duct from the cells whenever they're asked.
-import airtight { Axis, Cell, Duct, Outlet, Region, RoomId, Ship, Vent }
+import airtight { Axis, Cell, Duct, Flow, Outlet, Region, Room, RoomId, Ship, Vent }
 
 pub data VentModel { vents: Map<Cell, Vent> = Map() }
 
@@ -57,4 +57,42 @@ pub fn VentModel.ducts_of(self, ship: Ship, id: RoomId) -> List<Duct> {
   }
 
   found
+}
+
+// Returns what a ship's next step should report. It moves the air a unit at a time.
+pub fn VentModel.next_step(self, ship: Ship) -> List<Flow> {
+  var rooms = Map.of(ship.all_rooms(), room => (room.id, room)), flows = List<Flow>()
+  for duct in @ducts() {
+    if duct.ends.any(end => not ship.is_open(end)) { continue }
+    for near in 0..2 {
+      giver = ship.room_at(duct.ends[near])?.id else continue
+      receiver = ship.room_at(duct.ends[1 - near])?.id
+      var amount = 0
+      while amount < duct.rate
+          and receiver != giver
+          and try_passing_one(edit rooms, giver, receiver) {
+        amount += 1
+      }
+
+      if amount == 0 { continue }
+      to: Outlet = if receiver is some(id) { :room(id) } else { :space }
+      flows.push(Flow { duct: duct.cell, giver, receiver: to, amount })
+      break
+    }
+  }
+
+  flows
+}
+
+// A receiver of none is space.
+fn try_passing_one(edit rooms: Map<RoomId, Room>, giver: RoomId, receiver: RoomId?) -> Bool {
+  if rooms[giver].air == 0 { return false }
+  if receiver is some(id) {
+    (from, to) = (rooms[giver], rooms[id])
+    if (from.air - 1) * to.volume < (to.air + 1) * from.volume { return false }
+    rooms[id].air += 1
+  }
+
+  rooms[giver].air -= 1
+  true
 }

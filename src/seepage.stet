@@ -1,0 +1,58 @@
+// Passes air through ducts. It knows nothing of chunks or pockets.
+import ./ducts { Outlet, Passage }
+import ./geometry { Cell }
+import ./rooms { Air, Room, RoomId, Rooms }
+import ./vents { Rate, Row }
+
+// The air that one duct passed in a step. The duct is known by its lowest cell.
+pub data Flow { duct: Cell, giver: RoomId, receiver: Outlet, amount: Air }
+
+// Returns how much air left the ship.
+pub fn Flow.air_lost(self) -> Air {
+  if @receiver is :space { @amount } else { 0 }
+}
+
+// Lets each duct act in turn, and returns the flows of those that passed air.
+pub fn seep(edit all: Rooms, passages: [Passage]) -> List<Flow> {
+  var flows = List<Flow>()
+  for passage in passages {
+    flow = next_flow(all, passage) else continue
+    carry_out(edit all, flow)
+    flows.push(flow)
+  }
+
+  flows
+}
+
+// Returns what a duct would pass now, or none if that's nothing.
+fn next_flow(all: Rooms, passage: Passage) -> Flow? {
+  Passage { row, below, above } = passage
+  flow_between(all, row, below, above) else flow_between(all, row, above, below)
+}
+
+// The same, in just one direction.
+fn flow_between(all: Rooms, row: Row, from: Outlet, to: Outlet) -> Flow? {
+  :room(giver) = from else return none
+  amount = match to {
+    :space => min(row.rate, all.existing(giver).air)
+    :room(receiver) => amount_to_level(all.existing(giver), all.existing(receiver), row.rate)
+  }
+
+  if amount == 0 { none } else { Flow { duct: row.cells.low, giver, receiver: to, amount } }
+}
+
+// Returns the most air, up to a rate, that leaves the giver's pressure no lower than the
+// receiver's. That's 0 if it's lower already.
+fn amount_to_level(giver: Room, receiver: Room, rate: Rate) -> Air {
+  // Each unit that passes closes this gap by the sum of the volumes.
+  gap = i128(giver.air) * i128(receiver.volume) - i128(receiver.air) * i128(giver.volume)
+  if gap <= 0 { return 0 }
+  Int(min(gap / (i128(giver.volume) + i128(receiver.volume)), i128(rate)))
+}
+
+// The air is taken before it's added, so that the ship's total always fits in an Int.
+fn carry_out(edit all: Rooms, flow: Flow) {
+  all.take_air(flow.giver, flow.amount) catch _ { panic("a room gives no more air than it has") }
+  :room(receiver) = flow.receiver else return
+  all.add_air(receiver, flow.amount) catch _ { panic("air that was just taken can be added") }
+}
