@@ -8,7 +8,7 @@ pub module
 part src/rules
 
 import ./src/districts { Owner }
-import ./src/ducts { find_passages }
+import ./src/ducts { find_passages, shortest_chain }
 import ./src/geometry
 import ./src/graph { Cut, Graph, Opening, Pieces }
 import ./src/grid { Grid }
@@ -233,6 +233,13 @@ pub fn Ship.step_air(edit self) -> List<Flow> { seep(edit @rooms, find_passages(
 pub fn Ship.ducts_of(self, id: RoomId) -> List<Duct> fails AirError {
   if @room(id) is none { fail :no_such_room }
   find_passages(@graph, @vents).filter_map(passage => passage.seen_from(id))
+}
+
+// Returns a chain of as few ducts as possible from a room to space, whatever the pressures, or none
+// if there's no chain. Each duct is seen from the room that the one before it leads to.
+pub fn Ship.way_to_space(self, id: RoomId) -> List<Duct>? fails AirError {
+  if @room(id) is none { fail :no_such_room }
+  shortest_chain(find_passages(@graph, @vents), id)
 }
 
 // Opens one cell, as when a block is mined or a door opens.

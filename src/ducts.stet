@@ -51,3 +51,36 @@ pub fn Passage.seen_from(self, id: RoomId) -> Duct? {
 
   none
 }
+
+// Returns a chain of as few ducts as possible from a room to space, or none if there's no chain.
+pub fn shortest_chain(passages: [Passage], start: RoomId) -> List<Duct>? {
+  exits = exits_toward_space(passages)
+  var chain: List<Duct> = [try exits.get(start)]
+  while chain[chain.size - 1].leads_to is :room(id) { chain.push(exits[id]) }
+  chain
+}
+
+// Returns the first duct of a shortest chain, for each room that has one. It searches inward from
+// space, breadth first.
+fn exits_toward_space(passages: [Passage]) -> Map<RoomId, Duct> {
+  var inlets = Map<Outlet, List<(RoomId, Duct)>>()
+  for passage in passages {
+    for side in [passage.below, passage.above] {
+      if side is :room(id) and passage.seen_from(id) is some(duct) {
+        inlets.get_or_insert(duct.leads_to, []).push((id, duct))
+      }
+    }
+  }
+
+  var exits = Map<RoomId, Duct>(), pending = Deque<Outlet>()
+  pending.push_back(:space)
+  while pending.pop_front() is some(reached) {
+    for (id, duct) in inlets.get(reached) else continue {
+      if exits.has(id) { continue }
+      exits[id] = duct
+      pending.push_back(:room(id))
+    }
+  }
+
+  exits
+}

@@ -1,5 +1,5 @@
 // Rebuilds ships and their vents at random, and checks them against the model after every change.
-import airtight { Axis, Cell, Flow, Region, Ship, Vent }
+import airtight { Axis, Cell, Flow, Outlet, Region, Ship, Vent }
 import random
 import ./ledger { Ledger }
 import ./vent_model { VentModel }
@@ -11,11 +11,17 @@ type Trial { ship: Ship, plain: VentModel = VentModel {}, ledger: Ledger, rng: r
 const width = 7
 const corner = Cell(13, 13, 13)
 
-fn Trial.new(seed: u64, percent_solid: Int) -> Trial {
+// Caves have rooms of many shapes. Cabins of one cell each have more ducts, and longer chains.
+type Start = caves | cabins
+
+fn Trial.new(seed: u64, start: Start) -> Trial {
   var rng = random.new(seed)
   size = corner.plus(Cell(width, width, width))
   var ship = Ship.from_blocks(size, cell => {
-    Region(corner, size).has(cell) and rng.below(100) < percent_solid
+    Region(corner, size).has(cell) and match start {
+      :caves => rng.below(100) < 74
+      :cabins => [cell.x, cell.y, cell.z].any(along => along % 2 == 1)
+    }
   })
 
   ledger = Ledger(edit ship)
@@ -71,8 +77,8 @@ fn Trial.step(edit self) -> List<Flow> {
   flows
 }
 
-test "random vents and edits give the model's ducts and flows" (seed: u64) {
-  var trial = Trial(seed, 72)
+test "random vents and edits give the model's ducts and flows" (seed: u64, start: Start) {
+  var trial = Trial(seed, start)
   for _ in 0..150 {
     trial.change()
     trial.expect_same_ducts()
@@ -80,8 +86,54 @@ test "random vents and edits give the model's ducts and flows" (seed: u64) {
   }
 }
 
-test "a ship that's left alone comes to rest" (seed: u64) {
-  var trial = Trial(seed, 76), steps = 0
+// Returns how many ducts lie between each room and space, for the rooms that have a way there.
+fn Trial.distances_to_space(self) -> Map<Outlet, Int> {
+  ducts = Map.of(@ship.all_rooms(), room => (room.id, @plain.ducts_of(@ship, room.id)))
+  var distances = Map<Outlet, Int>.of_pairs([(Outlet.space, 0)])
+  for distance in 1..=ducts.size {
+    for id, own in ducts {
+      if own.any(duct => distances.get(duct.leads_to) == distance - 1) {
+        _ = distances.get_or_insert(:room(id), distance)
+      }
+    }
+  }
+
+  distances
+}
+
+// Returns the most ducts in any room's way.
+fn Trial.expect_shortest_ways(self) -> Int {
+  distances = @distances_to_space()
+  for room in @ship.all_rooms() {
+    way = @ship.way_to_space(room.id)
+    expect way?.size == distances.get(:room(room.id))
+    var reached = Outlet.room(room.id)
+    for duct in way else continue {
+      expect reached is :room(id) and @plain.ducts_of(@ship, id).has(duct)
+      reached = duct.leads_to
+    }
+
+    expect reached == :space
+  }
+
+  distances.values().max() else panic("space is listed")
+}
+
+test "each room's way to space is a chain of its ducts, and none is shorter" {
+  var longest = 0
+  for seed in 1..=30 {
+    var trial = Trial(u64(seed), Start.all[seed % 2])
+    for _ in 0..10 {
+      for _ in 0..15 { trial.change() }
+      longest = max(longest, trial.expect_shortest_ways())
+    }
+  }
+
+  expect longest >= 4
+}
+
+test "a ship that's left alone comes to rest" (seed: u64, start: Start) {
+  var trial = Trial(seed, start), steps = 0
   for _ in 0..100 { trial.drill() }
   while not trial.step().is_empty() {
     steps += 1
@@ -101,8 +153,11 @@ fn reloaded(saved: Ship) -> Ship {
   ship
 }
 
-test "a ship that's saved and loaded passes the same amounts through the same ducts" (seed: u64) {
-  var trial = Trial(seed, 76)
+test "a ship that's saved and loaded passes the same amounts through the same ducts" (
+  seed: u64,
+  start: Start,
+) {
+  var trial = Trial(seed, start)
   for _ in 0..100 { trial.change() }
   var loaded = reloaded(trial.ship)
   for _ in 0..20 {
