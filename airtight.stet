@@ -8,12 +8,13 @@ pub module
 part src/rules
 
 import ./src/districts { Owner }
-import ./src/ducts { find_passages, shortest_chain }
+import ./src/ducts { Passage, find_passages, shortest_chain }
 import ./src/geometry
 import ./src/graph { Cut, Graph, Opening, Pieces }
 import ./src/grid { Grid }
 import ./src/leak { path_to_space }
 import ./src/mask { Mask }
+import ./src/pocket_cache { PocketCache }
 import ./src/rooms { Part, Rooms, has_id }
 import ./src/seepage { seep }
 import ./src/vents { Vents }
@@ -78,7 +79,12 @@ VentError is Shown {
   }
 }
 
-pub type Ship { graph: Graph, rooms: Rooms, vents: Vents = Vents() }
+pub type Ship {
+  graph: Graph,
+  rooms: Rooms,
+  vents: Vents = Vents(),
+  duct_ends: PocketCache = PocketCache(),
+}
 
 // Returns a ship with no blocks, whose box runs from (0, 0, 0) to just short of size.
 pub fn Ship.new(size: Cell) -> Ship fails BadSize {
@@ -227,19 +233,26 @@ pub fn Ship.all_vents(self) -> List<Vent> { @vents.all() }
 
 // Advances the air by one step, and returns what each duct passed, if anything. Ducts act in the
 // order of their lowest cells, and each sees what the earlier ones did.
-pub fn Ship.step_air(edit self) -> List<Flow> { seep(edit @rooms, find_passages(@graph, @vents)) }
+pub fn Ship.step_air(edit self) -> List<Flow> {
+  passages = find_passages(@graph, @vents, cell => @duct_ends.pocket_at(@graph, cell))
+  seep(edit @rooms, passages)
+}
 
 // Returns a room's ducts that aren't idle, in the order of their lowest cells.
 pub fn Ship.ducts_of(self, id: RoomId) -> List<Duct> fails AirError {
   if @room(id) is none { fail :no_such_room }
-  find_passages(@graph, @vents).filter_map(passage => passage.seen_from(id))
+  @passages().filter_map(passage => passage.seen_from(id))
 }
 
 // Returns a chain of as few ducts as possible from a room to space, whatever the pressures, or none
 // if there's no chain. Each duct is seen from the room that the one before it leads to.
 pub fn Ship.way_to_space(self, id: RoomId) -> List<Duct>? fails AirError {
   if @room(id) is none { fail :no_such_room }
-  shortest_chain(find_passages(@graph, @vents), id)
+  shortest_chain(@passages(), id)
+}
+
+fn Ship.passages(self) -> List<Passage> {
+  find_passages(@graph, @vents, cell => @graph.pocket_at(cell))
 }
 
 // Opens one cell, as when a block is mined or a door opens.
@@ -271,6 +284,7 @@ pub fn Ship.clear(edit self, region: Region) -> List<Event> fails OutOfBounds {
 
   if not @can_edit(region) { fail OutOfBounds { region } }
   @vents.end_in(region)
+  @duct_ends.forget(@graph.grid, region)
   opening = @graph.survey(region)
   if opening.volume == 0 { return [] }
 
@@ -348,6 +362,7 @@ pub fn Ship.fill(edit self, region: Region) -> List<Event> fails OutOfBounds {
 
   if not @can_edit(region) { fail OutOfBounds { region } }
   @vents.end_in(region)
+  @duct_ends.forget(@graph.grid, region)
   if region.low == region.high { return @fill_cell(region.low) }
   @settle_cuts(@graph.close(region))
 }

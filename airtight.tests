@@ -46,3 +46,21 @@ fn Ship.expect_sound_owners(self, region: Region) {
 
   expect volumes == Map.of(@all_rooms(), room => (Owner.room(room.id), Int(room.volume)))
 }
+
+// These caves have so many pockets to a chunk that most cells need the cache.
+test "no edit leaves a stale pocket in the cache of ducts' ends" {
+  var rng = random.new(1), cells = List<Cell>()
+  var ship = Ship.from_blocks(Cell(32, 2, 32), cell => {
+    cells.push(cell)
+    rng.below(100) < 65
+  })
+
+  for round in 1..=400 {
+    corner = Cell(rng.below(29), rng.below(2), rng.below(29))
+    region = Region(corner, if round % 3 == 0 { corner.plus(Cell(3, 0, 3)) } else { corner })
+    _ = if rng.below(100) < 65 { ship.fill(region) } else { ship.clear(region) }
+    for cell in cells {
+      expect ship.duct_ends.pocket_at(ship.graph, cell) == ship.graph.pocket_at(cell)
+    }
+  }
+}

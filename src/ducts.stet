@@ -1,7 +1,8 @@
-// Finds what the rows of vents connect. Their ends are looked up afresh each time, so an edit that
-// splits, merges, breaches or seals a room has nothing to tell them.
+// Finds what the rows of vents connect. The rooms at their ends are looked up afresh each time, so
+// a split, a merge, a breach or a seal has nothing to tell them.
 import ./geometry { Cell }
 import ./graph { Graph }
+import ./pockets { PocketId }
 import ./rooms { RoomId }
 import ./vents { Rate, Row, Vents }
 
@@ -20,18 +21,22 @@ pub data Duct {
 pub data Passage { row: Row, below: Outlet, above: Outlet } where below != above
 
 // Returns the ducts that aren't idle, in the order of their lowest cells.
-pub simd fn find_passages(graph: Graph, vents: Vents) -> List<Passage> {
+pub simd fn find_passages(
+  graph: Graph,
+  vents: Vents,
+  pocket_at: fn(Cell) -> PocketId?,
+) -> List<Passage> {
   vents.rows.iter().filter_map((_, row) => {
-    below = try outlet_at(graph, row.lower_end())
-    above = try outlet_at(graph, row.higher_end())
+    below = try outlet_at(graph, row.lower_end(), pocket_at)
+    above = try outlet_at(graph, row.higher_end(), pocket_at)
     if below == above { none } else { Passage { row, below, above } }
   })
 }
 
 // Returns none for a solid cell.
-inline fn outlet_at(graph: Graph, cell: Cell) -> Outlet? {
+inline fn outlet_at(graph: Graph, cell: Cell, pocket_at: fn(Cell) -> PocketId?) -> Outlet? {
   if not graph.grid.bounds.has(cell) { return :space }
-  match graph.owner_of(try graph.pocket_at(cell)) {
+  match graph.owner_of(try pocket_at(cell)) {
     :space => :space
     :room(id) => :room(id)
     :nobody => panic("every pocket has an owner between edits")
