@@ -1,11 +1,19 @@
-// Builds a small ship, rebuilds it, and draws its deck after each change.
-import airtight { Cell, Event, Region, Room, Ship }
+// Builds a small ship, rebuilds it, and draws its deck after each change. Then it springs a slow
+// leak, which is found and patched.
+import airtight { Cell, Event, Outlet, Region, Room, RoomId, Ship }
 
 fn on_deck(x: Int, z: Int) -> Cell { Cell(x, 1, z) }
 
-fn letter(room: Room) -> Char { Char(u8('a' + (Int(room.id) - 1) % 26)) }
+fn letter(id: RoomId) -> Char { Char(u8('a' + (Int(id) - 1) % 26)) }
 
-fn describe(room: Room) -> Text { "{letter(room)} ({room.volume} cells, {room.air} air)" }
+fn name(outlet: Outlet) -> Text {
+  match outlet {
+    :space => "space"
+    :room(id) => "{letter(id)}"
+  }
+}
+
+fn describe(room: Room) -> Text { "{letter(room.id)} ({room.volume} cells, {room.air} air)" }
 
 fn describe_all(rooms: [Room]) -> Text { rooms.map(room => describe(room)).join(" and ") }
 
@@ -25,15 +33,17 @@ fn report(story: Str, events: [Event]) {
   for event in events { Console.print("  {news(event)}") }
 }
 
-// A block is #, a sealed room's cell is its letter, space is a dot and a leak is a trail of stars.
+// A block is #, a vent is =, a sealed room's cell is its letter, space is a dot and a leak is a
+// trail of stars.
 fn draw(ship: Ship, leak: [Cell] = []) {
   high = ship.bounds().high
+  vents = ship.all_vents().map(vent => vent.cell)
   for z in 0..=high.z {
     var row = "  "
     for x in 0..=high.x {
       row.push_char(match ship.place_at(on_deck(x, z)) {
-        :solid => '#'
-        :room(room) => letter(room)
+        :solid => if vents.has(on_deck(x, z)) { '=' } else { '#' }
+        :room(room) => letter(room.id)
         :space => if leak.has(on_deck(x, z)) { '*' } else { '.' }
       })
     }
@@ -42,6 +52,38 @@ fn draw(ship: Ship, leak: [Cell] = []) {
   }
 
   Console.print("")
+}
+
+fn wait(edit ship: Ship, steps: Int) {
+  for _ in 0..steps {
+    flows = ship.step_air()
+      .map(flow => "{flow.amount} from {letter(flow.giver)} to {name(flow.receiver)}")
+    passed = if flows.is_empty() { "nothing" } else { flows.join(", then ") }
+    Console.print("  a step passes {passed}, and the ship has {ship.total_air()} air")
+  }
+}
+
+fn find_and_patch_a_slow_leak(edit ship: Ship, bunk: Cell) {
+  door = on_deck(25, 4)
+  report("Shut that door, but for a grille.", ship.place_block(door))
+  ship.set_vent(door, :x, 30)
+  Console.print("A plate cracks in the cabin behind it.")
+  ship.set_vent(on_deck(33, 3), :x, 50)
+  draw(ship)
+
+  Console.print("The air seeps away.")
+  wait(edit ship, 3)
+
+  Console.print("The crew follows the draft from the bunk.")
+  home = ship.room_at(bunk) else panic("a vent leaves a room sealed")
+  way = ship.way_to_space(home.id) else panic("the grille leads to the crack")
+  for duct in way {
+    Console.print("  the duct at {duct.cell} leads to {name(duct.leads_to)}")
+  }
+
+  report("Patch the last of those.", ship.place_block(way[way.size - 1].cell))
+  wait(edit ship, 3)
+  draw(ship)
 }
 
 fn main() {
@@ -67,4 +109,6 @@ fn main() {
   report("Patch the hole.", ship.place_block(hole))
   report("Open the other cabin.", ship.remove_block(on_deck(25, 4)))
   draw(ship)
+
+  find_and_patch_a_slow_leak(edit ship, bunk)
 }
