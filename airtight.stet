@@ -16,7 +16,7 @@ import ./src/leak { path_to_space }
 import ./src/mask { Mask }
 import ./src/pocket_cache { PocketCache }
 import ./src/rooms { Part, Rooms, has_id }
-import ./src/seepage { seep }
+import ./src/seepage { account_for, all_run_downhill, seep }
 import ./src/vents { Vents }
 
 pub type Side = geometry.Side
@@ -222,6 +222,12 @@ pub fn Ship.take_air(edit self, id: RoomId, amount: Air) fails AirError {
 // Makes a solid cell a vent, or replaces its axis and rate. It's still a block to every call that
 // doesn't deal in vents, and stays a vent until an edit covers it.
 pub fn Ship.set_vent(edit self, cell: Cell, axis: Axis, rate: Int) fails VentError {
+  claim (fails :outside_box) == not @bounds().has(cell)
+  claim (fails :open_cell) == (@bounds().has(cell) and @graph.has_open(cell))
+  claim succeeds == (not @graph.has_open(cell) and rate >= 1)
+  claim if fails { identical(self, old self) }
+  claim identical(@graph, old @graph) and identical(@rooms, old @rooms)
+
   if not @bounds().has(cell) { fail :outside_box }
   if @is_open(cell) { fail :open_cell }
   if rate < 1 { fail :rate_too_low }
@@ -234,12 +240,20 @@ pub fn Ship.all_vents(self) -> List<Vent> { @vents.all() }
 // Advances the air by one step, and returns what each duct passed, if anything. Ducts act in the
 // order of their lowest cells, and each sees what the earlier ones did.
 pub fn Ship.step_air(edit self) -> List<Flow> {
+  claim @total_air() + result.sum(flow => flow.air_lost()) == old @total_air()
+  claim account_for(result, old @rooms, @rooms)
+  claim all_run_downhill(result, old @rooms)
+  claim identical(@graph, old @graph) and identical(@vents, old @vents)
+
   passages = find_passages(@graph, @vents, cell => @duct_ends.pocket_at(@graph, cell))
   seep(edit @rooms, passages)
 }
 
 // Returns a room's ducts that aren't idle, in the order of their lowest cells.
 pub fn Ship.ducts_of(self, id: RoomId) -> List<Duct> fails AirError {
+  claim (fails :no_such_room) == (@room(id) is none)
+  claim succeeds == (@room(id) is not none)
+
   if @room(id) is none { fail :no_such_room }
   @passages().filter_map(passage => passage.seen_from(id))
 }
@@ -247,6 +261,9 @@ pub fn Ship.ducts_of(self, id: RoomId) -> List<Duct> fails AirError {
 // Returns a chain of as few ducts as possible from a room to space, whatever the pressures, or none
 // if there's no chain. Each duct is seen from the room that the one before it leads to.
 pub fn Ship.way_to_space(self, id: RoomId) -> List<Duct>? fails AirError {
+  claim (fails :no_such_room) == (@room(id) is none)
+  claim succeeds == (@room(id) is not none)
+
   if @room(id) is none { fail :no_such_room }
   shortest_chain(@passages(), id)
 }

@@ -1,4 +1,6 @@
 // Passes air through ducts. It knows nothing of chunks or pockets.
+part proofs/seepage
+
 import ./ducts { Outlet, Passage }
 import ./geometry { Cell }
 import ./rooms { Air, Room, RoomId, Rooms }
@@ -14,10 +16,21 @@ pub fn Flow.air_lost(self) -> Air {
 
 // Lets each duct act in turn, and returns the flows of those that passed air.
 pub fn seep(edit all: Rooms, passages: [Passage]) -> List<Flow> {
+  claim all.total_air + result.sum(flow => flow.air_lost()) == old all.total_air
+  claim account_for(result, old all, all)
+  claim all_run_downhill(result, old all)
+
   var flows = List<Flow>()
   for passage in passages {
+    invariant all.total_air + flows.sum(flow => flow.air_lost()) == old all.total_air
+    invariant account_for(flows, old all, all)
+    invariant all_run_downhill(flows, old all)
+
     flow = next_flow(all, passage) else continue
+    spec before = all
     carry_out(edit all, flow)
+    proof accounting_for_one_more(old all, flows, before, flow, all)
+    proof one_more_runs_downhill(old all, flows, before, flow)
     flows.push(flow)
   }
 
@@ -26,6 +39,8 @@ pub fn seep(edit all: Rooms, passages: [Passage]) -> List<Flow> {
 
 // Returns what a duct would pass now, or none if that's nothing.
 fn next_flow(all: Rooms, passage: Passage) -> Flow? {
+  claim if result is some(flow) { runs_downhill(flow, all, []) }
+
   Passage { row, below, above } = passage
   flow_between(all, row, below, above) else flow_between(all, row, above, below)
 }
@@ -44,6 +59,11 @@ fn flow_between(all: Rooms, row: Row, from: Outlet, to: Outlet) -> Flow? {
 // Returns the most air, up to a rate, that leaves the giver's pressure no lower than the
 // receiver's. That's 0 if it's lower already.
 fn amount_to_level(giver: Room, receiver: Room, rate: Rate) -> Air {
+  claim result <= rate and result <= giver.air
+  claim result == 0 or is_not_past_level(giver, receiver, result)
+  claim every more in result + 1..=rate { not is_not_past_level(giver, receiver, more) }
+  claim never panics
+
   // Each unit that passes closes this gap by the sum of the volumes.
   gap = i128(giver.air) * i128(receiver.volume) - i128(receiver.air) * i128(giver.volume)
   if gap <= 0 { return 0 }
@@ -52,6 +72,9 @@ fn amount_to_level(giver: Room, receiver: Room, rate: Rate) -> Air {
 
 // The air is taken before it's added, so that the ship's total always fits in an Int.
 fn carry_out(edit all: Rooms, flow: Flow) {
+  claim all.total_air + flow.air_lost() == old all.total_air
+  claim account_for([flow], old all, all)
+
   all.take_air(flow.giver, flow.amount) catch _ { panic("a room gives no more air than it has") }
   :room(receiver) = flow.receiver else return
   all.add_air(receiver, flow.amount) catch _ { panic("air that was just taken can be added") }
