@@ -227,6 +227,12 @@ pub fn Ship.set_vent(edit self, cell: Cell, axis: Axis, rate: Int) fails VentErr
   claim succeeds == (not @graph.has_open(cell) and rate >= 1)
   claim if fails { identical(self, old self) }
   claim identical(@graph, old @graph) and identical(@rooms, old @rooms)
+  claim if succeeds {
+    every other: Cell {
+      @vents.at(other)
+        == if other == cell { Vent { cell, axis, rate } } else { (old @vents).at(other) }
+    }
+  }
 
   if not @bounds().has(cell) { fail :outside_box }
   if @is_open(cell) { fail :open_cell }
@@ -235,7 +241,11 @@ pub fn Ship.set_vent(edit self, cell: Cell, axis: Axis, rate: Int) fails VentErr
 }
 
 // Returns every vent, in the order of their cells: by z, then y, then x.
-pub fn Ship.all_vents(self) -> List<Vent> { @vents.all() }
+pub fn Ship.all_vents(self) -> List<Vent> {
+  claim every vent: Vent { result.has(vent) == (@vents.at(vent.cell) == vent) }
+
+  @vents.all()
+}
 
 // Advances the air by one step, and returns what each duct passed, if anything. Ducts act in the
 // order of their lowest cells, and each sees what the earlier ones did.
@@ -285,6 +295,8 @@ pub fn Ship.remove_block(edit self, cell: Cell) -> List<Event> fails OutOfBounds
     @graph.is_rebuilt(old @graph, Region(cell, cell), is_open: true)
   }
 
+  claim if succeeds { @vents.are_ended_in(old @vents, Region(cell, cell)) }
+
   @clear(Region(cell, cell))
 }
 
@@ -298,6 +310,7 @@ pub fn Ship.clear(edit self, region: Region) -> List<Event> fails OutOfBounds {
 
   claim if succeeds { tell_all(result, old @rooms, @rooms) }
   claim if succeeds { @graph.is_rebuilt(old @graph, region, is_open: true) }
+  claim if succeeds { @vents.are_ended_in(old @vents, region) }
 
   if not @can_edit(region) { fail OutOfBounds { region } }
   @vents.end_in(region)
@@ -362,6 +375,8 @@ pub fn Ship.place_block(edit self, cell: Cell) -> List<Event> fails OutOfBounds 
     @graph.is_rebuilt(old @graph, Region(cell, cell), is_open: false)
   }
 
+  claim if succeeds { @vents.are_ended_in(old @vents, Region(cell, cell)) }
+
   @fill(Region(cell, cell))
 }
 
@@ -376,6 +391,7 @@ pub fn Ship.fill(edit self, region: Region) -> List<Event> fails OutOfBounds {
 
   claim if succeeds { tell_all(result, old @rooms, @rooms) }
   claim if succeeds { @graph.is_rebuilt(old @graph, region, is_open: false) }
+  claim if succeeds { @vents.are_ended_in(old @vents, region) }
 
   if not @can_edit(region) { fail OutOfBounds { region } }
   @vents.end_in(region)

@@ -44,13 +44,32 @@ pub type Vents {
   pub readonly rows: SortedMap<CellKey, Row> = SortedMap.new(),  // By their lowest cells.
   lowest_by_highest: Map<Cell, Cell> = Map(),                    // Each row's first and last cells.
 }
+  claim @by_cell.is_valid()
+  claim every entry in @by_cell.entries() { entry.key == key_of(entry.value.cell) }
+
+pub spec fn Vents.at(self, cell: Cell) -> Vent? { @by_cell.value_of(key_of(cell)) }
+
+// Whether a region has no vents, and every other cell is as it was before.
+pub spec fn Vents.are_ended_in(self, before: Vents, region: Region) -> Bool {
+  every cell: Cell {
+    @at(cell) == if region.has(cell) { none } else { before.at(cell) }
+  }
+}
 
 pub fn Vents.new() -> Vents { Vents {} }
 
-pub fn Vents.all(self) -> List<Vent> { @by_cell.values() }
+pub fn Vents.all(self) -> List<Vent> {
+  claim every vent: Vent { result.has(vent) == (@at(vent.cell) == vent) }
+
+  @by_cell.values()
+}
 
 // Adds a vent, in place of any that has its cell.
 pub fn Vents.set(edit self, vent: Vent) {
+  claim every cell: Cell {
+    @at(cell) == if cell == vent.cell { vent } else { (old self).at(cell) }
+  }
+
   @end_in(Region(vent.cell, vent.cell))
   _ = @by_cell.put(key_of(vent.cell), vent)
 
@@ -80,16 +99,47 @@ fn Vents.put_row(edit self, row: Row) {
 
 // Every edit calls this, so a ship without vents pays for just one test.
 pub inline fn Vents.end_in(edit self, region: Region) {
+  claim @are_ended_in(old self, region)
+
   if not @by_cell.is_empty() { @remove_all(@in_region(region)) }
 }
 
 fn Vents.in_region(self, region: Region) -> List<Vent> {
+  claim every vent in result { region.has(vent.cell) }
+  claim every cell: Cell {
+    if region.has(cell) and @at(cell) is some(vent) { result.has(vent) }
+  }
+
   var found = List<Vent>()
-  for z in region.low.z..=region.high.z {
-    (first, last) = (key_of(Cell { ..region.low, z }), key_of(Cell { ..region.high, z }))
-    for entry in @by_cell.iter().at_least(first).at_most(last) {
-      if region.has(entry.value.cell) { found.push(entry.value) }
+  for z in region.low.z..region.high.z + 1 {
+    invariant every vent in found { region.has(vent.cell) }
+    invariant every cell: Cell {
+      if region.has(cell) and cell.z < z and @at(cell) is some(vent) { found.has(vent) }
     }
+
+    found.append(@in_layer(region, z))
+  }
+
+  found
+}
+
+fn Vents.in_layer(self, region: Region, z: Int) -> List<Vent> {
+  claim every vent in result { region.has(vent.cell) }
+  claim every cell: Cell {
+    if region.has(cell) and cell.z == z and @at(cell) is some(vent) { result.has(vent) }
+  }
+
+  (first, last) = (key_of(Cell { ..region.low, z }), key_of(Cell { ..region.high, z }))
+  var found = List<Vent>()
+  for entry in @by_cell.iter().at_least(first).at_most(last) {
+    invariant every vent in found { region.has(vent.cell) }
+    invariant every cell: Cell {
+      if region.has(cell) and cell.z == z and @at(cell) is some(vent) {
+        found.has(vent) or _rest.remaining().any(later => later.value == vent)
+      }
+    }
+
+    if region.has(entry.value.cell) { found.push(entry.value) }
   }
 
   found
@@ -98,7 +148,16 @@ fn Vents.in_region(self, region: Region) -> List<Vent> {
 // A row that's cut is recorded under its first and last cells. Each of those is either ended, or in
 // a part that's left, whose record then takes its place.
 fn Vents.remove_all(edit self, ended: [Vent]) {
-  for vent in ended {
+  claim every cell: Cell {
+    @at(cell) == if ended.any(vent => vent.cell == cell) { none } else { (old self).at(cell) }
+  }
+
+  for at, vent in ended {
+    invariant every cell: Cell {
+      @at(cell)
+        == if ended[..at].any(each => each.cell == cell) { none } else { (old self).at(cell) }
+    }
+
     _ = @by_cell.remove(key_of(vent.cell))
     _ = @rows.remove(key_of(vent.cell))
     @lowest_by_highest.swap_remove(vent.cell)
