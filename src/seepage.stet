@@ -22,6 +22,8 @@ pub fn seep(edit all: Rooms, passages: [Passage]) -> List<Flow> {
 
   var flows = List<Flow>()
   for passage in passages {
+    // The prover doesn't need the first two, but they say what's true between one duct and the
+    // next.
     invariant all.total_air + flows.sum(flow => flow.air_lost()) == old all.total_air
     invariant account_for(flows, old all, all)
     invariant all_run_downhill(flows, old all)
@@ -30,7 +32,6 @@ pub fn seep(edit all: Rooms, passages: [Passage]) -> List<Flow> {
     spec before = all
     carry_out(edit all, flow)
     proof accounting_for_one_more(old all, flows, before, flow, all)
-    proof one_more_runs_downhill(old all, flows, before, flow)
     flows.push(flow)
   }
 

@@ -111,14 +111,7 @@ fn Vents.in_region(self, region: Region) -> List<Vent> {
   }
 
   var found = List<Vent>()
-  for z in region.low.z..region.high.z + 1 {
-    invariant every vent in found { region.has(vent.cell) }
-    invariant every cell: Cell {
-      if region.has(cell) and cell.z < z and @at(cell) is some(vent) { found.has(vent) }
-    }
-
-    found.append(@in_layer(region, z))
-  }
+  for z in region.low.z..region.high.z + 1 { found.append(@in_layer(region, z)) }
 
   found
 }
@@ -132,7 +125,6 @@ fn Vents.in_layer(self, region: Region, z: Int) -> List<Vent> {
   (first, last) = (key_of(Cell { ..region.low, z }), key_of(Cell { ..region.high, z }))
   var found = List<Vent>()
   for entry in @by_cell.iter().at_least(first).at_most(last) {
-    invariant every vent in found { region.has(vent.cell) }
     invariant every cell: Cell {
       if region.has(cell) and cell.z == z and @at(cell) is some(vent) {
         found.has(vent) or _rest.remaining().any(later => later.value == vent)

@@ -63,12 +63,3 @@ proof fn accounting_for_one_more(
   require account_for(flows, start, before) and account_for([flow], before, after)
   claim account_for(flows + [flow], start, after)
 }
-
-proof fn one_more_runs_downhill(start: Rooms, flows: [Flow], before: Rooms, flow: Flow) {
-  require account_for(flows, start, before) and all_run_downhill(flows, start)
-  require runs_downhill(flow, before, [])
-  claim all_run_downhill(flows + [flow], start)
-
-  prove runs_downhill(flow, start, flows)
-  prove every at in 0..=flows.size { (flows + [flow])[..at] == flows[..at] }
-}
