@@ -1,9 +1,9 @@
 # airtight
 
-A Stet package that tracks the sealed rooms of a block spaceship while players rebuild it. It gives you each room's volume and air, tells you when rooms split, merge or are breached, and finds a path to any leak. A typical edit takes about a microsecond, even in a station of hundreds of millions of cells.
+A Stet package that tracks the sealed rooms of a block spaceship while players rebuild it. It gives you each room's volume and air, tells you when rooms split, merge or are breached, and finds a path to any leak. Vents let air seep out over time. A typical edit takes about a microsecond, even in a station of hundreds of millions of cells.
 
 ## Using it
-Add the package to your project with `stet add PATH_TO_THIS_FOLDER games/airtight`.
+Add the package to your project with `stet add PATH_TO_THIS_FOLDER games/airtight`. **Your first build is slow.** With `stet add`, it takes about half a minute on four cores, as Stet checks the whole package. Later builds reuse that work.
 
 ```stet
 import games/airtight { Cell, Region, Ship }
@@ -27,6 +27,12 @@ fn main() {
 
   for event in ship.remove_block(Cell(10, 3, 12)) { Console.print("lost {event.air_lost()} air") }
   if ship.leak_path(bunk) is some(path) { Console.print("it left by {path[..3]}") }
+
+  // A cracked plate leaks slowly, and leaves the other cabin sealed.
+  ship.set_vent(Cell(20, 3, 12), :x, 50)
+  for flow in ship.step_air() { Console.print("{flow.amount} air seeped through {flow.duct}") }
+  if ship.way_to_space(cabin.id) is some([.., crack]) { _ = ship.place_block(crack.cell) }
+  Console.print("patched with {ship.total_air()} air left")
 }
 ```
 ```text
@@ -34,9 +40,11 @@ fn main() {
 24 cells hold 2000 air
 lost 2000 air
 it left by [(12, 3, 12), (11, 3, 12), (10, 3, 12)]
+50 air seeped through (20, 3, 12)
+patched with 5950 air left
 ```
 
-demo/ draws a ship's deck as it's rebuilt and holed. Build it with `stet build demo/main.stet -o tmp/demo`, and run `tmp/demo`.
+demo/ draws a ship's deck as it's rebuilt and holed, and shows a slow leak being found and patched. Build it with `stet build demo/main.stet -o tmp/demo`, and run `tmp/demo`.
 
 | Call | What it does |
 |-|-|
@@ -62,7 +70,24 @@ An edit that reaches outside the box fails with `OutOfBounds`. The air calls fai
 
 A leak path isn't always the shortest. It passes through the fewest chunks if the way out is among the nearest 256 or so pockets (see below), or across an empty hangar in a box of up to 65,536 chunks, such as 640 x 640 x 640. A longer path is found roughly and then straightened, so it still crosses an empty hangar without a detour, but it may pass over the nearest hole for one that's several times as far.
 
-To save a ship, keep its blocks, and each room's `cell` and `air`. To load it, call `from_blocks`, and then `add_air` for the room at each of those cells.
+To save a ship, keep its blocks, its vents, and each room's `cell` and `air`. To load it, call `from_blocks`, then `add_air` for the room at each of those cells, and `set_vent` for each vent.
+
+## Vents
+A *vent* is a solid cell that passes air over time, as a cracked plate, a grille or a door left ajar does. To the calls above it's a block, so a room whose only way out is a vent is still sealed. An edit ends every vent in its region: placing a block patches one, and removing one opens the cell.
+
+A *duct* is an unbroken straight row of vents that all have the row's axis. It has the lowest of their rates, and is known by its lowest cell. Its ends are the two cells just beyond the row. It's *idle* if an end is solid, both are space, or both are in one room. Vents and ducts are always in the order of their cells: by z, then y, then x.
+
+| Call | What it does |
+|-|-|
+| `set_vent(cell, axis, rate)` | Makes a solid cell a vent, or replaces its axis and rate. The axis is `:x`, `:y` or `:z`, and the rate is the most air that passes in a step. It fails with a `VentError` if the cell is outside the box or open, or the rate is under 1. |
+| `all_vents()` | Returns each `Vent`, with its `cell`, `axis` and `rate`. |
+| `step_air()` | Advances the air by one step, and returns a `Flow` for each duct that passed any. That has the `duct`'s cell, the `giver`'s id, the `receiver` and the `amount`. Its `air_lost()` is what went to space. |
+| `ducts_of(id)` | Returns a room's ducts that aren't idle. A `Duct` has its `cell`, its `rate`, its `end` in this room, and what it `leads_to`. |
+| `way_to_space(id)` | Returns a chain of as few ducts as possible from a room to space, whatever the pressures, or none. Each is seen from the room that the last one led to. |
+
+A `receiver` or a `leads_to` is `:space` or `:room(id)`. The last two calls fail with `:no_such_room` if the room is gone.
+
+In a step, ducts act one at a time, and each sees what the earlier ones did. From a room to space, a duct passes its rate, or all the room's air if that's less. Between two rooms, it passes the most whole units, up to its rate, that leave the giver's pressure (air divided by volume) no lower than the receiver's. So a ship that's left alone comes to rest.
 
 ## How it works
 - The box is divided into chunks of 16 x 16 x 16, each with a bit mask of its open cells. A mask is usually kept in 64 bytes, as shared layers and the cells that differ from them (src/blocks.stet). A flood on a whole layer at a time finds the chunk's *pockets* (src/mask.stet).
@@ -70,6 +95,7 @@ To save a ship, keep its blocks, and each room's `cell` and `air`. To load it, c
 - A small room's pockets are labeled with its id. A vast room's are grouped into *districts*, which make a far smaller graph, so no edit has to sweep its pockets (src/districts.stet, src/zoning.stet).
 - An edit relabels only the pockets that it touches. Removing blocks can only join rooms (src/opening.stet), and placing them can only divide rooms (src/closing.stet). The cells around a new block usually show that it divides nothing. Otherwise searches race outward from the cut, and stop when just one is left (src/race.stet).
 - src/rooms.stet keeps the rooms and their air, and src/route.stet and src/leak.stet find paths.
+- src/vents.stet keeps the vents and their rows. A step looks up the room at each end of each row (src/ducts.stet, src/pocket_cache.stet), and then passes the air (src/seepage.stet).
 
 ## Speed
 These are median times on four cores of a shared AMD EPYC, where they vary by about a quarter with its other work. Only loading uses more than one core. Build a benchmark as in `stet build bench/game/main.stet -o tmp/game`.
@@ -100,8 +126,10 @@ bench/main.stet takes a size, as in `1024 256 1024`. Its station fills its box w
 
 Loading calls your `is_solid` for every cell, on one core, and that's most of these load times. One that just reads a bit, as the game's does, is far faster. `fill` and `clear` take 5 to 40 microseconds for each chunk of cabins in their region, or a few hundred in a chunk that has hundreds of pockets. So one that covers a whole station takes many frames. A leak path across a vast empty hangar can take 5 to 10 ms, as it searches further for the nearest hole. bench/unusual/ times a tiny ship, caves, a checkerboard and an empty box.
 
+bench/vents/ has 10,000 ducts in the game's station, in caves, in winding tunnels, and through walls of up to 100 cells in the largest box. A step takes 1 to 2 ms in each. The first step in caves or tunnels takes up to 10 ms, as it has to find the pocket at each end. `ducts_of` and `way_to_space` look at every duct in the ship, and take about as long as a first step, so don't call them for every room in every frame. Replacing or ending a vent takes time for each other vent in its duct.
+
 ## What's proved, and what isn't
-Each proof is about calls that return. None says that an edit can't panic or run forever. `stet prove --list-claims` lists the claims, src/rules.stet defines those on events, and src/proofs/ has the lemmas.
+Each proof is about calls that return. None says that an edit can't panic or run forever. `stet prove --list-claims` lists the claims, src/rules.stet defines those on events and src/proofs/seepage.stet those on steps, and src/proofs/ has the lemmas.
 
 **Proved of a ship's calls.** An edit is `fill`, `clear`, `place_block` or `remove_block`.
 - `Ship(size)` is refused exactly when the box has no cells or too many chunks. Otherwise the ship has that box, and no air.
@@ -112,12 +140,18 @@ Each proof is about calls that return. None says that an edit can't panic or run
 - In every split or merge, the rooms have the same total air afterward as before, to the unit, and the largest keeps the id. In a split, each part's share is less than one unit from its exact share by the volumes in the event.
 - An edit lowers `total_air()` by exactly what its `:breached` and `:filled` events report, and never raises it. A resized room keeps its air, and a `:sealed` one has none.
 - `add_air` and `take_air` fail exactly as described above, with that error, and then change nothing. Otherwise they change that room's air and the total by the amount, and no other room or cell.
+- `set_vent` fails exactly as described above, and then changes nothing. Otherwise it sets that vent, and changes no other vent, cell or room. An edit ends the vents in its region and no others, and `all_vents()` has just the vents that are left.
+- A step lowers `total_air()` by exactly what it reports as going to space, and changes each room's air by exactly what its flows say. It changes no cell, vent, id or volume.
+- Every flow passes some air, and one between two rooms leaves the giver's pressure no lower than the receiver's.
+- `ducts_of` and `way_to_space` fail exactly when the room is gone.
 
 **Proved of its parts,** for one chunk at a time:
 - A flood finds just the cells that its start leads to, a face at a time.
 - A mask's volume is its number of cells, and its face masks have just its cells on those sides. The same bit of two faces that meet stands for cells that touch.
 - The packed blocks give back the mask that was stored, and changing one chunk leaves the others alone.
 - When a block is placed without a flood, its open neighbors still lead to one another, even those in other chunks.
+
+The formula for what passes between two rooms is also proved to give the most whole units that the rule allows, and never to overflow.
 
 **Checked on every call:** a leak path starts at the cell that you gave, moves a face at a time through open cells, and ends outside the box. A wrong path would panic, and never be returned. There's a path, or a panic, exactly where `place_at` says `:space`.
 
@@ -126,5 +160,8 @@ Each proof is about calls that return. None says that an edit can't panic or run
 - an edit splits, merges or breaches the right rooms, and their volumes and cells are true
 - a new ship has the blocks that you gave it
 - a leak path is found whenever there is one, and is as short as is said above
+- vents make the right ducts, with the right rates and ends, and are listed in order
+- every duct that should pass air does so, in order and by the right amount, and so a ship comes to rest, and passes the same amounts once it's saved and loaded
+- a way to space is found whenever there is one, and has the fewest ducts
 
-The tests compare thousands of random edits with a plain model that floods every cell (tests/model.tests), and check the air and the events after each. That includes boxes with an inner chunk, and with districts of up to 32 pockets. Ships of some 300 chunks get 260,000 more edits, each checked by the cells around it, with a full comparison now and then. Routes to a leak are compared with a plain search, in hangars of many shapes (src/route.tests). The scripts in test/ try the largest and the longest boxes, a vast hangar and a round one, and the sample above in a new project. Indexes and sums keep their run-time checks where those aren't proved safe.
+The tests compare thousands of random edits with a plain model that floods every cell (tests/model.tests), and check the air and the events after each. That includes boxes with an inner chunk, and with districts of up to 32 pockets. Ships of some 300 chunks get 260,000 more edits, each checked by the cells around it, with a full comparison now and then. Routes to a leak are compared with a plain search, in hangars of many shapes (src/route.tests). Ducts, flows and ways to space are compared with a model that moves air a unit at a time (tests/vent_model.tests). The scripts in test/ try the largest and the longest boxes, a vast hangar and a round one, 10,000 ducts, a duct of a million vents, and the sample above in a new project. Indexes and sums keep their run-time checks where those aren't proved safe.
