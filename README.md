@@ -75,7 +75,7 @@ To save a ship, keep its blocks, its vents, and each room's `cell` and `air`. To
 ## Vents
 A *vent* is a solid cell that passes air over time, as a cracked plate, a grille or a door left ajar does. To the calls above it's a block, so a room whose only way out is a vent is still sealed. An edit ends every vent in its region: placing a block patches one, and removing one opens the cell.
 
-A *duct* is an unbroken straight row of vents that all have the row's axis. It has the lowest of their rates, and is known by its lowest cell. Its ends are the two cells just beyond the row. It's *idle* if an end is solid, both are space, or both are in one room. Vents and ducts are always in the order of their cells: by z, then y, then x.
+A *duct* is an unbroken straight row of vents that all have the row's axis. It has the lowest of their rates, and is known by its lowest cell. Its ends are the two cells just beyond the row. It's *idle* if an end is solid, both are space, or both are in one room. `all_vents`, `step_air` and `ducts_of` go in the order of cells: by z, then y, then x.
 
 | Call | What it does |
 |-|-|
