@@ -1,7 +1,9 @@
 # Notes
 
 ## Open questions about the spec
-None. The owner has settled the earlier ones as the package answers them, so a long leak path needn't go to the nearest hole.
+Should a duct ever pass air past level, under a normal pressure? A high rate, or rounding up, can have it try to. Rule 9 stands, so it passes only the whole units that keep the giver's pressure no lower than the receiver's, and that may be none. So a faint leak to space never stalls, but one between rooms stops less than a unit short of level. Otherwise that unit would go back and forth forever.
+
+The owner has settled the earlier questions as the package answers them, so a long leak path needn't go to the nearest hole.
 
 ## Rules that must always hold
 1. A room is sealed exactly when no path through open faces reaches space. A vent is a solid block, so it opens no face.
@@ -12,8 +14,11 @@ None. The owner has settled the earlier ones as the package answers them, so a l
 6. A call that's refused changes nothing.
 7. An edit changes the cells of its region, and no others. It ends every vent there, and no others.
 8. A step makes no air, and loses only what it reports as going to space. It never fails, and changes no cell, id or volume.
-9. No duct passes air toward higher pressure, or past level, so a ship left alone comes to rest.
-10. A ship that's saved and loaded with its vents passes the same amounts through the same ducts.
+9. No duct passes air toward higher pressure, or past level, with or without a normal pressure. So a ship left alone comes to rest.
+10. A ship that's saved and loaded with its vents and its normal pressure passes the same amounts through the same ducts.
+11. Under a normal pressure, a duct tries to pass its rate times the difference in pressure when it acts, divided by the normal pressure. That's exact, and then rounded up. With none, it tries to pass its rate.
+12. A room that has a duct to space, and gets no more air, is empty in the end.
+13. A normal pressure is at least 1, and changes only when the game sets it or takes it away. That moves no air, and changes no listed rate.
 
 ## Other rules
 - A cell is solid or open, and a face is open when the cells on both sides are. No block is open on only some faces.
