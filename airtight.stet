@@ -37,6 +37,7 @@ pub type Vent = vents.Vent
 pub type Duct = ducts.Duct
 pub type Outlet = ducts.Outlet
 pub type Flow = seepage.Flow
+pub type NormalPressure = seepage.NormalPressure
 
 // What's at a cell. An open cell is in a sealed room, or else it's exposed to space.
 pub type Place = solid | space | room(Room)
@@ -79,11 +80,21 @@ VentError is Shown {
   }
 }
 
+// A normal pressure was refused, because it's under 1.
+pub data PressureTooLow { pressure: Int }
+
+PressureTooLow is Shown {
+  fn text(self) -> Text {
+    "a normal pressure has to be at least 1, and {@pressure} isn't"
+  }
+}
+
 pub type Ship {
   graph: Graph,
   rooms: Rooms,
   vents: Vents = Vents(),
   duct_ends: PocketCache = PocketCache(),
+  normal: NormalPressure? = none,
 }
 
 // Returns a ship with no blocks, whose box runs from (0, 0, 0) to just short of size.
@@ -246,6 +257,16 @@ pub fn Ship.all_vents(self) -> List<Vent> {
 
   @vents.all()
 }
+
+// Gives the ship a normal pressure, or takes it away if given none.
+pub fn Ship.set_normal_pressure(edit self, normal: Int?) fails PressureTooLow {
+  @normal = match normal {
+    some(pressure) => NormalPressure.of(pressure) else fail PressureTooLow { pressure }
+    none => none
+  }
+}
+
+pub fn Ship.normal_pressure(self) -> NormalPressure? { @normal }
 
 // Advances the air by one step, and returns what each duct passed, if anything. Ducts act in the
 // order of their lowest cells, and each sees what the earlier ones did.

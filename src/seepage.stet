@@ -6,6 +6,9 @@ import ./geometry { Cell }
 import ./rooms { Air, Room, RoomId, Rooms }
 import ./vents { Rate, Row }
 
+// The air in each cell of a room that's comfortably full.
+pub type NormalPressure = Int where it >= 1
+
 // The air that one duct passed in a step. The duct is known by its lowest cell.
 pub data Flow { duct: Cell, giver: RoomId, receiver: Outlet, amount: Air }
 
