@@ -258,7 +258,9 @@ pub fn Ship.all_vents(self) -> List<Vent> {
   @vents.all()
 }
 
-// Gives the ship a normal pressure, or takes it away if given none.
+// Gives the ship a normal pressure, or takes it away if given none. While it has one, a duct's rate
+// is what it passes when its ends differ by that pressure, and it passes more or less in
+// proportion.
 pub fn Ship.set_normal_pressure(edit self, normal: Int?) fails PressureTooLow {
   @normal = match normal {
     some(pressure) => NormalPressure.of(pressure) else fail PressureTooLow { pressure }
@@ -277,7 +279,7 @@ pub fn Ship.step_air(edit self) -> List<Flow> {
   claim identical(@graph, old @graph) and identical(@vents, old @vents)
 
   passages = find_passages(@graph, @vents, cell => @duct_ends.pocket_at(@graph, cell))
-  seep(edit @rooms, passages)
+  seep(edit @rooms, passages, @normal)
 }
 
 // Returns a room's ducts that aren't idle, in the order of their lowest cells.

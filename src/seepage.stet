@@ -3,7 +3,7 @@ part proofs/seepage
 
 import ./ducts { Outlet, Passage }
 import ./geometry { Cell }
-import ./rooms { Air, Room, RoomId, Rooms }
+import ./rooms { Air, Room, RoomId, Rooms, Volume }
 import ./vents { Rate, Row }
 
 // The air in each cell of a room that's comfortably full.
@@ -18,7 +18,7 @@ pub fn Flow.air_lost(self) -> Air {
 }
 
 // Lets each duct act in turn, and returns the flows of those that passed air.
-pub fn seep(edit all: Rooms, passages: [Passage]) -> List<Flow> {
+pub fn seep(edit all: Rooms, passages: [Passage], normal: NormalPressure?) -> List<Flow> {
   claim all.total_air + result.sum(flow => flow.air_lost()) == old all.total_air
   claim account_for(result, old all, all)
   claim all_run_downhill(result, old all)
@@ -31,7 +31,7 @@ pub fn seep(edit all: Rooms, passages: [Passage]) -> List<Flow> {
     invariant account_for(flows, old all, all)
     invariant all_run_downhill(flows, old all)
 
-    flow = next_flow(all, passage) else continue
+    flow = next_flow(all, passage, normal) else continue
     spec before = all
     carry_out(edit all, flow)
     proof accounting_for_one_more(old all, flows, before, flow, all)
@@ -42,36 +42,57 @@ pub fn seep(edit all: Rooms, passages: [Passage]) -> List<Flow> {
 }
 
 // Returns what a duct would pass now, or none if that's nothing.
-fn next_flow(all: Rooms, passage: Passage) -> Flow? {
+fn next_flow(all: Rooms, passage: Passage, normal: NormalPressure?) -> Flow? {
   claim if result is some(flow) { runs_downhill(flow, all, []) }
 
   Passage { row, below, above } = passage
-  flow_between(all, row, below, above) else flow_between(all, row, above, below)
+  flow_between(all, row, below, above, normal) else flow_between(all, row, above, below, normal)
 }
 
 // The same, in just one direction.
-fn flow_between(all: Rooms, row: Row, from: Outlet, to: Outlet) -> Flow? {
+fn flow_between(all: Rooms, row: Row, from: Outlet, to: Outlet, normal: NormalPressure?) -> Flow? {
   :room(giver) = from else return none
   amount = match to {
-    :space => min(row.rate, all.existing(giver).air)
-    :room(receiver) => amount_to_level(all.existing(giver), all.existing(receiver), row.rate)
+    :space => amount_to_space(all.existing(giver), row.rate, normal)
+    :room(receiver) =>
+      amount_to_level(all.existing(giver), all.existing(receiver), row.rate, normal)
   }
 
   if amount == 0 { none } else { Flow { duct: row.cells.low, giver, receiver: to, amount } }
 }
 
-// Returns the most air, up to a rate, that leaves the giver's pressure no lower than the
-// receiver's. That's 0 if it's lower already.
-fn amount_to_level(giver: Room, receiver: Room, rate: Rate) -> Air {
-  claim result <= rate and result <= giver.air
+// Returns what a duct tries to pass to space, or all of the room's air if that's less.
+fn amount_to_space(giver: Room, rate: Rate, normal: NormalPressure?) -> Air {
+  Int(min(amount_tried(rate, giver.air, giver.volume, normal), i128(giver.air)))
+}
+
+// Returns the most air, up to what a duct tries to pass, that leaves the giver's pressure no lower
+// than the receiver's. That's 0 if it's lower already.
+fn amount_to_level(giver: Room, receiver: Room, rate: Rate, normal: NormalPressure?) -> Air {
+  spec tried = tries_to_pass(rate, giver, receiver.air, receiver.volume, normal)
+
+  claim result <= tried and result <= giver.air
   claim result == 0 or is_not_past_level(giver, receiver, result)
-  claim every more in result + 1..=rate { not is_not_past_level(giver, receiver, more) }
+  claim every more in result + 1..=tried { not is_not_past_level(giver, receiver, more) }
   claim never panics
 
   // Each unit that passes closes this gap by the sum of the volumes.
   gap = i128(giver.air) * i128(receiver.volume) - i128(receiver.air) * i128(giver.volume)
   if gap <= 0 { return 0 }
-  Int(min(gap / (i128(giver.volume) + i128(receiver.volume)), i128(rate)))
+  most = amount_tried(rate, gap, i128(giver.volume) * i128(receiver.volume), normal)
+  Int(min(gap / (i128(giver.volume) + i128(receiver.volume)), most))
+}
+
+// Returns what a duct tries to pass when its ends' pressures differ by gap / scale. That may be
+// more than fits in an Int.
+fn amount_tried(rate: Rate, gap: i128, scale: i128, normal: NormalPressure?) -> i128 {
+  proved require scale >= 1 and 0 <= gap <= scale * Int.max_value()
+
+  pressure = normal else return rate
+
+  // Rounding up after each division gives the same answer as rounding up once.
+  push = i128(rate).mul_div(gap, scale, :ceiling) else panic("a rate times a pressure fits")
+  push.div_round(pressure, :ceiling) else never
 }
 
 // The air is taken before it's added, so that the ship's total always fits in an Int.

@@ -3,7 +3,8 @@
 import sorted { SortedMap }
 import ./geometry { Axis, Cell, Region }
 
-// The most air that passes in one step.
+// The most air that passes in one step. If the ship has a normal pressure, that's between ends that
+// differ by it.
 pub type Rate = Int where it >= 1
 
 // A solid cell that lets air through along one axis.

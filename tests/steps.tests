@@ -1,13 +1,5 @@
-import airtight { Cell, Flow, RoomId, Ship }
-import ./two_rooms { at, id_at, two_rooms }
-
-fn to_space(x: Int, giver: RoomId, amount: Int) -> Flow {
-  Flow { duct: at(x), giver, receiver: :space, amount }
-}
-
-fn to_room(x: Int, giver: RoomId, receiver: RoomId, amount: Int) -> Flow {
-  Flow { duct: at(x), giver, receiver: :room(receiver), amount }
-}
+import airtight { Cell, Ship }
+import ./two_rooms { at, id_at, to_room, to_space, two_rooms }
 
 test "a room empties into space at the duct's rate, and stays sealed" {
   (start, a, _) = two_rooms(25)

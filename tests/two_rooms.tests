@@ -1,6 +1,6 @@
 // A box of 12 x 3 x 3 that's solid but for two rooms on one line. Room A is x = 1 and 2, and room B
 // is x = 4 to 9.
-import airtight { Cell, RoomId, Ship }
+import airtight { Cell, Flow, RoomId, Ship }
 
 pub fn at(x: Int) -> Cell { Cell(x, 1, 1) }
 
@@ -14,4 +14,12 @@ pub fn two_rooms(air_in_a: Int = 0, air_in_b: Int = 0) -> (Ship, RoomId, RoomId)
   ship.add_air(a, air_in_a)
   ship.add_air(b, air_in_b)
   (ship, a, b)
+}
+
+pub fn to_space(x: Int, giver: RoomId, amount: Int) -> Flow {
+  Flow { duct: at(x), giver, receiver: :space, amount }
+}
+
+pub fn to_room(x: Int, giver: RoomId, receiver: RoomId, amount: Int) -> Flow {
+  Flow { duct: at(x), giver, receiver: :room(receiver), amount }
 }

@@ -53,6 +53,19 @@ spec fn is_not_past_level(giver: Room, receiver: Room, amount: Int) -> Bool {
   (giver.air - amount) * receiver.volume >= (receiver.air + amount) * giver.volume
 }
 
+// What a duct tries to pass from a room, toward an end whose pressure is air / volume.
+spec fn tries_to_pass(
+  rate: Rate,
+  giver: Room,
+  air: Air,
+  volume: Volume,
+  normal: NormalPressure?,
+) -> Int {
+  pressure = normal else return rate
+  difference = max(giver.air * volume - air * giver.volume, 0)
+  (rate * difference).ceil_div(giver.volume * volume * pressure)
+}
+
 proof fn accounting_for_one_more(
   start: Rooms,
   flows: [Flow],
