@@ -61,6 +61,13 @@ fn Trial.change(edit self) {
   if @rng.below(3) == 0 { @rebuild() } else { @drill() }
 }
 
+// Rooms start at pressures of up to 1,009. So the lowest normal pressures have most ducts stop at
+// level, and the highest have most round up to one unit.
+fn Trial.draw_normal_pressure(edit self) {
+  highest = 1 << @rng.below(14)
+  @ship.set_normal_pressure(1 + @rng.below(highest))
+}
+
 fn Trial.expect_same_ducts(self) {
   expect @ship.all_vents() == @plain.in_order()
   for room in @ship.all_rooms() {
@@ -84,6 +91,21 @@ test "random vents and edits give the model's ducts and flows" (seed: u64, start
     trial.expect_same_ducts()
     _ = trial.step()
   }
+}
+
+test "the flows are the model's as the normal pressure comes, changes and goes" (
+  seed: u64,
+  start: Start,
+) {
+  var trial = Trial(seed, start)
+  for round in 0..150 {
+    if round % 7 == 0 { trial.draw_normal_pressure() }
+    if round % 30 == 29 { trial.ship.set_normal_pressure(none) }
+    trial.change()
+    _ = trial.step()
+  }
+
+  trial.expect_same_ducts()
 }
 
 // Returns how many ducts lie between each room and space, for the rooms that have a way there.
@@ -141,6 +163,27 @@ test "a ship that's left alone comes to rest" (seed: u64, start: Start) {
   }
 }
 
+test "under a normal pressure, a ship comes to rest with no air behind a duct to space" (
+  seed: u64,
+  start: Start,
+) {
+  var trial = Trial(seed, start), steps = 0
+  for _ in 0..100 { trial.drill() }
+  trial.draw_normal_pressure()
+
+  // This is enough for all of the air to go through every room, a unit at a time.
+  most_steps = trial.ship.total_air() * trial.ship.all_rooms().size
+  while not trial.ship.step_air().is_empty() {
+    steps += 1
+    expect steps <= most_steps
+  }
+
+  for room in trial.ship.all_rooms() {
+    ducts = trial.plain.ducts_of(trial.ship, room.id)
+    expect room.air == 0 or ducts.all(duct => duct.leads_to != :space)
+  }
+}
+
 // Saves and loads a ship as README.md says to.
 fn reloaded(saved: Ship) -> Ship {
   size = saved.bounds().high.plus(Cell(1, 1, 1))
@@ -150,6 +193,7 @@ fn reloaded(saved: Ship) -> Ship {
   }
 
   for vent in saved.all_vents() { ship.set_vent(vent.cell, vent.axis, vent.rate) }
+  ship.set_normal_pressure(saved.normal_pressure())
   ship
 }
 
@@ -159,6 +203,7 @@ test "a ship that's saved and loaded passes the same amounts through the same du
 ) {
   var trial = Trial(seed, start)
   for _ in 0..100 { trial.change() }
+  if each(false, true) { trial.draw_normal_pressure() }
   var loaded = reloaded(trial.ship)
   for _ in 0..20 {
     expect loaded.step_air().map(flow => (flow.duct, flow.amount))

@@ -67,8 +67,9 @@ pub fn VentModel.next_step(self, ship: Ship) -> List<Flow> {
     for near in 0..2 {
       giver = ship.room_at(duct.ends[near])?.id else continue
       receiver = ship.room_at(duct.ends[1 - near])?.id
+      (from, toward) = (pressure_in(rooms, giver), pressure_in(rooms, receiver))
       var amount = 0
-      while amount < duct.rate
+      while tries_for_more(amount, duct.rate, from, toward, ship.normal_pressure())
           and receiver != giver
           and try_passing_one(edit rooms, giver, receiver) {
         amount += 1
@@ -82,6 +83,21 @@ pub fn VentModel.next_step(self, ship: Ship) -> List<Flow> {
   }
 
   flows
+}
+
+// The fraction air / volume.
+data Pressure { air: Int, volume: Int }
+
+// A place of none is space.
+fn pressure_in(rooms: Map<RoomId, Room>, place: RoomId?) -> Pressure {
+  id = place else return Pressure { air: 0, volume: 1 }
+  Pressure { air: rooms[id].air, volume: rooms[id].volume }
+}
+
+// Whether an amount is under rate * (from - to) / normal. Counting until it isn't rounds that up.
+fn tries_for_more(amount: Int, rate: Int, from: Pressure, to: Pressure, normal: Int?) -> Bool {
+  pressure = normal else return amount < rate
+  amount * pressure * from.volume * to.volume < rate * (from.air * to.volume - to.air * from.volume)
 }
 
 // A receiver of none is space.
