@@ -15,6 +15,7 @@ pub fn time_all() {
   time("narrow caves", Ship.from_blocks(medium, _ => rng.below(100) < 68))
   time("winding tunnels", Ship.from_blocks(medium, cell => not is_in_tunnel(cell)))
   time("thick wall", ship_with_a_thick_wall())
+  time_the_largest_numbers()
 }
 
 // Two tunnels wind through each chunk, on alternate levels, and each has a shaft that joins its
@@ -67,6 +68,34 @@ fn time(name: Str, take ship: Ship) {
     ship.add_air(room.id, room.volume * (1000 + rng.below(100_000)))
   }
 
+  Console.print("{name}: {ship.all_vents().size} vents")
+  time_steps("a step", edit ship)
+  ship.set_normal_pressure(50_000)
+  time_steps("one with a normal pressure", edit ship)
+
+  start = Clock.monotonic()
+  _ = ship.ducts_of(rooms[0].id)
+  listed = Clock.monotonic()
+  _ = ship.way_to_space(rooms[0].id)
+  Console.print("  a room's ducts {listed - start}, its way to space {Clock.monotonic() - listed}")
+}
+
+// Here a rate times one hangar's air times the other's volume takes more than 128 bits.
+fn time_the_largest_numbers() {
+  var ship = ship_with_a_thick_wall()
+  ship.add_air(ship.all_rooms()[0].id, Int.max_value())
+  ship.set_normal_pressure(Int.max_value())
+  for n in 0..duct_count {
+    for x in 1000..1100 {
+      ship.set_vent(Cell(x, 1 + n % 100, 1 + n / 100), :x, Int.max_value())
+    }
+  }
+
+  Console.print("the largest numbers: {ship.all_vents().size} vents")
+  time_steps("a step with a normal pressure", edit ship)
+}
+
+fn time_steps(label: Str, edit ship: Ship) {
   var air = ship.total_air(), times = List<Duration>(), flow_count = 0
   for _ in 0..21 {
     start = Clock.monotonic()
@@ -79,12 +108,5 @@ fn time(name: Str, take ship: Ship) {
   if ship.all_rooms().sum(room => room.air) != air { panic("air only goes when a flow says so") }
   if flow_count < duct_count * 9 / 10 { panic("only {flow_count} ducts still pass air") }
   times.sort()
-  Console.print("{name}: {ship.all_vents().size} vents")
-  Console.print("  a step takes {times[10]}, or {times[20]} at worst")
-
-  start = Clock.monotonic()
-  _ = ship.ducts_of(rooms[0].id)
-  listed = Clock.monotonic()
-  _ = ship.way_to_space(rooms[0].id)
-  Console.print("  a room's ducts {listed - start}, its way to space {Clock.monotonic() - listed}")
+  Console.print("  {label} takes {times[10]}, or {times[20]} at worst")
 }
