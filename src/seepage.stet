@@ -90,9 +90,12 @@ fn amount_tried(rate: Rate, gap: i128, scale: i128, normal: NormalPressure?) -> 
 
   pressure = normal else return rate
 
+  // The difference's whole part is multiplied separately, since mul_div is slow beyond 128 bits.
+  whole = i128(rate) * (gap / scale)
+  rest = i128(rate).mul_div(gap % scale, scale, :ceiling) else never
+
   // Rounding up after each division gives the same answer as rounding up once.
-  push = i128(rate).mul_div(gap, scale, :ceiling) else panic("a rate times a pressure fits")
-  push.div_round(pressure, :ceiling) else never
+  (whole + rest).div_round(pressure, :ceiling) else never
 }
 
 // The air is taken before it's added, so that the ship's total always fits in an Int.
