@@ -96,11 +96,13 @@ pub type Ship {
   duct_ends: PocketCache = PocketCache(),
   normal: NormalPressure? = none,
 }
+  claim every pub method except [set_normal_pressure] { @normal == old @normal }
 
 // Returns a ship with no blocks, whose box runs from (0, 0, 0) to just short of size.
 pub fn Ship.new(size: Cell) -> Ship fails BadSize {
   claim succeeds == is_allowed_size(size)
   claim if succeeds { result.total_air() == 0 and result.has_size(size) }
+  claim if succeeds { result.normal_pressure() is none }
 
   box = Grid(size)
   ship_of(box, chunk => box.cells_in(chunk, box.bounds))
@@ -111,6 +113,7 @@ pub fn Ship.new(size: Cell) -> Ship fails BadSize {
 pub fn Ship.from_blocks(size: Cell, is_solid: fn(Cell) -> Bool) -> Ship fails BadSize {
   claim succeeds == is_allowed_size(size)
   claim if succeeds { result.total_air() == 0 and result.has_size(size) }
+  claim if succeeds { result.normal_pressure() is none }
 
   box = Grid(size)
   ship_of(box, chunk => box.cells_where(chunk, cell => not is_solid(cell)))
@@ -262,6 +265,10 @@ pub fn Ship.all_vents(self) -> List<Vent> {
 // is what it passes when its ends differ by that pressure, and it passes more or less in
 // proportion.
 pub fn Ship.set_normal_pressure(edit self, normal: Int?) fails PressureTooLow {
+  claim fails == (normal is some(pressure) and pressure < 1)
+  claim if succeeds { @normal_pressure() == normal } else { identical(self, old self) }
+  claim identical(self, Ship { ..old self, normal: @normal })
+
   @normal = match normal {
     some(pressure) => NormalPressure.of(pressure) else fail PressureTooLow { pressure }
     none => none

@@ -45,6 +45,12 @@ pub fn seep(edit all: Rooms, passages: [Passage], normal: NormalPressure?) -> Li
 fn next_flow(all: Rooms, passage: Passage, normal: NormalPressure?) -> Flow? {
   claim if result is some(flow) { runs_downhill(flow, all, []) }
 
+  // However faint a leak to space is, it goes on while its room has any air.
+  claim if (passage.below, passage.above) is (:room(id), :space) | (:space, :room(id)) {
+    (all.held(id) is some(room) and room.air > 0)
+      == (result is some(flow) and flow.giver == id and flow.air_lost() > 0)
+  }
+
   Passage { row, below, above } = passage
   flow_between(all, row, below, above, normal) else flow_between(all, row, above, below, normal)
 }
@@ -63,6 +69,9 @@ fn flow_between(all: Rooms, row: Row, from: Outlet, to: Outlet, normal: NormalPr
 
 // Returns what a duct tries to pass to space, or all of the room's air if that's less.
 fn amount_to_space(giver: Room, rate: Rate, normal: NormalPressure?) -> Air {
+  claim result == min(tries_to_pass(rate, giver, 0, 1, normal), giver.air)
+  claim never panics
+
   Int(min(amount_tried(rate, giver.air, giver.volume, normal), i128(giver.air)))
 }
 
@@ -87,15 +96,17 @@ fn amount_to_level(giver: Room, receiver: Room, rate: Rate, normal: NormalPressu
 // more than fits in an Int.
 fn amount_tried(rate: Rate, gap: i128, scale: i128, normal: NormalPressure?) -> i128 {
   proved require scale >= 1 and 0 <= gap <= scale * Int.max_value()
+  claim result == scaled_rate(rate, gap, scale, normal)
+  claim never panics
 
   pressure = normal else return rate
 
   // The difference's whole part is multiplied separately, since mul_div is slow beyond 128 bits.
   whole = i128(rate) * (gap / scale)
   rest = i128(rate).mul_div(gap % scale, scale, :ceiling) else never
-
-  // Rounding up after each division gives the same answer as rounding up once.
-  (whole + rest).div_round(pressure, :ceiling) else never
+  amount = (whole + rest).div_round(pressure, :ceiling) else never
+  proof rounding_up_twice(rate * gap, scale, whole + rest, pressure, amount)
+  amount
 }
 
 // The air is taken before it's added, so that the ship's total always fits in an Int.

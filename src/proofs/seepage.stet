@@ -61,9 +61,15 @@ spec fn tries_to_pass(
   volume: Volume,
   normal: NormalPressure?,
 ) -> Int {
+  scaled_rate(rate, max(giver.air * volume - air * giver.volume, 0), giver.volume * volume, normal)
+}
+
+// The same, between ends whose pressures differ by gap / scale.
+spec fn scaled_rate(rate: Rate, gap: Int, scale: Int, normal: NormalPressure?) -> Int {
+  require scale >= 1
+
   pressure = normal else return rate
-  difference = max(giver.air * volume - air * giver.volume, 0)
-  (rate * difference).ceil_div(giver.volume * volume * pressure)
+  (rate * gap).ceil_div(scale * pressure)
 }
 
 proof fn accounting_for_one_more(
@@ -75,4 +81,13 @@ proof fn accounting_for_one_more(
 ) {
   require account_for(flows, start, before) and account_for([flow], before, after)
   claim account_for(flows + [flow], start, after)
+}
+
+// Rounding up after each of two divisions gives the same answer as rounding up once.
+proof fn rounding_up_twice(exact: Int, first: Int, between: Int, second: Int, answer: Int) {
+  require first >= 1 and (between - 1) * first < exact <= between * first
+  require second >= 1 and (answer - 1) * second < between <= answer * second
+  claim answer == exact.ceil_div(first * second)
+
+  prove (answer - 1) * (first * second) < exact <= answer * (first * second)
 }
