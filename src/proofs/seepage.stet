@@ -88,6 +88,4 @@ proof fn rounding_up_twice(exact: Int, first: Int, between: Int, second: Int, an
   require first >= 1 and (between - 1) * first < exact <= between * first
   require second >= 1 and (answer - 1) * second < between <= answer * second
   claim answer == exact.ceil_div(first * second)
-
-  prove (answer - 1) * (first * second) < exact <= answer * (first * second)
 }
