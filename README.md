@@ -31,6 +31,10 @@ fn main() {
   // A cracked plate leaks slowly, and leaves the other cabin sealed.
   ship.set_vent(Cell(20, 3, 12), :x, 50)
   for flow in ship.step_air() { Console.print("{flow.amount} air seeped through {flow.duct}") }
+
+  // With a normal pressure, a leak tails off as the cabin's pressure falls.
+  ship.set_normal_pressure(40)
+  for _ in 0..2 { Console.print("then {ship.step_air().sum(flow => flow.air_lost())} more") }
   if ship.way_to_space(cabin.id) is some([.., crack]) { _ = ship.place_block(crack.cell) }
   Console.print("patched with {ship.total_air()} air left")
 }
@@ -41,7 +45,9 @@ fn main() {
 lost 2000 air
 it left by [(12, 3, 12), (11, 3, 12), (10, 3, 12)]
 50 air seeped through (20, 3, 12)
-patched with 5950 air left
+then 104 more
+then 102 more
+patched with 5744 air left
 ```
 
 demo/ draws a ship's deck as it's rebuilt and holed, and shows a slow leak being found and patched. Build it with `stet build demo/main.stet -o tmp/demo`, and run `tmp/demo`.
@@ -70,7 +76,7 @@ An edit that reaches outside the box fails with `OutOfBounds`. The air calls fai
 
 A leak path isn't always the shortest. It passes through the fewest chunks if the way out is among the nearest 256 or so pockets (see below), or across an empty hangar in a box of up to 65,536 chunks, such as 640 x 640 x 640. A longer path is found roughly and then straightened, so it still crosses an empty hangar without a detour, but it may pass over the nearest hole for one that's several times as far.
 
-To save a ship, keep its blocks, its vents, and each room's `cell` and `air`. To load it, call `from_blocks`, then `add_air` for the room at each of those cells, and `set_vent` for each vent.
+To save a ship, keep its blocks, its vents, its normal pressure, and each room's `cell` and `air`. To load it, call `from_blocks`, then `add_air` for the room at each of those cells, `set_vent` for each vent, and `set_normal_pressure`.
 
 ## Vents
 A *vent* is a solid cell that passes air over time, as a cracked plate, a grille or a door left ajar does. To the calls above it's a block, so a room whose only way out is a vent is still sealed. An edit ends every vent in its region: placing a block patches one, and removing one opens the cell.
@@ -79,15 +85,21 @@ A *duct* is an unbroken straight row of vents that all have the row's axis. It h
 
 | Call | What it does |
 |-|-|
-| `set_vent(cell, axis, rate)` | Makes a solid cell a vent, or replaces its axis and rate. The axis is `:x`, `:y` or `:z`, and the rate is the most air that passes in a step. It fails with a `VentError` if the cell is outside the box or open, or the rate is under 1. |
+| `set_vent(cell, axis, rate)` | Makes a solid cell a vent, or replaces its axis and rate. The axis is `:x`, `:y` or `:z`, and the rate is the most air that passes in a step, unless the ship has a normal pressure. It fails with a `VentError` if the cell is outside the box or open, or the rate is under 1. |
 | `all_vents()` | Returns each `Vent`, with its `cell`, `axis` and `rate`. |
+| `set_normal_pressure(normal)` | Sets or changes the ship's normal pressure, or takes it away if given `none`. It moves no air, and fails with `PressureTooLow` for a number under 1. |
+| `normal_pressure()` | Returns it, or none. A new ship has none, and edits leave it as it is. |
 | `step_air()` | Advances the air by one step, and returns a `Flow` for each duct that passed any. That has the `duct`'s cell, the `giver`'s id, the `receiver` and the `amount`. Its `air_lost()` is what went to space. |
 | `ducts_of(id)` | Returns a room's ducts that aren't idle. A `Duct` has its `cell`, its `rate`, its `end` in this room, and what it `leads_to`. |
 | `way_to_space(id)` | Returns a chain of as few ducts as possible from a room to space, whatever the pressures, or none. Each is seen from the room that the last one led to. |
 
 A `receiver` or a `leads_to` is `:space` or `:room(id)`. The last two calls fail with `:no_such_room` if the room is gone.
 
-In a step, ducts act one at a time, and each sees what the earlier ones did. From a room to space, a duct passes its rate, or all the room's air if that's less. Between two rooms, it passes the most whole units, up to its rate, that leave the giver's pressure (air divided by volume) no lower than the receiver's. So a ship that's left alone comes to rest.
+In a step, ducts act one at a time, and each sees what the earlier ones did. A room's pressure is its air divided by its volume, and space's is 0. A ship's *normal pressure* is the air in each cell of a room that's comfortably full.
+- With no normal pressure, a duct tries to pass its rate.
+- With one, it tries to pass its rate, times the difference in pressure between its ends, divided by the normal pressure. That's worked out exactly and rounded up, and it's more than the rate if the ends differ by more than normal. Vents and ducts are still listed with the rates that you gave.
+
+From a room to space, a duct passes that much, or all the room's air if that's less. Between two rooms, it passes the most whole units, up to that much, that leave the giver's pressure no lower than the receiver's. So a ship that's left alone comes to rest, with no air in any room that has a duct to space.
 
 ## How it works
 - The box is divided into chunks of 16 x 16 x 16, each with a bit mask of its open cells. A mask is usually kept in 64 bytes, as shared layers and the cells that differ from them (src/blocks.stet). A flood on a whole layer at a time finds the chunk's *pockets* (src/mask.stet).
@@ -126,13 +138,13 @@ bench/main.stet takes a size, as in `1024 256 1024`. Its station fills its box w
 
 Loading calls your `is_solid` for every cell, on one core, and that's most of these load times. One that just reads a bit, as the game's does, is far faster. `fill` and `clear` take 5 to 40 microseconds for each chunk of cabins in their region, or a few hundred in a chunk that has hundreds of pockets. So one that covers a whole station takes many frames. A leak path across a vast empty hangar can take 5 to 10 ms, as it searches further for the nearest hole. bench/unusual/ times a tiny ship, caves, a checkerboard and an empty box.
 
-bench/vents/ has 10,000 ducts in the game's station, in caves, in winding tunnels, and through walls of up to 100 cells in the largest box. A step takes 1 to 2 ms in each. The first step in caves or tunnels takes up to 10 ms, as it has to find the pocket at each end. `ducts_of` and `way_to_space` look at every duct in the ship, and take about as long as a first step, so don't call them for every room in every frame. Replacing or ending a vent takes time for each other vent in its duct.
+bench/vents/ has 10,000 ducts in the game's station, in caves, in winding tunnels, and through walls of up to 100 cells in the largest box. A step takes 1 to 2 ms in each, and a normal pressure adds about 0.2 ms, even with the largest numbers. The first step in caves or tunnels takes up to 10 ms, as it has to find the pocket at each end. `ducts_of` and `way_to_space` look at every duct in the ship, and take about as long as a first step, so don't call them for every room in every frame. Replacing or ending a vent takes time for each other vent in its duct.
 
 ## What's proved, and what isn't
 Each proof is about calls that return. None says that an edit can't panic or run forever. `stet prove --list-claims` lists the claims, src/rules.stet defines those on events and src/proofs/seepage.stet those on steps, and src/proofs/ has the lemmas.
 
 **Proved of a ship's calls.** An edit is `fill`, `clear`, `place_block` or `remove_block`.
-- `Ship(size)` is refused exactly when the box has no cells or too many chunks. Otherwise the ship has that box, and no air.
+- `Ship(size)` is refused exactly when the box has no cells or too many chunks. Otherwise the ship has that box, no air and no normal pressure.
 - An edit is refused exactly when it reaches outside the box, and then it changes nothing. Otherwise it makes every cell of its region solid, or open, and changes `is_open` nowhere else.
 - `place_at` says `:solid` exactly where `is_open` is false, and any room that it returns is the one that `room_at` and `room(id)` do.
 - `all_rooms()` lists just the rooms that `room(id)` finds, in the order of their ids, and `total_air()` is the sum of their air.
@@ -141,6 +153,7 @@ Each proof is about calls that return. None says that an edit can't panic or run
 - An edit lowers `total_air()` by exactly what its `:breached` and `:filled` events report, and never raises it. A resized room keeps its air, and a `:sealed` one has none.
 - `add_air` and `take_air` fail exactly as described above, with that error, and then change nothing. Otherwise they change that room's air and the total by the amount, and no other room or cell.
 - `set_vent` fails exactly as described above, and then changes nothing. Otherwise it sets that vent, and changes no other vent, cell or room. An edit ends the vents in its region and no others, and `all_vents()` has just the vents that are left.
+- `set_normal_pressure` fails exactly for a number under 1, and then changes nothing. Otherwise `normal_pressure()` returns what it was given, and nothing else changes. No other call changes the normal pressure.
 - A step lowers `total_air()` by exactly what it reports as going to space, and changes each room's air by exactly what its flows say. It changes no cell, vent, id or volume.
 - Every flow passes some air, and one between two rooms leaves the giver's pressure no lower than the receiver's.
 - `ducts_of` and `way_to_space` fail exactly when the room is gone.
@@ -151,7 +164,7 @@ Each proof is about calls that return. None says that an edit can't panic or run
 - The packed blocks give back the mask that was stored, and changing one chunk leaves the others alone.
 - When a block is placed without a flood, its open neighbors still lead to one another, even those in other chunks.
 
-The formula for what passes between two rooms is also proved to give the most whole units that the rule allows, and never to overflow.
+The formulas for what one duct passes, to space or to a room, are also proved to give just the amounts described above, with or without a normal pressure, and never to overflow. When its turn comes, a duct to space has some air to pass if its room has any.
 
 **Checked on every call:** a leak path starts at the cell that you gave, moves a face at a time through open cells, and ends outside the box. A wrong path would panic, and never be returned. There's a path, or a panic, exactly where `place_at` says `:space`.
 
@@ -161,7 +174,7 @@ The formula for what passes between two rooms is also proved to give the most wh
 - a new ship has the blocks that you gave it
 - a leak path is found whenever there is one, and is as short as is said above
 - vents make the right ducts, with the right rates and ends, and are listed in order
-- every duct that should pass air does so, in order and by the right amount, and so a ship comes to rest, and passes the same amounts once it's saved and loaded
+- every duct that should pass air does so, in order and by the right amount, and so a room with a duct to space is empty in the end, and a ship comes to rest, and passes the same amounts once it's saved and loaded
 - a way to space is found whenever there is one, and has the fewest ducts
 
-The tests compare thousands of random edits with a plain model that floods every cell (tests/model.tests), and check the air and the events after each. That includes boxes with an inner chunk, and with districts of up to 32 pockets. Ships of some 300 chunks get 260,000 more edits, each checked by the cells around it, with a full comparison now and then. Routes to a leak are compared with a plain search, in hangars of many shapes (src/route.tests). Ducts, flows and ways to space are compared with a model that moves air a unit at a time (tests/vent_model.tests). The scripts in test/ try the largest and the longest boxes, a vast hangar and a round one, 10,000 ducts, a duct of a million vents, and the sample above in a new project. Indexes and sums keep their run-time checks where those aren't proved safe.
+The tests compare thousands of random edits with a plain model that floods every cell (tests/model.tests), and check the air and the events after each. That includes boxes with an inner chunk, and with districts of up to 32 pockets. Ships of some 300 chunks get 260,000 more edits, each checked by the cells around it, with a full comparison now and then. Routes to a leak are compared with a plain search, in hangars of many shapes (src/route.tests). Ducts, flows and ways to space are compared with a model that moves air a unit at a time, with and without a normal pressure (tests/vent_model.tests). The scripts in test/ try the largest and the longest boxes, a vast hangar and a round one, 10,000 ducts, a duct of a million vents, and the sample above in a new project. Indexes and sums keep their run-time checks where those aren't proved safe.
