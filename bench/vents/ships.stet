@@ -14,8 +14,9 @@ pub fn time_all() {
   time("station", Ship.from_blocks(station.box, cell => saved.is_solid(cell)))
   time("narrow caves", Ship.from_blocks(medium, _ => rng.below(100) < 68))
   time("winding tunnels", Ship.from_blocks(medium, cell => not is_in_tunnel(cell)))
-  time("thick wall", ship_with_a_thick_wall())
-  time_the_largest_numbers()
+  hangars = ship_with_a_thick_wall()
+  time("thick wall", hangars)
+  time_the_largest_numbers(hangars)
 }
 
 // Two tunnels wind through each chunk, on alternate levels, and each has a shaft that joins its
@@ -81,8 +82,7 @@ fn time(name: Str, take ship: Ship) {
 }
 
 // Here a rate times one hangar's air times the other's volume takes more than 128 bits.
-fn time_the_largest_numbers() {
-  var ship = ship_with_a_thick_wall()
+fn time_the_largest_numbers(take ship: Ship) {
   ship.add_air(ship.all_rooms()[0].id, Int.max_value())
   ship.set_normal_pressure(Int.max_value())
   for n in 0..duct_count {
