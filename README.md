@@ -141,21 +141,21 @@ Loading calls your `is_solid` for every cell, on one core, and that's most of th
 bench/vents/ has 10,000 ducts in the game's station, in caves, in winding tunnels, and through walls of up to 100 cells in the largest box. A step takes 1 to 2 ms in each, and a normal pressure adds about 0.2 ms, even with the largest numbers. The first step in caves or tunnels takes up to 10 ms, as it has to find the pocket at each end. `ducts_of` and `way_to_space` look at every duct in the ship, and take about as long as a first step, so don't call them for every room in every frame. Replacing or ending a vent takes time for each other vent in its duct.
 
 ## What's proved, and what isn't
-Each proof is about calls that return. None says that an edit can't panic or run forever. `stet prove --list-claims` lists the claims, src/rules.stet defines those on events and src/proofs/seepage.stet those on steps, and src/proofs/ has the lemmas.
+Each proof is about calls that return. None says that an edit or a step can't panic or run forever. `stet prove --list-claims` lists the claims. Their terms are defined in src/rules.stet and src/proofs/.
 
 **Proved of a ship's calls.** An edit is `fill`, `clear`, `place_block` or `remove_block`.
 - `Ship(size)` is refused exactly when the box has no cells or too many chunks. Otherwise the ship has that box, no air and no normal pressure.
 - An edit is refused exactly when it reaches outside the box, and then it changes nothing. Otherwise it makes every cell of its region solid, or open, and changes `is_open` nowhere else.
 - `place_at` says `:solid` exactly where `is_open` is false, and any room that it returns is the one that `room_at` and `room(id)` do.
 - `all_rooms()` lists just the rooms that `room(id)` finds, in the order of their ids, and `total_air()` is the sum of their air.
-- An edit's events agree with `room(id)`. The rooms that they say came of it, such as a split's parts, are the ones that the ship then holds. Those that they say went are as the ship held them, and are gone. Every other room is unchanged, no room is in two events, and no id is used again.
+- An edit's events agree with `room(id)`, both before the edit and after it. A room that no event names is unchanged, no room is in two events, and no id is used again.
 - In every split or merge, the rooms have the same total air afterward as before, to the unit, and the largest keeps the id. In a split, each part's share is less than one unit from its exact share by the volumes in the event.
 - An edit lowers `total_air()` by exactly what its `:breached` and `:filled` events report, and never raises it. A resized room keeps its air, and a `:sealed` one has none.
-- `add_air` and `take_air` fail exactly as described above, with that error, and then change nothing. Otherwise they change that room's air and the total by the amount, and no other room or cell.
-- `set_vent` fails exactly as described above, and then changes nothing. Otherwise it sets that vent, and changes no other vent, cell or room. An edit ends the vents in its region and no others, and `all_vents()` has just the vents that are left.
+- `add_air` and `take_air` fail exactly as described above, with that error, and then change nothing. Otherwise they change that room's air and the total by the amount, and no other room or cell. A negative amount is a panic, and not a failure.
+- `set_vent` fails exactly as described above, and then changes nothing. Otherwise it sets that vent, and changes no other vent, cell or room. An edit takes the vents in its region off `all_vents()`, and no others.
 - `set_normal_pressure` fails exactly for a number under 1, and then changes nothing. Otherwise `normal_pressure()` returns what it was given, and nothing else changes. No other call changes the normal pressure.
 - A step lowers `total_air()` by exactly what it reports as going to space, and changes each room's air by exactly what its flows say. It changes no cell, vent, id or volume.
-- Every flow passes some air, and one between two rooms leaves the giver's pressure no lower than the receiver's.
+- Every flow passes some air. Just after one between two rooms, the giver's pressure is no lower than the receiver's, though later ducts in that step may change that.
 - `ducts_of` and `way_to_space` fail exactly when the room is gone.
 
 **Proved of its parts,** for one chunk at a time:
@@ -164,17 +164,20 @@ Each proof is about calls that return. None says that an edit can't panic or run
 - The packed blocks give back the mask that was stored, and changing one chunk leaves the others alone.
 - When a block is placed without a flood, its open neighbors still lead to one another, even those in other chunks.
 
-The formulas for what one duct passes, to space or to a room, are also proved to give just the amounts described above, with or without a normal pressure, and never to overflow. When its turn comes, a duct to space has some air to pass if its room has any.
+**Proved of the formula** for what one duct passes: it gives just the amount described above, with or without a normal pressure, and never overflows. For a duct to space, that's at least one unit if the room has any air.
 
 **Checked on every call:** a leak path starts at the cell that you gave, moves a face at a time through open cells, and ends outside the box. A wrong path would panic, and never be returned. There's a path, or a panic, exactly where `place_at` says `:space`.
 
-**Only tested:** the proofs stop at the graph of pockets, links and districts that's built from those parts. So it's only tested that:
+**Only tested:** the proofs don't cover how pockets are joined into rooms, how vents are joined into ducts, or how a step applies the formula. So it's only tested that:
 - a room is sealed exactly when no path reaches space
 - an edit splits, merges or breaches the right rooms, and their volumes and cells are true
 - a new ship has the blocks that you gave it
 - a leak path is found whenever there is one, and is as short as is said above
-- vents make the right ducts, with the right rates and ends, and are listed in order
-- every duct that should pass air does so, in order and by the right amount, and so a room with a duct to space is empty in the end, and a ship comes to rest, and passes the same amounts once it's saved and loaded
-- a way to space is found whenever there is one, and has the fewest ducts
+- vents make the right ducts, with the right rates and ends, and both are listed in order
+- a step moves air only through ducts, so a patched vent stops leaking and a room with no duct keeps its air
+- every duct that should pass air does so, in order and by the formula's amount
+- a ship that's left alone comes to rest, with no air in any room that has a duct to space
+- a ship that's saved and loaded passes the same amounts
+- a way to space is found whenever there is one, is a real chain of ducts, and has the fewest
 
 The tests compare thousands of random edits with a plain model that floods every cell (tests/model.tests), and check the air and the events after each. That includes boxes with an inner chunk, and with districts of up to 32 pockets. Ships of some 300 chunks get 260,000 more edits, each checked by the cells around it, with a full comparison now and then. Routes to a leak are compared with a plain search, in hangars of many shapes (src/route.tests). Ducts, flows and ways to space are compared with a model that moves air a unit at a time, with and without a normal pressure (tests/vent_model.tests). The scripts in test/ try the largest and the longest boxes, a vast hangar and a round one, 10,000 ducts, a duct of a million vents, and the sample above in a new project. Indexes and sums keep their run-time checks where those aren't proved safe.
