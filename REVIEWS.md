@@ -7,7 +7,7 @@ One minor bug was found. Every room, volume, amount of air and flow was right.
 - 5,300 random ships got 175 million edits, in batches. After each batch, a model written for this review checked the room of every cell, which cells have a leak path, the vents, the flows (4 million, with and without a normal pressure) and the lengths of ways to space. The ships were caves, cabins, checkerboards and tubes. Some 300 were also saved and loaded, and passed the same amounts.
 - Air, rates and normal pressures of 1 and of the largest Int, cells and ids at the ends of Int, a box of one cell, and the longest boxes in y and z.
 - Times of edits and leak paths in caves, checkerboards, combs and mazes of 16 million cells, and bench/vents/.
-- Leak paths in empty hangars of some 20 shapes, with one hole and with two, against a search of every cell.
+- Leak paths in empty hangars of 19 shapes that had two holes, and of 8 of those with one, against a search of every cell.
 
 ### Bug: a leak path across an empty hangar can pass through twice the fewest chunks
 This hangar has a sawtooth roof and nothing in it. Its box has 1,024 chunks.
