@@ -1,4 +1,5 @@
 import airtight { Cell, RoomId, Ship }
+import ./two_rooms { two_rooms }
 
 fn two_cabins() -> (Ship, RoomId, RoomId) {
   ship = Ship.from_blocks(Cell(5, 3, 3), cell => cell != Cell(1, 1, 1) and cell != Cell(3, 1, 1))
@@ -28,4 +29,15 @@ test "a refused amount changes nothing" {
   expect ship.take_air(RoomId(99), 0) fails :no_such_room
   expect ship.all_rooms() == before and ship.total_air() == Int.max_value() - 5
   ship.add_air(second, 5)
+}
+
+test "a negative amount is refused, and 0 is fine" {
+  (start, a, _) = two_rooms(10)
+  var ship = start
+  amount = each(-1, Int.min_value())
+  expect ship.add_air(a, amount) fails _
+  expect ship.take_air(a, amount) fails _
+  ship.add_air(a, 0)
+  ship.take_air(a, 0)
+  expect ship.room(a)?.air == 10 and ship.total_air() == 10
 }
