@@ -207,10 +207,11 @@ fn Ship.is_way_out(self, start: Cell, path: [Cell]) -> Bool {
 pub fn Ship.total_air(self) -> Air { @rooms.total_air }
 
 // Pumps air into a sealed room, as a tank does.
-pub fn Ship.add_air(edit self, id: RoomId, amount: Air) fails AirError {
+pub fn Ship.add_air(edit self, id: RoomId, amount: Int) fails AirError {
   claim (fails :no_such_room) == ((old self).room(id) is none)
   claim fails == ((old self).room(id) is none or old @total_air() + amount > Int.max_value())
   claim never fails :not_enough_air
+  claim never panics
   claim if succeeds { @rooms.gained_air(old @rooms, id, amount) } else { identical(self, old self) }
   claim identical(@graph, old @graph)
 
@@ -218,10 +219,11 @@ pub fn Ship.add_air(edit self, id: RoomId, amount: Air) fails AirError {
 }
 
 // Takes air out of a sealed room, as its crew does. If the room has too little, it takes none.
-pub fn Ship.take_air(edit self, id: RoomId, amount: Air) fails AirError {
+pub fn Ship.take_air(edit self, id: RoomId, amount: Int) fails AirError {
   claim (fails :no_such_room) == ((old self).room(id) is none)
   claim succeeds == ((old self).room(id) is some(room) and room.air >= amount)
   claim never fails :too_much_air
+  claim never panics
   claim if succeeds {
     @rooms.gained_air(old @rooms, id, -amount)
   } else {
