@@ -60,7 +60,7 @@ demo/ draws a ship's deck as it's rebuilt and holed, and shows a slow leak being
 | `fill(region)`, `clear(region)` | Edits a box of cells as one change. `Region(a, b)` includes both corners. |
 | `place_at(cell)` | Returns `:solid`, `:space` or `:room(room)`. `room_at(cell)` and `is_open(cell)` answer parts of that. |
 | `room(id)`, `all_rooms()` | Return sealed rooms. A `Room` has an `id`, a `volume`, its `air` and one `cell` that's in it, as they were when you asked. |
-| `add_air(id, amount)`, `take_air(id, amount)`, `total_air()` | Air is a whole number, in any unit that you like. An amount can't be negative. |
+| `add_air(id, amount)`, `take_air(id, amount)`, `total_air()` | Air is a whole number, in any unit that you like. An amount may be 0, but a negative one is refused. |
 | `leak_path(cell)` | Returns the open cells from there to just outside the box, or none if the cell is solid or sealed. |
 
 | Event | What happened |
@@ -72,7 +72,7 @@ demo/ draws a ship's deck as it's rebuilt and holed, and shows a slow leak being
 | `:breached(room)` | A room was opened to space, and lost its air at once. Its cells are now `:space`. |
 | `:filled(room)` | Blocks took a room's last cell, and its air was lost. |
 
-An edit that reaches outside the box fails with `OutOfBounds`. The air calls fail with an `AirError` if the room is gone, if it has too little, or if the ship's total wouldn't fit in an Int. A box can have up to 2^20 chunks, as 2048 x 1024 x 2048 does, and a larger one fails with `BadSize`.
+An edit that reaches outside the box fails with `OutOfBounds`. The air calls fail with an `AirError` if the room is gone, if the amount is negative, if the room has too little, or if the ship's total wouldn't fit in an Int. The error is the first of those that applies. A box can have up to 2^20 chunks, as 2048 x 1024 x 2048 does, and a larger one fails with `BadSize`.
 
 A leak path isn't always the shortest. It passes through the fewest chunks if the way out is among the nearest 256 or so pockets (see below), or across an empty hangar in a box of up to 65,536 chunks, such as 640 x 640 x 640. A longer path is found roughly and then straightened, so it still crosses an empty hangar without a detour, but it may pass over the nearest hole for one that's several times as far.
 
@@ -141,7 +141,7 @@ Loading calls your `is_solid` for every cell, on one core, and that's most of th
 bench/vents/ has 10,000 ducts in the game's station, in caves, in winding tunnels, and through walls of up to 100 cells in the largest box. A step takes 1 to 2 ms in each, and a normal pressure adds about 0.2 ms, even with the largest numbers. The first step in caves or tunnels takes up to 10 ms, as it has to find the pocket at each end. `ducts_of` and `way_to_space` look at every duct in the ship, and take about as long as a first step, so don't call them for every room in every frame. Replacing or ending a vent takes time for each other vent in its duct.
 
 ## What's proved, and what isn't
-Each proof is about calls that return. None says that an edit or a step can't panic or run forever. `stet prove --list-claims` lists the claims. Their terms are defined in src/rules.stet and src/proofs/.
+Unless it says otherwise, each proof is about calls that return. None says that an edit or a step can't panic or run forever. `stet prove --list-claims` lists the claims. Their terms are defined in src/rules.stet and src/proofs/.
 
 **Proved of a ship's calls.** An edit is `fill`, `clear`, `place_block` or `remove_block`.
 - `Ship(size)` is refused exactly when the box has no cells or too many chunks. Otherwise the ship has that box, no air and no normal pressure.
@@ -151,7 +151,7 @@ Each proof is about calls that return. None says that an edit or a step can't pa
 - An edit's events agree with `room(id)`, both before the edit and after it. A room that no event names is unchanged, no room is in two events, and no id is used again.
 - In every split or merge, the rooms have the same total air afterward as before, to the unit, and the largest keeps the id. In a split, each part's share is less than one unit from its exact share by the volumes in the event.
 - An edit lowers `total_air()` by exactly what its `:breached` and `:filled` events report, and never raises it. A resized room keeps its air, and a `:sealed` one has none.
-- `add_air` and `take_air` fail exactly as described above, with that error, and then change nothing. Otherwise they change that room's air and the total by the amount, and no other room or cell. A negative amount is a panic, and not a failure.
+- `add_air` and `take_air` fail exactly as described above, with that error, and then change nothing. Otherwise they change that room's air and the total by the amount, and no other room or cell. They never panic, whatever the id and the amount.
 - `set_vent` fails exactly as described above, and then changes nothing. Otherwise it sets that vent, and changes no other vent, cell or room. An edit takes the vents in its region off `all_vents()`, and no others.
 - `set_normal_pressure` fails exactly for a number under 1, and then changes nothing. Otherwise `normal_pressure()` returns what it was given, and nothing else changes. No other call changes the normal pressure.
 - A step lowers `total_air()` by exactly what it reports as going to space, and changes each room's air by exactly what its flows say. It changes no cell, vent, id or volume.

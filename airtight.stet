@@ -209,7 +209,9 @@ pub fn Ship.total_air(self) -> Air { @rooms.total_air }
 // Pumps air into a sealed room, as a tank does.
 pub fn Ship.add_air(edit self, id: RoomId, amount: Int) fails AirError {
   claim (fails :no_such_room) == ((old self).room(id) is none)
-  claim fails == ((old self).room(id) is none or old @total_air() + amount > Int.max_value())
+  claim (fails :negative_amount) == ((old self).room(id) is not none and amount < 0)
+  claim fails
+    == ((old self).room(id) is none or amount < 0 or old @total_air() + amount > Int.max_value())
   claim never fails :not_enough_air
   claim never panics
   claim if succeeds { @rooms.gained_air(old @rooms, id, amount) } else { identical(self, old self) }
@@ -221,7 +223,8 @@ pub fn Ship.add_air(edit self, id: RoomId, amount: Int) fails AirError {
 // Takes air out of a sealed room, as its crew does. If the room has too little, it takes none.
 pub fn Ship.take_air(edit self, id: RoomId, amount: Int) fails AirError {
   claim (fails :no_such_room) == ((old self).room(id) is none)
-  claim succeeds == ((old self).room(id) is some(room) and room.air >= amount)
+  claim (fails :negative_amount) == ((old self).room(id) is not none and amount < 0)
+  claim succeeds == ((old self).room(id) is some(room) and 0 <= amount <= room.air)
   claim never fails :too_much_air
   claim never panics
   claim if succeeds {

@@ -37,6 +37,11 @@ fn Page.end(self) -> Int { @start + @stored.count_ones() }
 
 inline fn Page.position(self, bit: u64) -> Int { @start + (@stored & (bit -% 1)).count_ones() }
 
+pub spec fn fits_an_entry(room: Room) -> Bool {
+  Cell { x, y, z } = room.cell
+  room.volume < 1 << 32 and 0 <= x < 1 << 32 and 0 <= y < 1 << 32 and 0 <= z < 1 << 32
+}
+
 fn Entry.of(room: Room) -> Entry {
   cell = room.cell
   Entry { air: room.air, volume: u32(room.volume), x: u32(cell.x), y: u32(cell.y), z: u32(cell.z) }
@@ -72,7 +77,7 @@ inline fn RoomTable.find_entry(self, id: RoomId) -> Int? {
 
 pub inline fn RoomTable.get(self, id: RoomId) -> Room? {
   claim result == @held(id)
-  claim if result is some(room) { room.id == id }
+  claim if result is some(room) { room.id == id and fits_an_entry(room) }
 
   @entries[try @find_entry(id)].room(id)
 }

@@ -43,7 +43,7 @@ spec fn is_fair(share: Int, air: Int, volume: Int, whole: Int) -> Bool {
   (share - 1) * whole < air * volume < (share + 1) * whole
 }
 
-pub type AirError = no_such_room | not_enough_air | too_much_air
+pub type AirError = no_such_room | not_enough_air | too_much_air | negative_amount
 
 AirError is Shown {
   fn text(self) -> Text {
@@ -51,6 +51,7 @@ AirError is Shown {
       :no_such_room => "the ship has no sealed room with that id"
       :not_enough_air => "the room has less air than that"
       :too_much_air => "the ship's total air wouldn't fit in an Int"
+      :negative_amount => "the amount of air is negative"
     }
   }
 }
@@ -278,25 +279,34 @@ pub inline fn Rooms.existing(self, id: RoomId) -> Room {
   @get(id) else panic("a pocket's room exists")
 }
 
-pub simd fn Rooms.add_air(edit self, id: RoomId, amount: Air) fails AirError {
+pub simd fn Rooms.add_air(edit self, id: RoomId, amount: Int) fails AirError {
   claim (fails :no_such_room) == ((old self).held(id) is none)
-  claim fails == ((old self).held(id) is none or old @total_air + amount > Int.max_value())
+  claim (fails :negative_amount) == ((old self).held(id) is not none and amount < 0)
+  claim fails
+    == ((old self).held(id) is none or amount < 0 or old @total_air + amount > Int.max_value())
   claim never fails :not_enough_air
+  claim never panics
   claim if succeeds { @gained_air(old self, id, amount) } else { identical(self, old self) }
 
   room = @get(id) else fail :no_such_room
+  if amount < 0 { fail :negative_amount }
   if amount > Int.max_value() - @total_air { fail :too_much_air }
+  proof total_has_a_rooms_air(@by_id, id, @last_id)
   @replace(room, Room { ..room, air: room.air + amount })
 }
 
-pub simd fn Rooms.take_air(edit self, id: RoomId, amount: Air) fails AirError {
+pub simd fn Rooms.take_air(edit self, id: RoomId, amount: Int) fails AirError {
   claim (fails :no_such_room) == ((old self).held(id) is none)
-  claim succeeds == ((old self).held(id) is some(before) and before.air >= amount)
+  claim (fails :negative_amount) == ((old self).held(id) is not none and amount < 0)
+  claim succeeds == ((old self).held(id) is some(before) and 0 <= amount <= before.air)
   claim never fails :too_much_air
+  claim never panics
   claim if succeeds { @gained_air(old self, id, -amount) } else { identical(self, old self) }
 
   room = @get(id) else fail :no_such_room
+  if amount < 0 { fail :negative_amount }
   if room.air < amount { fail :not_enough_air }
+  proof total_has_a_rooms_air(@by_id, id, @last_id)
   @replace(room, Room { ..room, air: room.air - amount })
 }
 

@@ -1,5 +1,5 @@
-import airtight { Cell, RoomId, Ship }
-import ./two_rooms { two_rooms }
+import airtight { AirError, Cell, RoomId, Ship }
+import ./two_rooms { at, two_rooms }
 
 fn two_cabins() -> (Ship, RoomId, RoomId) {
   ship = Ship.from_blocks(Cell(5, 3, 3), cell => cell != Cell(1, 1, 1) and cell != Cell(3, 1, 1))
@@ -35,9 +35,19 @@ test "a negative amount is refused, and 0 is fine" {
   (start, a, _) = two_rooms(10)
   var ship = start
   amount = each(-1, Int.min_value())
-  expect ship.add_air(a, amount) fails _
-  expect ship.take_air(a, amount) fails _
+  expect ship.add_air(a, amount) fails :negative_amount
+  expect ship.take_air(a, amount) fails :negative_amount
   ship.add_air(a, 0)
   ship.take_air(a, 0)
   expect ship.room(a)?.air == 10 and ship.total_air() == 10
+}
+
+expect "{AirError.negative_amount}" == "the amount of air is negative"
+
+test "a negative amount for a room that's gone is refused because it's gone" {
+  (start, a, _) = two_rooms(10)
+  var ship = start
+  _ = ship.remove_block(at(0))
+  expect ship.add_air(a, -1) fails :no_such_room
+  expect ship.take_air(a, -1) fails :no_such_room
 }

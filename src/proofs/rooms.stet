@@ -21,6 +21,13 @@ proof fn changing_a_room(before: RoomTable, after: RoomTable, changed: RoomId, l
   if last > 0 { changing_a_room(before, after, changed, last - 1) }
 }
 
+proof fn total_has_a_rooms_air(by_id: RoomTable, id: RoomId, last: Int) {
+  require last <= Int.max_value()
+  claim air_up_to(by_id, last) >= if 1 <= Int(id) <= last { air_of(by_id, id) } else { 0 }
+
+  if last > 0 { total_has_a_rooms_air(by_id, id, last - 1) }
+}
+
 proof fn listed_air(by_id: RoomTable, rooms: [Room], last: Int) {
   require 0 <= last <= Int.max_value()
   require every j in 0..rooms.size {
