@@ -21,7 +21,7 @@ pub fn time_all() {
 
 // Two tunnels wind through each chunk, on alternate levels, and each has a shaft that joins its
 // own. So their bounds overlap, and only a long flood tells which of them has a cell.
-fn is_in_tunnel(cell: Cell) -> Bool {
+pub fn is_in_tunnel(cell: Cell) -> Bool {
   (x, y, z) = (cell.x % 16, cell.y % 16, cell.z % 16)
   if x == 0 or y == 0 or z == 0 { return false }
   door = if y % 4 == 1 { 1 } else { 15 }

@@ -1,0 +1,19 @@
+// Turns a ship's layout, since a chunk's cells and a box's chunks each have an order that favors
+// some axes.
+import airtight { Axis, Cell }
+import arrays
+
+// Says which of the ship's axes the layout's x, y and z lie along.
+pub table Turn | axes: [Axis; 3] {
+  xyz | [:x, :y, :z]
+  zyx | [:z, :y, :x]
+  yxz | [:y, :x, :z]
+  zxy | [:z, :x, :y]
+  xzy | [:x, :z, :y]
+  yzx | [:y, :z, :x]
+}
+
+pub fn Turn.to_layout(self, cell: Cell) -> Cell {
+  [x, y, z] = arrays.map(@axes, axis => [cell.x, cell.y, cell.z][Int(axis)])
+  Cell(x, y, z)
+}
