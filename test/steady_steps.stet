@@ -12,8 +12,21 @@ const most_times_as_long = 4
 const tries = 11
 
 fn main() {
-  check_first_calls("turned tunnels", tunnels(Cell(256, 64, 256), :zyx))
-  check_while_building("small turned tunnels", tunnels(Cell(96, 32, 96), :zyx))
+  // The ducts go from hundreds in each chunk to about one.
+  for size in [Cell(96, 32, 96), Cell(256, 64, 256), Cell(384, 128, 384)] {
+    for turn in Turn.all { check("tunnels along {turn} in {size}", tunnels(size, turn)) }
+  }
+
+  var rng = random.new(3)
+  for percent_solid in [68, 75] {
+    caves = Ship.from_blocks(Cell(128, 64, 128), _ => rng.below(100) < percent_solid)
+    check("caves that are {percent_solid}% solid", with_ducts(caves, :y))
+  }
+}
+
+fn check(name: Str, take ship: Ship) {
+  check_first_calls(name, ship)
+  check_while_building(name, ship)
 }
 
 fn tunnels(size: Cell, turn: Turn) -> Ship {
