@@ -240,7 +240,7 @@ pub fn Ship.take_air(edit self, id: RoomId, amount: Int) fails AirError {
 
 // Makes a solid cell a vent, or replaces its axis and rate. It's still a block to every call that
 // doesn't deal in vents, and stays a vent until an edit covers it.
-pub fn Ship.set_vent(edit self, cell: Cell, axis: Axis, rate: Int) fails VentError {
+pub simd fn Ship.set_vent(edit self, cell: Cell, axis: Axis, rate: Int) fails VentError {
   claim (fails :outside_box) == not @bounds().has(cell)
   claim (fails :open_cell) == (@bounds().has(cell) and @graph.has_open(cell))
   claim succeeds == (not @graph.has_open(cell) and rate >= 1)
@@ -257,6 +257,9 @@ pub fn Ship.set_vent(edit self, cell: Cell, axis: Axis, rate: Int) fails VentErr
   if @is_open(cell) { fail :open_cell }
   if rate < 1 { fail :rate_too_low }
   @vents.set(Vent { cell, axis, rate })
+
+  // These may be a duct's ends. If they waited for the first step, it would have to find them all.
+  for end in [cell.minus(axis.step), cell.plus(axis.step)] { _ = @duct_ends.pocket_at(@graph, end) }
 }
 
 // Returns every vent, in the order of their cells: by z, then y, then x.
@@ -314,7 +317,8 @@ pub fn Ship.way_to_space(self, id: RoomId) -> List<Duct>? fails AirError {
 }
 
 fn Ship.passages(self) -> List<Passage> {
-  find_passages(@graph, @vents, cell => @graph.pocket_at(cell))
+  var spare = PocketCache()
+  find_passages(@graph, @vents, cell => @duct_ends.peek(@graph, cell, edit spare))
 }
 
 // Opens one cell, as when a block is mined or a door opens.

@@ -59,8 +59,11 @@ test "no edit leaves a stale pocket in the cache of ducts' ends" {
     corner = Cell(rng.below(29), rng.below(2), rng.below(29))
     region = Region(corner, if round % 3 == 0 { corner.plus(Cell(3, 0, 3)) } else { corner })
     _ = if rng.below(100) < 65 { ship.fill(region) } else { ship.clear(region) }
+    var spare = PocketCache()
     for cell in cells {
-      expect ship.duct_ends.pocket_at(ship.graph, cell) == ship.graph.pocket_at(cell)
+      pocket = ship.graph.pocket_at(cell)
+      expect ship.duct_ends.peek(ship.graph, cell, edit spare) == pocket
+      expect ship.duct_ends.pocket_at(ship.graph, cell) == pocket
     }
   }
 }

@@ -5,12 +5,12 @@ import arrays
 
 // Says which of the ship's axes the layout's x, y and z lie along.
 pub table Turn | axes: [Axis; 3] {
-  xyz | [:x, :y, :z]
-  zyx | [:z, :y, :x]
-  yxz | [:y, :x, :z]
-  zxy | [:z, :x, :y]
-  xzy | [:x, :z, :y]
-  yzx | [:y, :z, :x]
+  xyz          | [:x, :y, :z]
+  zyx          | [:z, :y, :x]
+  yxz          | [:y, :x, :z]
+  zxy          | [:z, :x, :y]
+  xzy          | [:x, :z, :y]
+  yzx          | [:y, :z, :x]
 }
 
 pub fn Turn.to_layout(self, cell: Cell) -> Cell {

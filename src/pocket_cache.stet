@@ -1,27 +1,75 @@
 // Remembers which pockets have the ends of ducts. In caves and winding tunnels it can take a flood
-// to tell, and a flood for each end would make a step take most of a frame.
+// to tell, and a flood for each end would make a step take more than a frame.
 import ./geometry { Cell, Region }
 import ./graph { Graph }
 import ./grid { ChunkId, Grid }
-import ./mask { Spot, spot_of }
+import ./mask { Mask, Spot, spot_of }
 import ./pockets { PocketId }
 
+// A smaller pocket is quick to flood again, and a chunk can have too many of those to look through.
+const least_kept_volume = 16
+
 // A cell stays in the same pocket until its own chunk is edited, whatever becomes of its room.
-pub type PocketCache { by_chunk: Map<ChunkId, Map<Spot, PocketId>> = Map() }
+pub type PocketCache {
+  by_chunk: Map<ChunkId, Map<Spot, PocketId>> = Map(),
+  // With these, one flood serves all of a pocket's ends.
+  floods: Map<ChunkId, List<Flood>> = Map(),
+}
+
+type Flood { id: PocketId, cells: Mask }
 
 pub fn PocketCache.new() -> PocketCache { PocketCache {} }
 
-// Returns what `graph.pocket_at` does, for a cell inside the box.
+// Returns what `graph.pocket_at` does, and remembers it.
 pub inline fn PocketCache.pocket_at(edit self, graph: Graph, cell: Cell) -> PocketId? {
-  if not graph.is_open(cell) { return none }
-  (chunk, spot) = (graph.grid.chunk_inside(cell), spot_of(cell))
-  if graph.pockets.by_bounds(chunk, spot) is some(id) { return id }
+  by_bounds_or(graph, cell, (chunk, spot) => @find(graph, chunk, spot))
+}
+
+// The same, for a caller that can't change this cache. What's missing from it goes in spare.
+pub inline fn PocketCache.peek(
+  self,
+  graph: Graph,
+  cell: Cell,
+  edit spare: PocketCache,
+) -> PocketId? {
+  by_bounds_or(graph, cell, (chunk, spot) => {
+    if @by_chunk.get(chunk) is some(known) and known.get(spot) is some(id) { return id }
+    spare.find(graph, chunk, spot)
+  })
+}
+
+inline fn by_bounds_or(graph: Graph, cell: Cell, find: fn(ChunkId, Spot) -> PocketId) -> PocketId? {
+  (chunk, spot) = (try graph.grid.chunk_at(cell), spot_of(cell))
+  if not graph.blocks.is_open(chunk, spot) { return none }
+  graph.pockets.by_bounds(chunk, spot) else find(chunk, spot)
+}
+
+inline fn PocketCache.find(edit self, graph: Graph, chunk: ChunkId, spot: Spot) -> PocketId {
   edit known = @by_chunk.get_or_insert(chunk, Map())
-  known.get_or_insert_by(spot, () => graph.pockets.with_cell(graph.blocks, chunk, spot))
+  known.get_or_insert_by(spot, () => {
+    graph.pockets.by_all_bounds(chunk, spot)
+      else by_flood(graph, chunk, spot, edit @floods.get_or_insert(chunk, []))
+  })
+}
+
+simd fn by_flood(graph: Graph, chunk: ChunkId, spot: Spot, edit floods: List<Flood>) -> PocketId {
+  if floods.first_where(flood => flood.cells.has(spot)) is some(flood) { return flood.id }
+
+  cells = graph.blocks.mask(chunk).flood(spot)
+  id = graph.pockets.with_cells(chunk, cells, spot)
+  if graph.pockets.outline(id).volume >= least_kept_volume {
+    floods.reserve_exact(1)
+    floods.push(Flood { id, cells })
+  }
+
+  id
 }
 
 // Every edit has to call this.
 pub inline fn PocketCache.forget(edit self, grid: Grid, region: Region) {
   if @by_chunk.is_empty() { return }
-  for chunk in grid.chunks_in(region) { @by_chunk.swap_remove(chunk) }
+  for chunk in grid.chunks_in(region) {
+    @by_chunk.swap_remove(chunk)
+    @floods.swap_remove(chunk)
+  }
 }

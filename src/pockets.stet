@@ -122,6 +122,11 @@ pub inline fn Pockets.by_bounds(self, chunk: ChunkId, spot: Spot) -> PocketId? {
 
 // This reads any number of bounds, and floods the pocket if they don't tell.
 simd fn Pockets.search_for_cell(self, blocks: Blocks, chunk: ChunkId, spot: Spot) -> PocketId {
+  @by_all_bounds(chunk, spot) else @with_cells(chunk, blocks.mask(chunk).flood(spot), spot)
+}
+
+// Returns the pocket that has an open cell, unless only a flood can tell.
+pub inline fn Pockets.by_all_bounds(self, chunk: ChunkId, spot: Spot) -> PocketId? {
   probe = Probe.between(offset_of(spot), offset_of(spot))
   shelf = @shelves.of(chunk)
   var count = 0, last = 0
@@ -135,8 +140,7 @@ simd fn Pockets.search_for_cell(self, blocks: Blocks, chunk: ChunkId, spot: Spot
     }
   }
 
-  if count == 1 { return pocket_id(chunk, last) }
-  @with_cells(chunk, blocks.mask(chunk).flood(spot), spot)
+  if count == 1 { pocket_id(chunk, last) } else { none }
 }
 
 // Returns the pocket whose cells these are, given one of them.
