@@ -126,6 +126,13 @@ fn crosses_a_border(from: Cell, to: Cell) -> Bool {
   (from.x / 16, from.y / 16, from.z / 16) != (to.x / 16, to.y / 16, to.z / 16)
 }
 
+// The last step, out of the box, doesn't count.
+fn borders_crossed(path: [Cell]) -> Int {
+  var crossed = 0
+  for at in 1..path.size - 1 { crossed += Int(crosses_a_border(path[at - 1], path[at])) }
+  crossed
+}
+
 // Returns the fewest borders of chunks that air has to cross, from each cell that leads to a hole.
 fn borders_to(plain: Model, holes: [Cell]) -> Map<Cell, Int> {
   var fewest = Map<Cell, Int>(), pending = Deque<(Cell, Int)>()
@@ -159,8 +166,17 @@ test "a short leak path through caves passes through the fewest chunks" {
   for start, count in fewest {
     if (start.x + start.z) % 16 != 0 { continue }
     path = ship.leak_path(start) else panic("the cell leads to a hole")
-    var crossed = 0
-    for at in 1..path.size - 1 { crossed += Int(crosses_a_border(path[at - 1], path[at])) }
-    expect crossed == count
+    expect borders_crossed(path) == count
   }
+}
+
+test "a leak path goes to the nearer hole under a sawtooth roof" {
+  inside = Region(Cell(1, 1, 1), Cell(498, 12, 498))
+  var ship = Ship.from_blocks(Cell(500, 14, 500), cell => {
+    not inside.has(cell) or cell.y > 5 + cell.x % 16 / 2
+  })
+
+  for hole in [Cell(448, 0, 479), Cell(163, 0, 13)] { _ = ship.remove_block(hole) }
+  path = ship.leak_path(Cell(445, 2, 237)) else panic("the hangar leaks")
+  expect 1 + borders_crossed(path) == 17 and path.last() == Cell(448, -1, 479)
 }
