@@ -17,3 +17,9 @@ pub fn Turn.to_layout(self, cell: Cell) -> Cell {
   [x, y, z] = arrays.map(@axes, axis => [cell.x, cell.y, cell.z][Int(axis)])
   Cell(x, y, z)
 }
+
+pub fn Turn.to_ship(self, cell: Cell) -> Cell {
+  var along = [0; 3]
+  for at, offset in [cell.x, cell.y, cell.z] { along[Int(@axes[at])] = offset }
+  Cell(along[0], along[1], along[2])
+}
