@@ -74,7 +74,7 @@ demo/ draws a ship's deck as it's rebuilt and holed, and shows a slow leak being
 
 An edit that reaches outside the box fails with `OutOfBounds`. The air calls fail with an `AirError` if the room is gone, if the amount is negative, if the room has too little, or if the ship's total wouldn't fit in an Int. The error is the first of those that applies. A box can have up to 2^20 chunks, as 2048 x 1024 x 2048 does, and a larger one fails with `BadSize`.
 
-A leak path isn't always the shortest. It passes through the fewest chunks if the way out is among the nearest 256 or so pockets (see below), or across an empty hangar in a box of up to 65,536 chunks, such as 640 x 640 x 640. A longer path is found roughly and then straightened, so it still crosses an empty hangar without a detour, but it may pass over the nearest hole for one that's several times as far.
+A leak path isn't always the shortest. But **in a box of up to 2,048 chunks, it always passes through the fewest chunks,** whatever the ship's shape and whatever is in it. A chunk counts each time that the path enters it. To count a box's chunks, divide each side by 16, round up, and multiply: 512 x 32 x 512 and 256 x 128 x 256 each have 2,048. In a larger box, all that's promised is a true way out. It's usually as good if the hole is near or across an empty hangar, but a long path may pass over the nearest hole for one that's several times as far.
 
 To save a ship, keep its blocks, its vents, its normal pressure, and each room's `cell` and `air`. To load it, call `from_blocks`, then `add_air` for the room at each of those cells, `set_vent` for each vent, and `set_normal_pressure`.
 
@@ -136,7 +136,7 @@ bench/main.stet takes a size, as in `1024 256 1024`. Its station fills its box w
 | Load it | 0.12 s | 0.9 s | 15 s |
 | Peak memory | 5 MB | 16 MB | 195 MB |
 
-Loading calls your `is_solid` for every cell, on one core, and that's most of these load times. One that just reads a bit, as the game's does, is far faster. `fill` and `clear` take 5 to 40 microseconds for each chunk of cabins in their region, or a few hundred in a chunk that has hundreds of pockets. So one that covers a whole station takes many frames. A leak path across a vast empty hangar can take 5 to 10 ms, as it searches further for the nearest hole. bench/unusual/ times a tiny ship, caves, a checkerboard and an empty box.
+Loading calls your `is_solid` for every cell, on one core, and that's most of these load times. One that just reads a bit, as the game's does, is far faster. `fill` and `clear` take 5 to 40 microseconds for each chunk of cabins in their region, or a few hundred in a chunk that has hundreds of pockets. So one that covers a whole station takes many frames. A leak path across a vast empty hangar, or through 2,048 chunks of caves, can take 5 to 10 ms, as it searches further for the nearest hole. bench/unusual/ times a tiny ship, caves, a checkerboard and an empty box.
 
 bench/vents/ has 10,000 ducts in the game's station, in caves, in winding tunnels, and through walls of up to 100 cells in the largest box. A step takes 1 to 2 ms in each, and a normal pressure adds about 0.2 ms, even with the largest numbers. The first step takes no longer, whichever way the tunnels run, since `set_vent` spends up to a few microseconds to find the pocket at each end. After an edit, the next step finds them again in just its chunks, so 70 edits add about half a millisecond at most. `ducts_of` and `way_to_space` look at every duct in the ship, and take about as long as a step, so don't call them for every room in every frame. Replacing or ending a vent takes time for each other vent in its duct.
 
@@ -180,4 +180,4 @@ Unless it says otherwise, each proof is about calls that return. None says that 
 - a ship that's saved and loaded passes the same amounts
 - a way to space is found whenever there is one, is a real chain of ducts, and has the fewest
 
-The tests compare thousands of random edits with a plain model that floods every cell (tests/model.tests), and check the air and the events after each. That includes boxes with an inner chunk, and with districts of up to 32 pockets. Ships of some 300 chunks get 260,000 more edits, each checked by the cells around it, with a full comparison now and then. Routes to a leak are compared with a plain search, in hangars of many shapes (src/route.tests). Ducts, flows and ways to space are compared with a model that moves air a unit at a time, with and without a normal pressure (tests/vent_model.tests). The scripts in test/ try the largest and the longest boxes, a vast hangar and a round one, 10,000 ducts, a duct of a million vents, and the sample above in a new project. They also check that neither a first step nor one after edits takes much longer than any other. Indexes and sums keep their run-time checks where those aren't proved safe.
+The tests compare thousands of random edits with a plain model that floods every cell (tests/model.tests), and check the air and the events after each. That includes boxes with an inner chunk, and with districts of up to 32 pockets. Ships of some 300 chunks get 260,000 more edits, each checked by the cells around it, with a full comparison now and then. Routes to a leak are compared with a plain search, in hangars of many shapes, cabins and caves (src/route.tests, test/fewest_chunks.stet). Ducts, flows and ways to space are compared with a model that moves air a unit at a time, with and without a normal pressure (tests/vent_model.tests). The scripts in test/ try the largest and the longest boxes, a vast hangar and a round one, 10,000 ducts, a duct of a million vents, and the sample above in a new project. They also check that neither a first step nor one after edits takes much longer than any other. Indexes and sums keep their run-time checks where those aren't proved safe.

@@ -7,11 +7,17 @@ import ./districts { DistrictId, Districts }
 import ./geometry { opposite }
 import ./graph { Graph }
 import ./grid { ChunkId }
+import ./layer { Layer, Offset }
+import ./mask { Mask }
 import ./outline { Outline }
 import ./pockets { PocketId, chunk_of }
 import ./sweep { Flags, Sweep }
 
-// The sweep for the best route may visit this many pockets, and one more for every so many cells in
+// In a box of up to this many chunks, the route is always the best, as README.md promises. In a
+// larger one that's full of caves, a whole sweep could take more than a frame.
+const most_chunks_in_small_box = 2048
+
+// In a larger box, the sweep may visit this many pockets, and one more for every so many cells in
 // those that are uncluttered. So it soon gives up among cabins, but it crosses a hangar, where a
 // detour is plain to see.
 const nearby_pockets = 256
@@ -62,28 +68,61 @@ simd fn beeline(
 
 // Returns the best route, or none if it would take too long to find.
 simd fn fewest_pockets(graph: Graph, start: PocketId) -> List<PocketId>? {
-  var sweep = Sweep(start), seen = Flags(graph.pockets.slot_count()), volume = 0
-  var entered = Flags(graph.grid.chunk_count())
+  may_give_up = graph.grid.chunk_count() > most_chunks_in_small_box
+  var sweep = Sweep(start), seen = Flags(graph.pockets.slot_count())
+  var budget = Budget { entered: Flags(graph.grid.chunk_count()) }
   seen.add(graph.pockets.slot(start))
-  for visited in 0..most_swept_pockets {
-    outline = graph.pockets.outline(sweep.here())
-    if outline.is_on_edge { return sweep.route() }
-    if is_uncluttered(outline) {
-      is_first = entered.add(chunk_of(sweep.here()))
-      volume += if is_first { max(outline.volume, least_first_volume) } else { outline.volume }
-    }
-
-    if visited > nearby_pockets + volume / roomy_volume { break }
+  while not graph.pockets.outline(sweep.here()).is_on_edge {
+    if may_give_up and not budget.try_visiting(graph, sweep.here()) { return none }
     reach_linked(graph, edit sweep, edit seen)
     sweep.move_on()
   }
 
-  none
+  sweep.route()
 }
 
-fn is_uncluttered(pocket: Outline) -> Bool {
+// How many pockets a sweep has visited, and what the uncluttered ones have earned it.
+type Budget { visited: Int = 0, volume: Int = 0, entered: Flags, is_in_hangar: Bool = true }
+
+// Returns false if the sweep should give up.
+inline fn Budget.try_visiting(edit self, graph: Graph, id: PocketId) -> Bool {
+  outline = graph.pockets.outline(id)
+  is_boxy = nearly_fills_bounds(outline)
+
+  // It takes a flood to tell an uneven roof from clutter, so that stops once there's any clutter.
+  if @is_in_hangar and not is_boxy { @is_in_hangar = is_clear_to_roof(graph.cells_of(id)) }
+  if is_boxy or @is_in_hangar {
+    is_first = @entered.add(chunk_of(id))
+    @volume += if is_first { max(outline.volume, least_first_volume) } else { outline.volume }
+  }
+
+  if @visited > min(nearby_pockets + @volume / roomy_volume, most_swept_pockets) { return false }
+  @visited += 1
+  true
+}
+
+fn nearly_fills_bounds(pocket: Outline) -> Bool {
   span = pocket.bounds.high().minus(pocket.bounds.low())
   8 * pocket.volume >= 7 * (span.x + 1) * (span.y + 1) * (span.z + 1)
+}
+
+// Whether nothing lies between a pocket's floor and its roof, whichever way is up.
+simd fn is_clear_to_roof(cells: Mask) -> Bool {
+  has_no_gaps(z => cells.layers[z])
+    or has_no_gaps(y => Layer.by_row(z => cells.layers[z].rows[y]))
+    or has_no_gaps(x => Layer.by_row(z => cells.layers[z].column(x)))
+}
+
+// Whether each line through a stack of slices has its cells in one unbroken run.
+inline fn has_no_gaps(slice: fn(Offset) -> Layer) -> Bool {
+  var last = Layer {}, ended = Layer {}
+  for at in 0..16 {
+    cells = slice(at)
+    if not cells.within(ended).is_empty() { return false }
+    (last, ended) = (cells, ended.union(last.without(cells)))
+  }
+
+  true
 }
 
 // Returns a route that has the fewest pockets from each of its districts to the next. Any step
