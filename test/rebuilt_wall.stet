@@ -1,5 +1,15 @@
-// Checks that a wall in front of 64,897 crawlways is as quick to rebuild each time.
+// Checks that a wall in front of many crawlways is as quick to rebuild each time.
 import airtight { Cell }
+import random
 import ../bench/crawlways { Crawlways }
+import ../bench/turn { Turn }
 
-fn main() { Crawlways(Cell(1024, 256, 1024)).check() }
+fn main() {
+  var rng = random.new(1)
+  for turn in Turn.all {
+    size = Cell(100 + rng.below(300), 200 + rng.below(300), 200 + rng.below(500))
+    Crawlways(size, 2 + rng.below(40), turn).check()
+  }
+
+  Crawlways(Cell(1024, 256, 1024)).check()
+}
