@@ -53,10 +53,16 @@ type District {
   borders: List<Border> = [],
 }
 
+// This many of a district's borders are searched in turn, and that's nearly always all of them. But
+// a hall that many passages lead from can have tens of thousands.
+const searched_borders = 32
+
 pub type Districts {
   pub readonly max_size: Int,  // Past this many pockets, a district takes in only tiny ones.
   all: List<District> = [],
   vacant: List<DistrictId> = [],
+  // Where a district lists its border with another, for each that comes after the searched ones.
+  border_places: Map<(DistrictId, DistrictId), u32> = Map(),
 }
 
 pub fn Districts.new(max_size: Int) -> Districts { Districts { max_size } }
@@ -126,14 +132,37 @@ pub inline fn Districts.count_links(edit self, a: DistrictId, b: DistrictId, cha
 }
 
 fn Districts.change_border(edit self, id: DistrictId, other: DistrictId, change: Int) {
-  edit borders = @all[id].borders
-  at = borders.find_where(border => border.other == other) else {
-    borders.push(Border { other, link_count: u32(change) })
-    return
-  }
+  at = @find_border(id, other)
+    else return @add_border(id, Border { other, link_count: u32(change) })
+  edit border = @all[id].borders[at]
+  border.link_count = u32(border.link_count + change)
+  if border.link_count == 0 { @remove_border(id, at) }
+}
 
-  borders[at].link_count = u32(borders[at].link_count + change)
-  if borders[at].link_count == 0 { _ = borders.swap_remove(at) }
+inline fn Districts.find_border(self, id: DistrictId, other: DistrictId) -> Int? {
+  borders = @borders(id)
+  at = borders.first_items(searched_borders).find_where(border => border.other == other)
+  if at is not none or borders.size <= searched_borders { return at }
+  Int(try @border_places.get((id, other)))
+}
+
+inline fn Districts.add_border(edit self, id: DistrictId, border: Border) {
+  edit borders = @all[id].borders
+  if borders.size >= searched_borders { @border_places[(id, border.other)] = u32(borders.size) }
+  borders.push(border)
+}
+
+// The last border takes its place.
+inline fn Districts.remove_border(edit self, id: DistrictId, at: Int) {
+  edit borders = @all[id].borders
+  last = borders[borders.size - 1]
+  gone = borders.swap_remove(at)
+  if at >= searched_borders {
+    @border_places[(id, last.other)] = u32(at)
+    @border_places.swap_remove((id, gone.other))
+  } else if borders.size >= searched_borders {
+    @border_places.swap_remove((id, last.other))
+  }
 }
 
 pub inline fn Districts.has_room(self, id: DistrictId) -> Bool { @size(id) < @max_size * 4 }

@@ -7,7 +7,7 @@ import ../bench/turn { Turn }
 fn main() {
   var rng = random.new(1)
   for turn in Turn.all {
-    size = Cell(100 + rng.below(300), 200 + rng.below(300), 200 + rng.below(500))
+    size = Cell(100 + rng.below(300), 400 + rng.below(200), 400 + rng.below(200))
     Crawlways(size, 2 + rng.below(40), turn).check()
   }
 
