@@ -1,9 +1,7 @@
 # Notes
 
 ## Open questions about the spec
-Should a duct ever pass air past level, under a normal pressure? A high rate, or rounding up, can have it try to. Rule 9 stands, so it passes only the whole units that keep the giver's pressure no lower than the receiver's, and that may be none. So a faint leak to space never stalls, but one between rooms stops less than a unit short of level. Otherwise that unit would go back and forth forever.
-
-The owner has settled the earlier questions as the package answers them, so a long leak path needn't go to the nearest hole.
+None.
 
 ## Rules that must always hold
 1. A room is sealed exactly when no path through open faces reaches space. A vent is a solid block, so it opens no face.
@@ -17,8 +15,11 @@ The owner has settled the earlier questions as the package answers them, so a lo
 9. No duct passes air toward higher pressure, or past level, with or without a normal pressure. So a ship left alone comes to rest.
 10. A ship that's saved and loaded with its vents and its normal pressure passes the same amounts through the same ducts.
 11. Under a normal pressure, a duct tries to pass its rate times the difference in pressure when it acts, divided by the normal pressure. That's exact, and then rounded up. With none, it tries to pass its rate.
-12. A room that has a duct to space, and gets no more air, is empty in the end.
+12. A room that has its own duct to space, and gets no more air, is empty in the end.
 13. A normal pressure is at least 1, and changes only when the game sets it or takes it away. That moves no air, and changes no listed rate.
+14. No amount of air that a game passes ends the program.
+15. In a box of up to 2,048 chunks, a leak path passes through the fewest chunks.
+16. A step with 10,000 ducts fits well within a frame, even while players build.
 
 ## Other rules
 - A cell is solid or open, and a face is open when the cells on both sides are. No block is open on only some faces.

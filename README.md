@@ -99,7 +99,9 @@ In a step, ducts act one at a time, and each sees what the earlier ones did. A r
 - With no normal pressure, a duct tries to pass its rate.
 - With one, it tries to pass its rate, times the difference in pressure between its ends, divided by the normal pressure. That's worked out exactly and rounded up, and it's more than the rate if the ends differ by more than normal. Vents and ducts are still listed with the rates that you gave.
 
-From a room to space, a duct passes that much, or all the room's air if that's less. Between two rooms, it passes the most whole units, up to that much, that leave the giver's pressure no lower than the receiver's. So a ship that's left alone comes to rest, with no air in any room that has a duct to space.
+From a room to space, a duct passes that much, or all the room's air if that's less. Between two rooms, it passes the most whole units, up to that much, that leave the giver's pressure no lower than the receiver's. So no duct passes air past level, even under a normal pressure, and a ship that's left alone comes to rest.
+
+**Only a room with its own duct to space is sure to empty.** A room that leaks through an empty one can keep up to its own volume divided by the empty room's, rounded up, in units of air. It keeps that for good, though `way_to_space` still shows its leak, and rooms further back can keep more. So a hangar of a million cells, behind a closet of one, keeps up to 1,000,000 air. At a normal pressure of 1 that's all it had, but at 100,000 it's a thousandth of a percent. A finer unit of air makes this matter less.
 
 ## How it works
 - The box is divided into chunks of 16 x 16 x 16, each with a bit mask of its open cells. A mask is usually kept in 64 bytes, as shared layers and the cells that differ from them (src/blocks.stet). A flood on a whole layer at a time finds the chunk's *pockets* (src/mask.stet).
@@ -176,7 +178,7 @@ Unless it says otherwise, each proof is about calls that return. None says that 
 - vents make the right ducts, with the right rates and ends, and both are listed in order
 - a step moves air only through ducts, so a patched vent stops leaking and a room with no duct keeps its air
 - every duct that should pass air does so, in order and by the formula's amount
-- a ship that's left alone comes to rest, with no air in any room that has a duct to space
+- a ship that's left alone comes to rest, with no air in any room that has a duct to space, and no more than is said above in a room behind an empty one
 - a ship that's saved and loaded passes the same amounts
 - a way to space is found whenever there is one, is a real chain of ducts, and has the fewest
 

@@ -1,4 +1,4 @@
-import airtight { Cell, Ship }
+import airtight { Cell, Region, Ship }
 import ./two_rooms { at, id_at, to_room, to_space, two_rooms }
 
 test "a room empties into space at the duct's rate, and stays sealed" {
@@ -74,4 +74,32 @@ test "the most air passes at the highest rate" {
 test "a ship without vents has nothing to report" {
   var ship = Ship(Cell(1, 1, 1))
   expect ship.step_air().is_empty() and ship.all_vents().is_empty()
+}
+
+test "a room that leaks through an empty one keeps some air, and still has its way to space" {
+  (start, a, b) = two_rooms(0, 8)
+  var ship = start
+  for x in [0, 3] { ship.set_vent(at(x), :x, 5) }
+  if each(false, true) { ship.set_normal_pressure(1) }
+  for left in [6, 5, 4, 3] {
+    _ = ship.step_air()
+    expect ship.room(b)?.air == left
+  }
+
+  expect ship.step_air() == [to_space(0, a, 1)] and ship.room(a)?.air == 0
+  expect ship.step_air().is_empty() and ship.room(b)?.air == 3
+  expect ship.way_to_space(b) is some(way) and way.map(duct => duct.cell) == [at(3), at(0)]
+}
+
+test "behind an empty closet, a hangar keeps its volume over the closet's, rounded up" {
+  (closet_cells, kept) = each((1, 1_000_000), (3, 333_334))
+  hangar = Region(Cell(3, 1, 1), Cell(102, 100, 100))
+  var ship = Ship(Cell(104, 102, 102))
+  _ = ship.fill(ship.bounds())
+  for room in [hangar, Region(at(1), Cell(1, 1, closet_cells))] { _ = ship.clear(room) }
+  ship.add_air(id_at(ship, 3), kept + 2)
+  for x in [0, 2] { ship.set_vent(at(x), :x, 1000) }
+  if each(false, true) { ship.set_normal_pressure(1) }
+  for _ in 0..3 { expect not ship.step_air().is_empty() }
+  expect ship.step_air().is_empty() and ship.room_at(at(3))?.air == kept
 }
