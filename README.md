@@ -140,7 +140,7 @@ bench/main.stet takes a size, as in `1024 256 1024`. Its station fills its box w
 
 Loading calls your `is_solid` for every cell, on one core, and that's most of these load times. One that just reads a bit, as the game's does, is far faster. `fill` and `clear` take 5 to 40 microseconds for each chunk of cabins in their region, or a few hundred in a chunk that has hundreds of pockets. So one that covers a whole station takes many frames. A leak path across a vast empty hangar, or through 2,048 chunks of caves, can take 5 to 10 ms, as it searches further for the nearest hole. bench/unusual/ times a tiny ship, caves, a checkerboard and an empty box.
 
-bench/vents/ has 10,000 ducts in the game's station, in caves, in winding tunnels, and through walls of up to 100 cells in the largest box. A step takes 1 to 2 ms in each, and a normal pressure adds about 0.2 ms, even with the largest numbers. The first step takes no longer, whichever way the tunnels run, since `set_vent` spends up to a few microseconds to find the pocket at each end. After an edit, the next step finds them again in just its chunks, so 70 edits add about half a millisecond at most. `ducts_of` and `way_to_space` look at every duct in the ship, and take about as long as a step, so don't call them for every room in every frame. Replacing or ending a vent takes time for each other vent in its duct.
+bench/vents/ has 10,000 ducts in the game's station, in caves, in winding tunnels, and through walls of up to 100 cells in the largest box. A step takes 1 to 2 ms in each, and a normal pressure adds about 0.2 ms, even with the largest numbers. The first step takes no longer, whichever way the tunnels run, since `set_vent` spends up to a few microseconds to find the pocket at each end. After an edit, the next step finds them again in just its chunks, so 70 edits add less than a millisecond. `ducts_of` and `way_to_space` look at every duct in the ship, and take about as long as a step, so don't call them for every room in every frame. Replacing or ending a vent takes time for each other vent in its duct.
 
 ## What's proved, and what isn't
 Unless it says otherwise, each proof is about calls that return. None says that an edit or a step can't panic or run forever. `stet prove --list-claims` lists the claims. Their terms are defined in src/rules.stet and src/proofs/.

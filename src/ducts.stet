@@ -68,24 +68,31 @@ pub fn shortest_chain(passages: [Passage], start: RoomId) -> List<Duct>? {
 // Returns the first duct of a shortest chain, for each room that has one. It searches inward from
 // space, breadth first.
 fn exits_toward_space(passages: [Passage]) -> Map<RoomId, Duct> {
-  var inlets = Map<Outlet, List<(RoomId, Duct)>>()
-  for passage in passages {
-    for side in [passage.below, passage.above] {
-      if side is :room(id) and passage.seen_from(id) is some(duct) {
-        inlets.get_or_insert(duct.leads_to, []).push((id, duct))
-      }
-    }
+  // A passage's ends are numbered 2n and 2n + 1, and those at each outlet are chained in order. A
+  // list for each room would take longer to make than a step does.
+  var first_ends = Map<Outlet, u32?>(), next_ends = List<u32?>.filled(2 * passages.size, none)
+  first_ends.reserve(next_ends.size)
+  for end in reverse 0..next_ends.size {
+    edit first = first_ends.get_or_insert(outlet_of(passages, end), none)
+    next_ends[end] = replace(edit first, u32(end))
   }
 
   var exits = Map<RoomId, Duct>(), pending = Deque<Outlet>()
   pending.push_back(:space)
   while pending.pop_front() is some(reached) {
-    for (id, duct) in inlets.get(reached) else continue {
-      if exits.has(id) { continue }
-      exits[id] = duct
-      pending.push_back(:room(id))
+    var next = first_ends.get(reached) else continue
+    while next is some(end) {
+      next = next_ends[end]
+      if outlet_of(passages, end ^ 1) is :room(id) and not exits.has(id) {
+        exits[id] = passages[end / 2].seen_from(id) else panic("the room has one of its ends")
+        pending.push_back(:room(id))
+      }
     }
   }
 
   exits
+}
+
+fn outlet_of(passages: [Passage], end: Int) -> Outlet {
+  if end % 2 == 0 { passages[end / 2].below } else { passages[end / 2].above }
 }
