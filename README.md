@@ -182,4 +182,4 @@ Unless it says otherwise, each proof is about calls that return. None says that 
 - a ship that's saved and loaded passes the same amounts
 - a way to space is found whenever there is one, is a real chain of ducts, and has the fewest
 
-The tests compare thousands of random edits with a plain model that floods every cell (tests/model.tests), and check the air and the events after each. That includes boxes with an inner chunk, and with districts of up to 32 pockets. Ships of some 300 chunks get 260,000 more edits, each checked by the cells around it, with a full comparison now and then. Routes to a leak are compared with a plain search, in hangars of many shapes, cabins and caves (src/route.tests, test/fewest_chunks.stet). Ducts, flows and ways to space are compared with a model that moves air a unit at a time, with and without a normal pressure (tests/vent_model.tests). The scripts in test/ try the largest and the longest boxes, a vast hangar and a round one, 10,000 ducts, a duct of a million vents, and the sample above in a new project. They also check that neither a first step nor one after edits takes much longer than any other, and that a large wall is as quick to rebuild each time. slow/largest_wall.stet does that for 522,753 crawlways, and has to be built and run by hand. Indexes and sums keep their run-time checks where those aren't proved safe.
+The tests compare thousands of random edits with a plain model that floods every cell (tests/model.tests), and check the air and the events after each. That includes boxes with an inner chunk, and with districts of up to 32 pockets. Ships of some 300 chunks get 260,000 more edits, each checked by the cells around it, with a full comparison now and then. Routes to a leak are compared with a plain search, in hangars of many shapes, cabins and caves (src/route.tests, test/fewest_chunks.stet). Ducts, flows and ways to space are compared with a model that moves air a unit at a time, with and without a normal pressure (tests/vent_model.tests). The scripts in test/ try the largest and the longest boxes, a vast hangar and a round one, 10,000 ducts, a duct of a million vents, and the sample above in a new project. They also check that neither a first step nor one after edits takes much longer than any other, and that a large wall is as quick to rebuild each time. slow/largest_wall.stet does that for up to 522,753 crawlways, and has to be built and run by hand. Indexes and sums keep their run-time checks where those aren't proved safe.

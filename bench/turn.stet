@@ -1,7 +1,6 @@
 // Turns a ship's layout, since a chunk's cells and a box's chunks each have an order that favors
 // some axes.
 import airtight { Axis, Cell }
-import arrays
 
 // Says which of the ship's axes the layout's x, y and z lie along.
 pub table Turn | axes: [Axis; 3] {
@@ -14,8 +13,8 @@ pub table Turn | axes: [Axis; 3] {
 }
 
 pub fn Turn.to_layout(self, cell: Cell) -> Cell {
-  [x, y, z] = arrays.map(@axes, axis => [cell.x, cell.y, cell.z][Int(axis)])
-  Cell(x, y, z)
+  along = [cell.x, cell.y, cell.z]
+  Cell(along[Int(@axes[0])], along[Int(@axes[1])], along[Int(@axes[2])])
 }
 
 pub fn Turn.to_ship(self, cell: Cell) -> Cell {

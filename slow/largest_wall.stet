@@ -1,5 +1,7 @@
-// Checks that a wall in front of 522,753 crawlways is as quick to rebuild each time.
+// Checks that walls in front of 64,897 and 522,753 crawlways are as quick to rebuild each time.
 import airtight { Cell }
 import ../bench/crawlways { Crawlways }
 
-fn main() { Crawlways(Cell(1100, 1024, 2048)).check() }
+fn main() {
+  for size in [Cell(1024, 256, 1024), Cell(1100, 1024, 2048)] { Crawlways(size).check() }
+}

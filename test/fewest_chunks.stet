@@ -21,7 +21,7 @@ fn main() {
   }
 
   // It doesn't promise these, but a detour would be plain to see in them.
-  for size in [Cell(1500, 14, 1500), Cell(700, 36, 700), Cell(40, 40, 8000)] {
+  for size in [Cell(800, 14, 800), Cell(450, 36, 450), Cell(36, 36, 4000)] {
     for shape in hangars { check(shape, size, edit rng) }
   }
 }

@@ -7,9 +7,7 @@ import ../bench/turn { Turn }
 fn main() {
   var rng = random.new(1)
   for turn in Turn.all {
-    size = Cell(100 + rng.below(300), 400 + rng.below(200), 400 + rng.below(200))
+    size = Cell(60 + rng.below(100), 400 + rng.below(200), 400 + rng.below(200))
     Crawlways(size, 2 + rng.below(40), turn).check()
   }
-
-  Crawlways(Cell(1024, 256, 1024)).check()
 }

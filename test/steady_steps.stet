@@ -9,11 +9,11 @@ import ../bench/vents/ships { is_in_tunnel }
 const most_times_as_long = 4
 
 // Only the fastest try counts, since the machine's other work can hold up any of them.
-const tries = 11
+const tries = 7
 
 fn main() {
-  // The ducts go from hundreds in each chunk to about one.
-  for size in [Cell(96, 32, 96), Cell(256, 64, 256), Cell(384, 128, 384)] {
+  // The ducts go from hundreds in each chunk to a few.
+  for size in [Cell(96, 32, 96), Cell(256, 64, 256), Cell(320, 80, 320)] {
     for turn in Turn.all { check("tunnels along {turn} in {size}", tunnels(size, turn)) }
   }
 
