@@ -51,3 +51,14 @@ test "a negative amount for a room that's gone is refused because it's gone" {
   expect ship.add_air(a, -1) fails :no_such_room
   expect ship.take_air(a, -1) fails :no_such_room
 }
+
+test "air that a breach loses no longer counts toward the most that a ship may hold" {
+  (start, _, b) = two_rooms(9_223_372_036_854_775_807)
+  var ship = start
+  expect ship.add_air(b, 1) fails :too_much_air
+  expect ship.add_air(b, -1) fails :negative_amount
+  ship.add_air(b, 0)
+  expect ship.remove_block(at(0)) is [:breached(_)]
+  ship.add_air(b, 9_223_372_036_854_775_807)
+  expect ship.total_air() == 9_223_372_036_854_775_807
+}

@@ -1,4 +1,5 @@
 import airtight { Cell, Event, OutOfBounds, Region, Room, Ship }
+import ./two_rooms { at, two_rooms }
 
 // Returns a ship with one row of cells at y = z = 1, drawn as in "#..#.#", and blocks all round it.
 // Its rooms get these amounts of air, from left to right.
@@ -8,8 +9,6 @@ fn corridor(plan: Str, air: [Int]) -> Ship {
   for index, room in ship.all_rooms() { ship.add_air(room.id, air[index]) }
   ship
 }
-
-fn at(x: Int) -> Cell { Cell(x, 1, 1) }
 
 fn room(ship: Ship, x: Int) -> Room { ship.room_at(at(x)) else panic("no room is at {x}") }
 
@@ -101,4 +100,21 @@ test "a hall keeps its id when a long tunnel is shut off from it" {
   [:split(split)] = ship.place_block(at(11)) else panic("expected a split")
   expect split.after.map(part => part.volume) == [1000, 287] and room(ship, 1).id == hall.id
   for x in 12..=298 { expect room(ship, x) == split.after[1] }
+}
+
+test "one edit can fill one room and shrink another" {
+  var ship = two_rooms(10, 60).0
+  (a, b) = (room(ship, 1), room(ship, 4))
+  [:filled(filled), :resized(resized)] =
+    ship.fill(Region(at(5), at(1))) else panic("expected a filled room and a smaller one")
+  expect filled == a and filled.air == 10
+  expect (resized.id, resized.volume, resized.air) == (b.id, 4, 60) and ship.total_air() == 60
+}
+
+test "rooms that one edit joins and opens to space are each breached, and don't merge" {
+  var ship = two_rooms(10, 60).0
+  (a, b) = (room(ship, 1), room(ship, 4))
+  expect (a.volume, a.air, b.volume, b.air) == (2, 10, 6, 60)
+  expect ship.clear(Region(at(0), at(3))) == [Event.breached(a), Event.breached(b)]
+  expect ship.all_rooms().is_empty() and ship.total_air() == 0
 }

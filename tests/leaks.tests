@@ -180,3 +180,13 @@ test "a leak path goes to the nearer hole under a sawtooth roof" {
   path = ship.leak_path(Cell(445, 2, 237)) else panic("the hangar leaks")
   expect 1 + borders_crossed(path) == 17 and path.last() == Cell(448, -1, 479)
 }
+
+test "a leak path is measured to the edge of the box, so it can lead away from a hole beside it" {
+  var ship = Ship(Cell(256, 256, 256))
+  _ = ship.fill(Region(Cell(4, 100, 100), Cell(100, 150, 150)))
+  _ = ship.clear(Region(Cell(5, 101, 101), Cell(99, 149, 149)))
+  for x in [4, 100] { _ = ship.remove_block(Cell(x, 125, 125)) }
+  path = ship.leak_path(Cell(99, 125, 125)) else panic("the hull has two holes")
+  expect path == List.filled_by(101, at => Cell(99 - at, 125, 125))
+  expect 1 + borders_crossed(path) == 7
+}

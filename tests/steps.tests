@@ -1,4 +1,4 @@
-import airtight { Cell, Region, Ship }
+import airtight { Cell, Flow, Region, Ship }
 import ./two_rooms { at, id_at, to_room, to_space, two_rooms }
 
 test "a room empties into space at the duct's rate, and stays sealed" {
@@ -102,4 +102,45 @@ test "behind an empty closet, a hangar keeps its volume over the closet's, round
   if each(false, true) { ship.set_normal_pressure(1) }
   for _ in 0..3 { expect not ship.step_air().is_empty() }
   expect ship.step_air().is_empty() and ship.room_at(at(3))?.air == kept
+}
+
+test "a block at a duct's end stops it until that's removed, and leaves the vent" {
+  (start, a, _) = two_rooms(10)
+  var ship = start
+  ship.set_vent(at(0), :x, 3)
+  expect ship.step_air() == [to_space(0, a, 3)]
+  _ = ship.place_block(at(1))
+  expect ship.room(a)?.volume == 1 and ship.room(a)?.air == 7
+  expect ship.step_air().is_empty()
+  expect ship.ducts_of(a).is_empty() and ship.way_to_space(a) is none
+  expect ship.all_vents().map(vent => vent.cell) == [at(0)]
+  _ = ship.remove_block(at(1))
+  expect ship.step_air() == [to_space(0, a, 3)] and ship.total_air() == 4
+}
+
+test "a duct that led to space leads to the room that a patch seals" {
+  (start, a, b) = two_rooms(0, 60)
+  var ship = start
+  ship.set_vent(at(3), :x, 7)
+  _ = ship.remove_block(at(0))
+  expect ship.step_air() == [to_space(3, b, 7)]
+  [:sealed(c)] = ship.place_block(at(0)) else panic("expected a new room")
+  expect c.volume == 2 and c.air == 0 and c.id != a and c.id != b
+  expect ship.step_air() == [to_room(3, b, c.id, 7)]
+  expect ship.way_to_space(b) is none and ship.total_air() == 53
+}
+
+test "ducts along every axis are listed, and act, by z, then y, then x" {
+  (start, a, b) = two_rooms(10)
+  var ship = start
+  ship.set_vent(Cell(2, 2, 1), :y, 3)
+  ship.set_vent(Cell(1, 0, 1), :y, 4)
+  ship.set_vent(Cell(1, 1, 0), :z, 5)
+  ship.set_vent(Cell(5, 1, 0), :x, 9)
+  expected = [(Cell(1, 1, 0), 5), (Cell(1, 0, 1), 4), (Cell(2, 2, 1), 1)]
+  expect ship.ducts_of(a).map(duct => duct.cell) == expected.map(((duct, _)) => duct)
+  expect ship.ducts_of(b).is_empty()
+  expect ship.step_air()
+    == expected.map(((duct, amount)) => Flow { duct, giver: a, receiver: :space, amount })
+  expect ship.total_air() == 0
 }
