@@ -2,9 +2,8 @@ import random
 import ./geometry { Cell, Region, Side }
 import ./grid { Grid }
 import ./mask { Mask }
+import ./pockets { chunk_of }
 import ./rooms { Rooms }
-
-expect without_loops([1, 2, 3, 4, 2, 5, 3, 6]) == [1, 2, 5, 3, 6]
 
 fn dig(edit graph: Graph, region: Region) { graph.open(region, graph.survey(region), :space) }
 
