@@ -318,7 +318,7 @@ pub fn Ship.way_to_space(self, id: RoomId) -> List<Duct>? fails AirError {
 
 fn Ship.passages(self) -> List<Passage> {
   var spare = PocketCache()
-  find_passages(@graph, @vents, cell => @duct_ends.peek(@graph, cell, edit spare))
+  find_passages(@graph, @vents, cell => @duct_ends.pocket_at_readonly(@graph, cell, edit spare))
 }
 
 // Opens one cell, as when a block is mined or a door opens.

@@ -62,7 +62,7 @@ test "no edit leaves a stale pocket in the cache of ducts' ends" {
     var spare = PocketCache()
     for cell in cells {
       pocket = ship.graph.pocket_at(cell)
-      expect ship.duct_ends.peek(ship.graph, cell, edit spare) == pocket
+      expect ship.duct_ends.pocket_at_readonly(ship.graph, cell, edit spare) == pocket
       expect ship.duct_ends.pocket_at(ship.graph, cell) == pocket
     }
   }

@@ -37,7 +37,7 @@ pub simd fn Graph.trim(edit self, cell: Cell) -> Trim? {
 
   side = Side.all.first_where(each => vicinity.is_open(each)) else panic("a way round has a cell")
   neighbor = cell.plus(side.step)
-  id = @pockets.with_cell(@blocks, chunk, spot)
+  id = @pockets.find(@blocks, chunk, spot)
   before = @pockets.outline(id)
   anchor = if before.anchor == spot { spot_of(neighbor) } else { before.anchor }
   @reshape_pocket(id, Outline { ..before, volume: before.volume - 1, anchor })
@@ -112,7 +112,7 @@ pub simd fn Graph.close_cell(edit self, cell: Cell) -> Cut {
 
   beside.keep_only(open)
   shards = @find_shards(cell.minus(offset_of(spot)), open, edit beside)
-  stale = @pockets.with_cell(@blocks, chunk, spot)
+  stale = @pockets.find(@blocks, chunk, spot)
   @flip(cell)
   var cut = Cut { owner: @owner_of(stale) }
   @relabel(stale, shards, Bounds.of_spot(spot).sides(), edit cut)
@@ -164,7 +164,7 @@ fn Graph.close_in_chunk(edit self, chunk: ChunkId, region: Region, edit cuts: Ma
   while lost.first() is some(spot) {
     var rest = before.flood(spot)
     lost.remove_all(rest)
-    stale = @pockets.with_cells(chunk, rest, spot)
+    stale = @pockets.identify(chunk, rest, spot)
     rest.remove_all(closed)
     owner = @owner_of(stale)
     edit cut = cuts.get_or_insert(owner, Cut { owner })
@@ -238,7 +238,7 @@ inline fn Graph.relink(
     if not shard.sides.has(side) { continue }
     id = seeds[first + at]
     shard.cells.face(side).within(facing).each_corner((column, row) => {
-      other = @pockets.with_cell(@blocks, neighbor, spot_on_face(opposite(side), column, row))
+      other = @pockets.find(@blocks, neighbor, spot_on_face(opposite(side), column, row))
       if id == stale { lost.retain(each => each != other) } else { gained.push((id, other)) }
     })
   }

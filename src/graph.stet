@@ -80,7 +80,7 @@ pub inline fn Graph.pocket_at(self, cell: Cell) -> PocketId? {
   chunk = try @grid.chunk_at(cell)
   spot = spot_of(cell)
   @pockets.prefetch(chunk)
-  if @blocks.is_open(chunk, spot) { @pockets.with_cell(@blocks, chunk, spot) } else { none }
+  if @blocks.is_open(chunk, spot) { @pockets.find(@blocks, chunk, spot) } else { none }
 }
 
 // Starts to fetch what an edit of a cell, which has to be inside the box, is sure to read.
@@ -177,7 +177,7 @@ fn Graph.unlink(edit self, a: PocketId, b: PocketId) {
 simd fn Graph.pockets_beside(self, origin: Cell, cells: Mask) -> List<PocketId> {
   var others = List<PocketId>()
   @each_crossing(origin, cells, (_, neighbor, _, far) => {
-    others.push(@pockets.with_cell(@blocks, neighbor, far))
+    others.push(@pockets.find(@blocks, neighbor, far))
   })
 
   others

@@ -63,9 +63,9 @@ simd fn Graph.find_ends(self, chunk: ChunkId) -> List<End> {
   @each_crossing(@grid.origin(chunk), @blocks.mask(chunk), (side, neighbor, near, far) => {
     if replace(edit last_side, side) != side { side_start = ends.size }
     end = end_between(
-      @pockets.with_cell(@blocks, chunk, near),
+      @pockets.find(@blocks, chunk, near),
       side,
-      @pockets.with_cell(@blocks, neighbor, far),
+      @pockets.find(@blocks, neighbor, far),
     )
 
     if not ends[side_start..].has(end) { ends.push(end) }

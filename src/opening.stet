@@ -60,14 +60,14 @@ simd fn Graph.take_pocket(
   spot: Spot,
   edit left: Mask,
 ) -> PocketId {
-  if @pockets.by_bounds(chunk, spot) is some(id) and @pockets.bounds(id).is_exclusive() {
+  if @pockets.glance(chunk, spot) is some(id) and @pockets.bounds(id).is_exclusive() {
     left.remove_all(Mask.of_box(@pockets.bounds(id).low(), @pockets.bounds(id).high()))
     return id
   }
 
   cells = open.flood(spot)
   left.remove_all(cells)
-  @pockets.with_cells(chunk, cells, spot)
+  @pockets.identify(chunk, cells, spot)
 }
 
 simd fn Graph.survey_cell(self, cell: Cell) -> Opening {

@@ -1,5 +1,5 @@
 // The pockets of every chunk. A pocket is a set of open cells that are connected inside one chunk.
-part links
+part links, lookup
 
 import masks
 import ./blocks { Blocks }
@@ -101,61 +101,6 @@ inline fn Pockets.each_where(self, chunk: ChunkId, test: fn(Bounds) -> Bool, vis
     passed = masks.bitmask_x32(k => test(Bounds(group[k]))) & group_bits(shelf.size - offset)
     each_bit(passed, k => visit(pocket_id(chunk, offset + k)))
   }
-}
-
-// Returns the pocket that has an open cell.
-pub inline fn Pockets.with_cell(self, blocks: Blocks, chunk: ChunkId, spot: Spot) -> PocketId {
-  @by_bounds(chunk, spot) else @search_for_cell(blocks, chunk, spot)
-}
-
-// In a chunk that has few pockets, their bounds nearly always tell which has an open cell.
-pub inline fn Pockets.by_bounds(self, chunk: ChunkId, spot: Spot) -> PocketId? {
-  probe = Probe.between(offset_of(spot), offset_of(spot))
-  shelf = @shelves.of(chunk)
-  group = @bounds_from(shelf, 0)
-  around = masks.bitmask_x32(k => Bounds(group[k]).meets(probe)) & group_bits(shelf.size)
-  exclusive = masks.bitmask_x32(k => Bounds(group[k]).is_exclusive()) & around
-  best = if exclusive != 0 { exclusive } else { around }
-  is_sure = (best.count_ones() == 1) & (shelf.size <= group_size)
-  if is_sure { pocket_id(chunk, best.trailing_zeros()) } else { none }
-}
-
-// This reads any number of bounds, and floods the pocket if they don't tell.
-simd fn Pockets.search_for_cell(self, blocks: Blocks, chunk: ChunkId, spot: Spot) -> PocketId {
-  @by_all_bounds(chunk, spot) else @with_cells(chunk, blocks.mask(chunk).flood(spot), spot)
-}
-
-// Returns the pocket that has an open cell, unless only a flood can tell.
-pub inline fn Pockets.by_all_bounds(self, chunk: ChunkId, spot: Spot) -> PocketId? {
-  probe = Probe.between(offset_of(spot), offset_of(spot))
-  shelf = @shelves.of(chunk)
-  var count = 0, last = 0
-  for offset in 0..shelf.size by group_size {
-    group = @bounds_from(shelf, offset)
-    around = masks.bitmask_x32(k => Bounds(group[k]).meets(probe)) & group_bits(shelf.size - offset)
-    exclusive = masks.bitmask_x32(k => Bounds(group[k]).is_exclusive()) & around
-    if exclusive != 0 { return pocket_id(chunk, offset + exclusive.trailing_zeros()) }
-    if around != 0 {
-      (count, last) = (count + around.count_ones(), offset + around.trailing_zeros())
-    }
-  }
-
-  if count == 1 { pocket_id(chunk, last) } else { none }
-}
-
-// Returns the pocket whose cells these are, given one of them.
-pub simd fn Pockets.with_cells(self, chunk: ChunkId, cells: Mask, spot: Spot) -> PocketId {
-  probe = Probe.between(offset_of(spot), offset_of(spot))
-  var found: PocketId? = none
-  @each_where(
-    chunk,
-    bounds => bounds.meets(probe),
-    id => {
-      if cells.has(@outline(id).anchor) { found = id }
-    },
-  )
-
-  found else panic("every open cell is in a pocket")
 }
 
 // Notes that cells in a box have been opened, so that bounds which meet it are no longer exclusive.
