@@ -143,7 +143,6 @@ pub inline fn Ship.place_at(self, cell: Cell) -> Place {
   match @graph.owner_of(pocket) {
     :space => :space
     :room(id) => :room(@rooms.existing(id))
-    :nobody => panic("every pocket has an owner between edits")
   }
 }
 
@@ -498,7 +497,6 @@ fn Ship.settle_cut(edit self, take cut: Cut) -> List<Event> {
       [event]
     }
     :space => @seal_rooms(pieces.enclosed)
-    :nobody => panic("every pocket has an owner between edits")
   }
 
   for seed in cut.seeds { @graph.try_unlisting(seed) }

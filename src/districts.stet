@@ -28,7 +28,7 @@ pub fn unlisted_id(room: RoomId) -> DistrictId? {
 
 // What a district is part of. Once a ship is loaded, each has an owner, and shares it with all that
 // it borders.
-pub type Owner = nobody | space | room(RoomId)
+pub type Owner = space | room(RoomId)
 
 // An owner is stored as a room's id, which is positive, or one of these. During a race, a lower
 // number is the mark of a search.
@@ -37,7 +37,6 @@ const nobody_code = -1
 
 inline fn code_of(owner: Owner) -> Int {
   match owner {
-    :nobody => nobody_code
     :space => space_code
     :room(id) => Int(id)
   }
@@ -73,7 +72,14 @@ pub fn Districts.id_count(self) -> Int { @all.size }
 pub inline fn Districts.owner(self, id: DistrictId) -> Owner {
   if is_unlisted(id) { return :room(RoomId(Int(id - first_unlisted))) }
   code = @all[id].owner
-  if code > 0 { :room(RoomId(code)) } else if code == space_code { :space } else { :nobody }
+  if code > 0 { return :room(RoomId(code)) }
+  if code != space_code { panic("every district has an owner once the ship is loaded") }
+  :space
+}
+
+// This is only false while a ship is loading.
+pub inline fn Districts.has_owner(self, id: DistrictId) -> Bool {
+  is_unlisted(id) or @all[id].owner >= space_code
 }
 
 pub inline fn Districts.size(self, id: DistrictId) -> Int { @all[id].size }
@@ -84,14 +90,15 @@ pub inline fn Districts.is_on_edge(self, id: DistrictId) -> Bool { @all[id].edge
 
 pub inline fn Districts.borders(self, id: DistrictId) -> [Border] { @all[id].borders }
 
-// Adds a district that has no pockets yet.
-pub fn Districts.add(edit self, owner: Owner) -> DistrictId {
+// Adds a district that has no pockets yet. Only loading gives it no owner.
+pub fn Districts.add(edit self, owner: Owner?) -> DistrictId {
+  code = if owner is some(known) { code_of(known) } else { nobody_code }
   id = @vacant.pop() else {
-    @all.push(District { owner: code_of(owner) })
+    @all.push(District { owner: code })
     return u32(@all.size - 1)
   }
 
-  @all[id] = District { owner: code_of(owner) }
+  @all[id] = District { owner: code }
   id
 }
 

@@ -39,7 +39,6 @@ inline fn outlet_at(graph: Graph, cell: Cell, pocket_at: fn(Cell) -> PocketId?) 
   match graph.owner_of(try pocket_at(cell)) {
     :space => :space
     :room(id) => :room(id)
-    :nobody => panic("every pocket has an owner between edits")
   }
 }
 

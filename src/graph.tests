@@ -25,7 +25,7 @@ test "the links are right after each edit" {
     corners = List.filled_by(2, _ => Cell(12 + rng.below(8), 12 + rng.below(7), 12 + rng.below(6)))
     region = Region(corners[0], corners[1])
     if round % 2 == 0 {
-      graph.open(region, graph.survey(region), :nobody)
+      graph.open(region, graph.survey(region), :space)
     } else {
       _ = graph.close(region)
     }
@@ -44,7 +44,7 @@ test "districts stay connected, with the right borders, in a ship of many chunks
       Cell(rng.below(2) * 20, rng.below(3) / 2 * 20, rng.below(2) * 20),
     )
     if rng.below(2) == 0 {
-      graph.open(region, graph.survey(region), :nobody)
+      graph.open(region, graph.survey(region), :space)
     } else {
       _ = graph.close(region)
     }
@@ -61,7 +61,7 @@ test "the pockets and links are right after edits of single cells" {
     cell = Cell(rng.below(size.x), rng.below(size.y), rng.below(size.z))
     region = Region(cell, cell)
     if rng.below(100) < percent_open {
-      graph.open(region, graph.survey(region), :nobody)
+      graph.open(region, graph.survey(region), :space)
     } else if graph.is_open(cell) and graph.trim(cell) is none {
       _ = graph.close_cell(cell)
     }

@@ -109,7 +109,7 @@ simd fn Graph.find_rooms(edit self, founders: [Founder], edit rooms: Rooms) {
   for Founder { pocket, room_volume } in founders {
     var volume: Int = room_volume
     if volume == 0 {
-      if @owner_of(pocket) is not :nobody { continue }
+      if @districts.has_owner(@pockets.district(pocket)) { continue }
       volume = @districts.assign(@pockets.district(pocket), :room(rooms.next_id()))
     } else if unlisted_id(rooms.next_id()) is some(district) {
       rezone(edit @pockets, pocket, district, _ => {})

@@ -11,7 +11,7 @@ simd fn Graph.found_district(
   founder: PocketId,
   edit members: List<PocketId>,
 ) -> DistrictId {
-  id = @districts.add(:nobody)
+  id = @districts.add(none)
   @pockets.district(founder) = id
   members.clear()
   members.push(founder)
