@@ -2,17 +2,19 @@
 //
 // A ship lives in a box of cells, each of which is solid or open, and all that's outside the box is
 // space. Air moves between open cells that share a face, so it can't pass an edge or a corner.
+//
+// This file lists what a game can call. The terms in its claims are defined in src/rules.stet.
 
 pub module
 
-part src/rules
+part src/edits, src/rules
 
 import ./src/districts { Owner }
-import ./src/ducts { Passage, find_passages, shortest_chain }
+import ./src/ducts { find_passages, find_passages_readonly, shortest_chain }
 import ./src/geometry
 import ./src/graph { Cut, Graph, Opening, Pieces }
 import ./src/grid { Grid }
-import ./src/leak { path_to_space }
+import ./src/leak { is_way_out, path_to_space }
 import ./src/mask { Mask }
 import ./src/pocket_cache { PocketCache }
 import ./src/rooms { Part, Rooms, has_id }
@@ -128,6 +130,49 @@ fn ship_of(box: Grid, open_cells: fn(u32) -> Mask) -> Ship {
 // Returns the box in which blocks can be placed.
 pub fn Ship.bounds(self) -> Region { @graph.grid.bounds }
 
+// Makes one cell solid, as when a block is built, a door shuts or a vent is patched.
+pub fn Ship.place_block(edit self, cell: Cell) -> List<Event> fails OutOfBounds {
+  claim fails == not (old self).bounds().has(cell)
+  claim if fails { identical(self, old self) }
+  claim if succeeds {
+    @is_edit_of(old self, Region(cell, cell), result, is_open: false)
+  }
+
+  @fill(Region(cell, cell))
+}
+
+// Opens one cell, as when a block is mined or a door opens.
+pub fn Ship.remove_block(edit self, cell: Cell) -> List<Event> fails OutOfBounds {
+  claim fails == not (old self).bounds().has(cell)
+  claim if fails { identical(self, old self) }
+  claim if succeeds {
+    @is_edit_of(old self, Region(cell, cell), result, is_open: true)
+  }
+
+  @clear(Region(cell, cell))
+}
+
+// Makes every cell of a region solid, as one edit. The air in those cells is pushed into what's
+// left of their room.
+pub fn Ship.fill(edit self, region: Region) -> List<Event> fails OutOfBounds {
+  claim fails == not (old self).can_edit(region)
+  claim if fails { identical(self, old self) }
+  claim if succeeds { @is_edit_of(old self, region, result, is_open: false) }
+
+  if not @can_edit(region) { fail OutOfBounds { region } }
+  @close_region(region)
+}
+
+// Opens every cell of a region, as one edit.
+pub fn Ship.clear(edit self, region: Region) -> List<Event> fails OutOfBounds {
+  claim fails == not (old self).can_edit(region)
+  claim if fails { identical(self, old self) }
+  claim if succeeds { @is_edit_of(old self, region, result, is_open: true) }
+
+  if not @can_edit(region) { fail OutOfBounds { region } }
+  @open_region(region)
+}
+
 pub simd fn Ship.is_open(self, cell: Cell) -> Bool {
   claim result == @graph.has_open(cell)
 
@@ -184,22 +229,8 @@ pub fn Ship.leak_path(self, start: Cell) -> List<Cell>? {
 
   if @place_at(start) is not :space { return none }
   path = path_to_space(@graph, start)
-  if not @is_way_out(start, path) { panic("a leak path leads through open cells to space") }
+  if not is_way_out(@graph, start, path) { panic("a leak path leads through open cells to space") }
   path
-}
-
-// This goes by the chunks' air masks, and not by the pockets that the path was found from.
-fn Ship.is_way_out(self, start: Cell, path: [Cell]) -> Bool {
-  claim if result {
-    every at in 1..path.size { path[at - 1].shares_a_face_with(path[at]) }
-  }
-
-  if path.first() != start or @bounds().has(path[path.size - 1]) { return false }
-  for at in 1..path.size {
-    if not path[at - 1].shares_a_face_with(path[at]) { return false }
-  }
-
-  path.all(cell => @is_open(cell))
 }
 
 // Returns the air in all of the sealed rooms together.
@@ -292,7 +323,7 @@ pub fn Ship.step_air(edit self) -> List<Flow> {
   claim all_run_downhill(result, old @rooms)
   claim identical(@graph, old @graph) and identical(@vents, old @vents)
 
-  passages = find_passages(@graph, @vents, cell => @duct_ends.pocket_at(@graph, cell))
+  passages = find_passages(@graph, @vents, edit @duct_ends)
   seep(edit @rooms, passages, @normal)
 }
 
@@ -302,7 +333,7 @@ pub fn Ship.ducts_of(self, id: RoomId) -> List<Duct> fails AirError {
   claim succeeds == (@room(id) is not none)
 
   if @room(id) is none { fail :no_such_room }
-  @passages().filter_map(passage => passage.seen_from(id))
+  find_passages_readonly(@graph, @vents, @duct_ends).filter_map(passage => passage.seen_from(id))
 }
 
 // Returns a chain of as few ducts as possible from a room to space, whatever the pressures, or none
@@ -312,242 +343,5 @@ pub fn Ship.way_to_space(self, id: RoomId) -> List<Duct>? fails AirError {
   claim succeeds == (@room(id) is not none)
 
   if @room(id) is none { fail :no_such_room }
-  shortest_chain(@passages(), id)
-}
-
-fn Ship.passages(self) -> List<Passage> {
-  var spare = PocketCache()
-  find_passages(@graph, @vents, cell => @duct_ends.pocket_at_readonly(@graph, cell, edit spare))
-}
-
-// Opens one cell, as when a block is mined or a door opens.
-pub fn Ship.remove_block(edit self, cell: Cell) -> List<Event> fails OutOfBounds {
-  claim fails == not (old self).bounds().has(cell)
-  claim if fails { identical(self, old self) }
-  claim if succeeds {
-    @total_air() + result.sum(event => event.air_lost()) == old @total_air()
-  }
-
-  claim if succeeds { tell_all(result, old @rooms, @rooms) }
-  claim if succeeds {
-    @graph.is_rebuilt(old @graph, Region(cell, cell), is_open: true)
-  }
-
-  claim if succeeds { @vents.are_ended_in(old @vents, Region(cell, cell)) }
-
-  @clear(Region(cell, cell))
-}
-
-// Opens every cell of a region, as one edit.
-pub fn Ship.clear(edit self, region: Region) -> List<Event> fails OutOfBounds {
-  claim fails == not (old self).can_edit(region)
-  claim if fails { identical(self, old self) }
-  claim if succeeds {
-    @total_air() + result.sum(event => event.air_lost()) == old @total_air()
-  }
-
-  claim if succeeds { tell_all(result, old @rooms, @rooms) }
-  claim if succeeds { @graph.is_rebuilt(old @graph, region, is_open: true) }
-  claim if succeeds { @vents.are_ended_in(old @vents, region) }
-
-  if not @can_edit(region) { fail OutOfBounds { region } }
-  @vents.end_in(region)
-  @duct_ends.forget(@graph.grid, region)
-  opening = @graph.survey(region)
-  if opening.volume == 0 { return [] }
-
-  (events, owner) = join_rooms(edit @rooms, opening, region.low)
-  @graph.open(region, opening, owner)
-  events
-}
-
-// Makes one body of air of all that an opening connects, and returns its owner too.
-inline fn join_rooms(edit all: Rooms, opening: Opening, cell: Cell) -> (List<Event>, Owner) {
-  claim all.total_air + result.0.sum(event => event.air_lost()) == old all.total_air
-  claim tell_all(result.0, old all, all)
-
-  if opening.reaches_space { return (breach_rooms(edit all, opening.rooms), :space) }
-  (event, id) = match opening.rooms {
-    [] => {
-      room = all.seal(Part { volume: opening.volume, cell })
-      (Event.sealed(room), room.id)
-    }
-    [only] => (Event.resized(all.enlarge(only, opening.volume)), only)
-    else => {
-      merge = all.merge(opening.rooms, opening.volume)
-      (Event.merged(merge), merge.after.id)
-    }
-  }
-
-  ([event], :room(id))
-}
-
-fn breach_rooms(edit all: Rooms, ids: [RoomId]) -> List<Event> {
-  claim all.total_air + result.sum(event => event.air_lost()) == old all.total_air
-  claim tell_all(result, old all, all)
-
-  var events = List<Event>()
-  for id in ids {
-    invariant tell_all(events, old all, all)
-    invariant every gone: RoomId {
-      if any_names(events, gone) { all.held(gone) is none }
-    }
-
-    event = Event.breached(all.remove(id))
-    events.push(event)
-  }
-
-  events
-}
-
-// Makes one cell solid, as when a block is built, a door shuts or a vent is patched.
-pub fn Ship.place_block(edit self, cell: Cell) -> List<Event> fails OutOfBounds {
-  claim fails == not (old self).bounds().has(cell)
-  claim if fails { identical(self, old self) }
-  claim if succeeds {
-    @total_air() + result.sum(event => event.air_lost()) == old @total_air()
-  }
-
-  claim if succeeds { tell_all(result, old @rooms, @rooms) }
-  claim if succeeds {
-    @graph.is_rebuilt(old @graph, Region(cell, cell), is_open: false)
-  }
-
-  claim if succeeds { @vents.are_ended_in(old @vents, Region(cell, cell)) }
-
-  @fill(Region(cell, cell))
-}
-
-// Makes every cell of a region solid, as one edit. The air in those cells is pushed into what's
-// left of their room.
-pub fn Ship.fill(edit self, region: Region) -> List<Event> fails OutOfBounds {
-  claim fails == not (old self).can_edit(region)
-  claim if fails { identical(self, old self) }
-  claim if succeeds {
-    @total_air() + result.sum(event => event.air_lost()) == old @total_air()
-  }
-
-  claim if succeeds { tell_all(result, old @rooms, @rooms) }
-  claim if succeeds { @graph.is_rebuilt(old @graph, region, is_open: false) }
-  claim if succeeds { @vents.are_ended_in(old @vents, region) }
-
-  if not @can_edit(region) { fail OutOfBounds { region } }
-  @vents.end_in(region)
-  @duct_ends.forget(@graph.grid, region)
-  if region.low == region.high { return @fill_cell(region.low) }
-  @settle_cuts(@graph.close(region))
-}
-
-fn Ship.fill_cell(edit self, cell: Cell) -> List<Event> {
-  proved require @bounds().has(cell)
-  claim @graph.is_rebuilt(old @graph, Region(cell, cell), is_open: false)
-  claim @total_air() + result.sum(event => event.air_lost()) == old @total_air()
-  claim tell_all(result, old @rooms, @rooms)
-
-  @graph.prefetch_cell(cell)
-  if not @is_open(cell) { return [] }
-  trim = @graph.trim(cell) else return @settle_cut(@graph.close_cell(cell))
-  :room(id) = trim.owner else return []
-  event = Event.resized(@rooms.trim(id, cell, trim.neighbor))
-  [event]
-}
-
-// The graph isn't proved, so this checks that no cut's owner is an id that an earlier cut could
-// take.
-fn Ship.settle_cuts(edit self, take cuts: List<Cut>) -> List<Event> {
-  require cuts.all(cut => cut.owner is not :room(id) or Int(id) <= @rooms.last_id)
-  proved require every j in 0..cuts.size {
-    every i in 0..j { cuts[i].owner != cuts[j].owner }
-  }
-
-  claim @total_air() + result.sum(event => event.air_lost()) == old @total_air()
-  claim tell_all(result, old @rooms, @rooms)
-
-  var events = List<Event>()
-  for at, cut in take cuts {
-    invariant tell_all(events, old @rooms, @rooms)
-    invariant every id: RoomId {
-      if any_names(events, id) {
-        Int(id) <= @rooms.last_id
-          and every later in at..(old cuts).size { (old cuts)[later].owner != :room(id) }
-      }
-    }
-
-    more = @settle_cut(cut)
-    events.append(more)
-  }
-
-  events
-}
-
-// Makes rooms of the pieces that a cut left of a room, or walled off from space.
-fn Ship.settle_cut(edit self, take cut: Cut) -> List<Event> {
-  claim @total_air() + result.sum(event => event.air_lost()) == old @total_air()
-  claim tell_all(result, old @rooms, @rooms)
-  claim every id: RoomId {
-    if any_names(result, id) {
-      (cut.owner == :room(id) or Int(id) > old @rooms.last_id) and Int(id) <= @rooms.last_id
-    }
-  }
-
-  pieces = @graph.find_pieces(edit cut)
-  events: List<Event> = match cut.owner {
-    :room(id) => {
-      event = @divide_room(id, cut.volume, pieces)
-      [event]
-    }
-    :space => @seal_rooms(pieces.enclosed)
-  }
-
-  for seed in cut.seeds { @graph.try_unlisting(seed) }
-  events
-}
-
-// Replaces a room with the pieces that are left of it, once some of its cells were closed.
-fn Ship.divide_room(edit self, id: RoomId, closed: Int, take pieces: Pieces) -> Event {
-  claim @total_air() + result.air_lost() == old @total_air()
-  claim result.tells_all(old @rooms, @rooms)
-  claim every other: RoomId {
-    if result.names(other) {
-      (other == id or Int(other) > old @rooms.last_id) and Int(other) <= @rooms.last_id
-    }
-  }
-
-  var parts = take pieces.enclosed
-  if pieces.rest is some(cell) {
-    before = @room(id) else panic("a pocket's room exists")
-    volume = before.volume - closed - parts.sum(part => part.volume)
-    parts.push(Part { volume, cell })
-  }
-
-  if parts.is_empty() { return :filled(@rooms.remove(id)) }
-  split = @rooms.split(id, parts)
-  if split.after is [room] { return :resized(room) }
-  for room in split.after[1..] { @graph.assign(room.cell, :room(room.id)) }
-  :split(split)
-}
-
-fn Ship.seal_rooms(edit self, parts: [Part]) -> List<Event> {
-  claim @total_air() + result.sum(event => event.air_lost()) == old @total_air()
-  claim tell_all(result, old @rooms, @rooms)
-  claim every id: RoomId {
-    if any_names(result, id) { old @rooms.last_id < Int(id) <= @rooms.last_id }
-  }
-
-  var events = List<Event>()
-  for part in parts {
-    invariant tell_all(events, old @rooms, @rooms)
-
-    room = @rooms.seal(part)
-    @graph.assign(room.cell, :room(room.id))
-    events.push(:sealed(room))
-  }
-
-  events
-}
-
-fn Ship.can_edit(self, region: Region) -> Bool {
-  claim result == every cell: Cell { not region.has(cell) or @bounds().has(cell) }
-
-  @bounds().has(region.low) and @bounds().has(region.high)
+  shortest_chain(find_passages_readonly(@graph, @vents, @duct_ends), id)
 }

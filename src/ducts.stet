@@ -2,6 +2,7 @@
 // a split, a merge, a breach or a seal has nothing to tell them.
 import ./geometry { Cell }
 import ./graph { Graph }
+import ./pocket_cache { PocketCache }
 import ./pockets { PocketId }
 import ./rooms { RoomId }
 import ./vents { Rate, Row, Vents }
@@ -21,11 +22,17 @@ pub data Duct {
 pub data Passage { row: Row, below: Outlet, above: Outlet } where below != above
 
 // Returns the ducts that aren't idle, in the order of their lowest cells.
-pub simd fn find_passages(
-  graph: Graph,
-  vents: Vents,
-  pocket_at: fn(Cell) -> PocketId?,
-) -> List<Passage> {
+pub fn find_passages(graph: Graph, vents: Vents, edit ends: PocketCache) -> List<Passage> {
+  passages_by(graph, vents, cell => ends.pocket_at(graph, cell))
+}
+
+// The same, for a caller that can't change the cache.
+pub fn find_passages_readonly(graph: Graph, vents: Vents, ends: PocketCache) -> List<Passage> {
+  var spare = PocketCache()
+  passages_by(graph, vents, cell => ends.pocket_at_readonly(graph, cell, edit spare))
+}
+
+simd fn passages_by(graph: Graph, vents: Vents, pocket_at: fn(Cell) -> PocketId?) -> List<Passage> {
   vents.rows.iter().filter_map((_, row) => {
     below = try outlet_at(graph, row.lower_end(), pocket_at)
     above = try outlet_at(graph, row.higher_end(), pocket_at)

@@ -28,6 +28,23 @@ pub fn path_to_space(graph: Graph, start: Cell) -> List<Cell> {
   path
 }
 
+// This goes by the chunks' air masks, and not by the pockets that the path was found from.
+pub fn is_way_out(graph: Graph, start: Cell, path: [Cell]) -> Bool {
+  claim if result {
+    path.first() == start
+      and not graph.grid.bounds.has(path[path.size - 1])
+      and (every cell in path { graph.has_open(cell) })
+      and every at in 1..path.size { path[at - 1].shares_a_face_with(path[at]) }
+  }
+
+  if path.first() != start or graph.grid.bounds.has(path[path.size - 1]) { return false }
+  for at in 1..path.size {
+    if not path[at - 1].shares_a_face_with(path[at]) { return false }
+  }
+
+  path.all(cell => graph.is_open(cell))
+}
+
 // Adds the cells in a line from a pocket's entrance to one side of its chunk, if that leads into
 // the next pocket. Otherwise it adds none, and returns false.
 simd fn cross_straight(

@@ -14,6 +14,22 @@ spec fn Ship.has_size(self, size: Cell) -> Bool {
   }
 }
 
+// Whether a ship is what an edit that returned these events should have made of it. The region's
+// cells are all open, or all solid, its vents are ended, and the events account for the rooms and
+// for all the air that was lost.
+spec fn Ship.is_edit_of(
+  self,
+  before: Ship,
+  region: Region,
+  events: [Event],
+  is_open: Bool,
+) -> Bool {
+  @graph.is_rebuilt(before.graph, region, is_open)
+    and @vents.are_ended_in(before.vents, region)
+    and tell_all(events, before.rooms, @rooms)
+    and @total_air() + events.sum(event => event.air_lost()) == before.total_air()
+}
+
 // Whether an edit's events say just what became of the rooms. A room that no event names is as it
 // was, and none is named by two.
 spec fn tell_all(events: [Event], before: Rooms, after: Rooms) -> Bool {
