@@ -65,7 +65,7 @@ pub fn expect_sound_districts(graph: Graph, all: [PocketId]) {
 
     expect reached.size == members.size
     if is_unlisted(district) {
-      expect borders.is_empty() and members.size <= graph.districts.max_size / 4
+      expect borders.is_empty() and members.size <= graph.districts.sizes.full / 4
       expect not outlines.any(outline => outline.is_on_edge)
       continue
     }

@@ -11,12 +11,17 @@ import ./outline { Outline }
 import ./race { Race }
 import ./rooms { RoomId }
 
+// The ids from 0 are those of listed districts. Each has a pocket, so there are under 2^31 of them.
+// The higher ranges start at the three constants below.
 pub type DistrictId = u32
 
-// Every listed district has a pocket, so their ids are below 2^31. From there up to this, ids are
-// left free for marks.
+// During a race, a pocket's district is this plus the number of the search that reached it.
+pub const first_mark: DistrictId = 1 << 31
+
+// An unlisted district is this plus the id of its room.
 pub const first_unlisted: DistrictId = 3 << 30
 
+// While a ship is loading, this is for a pocket that isn't in a district yet.
 pub const no_district: DistrictId = 0xffff_ffff
 
 pub inline fn is_unlisted(id: DistrictId) -> Bool { id >= first_unlisted }
@@ -56,15 +61,29 @@ type District {
 // a hall that many passages lead from can have tens of thousands.
 const searched_borders = 32
 
+// The numbers of pockets that decide how districts are founded and joined, from least to most. None
+// is a hard limit, since an edit can add pockets to a district of any size.
+pub data Sizes {
+  tiny: Int,      // Up to this, it can be taken in by one that's full.
+  small: Int,     // Up to this, it can be taken in at all, or be unlisted.
+  founded: Int,   // Loading stops here, so that it can grow later.
+  full: Int,      // It takes in small ones up to this.
+  capacity: Int,  // It takes in tiny ones and unlisted rooms until it has this many.
+}
+
+fn Sizes.new(full: Int) -> Sizes {
+  Sizes { tiny: full / 16, small: full / 4, founded: full / 2, full, capacity: full * 4 }
+}
+
 pub type Districts {
-  pub readonly max_size: Int,  // Past this many pockets, a district takes in only tiny ones.
+  pub readonly sizes: Sizes,
   all: List<District> = [],
   vacant: List<DistrictId> = [],
   // Where a district lists its border with another, for each that comes after the searched ones.
   border_places: Map<(DistrictId, DistrictId), u32> = Map(),
 }
 
-pub fn Districts.new(max_size: Int) -> Districts { Districts { max_size } }
+pub fn Districts.new(full_size: Int) -> Districts { Districts { sizes: Sizes(full_size) } }
 
 // Every district's id is below this.
 pub fn Districts.id_count(self) -> Int { @all.size }
@@ -83,6 +102,14 @@ pub inline fn Districts.has_owner(self, id: DistrictId) -> Bool {
 }
 
 pub inline fn Districts.size(self, id: DistrictId) -> Int { @all[id].size }
+
+inline fn Districts.is_tiny(self, id: DistrictId) -> Bool { @size(id) <= @sizes.tiny }
+
+pub inline fn Districts.is_small(self, id: DistrictId) -> Bool { @size(id) <= @sizes.small }
+
+pub inline fn Districts.has_spare_capacity(self, id: DistrictId) -> Bool {
+  @size(id) < @sizes.capacity
+}
 
 pub inline fn Districts.volume(self, id: DistrictId) -> Int { @all[id].volume }
 
@@ -104,7 +131,7 @@ pub fn Districts.add(edit self, owner: Owner?) -> DistrictId {
 
 // Whether a listed district is all of a small room.
 pub inline fn Districts.can_unlist(self, id: DistrictId) -> Bool {
-  @size(id) <= @max_size / 4 and @borders(id).is_empty() and not @is_on_edge(id)
+  @is_small(id) and @borders(id).is_empty() and not @is_on_edge(id)
 }
 
 // Removes a district that has no borders.
@@ -172,13 +199,11 @@ inline fn Districts.remove_border(edit self, id: DistrictId, at: Int) {
   }
 }
 
-pub inline fn Districts.has_room(self, id: DistrictId) -> Bool { @size(id) < @max_size * 4 }
-
 // Only a small district is ever taken in, since each of its pockets has to be relabeled. A tiny one
-// may go over the limit, or else a full district would gather a fringe of them.
-pub inline fn Districts.can_take_in(self, id: DistrictId, small: DistrictId) -> Bool {
-  if @size(small) <= @max_size / 16 { return @has_room(id) }
-  @size(small) <= @max_size / 4 and @size(id) + @size(small) <= @max_size
+// may join one that's full, or else that would gather a fringe of them.
+pub inline fn Districts.can_take_in(self, id: DistrictId, other: DistrictId) -> Bool {
+  if @is_tiny(other) { return @has_spare_capacity(id) }
+  @is_small(other) and @size(id) + @size(other) <= @sizes.full
 }
 
 // Gives one district all that another had, and removes that one.

@@ -8,7 +8,7 @@ part loading, opening, closing, zoning, proofs/trimming
 import parallel
 import ./blocks { Blocks }
 import ./districts {
-  DistrictId, Districts, Owner, first_unlisted, is_unlisted, no_district, unlisted_id,
+  DistrictId, Districts, Owner, first_mark, first_unlisted, is_unlisted, no_district, unlisted_id,
 }
 import ./geometry { Cell, Region, Side, Sides, opposite }
 import ./grid { ChunkId, Grid, cell_has_its_own_spot, step_inside_chunk }

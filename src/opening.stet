@@ -179,7 +179,7 @@ inline fn Graph.adopt_small_rooms(edit self, host: PocketId, guests: [PocketId],
   @hand_over(host, owner)
   home = @pockets.district(host)
   is_alone = guests.all(id => @pockets.district(id) == home or is_unlisted(@pockets.district(id)))
-  if not is_alone or not @districts.has_room(home) { return }
+  if not is_alone or not @districts.has_spare_capacity(home) { return }
   for id in guests {
     if @pockets.district(id) != home { @adopt(home, id) }
   }

@@ -1,11 +1,7 @@
 // Keeps each district connected and of a useful size, as its pockets and links change.
 part of graph
 
-// During a race, a pocket's district is this plus the number of the search that reached it.
-const first_mark: u32 = 1 << 31
-
-// Makes a district of a pocket that has none, and the nearest others that have none. It's left half
-// full, so that it has room to grow.
+// Makes a district of a pocket that has none, and the nearest others that have none.
 simd fn Graph.found_district(
   edit self,
   founder: PocketId,
@@ -23,7 +19,7 @@ simd fn Graph.found_district(
     @pockets.edit_linked(member, (next, edit district) => {
       if district != no_district {
         @districts.count_links(id, district, 1)
-      } else if members.size < @districts.max_size / 2 {
+      } else if members.size < @districts.sizes.founded {
         district = id
         members.push(next)
       }
@@ -33,10 +29,10 @@ simd fn Graph.found_district(
   id
 }
 
-// Joins a pocket's district to one next door, if it's small and one has room.
+// Joins a pocket's district to one next door, if it's small and one can take it in.
 fn Graph.settle(edit self, id: PocketId) {
   small = @pockets.district(id)
-  if @districts.size(small) > @districts.max_size / 4 { return }
+  if not @districts.is_small(small) { return }
   if @districts.borders(small).first_where(border => @districts.can_take_in(border.other, small))
       is some(border) {
     @annex(border.other, id)
