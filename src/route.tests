@@ -1,4 +1,5 @@
 import random
+import ../support/random_cell { random_cell }
 import ./geometry { Cell, Region, Side }
 import ./grid { Grid }
 import ./mask { Mask }
@@ -49,11 +50,6 @@ fn random_hangar(edit rng: random.Rng) -> Hangar {
   }
 
   Hangar { graph, inside }
-}
-
-fn random_cell(edit rng: random.Rng, region: Region) -> Cell {
-  span = region.high.minus(region.low)
-  region.low.plus(Cell(rng.below(span.x + 1), rng.below(span.y + 1), rng.below(span.z + 1)))
 }
 
 fn Hangar.random_pocket(self, edit rng: random.Rng) -> PocketId {

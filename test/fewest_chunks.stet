@@ -6,7 +6,7 @@ import ../src/grid { Grid }
 import ../src/pockets { PocketId }
 import ../src/rooms { Rooms }
 import ../src/route { route_to_edge }
-import ../bench/turn { Turn }
+import ../support/turn { Turn }
 
 type Shape = flat | sawtooth | ribbed | gabled | sloping | tube | pillars | cabins | caves
 

@@ -1,8 +1,8 @@
 // Checks that a wall in front of many crawlways is as quick to rebuild each time.
 import airtight { Cell }
 import random
-import ../bench/crawlways { Crawlways }
-import ../bench/turn { Turn }
+import ../support/crawlways { Crawlways }
+import ../support/turn { Turn }
 
 fn main() {
   var rng = random.new(1)

@@ -2,9 +2,9 @@
 // a step in the same ship when nothing has changed, which takes 1 or 2 ms.
 import airtight { Axis, Cell, RoomId, Ship }
 import random
-import ../bench/game/layout { random_cell }
-import ../bench/turn { Turn }
 import ../bench/vents/ships { is_in_tunnel }
+import ../support/random_cell { random_cell }
+import ../support/turn { Turn }
 
 const most_times_as_long = 4
 

@@ -1,5 +1,6 @@
 import airtight { Cell, Region, Ship }
 import random
+import ../support/random_cell { random_cell }
 import ./model { Model }
 
 test "a leak path goes through the one hole in a hull, whichever side it's on" {
@@ -56,12 +57,16 @@ test "a leak path through open space goes straight to a side that's about the ne
 // Returns an empty hangar whose hull has this much space around it. It's hollowed out by an edit,
 // which leaves longer and thinner districts than loading does.
 fn hangar(size: Cell, margin: Int) -> Ship {
-  (low, one) = (Cell(margin, margin, margin), Cell(1, 1, 1))
-  high = low.plus(size).minus(one)
+  low = Cell(margin, margin, margin)
   var ship = Ship(size.plus(low).plus(low))
-  _ = ship.fill(Region(low, high))
-  _ = ship.clear(Region(low.plus(one), high.minus(one)))
+  _ = ship.fill(Region(low, low.plus(size).minus(Cell(1, 1, 1))))
+  _ = ship.clear(inside_of_hangar(size, margin))
   ship
+}
+
+fn inside_of_hangar(size: Cell, margin: Int) -> Region {
+  low = Cell(margin + 1, margin + 1, margin + 1)
+  Region(low, low.plus(size).minus(Cell(3, 3, 3)))
 }
 
 test "a leak path across an empty hangar is the shortest" {
@@ -97,7 +102,7 @@ test "in any hangar, a leak path goes straight to a hole that's about the neares
     holes = List.filled_by(1 + round % 3, _ => random_hole(edit rng, size, margin))
     for hole in holes { _ = ship.remove_block(hole) }
     for _ in 0..8 {
-      start = random_cell_inside(edit rng, size, margin)
+      start = random_cell(edit rng, inside_of_hangar(size, margin))
       path = ship.leak_path(start) else panic("the hangar leaks")
       exit = path.find_where(cell => holes.has(cell)) else panic("the path goes through a hole")
       expect exit == steps_between(start, path[exit])
@@ -108,13 +113,8 @@ test "in any hangar, a leak path goes straight to a hole that's about the neares
   }
 }
 
-fn random_cell_inside(edit rng: random.Rng, size: Cell, margin: Int) -> Cell {
-  offset = Cell(rng.below(size.x - 2), rng.below(size.y - 2), rng.below(size.z - 2))
-  offset.plus(Cell(margin + 1, margin + 1, margin + 1))
-}
-
 fn random_hole(edit rng: random.Rng, size: Cell, margin: Int) -> Cell {
-  (cell, far) = (random_cell_inside(edit rng, size, margin), rng.below(2))
+  (cell, far) = (random_cell(edit rng, inside_of_hangar(size, margin)), rng.below(2))
   match rng.below(3) {
     0 => Cell { ..cell, x: margin + far * (size.x - 1) }
     1 => Cell { ..cell, y: margin + far * (size.y - 1) }

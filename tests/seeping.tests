@@ -1,6 +1,7 @@
 // Rebuilds ships and their vents at random, and checks them against the model after every change.
 import airtight { Axis, Cell, Flow, Outlet, Region, Ship, Vent }
 import random
+import ../support/random_cell { random_cell }
 import ./ledger { Ledger }
 import ./vent_model { VentModel }
 
@@ -10,6 +11,7 @@ type Trial { ship: Ship, plain: VentModel = VentModel {}, ledger: Ledger, rng: r
 // space inside the box on three sides, and outside it on the others, and eight chunks meet there.
 const width = 7
 const corner = Cell(13, 13, 13)
+const cube = Region(corner, corner.plus(Cell(width - 1, width - 1, width - 1)))
 
 // Caves have rooms of many shapes. Cabins of one cell each have more ducts, and longer chains.
 type Start = caves | cabins
@@ -18,7 +20,7 @@ fn Trial.new(seed: u64, start: Start) -> Trial {
   var rng = random.new(seed)
   size = corner.plus(Cell(width, width, width))
   var ship = Ship.from_blocks(size, cell => {
-    Region(corner, size).has(cell) and match start {
+    cube.has(cell) and match start {
       :caves => rng.below(100) < 74
       :cabins => [cell.x, cell.y, cell.z].any(along => along % 2 == 1)
     }
@@ -28,14 +30,10 @@ fn Trial.new(seed: u64, start: Start) -> Trial {
   Trial { ship, ledger, rng }
 }
 
-fn Trial.random_cell(edit self) -> Cell {
-  corner.plus(Cell(@rng.below(width), @rng.below(width), @rng.below(width)))
-}
-
 // Makes vents of the solid cells in a row, from either end.
 fn Trial.drill(edit self) {
   (axis, is_upward) = (Axis.all[@rng.below(3)], @rng.below(2) == 0)
-  var cell = @random_cell()
+  var cell = random_cell(edit @rng, cube)
   for _ in 0..=@rng.below(width) {
     if not @ship.is_open(cell) {
       rate = 1 + @rng.below(60)
@@ -48,9 +46,9 @@ fn Trial.drill(edit self) {
 }
 
 fn Trial.rebuild(edit self) {
-  cell = @random_cell()
+  cell = random_cell(edit @rng, cube)
   is_large = @rng.below(12) == 0
-  region = Region(cell, if is_large { @random_cell() } else { cell })
+  region = Region(cell, if is_large { random_cell(edit @rng, cube) } else { cell })
   is_solid = @rng.below(100) < if is_large { 90 } else { 60 }
   events = if is_solid { @ship.fill(region) } else { @ship.clear(region) }
   @plain.edit_region(region)

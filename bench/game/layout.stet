@@ -95,8 +95,3 @@ pub fn Layout.random_wall_or_cabin(self, edit rng: random.Rng) -> Region {
     Region(corner.plus(Cell(1, 1, 1)), corner.plus(Cell(11, 4, 11)))
   }
 }
-
-pub fn random_cell(edit rng: random.Rng, region: Region) -> Cell {
-  span = region.high.minus(region.low)
-  region.low.plus(Cell(rng.below(span.x + 1), rng.below(span.y + 1), rng.below(span.z + 1)))
-}

@@ -1,8 +1,9 @@
 // Plays a long game in a station, as a game's own code would, and panics if any air goes astray.
 import airtight { Cell, Event, RoomId, Ship }
 import random
+import ../../support/random_cell { random_cell }
 import ./blueprint { Blueprint }
-import ./layout { Layout, random_cell }
+import ./layout { Layout }
 
 const air_per_cell = 100
 

@@ -1,7 +1,7 @@
 // Loads and edits a tiny ship, two kinds of cave, a checkerboard and an empty box.
 import airtight { Cell, Region, Ship }
 import random
-import ../game/layout { random_cell }
+import ../../support/random_cell { random_cell }
 
 // Neither number depends on how a tie is broken.
 pub data Tally { events: Int, rooms_left: Int }

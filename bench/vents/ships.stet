@@ -2,8 +2,9 @@
 // goes astray.
 import airtight { Axis, Cell, Region, Ship }
 import random
+import ../../support/random_cell { random_cell }
 import ../game/blueprint { Blueprint }
-import ../game/layout { Layout, random_cell }
+import ../game/layout { Layout }
 
 const duct_count = 10_000
 
