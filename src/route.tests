@@ -1,5 +1,6 @@
 import random
 import ../support/random_cell { random_cell }
+import ../support/route_model { fewest_pockets_to_edge }
 import ./geometry { Cell, Region, Side }
 import ./grid { Grid }
 import ./mask { Mask }
@@ -56,26 +57,15 @@ fn Hangar.random_pocket(self, edit rng: random.Rng) -> PocketId {
   @graph.pocket_at(random_cell(edit rng, @inside)) else panic("the hangar is empty")
 }
 
-// Returns how many pockets the best route has, by a plain search that never gives up.
-fn best_route_size(graph: Graph, start: PocketId) -> Int {
-  var seen = Set.of([start]), ring: List<PocketId> = [start], size = 1
-  while not ring.any(id => graph.is_on_edge(id)) {
-    ring = Set.of(ring.flat_map(id => graph.pockets.linked(id))).difference(seen).keys()
-    seen.extend(ring)
-    size += 1
-  }
-
-  size
-}
-
 test "a route across an empty hangar of any shape has the fewest pockets" {
   var rng = random.new(u64(each(0..60)))
   hangar = random_hangar(edit rng)
+  fewest = fewest_pockets_to_edge(hangar.graph)
   for _ in 0..10 {
     start = hangar.random_pocket(edit rng)
     route = route_to_edge(hangar.graph, start)
     expect_way_out(hangar.graph, start, route)
-    expect route.size == best_route_size(hangar.graph, start)
+    expect route.size == fewest[start]
   }
 }
 

@@ -3,9 +3,9 @@ import random
 import ../src/geometry { Cell, Region }
 import ../src/graph { Graph }
 import ../src/grid { Grid }
-import ../src/pockets { PocketId }
 import ../src/rooms { Rooms }
 import ../src/route { route_to_edge }
+import ../support/route_model { fewest_pockets_to_edge }
 import ../support/turn { Turn }
 
 type Shape = flat | sawtooth | ribbed | gabled | sloping | tube | pillars | cabins | caves
@@ -76,21 +76,4 @@ fn check(shape: Shape, size: Cell, edit rng: random.Rng) {
       panic("{shape} in {size}: {found} chunks from {cell}, where {fewest[start]} would do")
     }
   }
-}
-
-// Returns the size of the best route from each pocket that has one.
-fn fewest_pockets_to_edge(graph: Graph) -> Map<PocketId, Int> {
-  all = graph.grid.chunks_in(graph.grid.bounds).flat_map(chunk => graph.pockets.in_chunk(chunk))
-  var fewest = Map<PocketId, Int>(), pending = Deque<(PocketId, Int)>()
-  for id in all.filter(each => graph.pockets.outline(each).is_on_edge) {
-    pending.push_back((id, 1))
-  }
-
-  while pending.pop_front() is some((id, count)) {
-    if fewest.has(id) { continue }
-    fewest[id] = count
-    for next in graph.pockets.linked(id) { pending.push_back((next, count + 1)) }
-  }
-
-  fewest
 }
