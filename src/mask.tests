@@ -1,15 +1,5 @@
-import random
 import ./geometry { Region, opposite }
-
-// Returns a mask in which about this many cells of each hundred are set.
-fn random_mask(seed: u64, percent: Int) -> Mask {
-  var rng = random.new(seed), mask = Mask {}
-  for spot in 0..4096 {
-    if rng.below(100) < percent { mask.add(spot) }
-  }
-
-  mask
-}
+import ./random_mask { random_mask }
 
 fn plain_flood(open: Mask, start: Spot) -> Mask {
   chunk = Region(Cell(0, 0, 0), Cell(15, 15, 15))

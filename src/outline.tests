@@ -1,7 +1,7 @@
-import random
 import ./geometry { Region }
 import ./layer { Offset }
 import ./mask { offset_of }
+import ./random_mask { random_mask }
 
 fn region_of(corners: [Offset; 6]) -> Region {
   Region(Cell(corners[0], corners[1], corners[2]), Cell(corners[3], corners[4], corners[5]))
@@ -27,12 +27,7 @@ test "bounds meet just the boxes that share a cell with them" (
 }
 
 test "an outline is exclusive exactly if no other pocket has a cell in its bounds" {
-  percent_open = each(5, 20, 35)
-  var rng = random.new(2), open = Mask {}
-  for spot in 0..4096 {
-    if rng.below(100) < percent_open { open.add(spot) }
-  }
-
+  open = random_mask(2, each(5, 20, 35))
   var rest = copy open
   while rest.first() is some(anchor) {
     cells = rest.flood(anchor)

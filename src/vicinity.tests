@@ -1,14 +1,9 @@
-import random
 import ./geometry { Cell, Region }
 import ./mask { spot_of }
+import ./random_mask { random_mask }
 
 test "a vicinity has a way round exactly if a flood of just those cells finds one" {
-  percent_open = each(40, 65, 90)
-  var rng = random.new(8), open = Mask {}
-  for spot in 0..4096 {
-    if rng.below(100) < percent_open { open.add(spot) }
-  }
-
+  open = random_mask(8, each(40, 65, 90))
   chunk = Region(Cell(0, 0, 0), Cell(15, 15, 15))
   for spot in 0..4096 {
     (at, vicinity) = (offset_of(spot), Vicinity.of(open, spot))

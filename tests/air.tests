@@ -1,14 +1,8 @@
-import airtight { AirError, Cell, RoomId, Ship }
+import airtight { AirError, RoomId }
 import ./two_rooms { at, two_rooms }
 
-fn two_cabins() -> (Ship, RoomId, RoomId) {
-  ship = Ship.from_blocks(Cell(5, 3, 3), cell => cell != Cell(1, 1, 1) and cell != Cell(3, 1, 1))
-  [first, second] = ship.all_rooms() else panic("the ship has two rooms")
-  (ship, first.id, second.id)
-}
-
 test "air is added to one room and taken from it" {
-  (start, first, second) = two_cabins()
+  (start, first, second) = two_rooms()
   var ship = start
   ship.add_air(first, 100)
   ship.add_air(second, 7)
@@ -19,7 +13,7 @@ test "air is added to one room and taken from it" {
 }
 
 test "a refused amount changes nothing" {
-  (start, first, second) = two_cabins()
+  (start, first, second) = two_rooms()
   var ship = start
   ship.add_air(first, Int.max_value() - 5)
   before = ship.all_rooms()
