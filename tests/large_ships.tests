@@ -9,15 +9,15 @@ import ./model { Model, neighbors }
 // The model floods a room after each edit if it has at most this many cells.
 const small_volume = 24
 
-type Trial { ship: Ship, plain: Model, ledger: Ledger }
+type SpotCheckedTrial { ship: Ship, plain: Model, ledger: Ledger }
 
-fn Trial.new(take plain: Model) -> Trial {
+fn SpotCheckedTrial.new(take plain: Model) -> SpotCheckedTrial {
   var ship = Ship.from_blocks(plain.size, cell => plain.is_solid(cell))
   ledger = Ledger(edit ship)
-  Trial { ship, plain, ledger }
+  SpotCheckedTrial { ship, plain, ledger }
 }
 
-fn Trial.rebuild(edit self, cell: Cell, is_solid: Bool) {
+fn SpotCheckedTrial.rebuild(edit self, cell: Cell, is_solid: Bool) {
   (before, was_solid) = (@rooms_around(cell), @plain.is_solid(cell))
   events = if is_solid { @ship.place_block(cell) } else { @ship.remove_block(cell) }
   @plain.set(cell, cell, is_solid)
@@ -43,7 +43,7 @@ fn Trial.rebuild(edit self, cell: Cell, is_solid: Bool) {
   @expect_true_place(cell)
 }
 
-fn Trial.rooms_around(self, cell: Cell) -> List<Room> {
+fn SpotCheckedTrial.rooms_around(self, cell: Cell) -> List<Room> {
   var rooms = neighbors(cell).filter_map(next => @ship.room_at(next))
   if @ship.room_at(cell) is some(room) { rooms.push(room) }
   rooms.sort_by(room => Int(room.id))
@@ -51,7 +51,7 @@ fn Trial.rooms_around(self, cell: Cell) -> List<Room> {
   rooms
 }
 
-fn Trial.expect_true_place(self, cell: Cell) {
+fn SpotCheckedTrial.expect_true_place(self, cell: Cell) {
   place = @ship.place_at(cell)
   if @plain.is_solid(cell) {
     expect place == :solid
@@ -62,7 +62,7 @@ fn Trial.expect_true_place(self, cell: Cell) {
   }
 }
 
-fn Trial.expect_true_ship(self) {
+fn SpotCheckedTrial.expect_true_ship(self) {
   survey = @plain.survey()
   @plain.expect_same_rooms(@ship, survey)
   @ledger.expect_all_rooms(@ship)
@@ -73,7 +73,8 @@ test "a long run of edits in wide, flat caves keeps every rule" {
   set_time_limit(120s)
   (size, percent_solid) = (Cell(256, 4, 256), each(48, 54))
   var rng = random.new(u64(percent_solid))
-  var trial = Trial(Model(size, cell => cell.y % 3 == 0 or rng.below(100) < percent_solid))
+  var trial =
+    SpotCheckedTrial(Model(size, cell => cell.y % 3 == 0 or rng.below(100) < percent_solid))
   for round in 1..=100_000 {
     cell = Cell(rng.below(size.x), 1 + rng.below(2), rng.below(size.z))
     trial.rebuild(cell, rng.below(100) < percent_solid)
@@ -93,7 +94,8 @@ test "a long run of edits in a warren of 343 chunks keeps every rule" {
   set_time_limit(120s)
   percent_shut = each(70, 76)
   var rng = random.new(u64(percent_shut))
-  var trial = Trial(Model(Cell(97, 97, 97), cell => not is_in_tunnel(cell) or is_door(cell)))
+  var trial =
+    SpotCheckedTrial(Model(Cell(97, 97, 97), cell => not is_in_tunnel(cell) or is_door(cell)))
   for round in 1..=30_000 {
     (along, a, b) = (8 * rng.below(13), 4 + 8 * rng.below(12), 4 + 8 * rng.below(12))
     door = [Cell(along, a, b), Cell(a, along, b), Cell(a, b, along)][rng.below(3)]

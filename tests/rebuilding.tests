@@ -4,16 +4,16 @@ import random
 import ./ledger { Ledger }
 import ./model { Model, Survey }
 
-type Trial { ship: Ship, plain: Model, survey: Survey, ledger: Ledger }
+type SurveyedTrial { ship: Ship, plain: Model, survey: Survey, ledger: Ledger }
 
 // The ship's box may be larger than the model's. The rest of it is open, and so part of space.
-fn Trial.new(take plain: Model, box: Cell? = none) -> Trial {
+fn SurveyedTrial.new(take plain: Model, box: Cell? = none) -> SurveyedTrial {
   var ship = Ship.from_blocks(box else plain.size, cell => plain.is_solid(cell))
   ledger = Ledger(edit ship)
-  Trial { ship, survey: plain.survey(), plain, ledger }
+  SurveyedTrial { ship, survey: plain.survey(), plain, ledger }
 }
 
-fn Trial.rebuild(edit self, region: Region, is_solid: Bool) {
+fn SurveyedTrial.rebuild(edit self, region: Region, is_solid: Bool) {
   (survey_before, air_before) = (copy @survey, @air_by_number())
   events = if is_solid { @ship.fill(region) } else { @ship.clear(region) }
   @plain.set(region.low, region.high, is_solid)
@@ -28,7 +28,7 @@ fn Trial.rebuild(edit self, region: Region, is_solid: Bool) {
   @ledger.expect_all_rooms(@ship)
 }
 
-fn Trial.air_by_number(self) -> List<Int> {
+fn SurveyedTrial.air_by_number(self) -> List<Int> {
   var air = List.filled(@survey.volumes.size, 0)
   for room in @ship.all_rooms() {
     if @plain.index(room.cell) is some(index) and @survey.labels[index] is :sealed(number) {
@@ -41,7 +41,7 @@ fn Trial.air_by_number(self) -> List<Int> {
 
 // Works out from the cells alone where each room's air should have gone, and returns how much of it
 // had no room to go to.
-fn Trial.expect_air_followed_cells(self, before: Survey, air_before: [Int]) -> Int {
+fn SurveyedTrial.expect_air_followed_cells(self, before: Survey, air_before: [Int]) -> Int {
   var heirs = List.filled(before.volumes.size, List<Int>())
   for index, label in before.labels {
     if label is :sealed(from) and @survey.labels[index] is :sealed(to) {
@@ -91,7 +91,7 @@ fn random_span(edit rng: random.Rng, from: Int, end: Int) -> (Int, Int) {
 }
 
 // Mends the hull now and then, since a breached ship has few rooms to check.
-fn Trial.rebuild_at_random(edit self, edit rng: random.Rng, rounds: Int) {
+fn SurveyedTrial.rebuild_at_random(edit self, edit rng: random.Rng, rounds: Int) {
   for round in 1..=rounds {
     @rebuild(random_region(edit rng, @plain.size), rng.below(2) == 0)
     if round % 20 == 0 {
@@ -106,7 +106,8 @@ const sizes = [Cell(18, 18, 18), Cell(50, 35, 3), Cell(3, 50, 35), Cell(35, 3, 5
 test "random edits of caves keep every rule" {
   (size, percent_solid) = (each(sizes), each(35, 65))
   var rng = random.new(u64(size.x + percent_solid))
-  var trial = Trial(Model(size, cell => is_on_hull(cell, size) or rng.below(100) < percent_solid))
+  var trial =
+    SurveyedTrial(Model(size, cell => is_on_hull(cell, size) or rng.below(100) < percent_solid))
   for _ in 0..300 {
     trial.rebuild(random_region(edit rng, size), rng.below(2) == 0)
   }
@@ -114,7 +115,7 @@ test "random edits of caves keep every rule" {
 
 test "a long run of edits has every kind of event" {
   size = Cell(36, 20, 3)
-  var rng = random.new(5), trial = Trial(Model(size, cell => is_on_hull(cell, size)))
+  var rng = random.new(5), trial = SurveyedTrial(Model(size, cell => is_on_hull(cell, size)))
   trial.rebuild_at_random(edit rng, 2000)
   expect trial.ledger.kinds_seen
     == Set.of(["sealed", "resized", "merged", "split", "filled", "breached"])
@@ -143,7 +144,7 @@ fn Corner.cell(self) -> Cell { Cell([0, 1, 15, 16, 17, 31, 32, 33][@x], @y, @z) 
 
 test "any edits of a tube keep every rule" (edits: List<(Corner, Corner, Bool)>) {
   size = Cell(34, 4, 4)
-  var trial = Trial(Model(size, cell => is_on_hull(cell, size)))
+  var trial = SurveyedTrial(Model(size, cell => is_on_hull(cell, size)))
   for (a, b, is_solid) in edits { trial.rebuild(Region(a.cell(), b.cell()), is_solid) }
 }
 
@@ -151,8 +152,9 @@ test "any edits of a tube keep every rule" (edits: List<(Corner, Corner, Bool)>)
 test "random edits of single cells keep every rule" {
   (size, percent_solid) = (Cell(19, 19, 19), each(20, 45, 70))
   var rng = random.new(u64(percent_solid))
-  var trial =
-    Trial(Model(size, cell => min(cell.x, min(cell.y, cell.z)) < 13 or is_on_hull(cell, size)))
+  var trial = SurveyedTrial(
+    Model(size, cell => min(cell.x, min(cell.y, cell.z)) < 13 or is_on_hull(cell, size))
+  )
   for _ in 0..700 {
     cell = Cell(13 + rng.below(5), 13 + rng.below(5), 13 + rng.below(41) / 8)
     trial.rebuild(Region(cell, cell), rng.below(100) < percent_solid)
@@ -164,7 +166,8 @@ test "random edits around an inner chunk keep every rule" {
   set_time_limit(120s)
   (size, percent_solid) = (Cell(35, 35, 35), each(0, 62, 70, 100))
   var rng = random.new(u64(percent_solid))
-  var trial = Trial(Model(size, cell => is_on_hull(cell, size) or rng.below(100) < percent_solid))
+  var trial =
+    SurveyedTrial(Model(size, cell => is_on_hull(cell, size) or rng.below(100) < percent_solid))
   for _ in 0..6 {
     trial.rebuild_at_random(edit rng, 20)
     for _ in 0..20 {
@@ -185,7 +188,7 @@ test "random edits keep every rule whatever size the districts are" {
   set_time_limit(120s)
   (size, box) = (Cell(66, 4, 66), each(Cell(128, 4, 128), Cell(256, 4, 256), Cell(512, 4, 512)))
   var rng = random.new(u64(box.x))
-  var trial = Trial(Model(size, cell => is_on_hull(cell, size) or rng.below(100) < 52), box)
+  var trial = SurveyedTrial(Model(size, cell => is_on_hull(cell, size) or rng.below(100) < 52), box)
   for _ in 0..4 {
     for _ in 0..100 {
       cell = Cell(1 + rng.below(64), 1 + rng.below(2), 1 + rng.below(64))
@@ -198,7 +201,7 @@ test "random edits keep every rule whatever size the districts are" {
 
 test "a chunk that has the most pockets that it can keeps them all through edits" {
   (size, reach) = (Cell(34, 17, 17), each(Cell(0, 0, 0), Cell(1, 2, 0)))
-  var trial = Trial(Model(size, cell => (cell.x + cell.y + cell.z) % 2 == 0))
+  var trial = SurveyedTrial(Model(size, cell => (cell.x + cell.y + cell.z) % 2 == 0))
   for cell in [Cell(8, 8, 8), Cell(15, 9, 8), Cell(16, 1, 1)] {
     for is_solid in [false, true] { trial.rebuild(Region(cell, cell.plus(reach)), is_solid) }
   }

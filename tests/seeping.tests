@@ -5,7 +5,7 @@ import ../support/random_cell { random_cell }
 import ./ledger { Ledger }
 import ./vent_model { VentModel }
 
-type Trial { ship: Ship, plain: VentModel = VentModel {}, ledger: Ledger, rng: random.Rng }
+type VentTrial { ship: Ship, plain: VentModel = VentModel {}, ledger: Ledger, rng: random.Rng }
 
 // Everything happens in a cube of this many cells a side, at the box's highest corner. So there's
 // space inside the box on three sides, and outside it on the others, and eight chunks meet there.
@@ -16,7 +16,7 @@ const cube = Region(corner, corner.plus(Cell(width - 1, width - 1, width - 1)))
 // Caves have rooms of many shapes. Cabins of one cell each have more ducts, and longer chains.
 type Start = caves | cabins
 
-fn Trial.new(seed: u64, start: Start) -> Trial {
+fn VentTrial.new(seed: u64, start: Start) -> VentTrial {
   var rng = random.new(seed)
   size = corner.plus(Cell(width, width, width))
   var ship = Ship.from_blocks(size, cell => {
@@ -27,11 +27,11 @@ fn Trial.new(seed: u64, start: Start) -> Trial {
   })
 
   ledger = Ledger(edit ship)
-  Trial { ship, ledger, rng }
+  VentTrial { ship, ledger, rng }
 }
 
 // Makes vents of the solid cells in a row, from either end.
-fn Trial.drill(edit self) {
+fn VentTrial.drill(edit self) {
   (axis, is_upward) = (Axis.all[@rng.below(3)], @rng.below(2) == 0)
   var cell = random_cell(edit @rng, cube)
   for _ in 0..=@rng.below(width) {
@@ -45,7 +45,7 @@ fn Trial.drill(edit self) {
   }
 }
 
-fn Trial.rebuild(edit self) {
+fn VentTrial.rebuild(edit self) {
   cell = random_cell(edit @rng, cube)
   is_large = @rng.below(12) == 0
   region = Region(cell, if is_large { random_cell(edit @rng, cube) } else { cell })
@@ -55,25 +55,25 @@ fn Trial.rebuild(edit self) {
   @ledger.follow(edit @ship, events)
 }
 
-fn Trial.change(edit self) {
+fn VentTrial.change(edit self) {
   if @rng.below(3) == 0 { @rebuild() } else { @drill() }
 }
 
 // Rooms start at pressures of up to 1,009. So the lowest normal pressures have most ducts stop at
 // level, and the highest have most round up to one unit.
-fn Trial.draw_normal_pressure(edit self) {
+fn VentTrial.draw_normal_pressure(edit self) {
   highest = 1 << @rng.below(14)
   @ship.set_normal_pressure(1 + @rng.below(highest))
 }
 
-fn Trial.expect_same_ducts(self) {
+fn VentTrial.expect_same_ducts(self) {
   expect @ship.all_vents() == @plain.in_order()
   for room in @ship.all_rooms() {
     expect @ship.ducts_of(room.id) == @plain.ducts_of(@ship, room.id)
   }
 }
 
-fn Trial.step(edit self) -> List<Flow> {
+fn VentTrial.step(edit self) -> List<Flow> {
   expected = @plain.next_step(@ship)
   flows = @ship.step_air()
   expect flows == expected
@@ -83,7 +83,7 @@ fn Trial.step(edit self) -> List<Flow> {
 }
 
 test "random vents and edits give the model's ducts and flows" (seed: u64, start: Start) {
-  var trial = Trial(seed, start)
+  var trial = VentTrial(seed, start)
   for _ in 0..150 {
     trial.change()
     trial.expect_same_ducts()
@@ -95,7 +95,7 @@ test "the flows are the model's as the normal pressure comes, changes and goes" 
   seed: u64,
   start: Start,
 ) {
-  var trial = Trial(seed, start)
+  var trial = VentTrial(seed, start)
   for round in 0..150 {
     if round % 7 == 0 { trial.draw_normal_pressure() }
     if round % 30 == 29 { trial.ship.set_normal_pressure(none) }
@@ -107,7 +107,7 @@ test "the flows are the model's as the normal pressure comes, changes and goes" 
 }
 
 // Returns how many ducts lie between each room and space, for the rooms that have a way there.
-fn Trial.distances_to_space(self) -> Map<Outlet, Int> {
+fn VentTrial.distances_to_space(self) -> Map<Outlet, Int> {
   ducts = Map.of(@ship.all_rooms(), room => (room.id, @plain.ducts_of(@ship, room.id)))
   var distances = Map<Outlet, Int>.of_pairs([(Outlet.space, 0)])
   for distance in 1..=ducts.size {
@@ -122,7 +122,7 @@ fn Trial.distances_to_space(self) -> Map<Outlet, Int> {
 }
 
 // Returns the most ducts in any room's way.
-fn Trial.expect_shortest_ways(self) -> Int {
+fn VentTrial.expect_shortest_ways(self) -> Int {
   distances = @distances_to_space()
   for room in @ship.all_rooms() {
     way = @ship.way_to_space(room.id)
@@ -142,7 +142,7 @@ fn Trial.expect_shortest_ways(self) -> Int {
 test "each room's way to space is a chain of its ducts, and none is shorter" {
   var longest = 0
   for seed in 1..=30 {
-    var trial = Trial(u64(seed), Start.all[seed % 2])
+    var trial = VentTrial(u64(seed), Start.all[seed % 2])
     for _ in 0..10 {
       for _ in 0..15 { trial.change() }
       longest = max(longest, trial.expect_shortest_ways())
@@ -153,7 +153,7 @@ test "each room's way to space is a chain of its ducts, and none is shorter" {
 }
 
 test "a ship that's left alone comes to rest" (seed: u64, start: Start) {
-  var trial = Trial(seed, start), steps = 0
+  var trial = VentTrial(seed, start), steps = 0
   for _ in 0..100 { trial.drill() }
   while not trial.step().is_empty() {
     steps += 1
@@ -165,7 +165,7 @@ test "under a normal pressure, a ship comes to rest with no air behind a duct to
   seed: u64,
   start: Start,
 ) {
-  var trial = Trial(seed, start), steps = 0
+  var trial = VentTrial(seed, start), steps = 0
   for _ in 0..100 { trial.drill() }
   trial.draw_normal_pressure()
 
@@ -199,7 +199,7 @@ test "a ship that's saved and loaded passes the same amounts through the same du
   seed: u64,
   start: Start,
 ) {
-  var trial = Trial(seed, start)
+  var trial = VentTrial(seed, start)
   for _ in 0..100 { trial.change() }
   if each(false, true) { trial.draw_normal_pressure() }
   var loaded = reloaded(trial.ship)
