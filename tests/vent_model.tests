@@ -1,4 +1,4 @@
-// Slow, plain vents that are written from the ticket's words, for other tests to compare with. They
+// Slow, plain vents that follow README.md's section on vents, for other tests to compare with. They
 // work out every duct from the cells whenever they're asked.
 import airtight { Axis, Cell, Duct, Flow, Outlet, Region, Room, RoomId, Ship, Vent }
 
