@@ -18,7 +18,6 @@ None.
 12. A ship that's saved and loaded with its vents and its normal pressure passes the same amounts through the same ducts.
 
 ## Other rules
-- A cell is solid or open, and a face is open when the cells on both sides are. No block is open on only some faces.
 - When the largest rooms of a merge are equal, the oldest keeps its id. When the largest parts of a split are equal, which keeps the id, and which gets an odd unit of air, is the same whenever the same edits are made from the same start. It may differ in a ship that was saved and loaded, and so may ids.
 - An edit that changes no sealed room returns no events.
 - A room's `cell` may move when an edit changes that room.
